@@ -1,0 +1,47 @@
+# Notes
+
+## Open questions about the spec
+
+- **What's "smallest", between a bike with more seats and one with more kilos?** We count a child seat as 25 kg, and compare the totals. The offer is always the smallest bike that fits, even where a larger one would have left that bike for the next person in line. A mechanic can lend another.
+- **Seats or kilos, or both?** A customer may give both, and the loaner then has to meet both. So a loaner's kilos are what it takes with its seats filled.
+- **Does an owner who has a loaner, or doesn't want one, count as put back on the road?** Yes. Every repair counts its owner.
+- **Can a long repair wait forever?** It can, if short ones keep coming, since the ranking doesn't weigh age. The desk shows how long ago each was asked for, and mechanics may finish them in any order.
+
+## Rules that must always hold
+
+### Who may see and do what
+
+- A **visitor** can only join, sign in or reset a password.
+- A **customer** asks for a repair, follows it, and changes what they asked for until it's finished. They can cancel it until it has an estimate.
+- A **mechanic** sees every job and loaner. They book repairs for people who walk in, estimate, finish, hand back and cancel repairs, and look after and lend the loaners.
+- An **admin** is a mechanic who also gives out roles.
+
+### Privacy
+
+- Customers see only their own job. They aren't told who else is waiting, or who has a loaner.
+- Only a mechanic can change someone else's job, estimate or finish a repair, or add, change, lend or take back a loaner.
+
+### Loaners
+
+- A loaner is never offered or lent to someone whose seats or load it can't carry.
+- The offer is the smallest free loaner that fits, and whoever asked for their repair first is served first.
+- Nobody is left waiting while a loaner that fits them is free.
+- Two mechanics can't lend the same bike. It has to come back before it goes out again.
+- Nobody has two loaners.
+- A job can't be closed while its loaner is out.
+
+### Ranking
+
+- Repairs are ranked by people put back on the road per hour of work: the owner, and whoever could use the loaner they'd return.
+- A waiting customer is counted against only one returning loaner, and only one that can carry their load.
+- A customer has only one open repair, so nobody is in line twice.
+
+## Other rules that a user would notice
+
+- An offer holds the bike until it's lent or turned down, or the repair is finished or canceled. It doesn't expire, but a mechanic may lend the bike to someone who is at the desk. Whoever it was held for keeps their place in line.
+- Changing what a customer carries, or what a held loaner carries, makes the offer again. While a loaner is out, a change that would overload it is refused.
+- Someone who has an offer isn't counted against a returning loaner. Nor is someone whose own repair is ranked higher, since they'll be on their own bike by then.
+- The loaners of finished repairs are counted first, since they come back with no more work.
+- Of two repairs with the same score, the one that was asked for first is ranked higher.
+- A repair isn't ranked until it has an estimate, or while it's waiting for parts.
+- Handing a bike back takes back its owner's loaner too. That can't be undone, and nor can canceling. Finishing can.
