@@ -2,8 +2,10 @@ import server/access_test { Customer }
 import server/scenarios { anonymous }
 import server/two_worlds
 import ./account { joined, signed_in }
+import ./job { Request }
 import ./main { play }
 import ./people { invited }
+import ./requests { carrying }
 
 // This fails if a customer can see or change what's another's, or use what's only for mechanics. It
 // finds each export by itself.
@@ -15,9 +17,22 @@ test "each route keeps users apart" with scenarios {
   ])
 }
 
-// The test above lets a `:shared` route send anything. This one plays a scene twice, changing only
-// a secret, and fails if any route then sends an outsider something different. Copy it for each
-// thing that your app hides, such as a private title or a bid.
+// These play a scene twice, changing only a secret, and fail if any route then sends an outsider
+// something different.
+test "a customer can't tell what's in someone else's request" with scenarios {
+  set_time_limit(5m)
+  two_worlds.run(play, worlds => {
+    (ann, bo) = (joined("ann"), joined("bo"))
+    _ = worlds.secretly_either(
+      owner: ann,
+      outsiders: [bo, anonymous()],
+      () => ann.post_call(Server.requests.add(carrying(seats: 2))),
+      () => ann.post_call(Server.requests.add(Request { ..carrying(kilos: 80), phone: "2012" })),
+    )
+    _ = bo.send(Server.requests.add(carrying(seats: 1)))
+  })
+}
+
 test "only staff can tell what a member's email address is" with scenarios {
   set_time_limit(5m)
   two_worlds.run(play, worlds => {

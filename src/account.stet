@@ -2,6 +2,7 @@
 import calls
 import server/backend { Password, Session, User }
 import ../share/joining { anyone_may_join }
+import ./access
 import ./account_mail
 import ./roles { Role }
 import ./state { database, State }
@@ -15,7 +16,7 @@ pub data Profile { name: Text, is_mechanic: Bool, is_admin: Bool }
 export query me(user: User, db: State) -> Profile {
   Profile {
     name: name_of(db, user.id),
-    is_mechanic: user.role >= Role.mechanic.rank(),
+    is_mechanic: access.is_mechanic(user),
     is_admin: user.role >= Role.admin.rank(),
   }
 }

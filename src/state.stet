@@ -1,22 +1,54 @@
 // What the server saves, and the rules that it follows. Rows are held in memory, and each change is
 // synced to a log on disk before the reply is sent.
 import server/members
+import server/private_rows { Private }
 import server/saved_state
 import server/store
+import ./job { Job }
 import ./loaner { Loaner }
 import ./roles { Role }
+import ./rules
 
 // A form shows the message that follows each `where`.
 pub type UserName = Text
   where not it.is_blank() and it.char_count() <= 100, "Enter a name of up to 100 characters."
 
+// `line` has the open jobs, in the order that they were asked for.
+pub data JobIndexes {
+  customer: store.Index<Text>,
+  open_for: store.Index<Text>,
+  line: store.Index<Moment>,
+}
+
+pub JobIndexes is store.Indexes<Text, Private<Job>> {
+  fn add_keys(edit self, _id: Text, stored: Private<Job>) {
+    @customer.add(stored.owner)
+    job = stored.read_for_index(@line)
+    if not job.is_open() { return }
+    @line.add(job.requested_at)
+
+    // A customer has only one open repair.
+    @open_for.add_unique(stored.owner)
+  }
+}
+
 pub type State {
   // By user id. Show these to others, and not email addresses.
   pub names: store.Table<Text, UserName> = store.Table(),
-  pub loaners: store.Table<Text, Loaner> = store.Table(),  // by id
+  pub loaners: store.Table<Text, Loaner> = store.Table(),
+  pub jobs: store.Table<Text, Private<Job>, store.InMemory, JobIndexes> = store.Table(),
 }
 
 pub State is store.Tables
+
+pub fn State.add_job(edit self, id: Str, owner: Str, take job: Job) {
+  @jobs.insert(id, Private(owner, job))
+}
+
+pub fn State.put_job(edit self, id: Str, take job: Job) {
+  stored = @jobs.get(id) else panic("a job is read before it's changed")
+  @jobs.put(id, Private(stored.owner, job))
+}
 
 pub const database = saved_state.Database<State>.new()
 
@@ -39,11 +71,17 @@ pub State is saved_state.Stored {
   // This runs after every change, whichever mutation, job or sign-up made it. If a rule is broken,
   // nothing is saved.
   fn rules(before: State, after: State, edit tx: saved_state.Tx) {
-    State { names, loaners } = after
+    State { names, loaners, jobs: _ } = after
     is_mechanic = tx.role >= Role.mechanic.rank()
 
     only_own_name = names.all_changes(before.names, (member_id, _, _) => member_id == tx.user_id)
     tx.guard_rule("only a mechanic can set someone else's name", is_mechanic or only_own_name)
+
+    kept_jobs = tx.keeps_rule(
+      "a customer can only ask for, change or cancel their own repair",
+      is_mechanic or rules.is_customers_change(before, after, tx.user_id),
+    )
+    proved require kept_jobs
 
     same_loaners = loaners.all_changes(before.loaners, (_, _, _) => false)
     tx.guard_rule("only a mechanic can change a loaner", is_mechanic or same_loaners)

@@ -1,13 +1,31 @@
 // These tests break each rule on purpose. The mutations never do, so nothing else would notice if a
 // rule were weakened or removed.
 import ../share/load { Load }
+import ./job { Stage }
 import ./loaner { Bike }
+import ./requests { carrying }
 
 const trike = Bike { name: "Trike", model: "", capacity: Load { seats: 2, kilos: 40 } }
 
+const school_run = Job {
+  customer_name: "",
+  request: carrying(seats: 2),
+  requested_at: Moment.epoch(),
+}
+
+// Each job has its customer's id. Bo's repair is finished.
+fn sample_state() -> State {
+  var db = State {}
+  db.add_job("ann", "ann", school_run)
+  db.add_job("bo", "bo", at_stage(:finished))
+  db
+}
+
+fn at_stage(stage: Stage) -> Job { Job { ..school_run, stage } }
+
 // Returns the name of the rule that stops this user's edit, if any does. Mads is the mechanic.
 fn broken_rule(user_id: Str, make_edit: fn(edit State)) -> Text? {
-  before = State {}
+  before = sample_state()
   role: Role = if user_id == "mads" { :mechanic } else { :customer }
   var after = copy before, tx = saved_state.fake_tx(user_id, Moment.epoch(), role.rank())
   make_edit(edit after)
@@ -25,4 +43,16 @@ test "only a mechanic can change a loaner" {
   rule = "only a mechanic can change a loaner"
   expect broken_rule("mads", db => db.loaners.put("new", Loaner { bike: trike })) is none
   expect broken_rule("ann", db => db.loaners.put("new", Loaner { bike: trike })) == rule
+}
+
+test "a customer can only ask for, change or cancel their own repair" {
+  rule = "a customer can only ask for, change or cancel their own repair"
+  expect broken_rule("eva", db => db.add_job("new", "eva", school_run)) is none
+  expect broken_rule(each("ann", "mads"), db => db.put_job("ann", at_stage(:canceled))) is none
+  expect broken_rule("eva", db => db.add_job("new", "finn", school_run)) == rule
+  expect broken_rule("eva", db => db.put_job("ann", at_stage(:canceled))) == rule
+  expect broken_rule("eva", db => db.jobs.put("ann", Private("eva", school_run))) == rule
+  expect broken_rule("ann", db => db.put_job("ann", at_stage(:finished))) == rule
+  expect broken_rule("ann", db => db.jobs.remove("ann")) == rule
+  expect broken_rule("bo", db => db.put_job("bo", school_run)) == rule
 }

@@ -1,0 +1,28 @@
+// Who may see which job. Jobs are saved as private rows, and main.stet claims that the exports can
+// only look inside one through this file.
+import calls
+import server/backend { User }
+import server/private_rows { Private }
+import ./job { Job }
+import ./roles { Role }
+import ./state { State }
+
+pub fn is_mechanic(user: User) -> Bool { user.role >= Role.mechanic.rank() }
+
+// Returns none if the user may not see this job.
+pub fn read_job(user: User, stored: Private<Job>) -> Job? {
+  claim (result is not none) == (stored.owner == user.id or user.role > Role.customer.rank())
+
+  stored.read(private_rows.read_as(if is_mechanic(user) { stored.owner } else { user.id }))
+}
+
+// Someone else's job gets the same refusal as one that doesn't exist.
+pub fn job(db: State, user: User, id: Str) -> Job {
+  if db.jobs.get(id) is some(stored) and read_job(user, stored) is some(found) { return found }
+  fail calls.not_found("There's no such repair.")
+}
+
+// Gives the user's own jobs and their ids, oldest first.
+pub fn own_jobs(db: State, user: User) -> List<(Text, Job)> {
+  db.jobs.all_with_key(it => it.customer, user.id).keys().map(id => (copy id, job(db, user, id)))
+}

@@ -1,0 +1,66 @@
+// What a customer does with their own repair. A mechanic can also change or cancel it for them.
+import calls { Edit }
+import server/backend { Tx, User }
+import ./access
+import ./account
+import ./job { Job, Request, Stage }
+import ./state { State }
+
+pub data OwnJob { key id: Text, request: Request, requested_at: Moment, stage: Stage }
+
+// `earlier` has the newest first.
+pub data OwnJobs { open: OwnJob? = none, earlier: List<OwnJob> = [] }
+
+export query mine(user: User, db: State) -> OwnJobs {
+  var own = OwnJobs {}
+  for (id, job) in reverse access.own_jobs(db, user) {
+    shown = OwnJob { id, request: job.request, requested_at: job.requested_at, stage: job.stage }
+    if job.is_open() { own.open = shown } else { own.earlier.push(shown) }
+  }
+
+  own
+}
+
+export mutation add(user: User, edit db: State, edit tx: Tx, request: Request) -> Text {
+  if db.jobs.count_by(it => it.open_for, user.id) > 0 {
+    fail calls.invalid("You already have a repair with us. For a second bike, ask at the desk.")
+  }
+
+  check_need(request)
+  id = tx.new_id()
+  customer_name = account.name_of(db, user.id)
+  db.add_job(id, tx.user_id, Job { customer_name, request, requested_at: tx.now })
+  id
+}
+
+export mutation change(user: User, edit db: State, id: Text, request: Edit<Request>) -> Request {
+  var job = access.job(db, user, id)
+  check_unfinished(job)
+  job.request = request.over(job.request)
+  check_need(job.request)
+  db.put_job(id, job)
+  job.request
+}
+
+export mutation cancel(user: User, edit db: State, id: Text) {
+  job = access.job(db, user, id)
+  check_unfinished(job)
+  db.put_job(id, Job { ..job, stage: :canceled })
+}
+
+// Every loaner carries an empty load, so someone who skipped the question could be offered a bike
+// that's too small.
+pub fn check_need(request: Request) {
+  if request.wants_loaner and request.need.is_empty() {
+    fail calls.invalid("To be offered a loaner, say how many children or kilos it has to carry.")
+  }
+}
+
+pub fn check_unfinished(job: Job) {
+  match job.stage {
+    :unfinished => {}
+    :finished => fail calls.invalid("That repair has already been finished.")
+    :collected => fail calls.invalid("That bike has already been collected.")
+    :canceled => fail calls.invalid("That repair has been canceled.")
+  }
+}

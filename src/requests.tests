@@ -1,0 +1,70 @@
+import server/scenarios { TestClient, anonymous, kill, start }
+import ../share/load { Kilos, Load, Seats }
+import ./account { joined }
+import ./main { play }
+
+pub fn carrying(seats: Seats = 0, kilos: Kilos = 0) -> Request {
+  Request { bike: "Bullitt", problem: "The brakes drag.", need: Load { seats, kilos } }
+}
+
+// Has someone join and ask for a repair. Returns them, and their job's id.
+pub fn customer(name: Str, request: Request) -> (TestClient, Text) {
+  client = joined(name)
+  id = client.send(Server.requests.add(request))
+  (client, id)
+}
+
+pub fn open_job(client: TestClient) -> OwnJob {
+  client.send(Server.requests.mine()).open else panic("they have no open repair")
+}
+
+pub fn change_request(client: TestClient, request: Request) {
+  own = open_job(client)
+  _ = client.send(Server.requests.change(own.id, Edit.of(own.request, request)))
+}
+
+test "a customer has one open repair at a time" with scenarios {
+  play(() => {
+    (ann, first) = customer("ann", carrying(seats: 2))
+    expect ann.send(Server.requests.add(carrying(kilos: 50))) fails e
+      and e.message.starts_with("You already have a repair")
+    ann.send(Server.requests.cancel(first))
+    expect ann.send(Server.requests.cancel(first)) fails e
+      and e.message == "That repair has been canceled."
+    second = ann.send(Server.requests.add(carrying(kilos: 50)))
+    own = ann.send(Server.requests.mine())
+    expect own.open?.id == second and own.earlier.map(it => copy it.id) == [first]
+  })
+}
+
+test "whoever wants a loaner has to say what they carry" with scenarios {
+  play(() => {
+    expect customer("bo", carrying()) fails e and e.message.contains("how many children or kilos")
+    (ann, _) = customer("ann", Request { ..carrying(), wants_loaner: false })
+    expect change_request(ann, carrying()) fails e
+      and e.message.contains("how many children or kilos")
+  })
+}
+
+test "a stranger can't see, change or cancel someone's repair" with scenarios {
+  play(() => {
+    ((_, id), bo) = (customer("ann", carrying(seats: 2)), joined("bo"))
+    expect bo.send(Server.requests.mine()) == OwnJobs {}
+    changing = Server.requests.change(id, Edit.of(carrying(seats: 2), carrying(seats: 1)))
+    expect bo.send(changing) fails e and e.kind is :not_found
+    expect bo.send(Server.requests.cancel(id)) fails e and e.kind is :not_found
+    expect anonymous().send(Server.requests.mine()) fails e and e.kind is :signed_out
+  })
+}
+
+test "a request is saved once, even if it's sent again after the server is killed" with scenarios {
+  play(() => {
+    ann = joined("ann")
+    same_call = ann.with_header("idempotency-key", "k1")
+    id = same_call.send(Server.requests.add(carrying(seats: 2)))
+    kill()
+    start([])
+    expect same_call.send(Server.requests.add(carrying(seats: 2))) == id
+    expect open_job(ann).id == id
+  })
+}
