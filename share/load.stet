@@ -25,6 +25,7 @@ pub proof fn a_bike_that_carries_more_is_larger(a: Load, b: Load) {
 pub fn Load.is_empty(self) -> Bool { @seats == 0 and @kilos == 0 }
 
 pub fn Load.in_words(self) -> Text {
+  if @is_empty() { return "just the rider" }
   seats = @seats.with_noun("child seat", "child seats")
   if @kilos == 0 { return seats }
   if @seats == 0 { "{@kilos} kg" } else { "{seats} and {@kilos} kg" }
@@ -37,3 +38,4 @@ expect Load { seats: 2, kilos: 10 }.bulk() == 60
 expect Load { seats: 1 }.in_words() == "1 child seat"
 expect Load { kilos: 80 }.in_words() == "80 kg"
 expect Load { seats: 2, kilos: 15 }.in_words() == "2 child seats and 15 kg"
+expect Load {}.in_words() == "just the rider"

@@ -17,3 +17,7 @@ fieldset[name=code] { display: contents }
 .short-form { max-width: 36rem }
 .pair { display: grid; grid-template-columns: 1fr 1fr; gap: 1rem }
 .pair input { width: 100% }
+.written { white-space: pre-line; overflow-wrap: anywhere }
+.facts { display: flex; flex-wrap: wrap; gap: 0.75rem 2.5rem }
+.facts dt { color: var(--muted-foreground); font-size: 0.875em; font-weight: normal }
+.facts dd { margin: 0; font-weight: 500 }

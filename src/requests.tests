@@ -1,6 +1,7 @@
-import server/scenarios { TestClient, anonymous, kill, start }
+import test_tabs { css, open_tab }
+import server/scenarios { TestClient, anonymous, kill, start, wait }
 import ../share/load { Kilos, Load, Seats }
-import ./account { joined }
+import ./account { join_by_form, joined }
 import ./main { play }
 
 pub fn carrying(seats: Seats = 0, kilos: Kilos = 0) -> Request {
@@ -66,5 +67,58 @@ test "a request is saved once, even if it's sent again after the server is kille
     start([])
     expect same_call.send(Server.requests.add(carrying(seats: 2))) == id
     expect open_job(ann).id == id
+  })
+}
+
+// ## Through the page
+
+test "a new customer asks for a repair, changes it and cancels it" with scenarios, test_tabs {
+  play(() => {
+    tab = open_tab("/")
+    join_by_form(tab, "ann")
+    tab.type("Bike", "Nihola")
+    tab.type("What's wrong?", "The chain skips.")
+    tab.type("Child seats", "20")
+    tab.click("Ask for a repair")
+    expect tab.is_visible("Enter from 0 to 8 seats.")
+    tab.type("Child seats", "2")
+    tab.click("Ask for a repair")
+    expect tab.is_visible("We've got your request") and tab.is_visible("2 child seats")
+
+    tab.click("Change")
+    tab.type("Freight in kg", "15")
+    tab.click("Save")
+    expect tab.is_visible("2 child seats and 15 kg")
+
+    tab.click("Cancel the repair")
+    tab.click("Keep it")
+    expect tab.is_visible("The chain skips.")
+    tab.click("Cancel the repair")
+    tab.click("Cancel it")
+    expect tab.texts(css(".earlier .badge")) == ["Canceled"] and tab.value("Bike") == ""
+  })
+}
+
+test "a repair is asked for once, whatever the network does" with scenarios, test_tabs {
+  play(() => {
+    tab = joined("ann").open_tab("/")
+    tab.type("Bike", "Nihola")
+    tab.type("What's wrong?", "The chain skips.")
+    tab.click("A loaner is needed until it's fixed")
+    tab.set_network(each(:lost_request(1), :lost_reply(1), :repeat(5s)))
+    tab.click("Ask for a repair")
+    wait(45s)
+    expect tab.is_visible("We've got your request")
+    expect not tab.has_text(css("body"), "You already have a repair")
+  })
+}
+
+test "a sign-out clears the repair from every tab" with scenarios, test_tabs {
+  play(() => {
+    (ann, _) = customer("ann", carrying(seats: 2))
+    tab = ann.open_tab("/")
+    expect tab.is_visible("Bullitt")
+    ann.open_tab("/").click("Sign out")
+    expect tab.is_visible("Sign in") and not tab.is_visible("Bullitt")
   })
 }

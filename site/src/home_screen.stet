@@ -1,9 +1,10 @@
 // The first screen.
-import ../../src/account
+import ../../src/requests
 import ./layout { Shell }
+import ./my_repair { MyRepair }
 
 view Home() at "/" in Shell {
-  live me = await Server.account.me()
+  live own = await Server.requests.mine()
 
-  <h1>"Hello, {@me.name}"</h1>
+  <MyRepair own={@own}/>
 }
