@@ -34,7 +34,7 @@
 
 - Repairs are ranked by people put back on the road per hour of work: the owner, and whoever could use the loaner they'd return.
 - A waiting customer is counted against only one returning loaner, and only one that can carry their load.
-- A customer has only one open repair, so nobody is in line twice.
+- An account has only one open repair, so nobody can put themselves in line twice.
 
 ## Other rules that a user would notice
 
@@ -45,3 +45,4 @@
 - Of two repairs with the same score, the one that was asked for first is ranked higher.
 - A repair isn't ranked until it has an estimate, or while it's waiting for parts.
 - Handing a bike back takes back its owner's loaner too. That can't be undone, and nor can canceling. Finishing can.
+- A repair that's booked at the desk belongs to no account, and each one counts as a person. Only mechanics see it.

@@ -26,3 +26,5 @@ pub fn job(db: State, user: User, id: Str) -> Job {
 pub fn own_jobs(db: State, user: User) -> List<(Text, Job)> {
   db.jobs.all_with_key(it => it.customer, user.id).keys().map(id => (copy id, job(db, user, id)))
 }
+
+pub fn may_cancel(user: User, saved: Job) -> Bool { is_mechanic(user) or saved.estimate is none }

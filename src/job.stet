@@ -19,6 +19,13 @@ pub data Request {
   phone: Phone = "",
 }
 
+// The lower limit catches someone who types hours.
+pub type Minutes = Int where 5 <= it <= 6_000, "Enter from 5 to 6,000 minutes."
+pub type Note = Text where it.char_count() <= 500, "Keep the note to 500 characters."
+
+// What a mechanic makes of a request. The customer sees all of it.
+pub data Estimate { minutes: Minutes, note: Note = "", awaits_parts: Bool = false }
+
 // A bike that's finished is still at the workshop, until its owner collects it.
 pub type Stage = unfinished | finished | collected | canceled
 
@@ -27,6 +34,21 @@ pub data Job {
   request: Request,
   requested_at: Moment,
   stage: Stage = :unfinished,
+  estimate: Estimate? = none,
 }
 
 pub fn Job.is_open(self) -> Bool { @stage is :unfinished | :finished }
+
+// The stage and the estimate together, as the screens show them.
+pub type Status = requested | queued | awaiting_parts | finished | collected | canceled
+
+pub fn Job.status(self) -> Status {
+  match (@stage, @estimate?.awaits_parts) {
+    (:unfinished, none) => :requested
+    (:unfinished, some(false)) => :queued
+    (:unfinished, some(true)) => :awaiting_parts
+    (:finished, _) => :finished
+    (:collected, _) => :collected
+    (:canceled, _) => :canceled
+  }
+}

@@ -3,18 +3,36 @@ import calls { Edit }
 import server/backend { Tx, User }
 import ./access
 import ./account
-import ./job { Job, Request, Stage }
+import ./job { Estimate, Job, Request, Status }
 import ./state { State }
 
-pub data OwnJob { key id: Text, request: Request, requested_at: Moment, stage: Stage }
+pub data OwnJob {
+  key id: Text,
+  request: Request,
+  requested_at: Moment,
+  status: Status,
+  estimate: Estimate?,
+  may_cancel: Bool,
+}
 
 // `earlier` has the newest first.
 pub data OwnJobs { open: OwnJob? = none, earlier: List<OwnJob> = [] }
 
+fn describe(user: User, id: Str, job: Job) -> OwnJob {
+  OwnJob {
+    id,
+    request: job.request,
+    requested_at: job.requested_at,
+    status: job.status(),
+    estimate: job.estimate,
+    may_cancel: job.stage is :unfinished and access.may_cancel(user, job),
+  }
+}
+
 export query mine(user: User, db: State) -> OwnJobs {
   var own = OwnJobs {}
   for (id, job) in reverse access.own_jobs(db, user) {
-    shown = OwnJob { id, request: job.request, requested_at: job.requested_at, stage: job.stage }
+    shown = describe(user, id, job)
     if job.is_open() { own.open = shown } else { own.earlier.push(shown) }
   }
 
@@ -45,6 +63,10 @@ export mutation change(user: User, edit db: State, id: Text, request: Edit<Reque
 export mutation cancel(user: User, edit db: State, id: Text) {
   job = access.job(db, user, id)
   check_unfinished(job)
+  if not access.may_cancel(user, job) {
+    fail calls.forbidden("We may have started on your bike. To cancel, ask at the desk.")
+  }
+
   db.put_job(id, Job { ..job, stage: :canceled })
 }
 
@@ -56,11 +78,12 @@ pub fn check_need(request: Request) {
   }
 }
 
+pub fn check_open(job: Job) {
+  if job.stage is :collected { fail calls.invalid("That bike has already been collected.") }
+  if job.stage is :canceled { fail calls.invalid("That repair has been canceled.") }
+}
+
 pub fn check_unfinished(job: Job) {
-  match job.stage {
-    :unfinished => {}
-    :finished => fail calls.invalid("That repair has already been finished.")
-    :collected => fail calls.invalid("That bike has already been collected.")
-    :canceled => fail calls.invalid("That repair has been canceled.")
-  }
+  check_open(job)
+  if job.stage is :finished { fail calls.invalid("That repair has already been finished.") }
 }

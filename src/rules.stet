@@ -8,12 +8,20 @@ fn opened(stored: Private<Job>) -> Job {
   stored.read(private_rows.read_as(stored.owner)) else panic("a row's owner can read it")
 }
 
-// A customer may add a job of their own, and change or cancel it while it's unfinished.
+// A customer may add a job of their own, change its request while it's unfinished, and cancel it
+// until it has an estimate.
 pub fn is_customers_change(before: State, after: State, user_id: Str) -> Bool {
   after.jobs.all_changes(before.jobs, (_, old_row, new_row) => {
     stored = new_row else return false
-    if stored.owner != user_id or opened(stored).stage is :finished | :collected { return false }
-    previous = old_row else return true
-    previous.owner == user_id and opened(previous).stage is :unfinished
+    job = opened(stored)
+    may_have_stage = job.stage is :unfinished or (job.stage is :canceled and job.estimate is none)
+    if stored.owner != user_id or not may_have_stage { return false }
+
+    previous = old_row else return job.estimate is none
+    was = opened(previous)
+    previous.owner == user_id
+      and was.stage is :unfinished
+      and was.estimate == job.estimate
+      and was.requested_at == job.requested_at
   })
 }

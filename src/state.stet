@@ -13,6 +13,9 @@ import ./rules
 pub type UserName = Text
   where not it.is_blank() and it.char_count() <= 100, "Enter a name of up to 100 characters."
 
+// The owner of a job that was booked at the desk. No account has this id.
+pub const walk_in = "walk-in"
+
 // `line` has the open jobs, in the order that they were asked for.
 pub data JobIndexes {
   customer: store.Index<Text>,
@@ -28,7 +31,7 @@ pub JobIndexes is store.Indexes<Text, Private<Job>> {
     @line.add(job.requested_at)
 
     // A customer has only one open repair.
-    @open_for.add_unique(stored.owner)
+    if stored.owner != walk_in { @open_for.add_unique(stored.owner) }
   }
 }
 

@@ -1,7 +1,7 @@
 // These tests break each rule on purpose. The mutations never do, so nothing else would notice if a
 // rule were weakened or removed.
 import ../share/load { Load }
-import ./job { Stage }
+import ./job { Estimate, Stage }
 import ./loaner { Bike }
 import ./requests { carrying }
 
@@ -55,4 +55,10 @@ test "a customer can only ask for, change or cancel their own repair" {
   expect broken_rule("ann", db => db.put_job("ann", at_stage(:finished))) == rule
   expect broken_rule("ann", db => db.jobs.remove("ann")) == rule
   expect broken_rule("bo", db => db.put_job("bo", school_run)) == rule
+
+  quick = Job { ..school_run, estimate: Estimate { minutes: 5 } }
+  expect broken_rule("ann", db => db.put_job("ann", quick)) == rule
+  expect broken_rule("eva", db => db.add_job("new", "eva", quick)) == rule
+  backdated = Job { ..school_run, requested_at: Moment.epoch() - 1h }
+  expect broken_rule("ann", db => db.put_job("ann", backdated)) == rule
 }

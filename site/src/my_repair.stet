@@ -51,10 +51,12 @@ view RequestCard(job: OwnJob) {
       <div><dt>"Carries each day"</dt><dd>{job.request.need.in_words()}</dd></div>
       <div><dt>"Asked for"</dt><dd>{locale.date_time(job.requested_at)}</dd></div>
     </dl>
-    if job.stage is :unfinished {
+    if job.status is not :finished {
       <div class="row">
         <button on.click={@is_editing = true}><Icon name={icons.pencil}/>"Change"</button>
-        <button class="ghost" on.click={await cancel()}>"Cancel the repair"</button>
+        if job.may_cancel {
+          <button class="ghost" on.click={await cancel()}>"Cancel the repair"</button>
+        }
       </div>
     }
   </div>
@@ -71,7 +73,7 @@ view EarlierRepairs(jobs: List<OwnJob>) {
         <li>
           <div>{job.request.bike} <small>{locale.date_time(job.requested_at)}</small></div>
           <span class="badge">
-            if job.stage is :canceled { "Canceled" } else { "Collected" }
+            if job.status is :canceled { "Canceled" } else { "Collected" }
           </span>
         </li>
       }

@@ -1,0 +1,91 @@
+// What mechanics do with a repair, from booking it to handing the bike back.
+import calls { Edit, Seen }
+import server/backend { Staff, Tx, User }
+import ./access
+import ./job { Estimate, Job, Request, Status }
+import ./requests { check_need, check_unfinished }
+import ./state { State, UserName, walk_in }
+
+// What a mechanic goes by when they finish a repair or hand it back. Their screen may be out of
+// date, so the page sends this in place of an id, and is refused if any of it has changed.
+pub data Ticket { id: Text, problem: Text }
+
+pub data Repair {
+  key id: Text,
+  customer_name: Text,
+  request: Request,
+  requested_at: Moment,
+  status: Status,
+  estimate: Estimate?,
+  ticket: Ticket,
+}
+
+pub fn describe(id: Str, job: Job) -> Repair {
+  Repair {
+    id,
+    customer_name: job.customer_name,
+    request: job.request,
+    requested_at: job.requested_at,
+    status: job.status(),
+    estimate: job.estimate,
+    ticket: Ticket { id, problem: job.request.problem },
+  }
+}
+
+export query one(staff: Staff, db: State, id: Text) -> Repair {
+  describe(id, access.job(db, User.of_staff(staff), id))
+}
+
+// This is for someone at the desk, who needs no account.
+export mutation book(
+  _: Staff,
+  edit db: State,
+  edit tx: Tx,
+  customer_name: UserName,
+  request: Request,
+) -> Text {
+  check_need(request)
+  id = tx.new_id()
+  db.add_job(id, walk_in, Job { customer_name, request, requested_at: tx.now })
+  id
+}
+
+export mutation estimate(
+  staff: Staff,
+  edit db: State,
+  id: Text,
+  change: Edit<Estimate?>,
+) -> Estimate? {
+  var job = access.job(db, User.of_staff(staff), id)
+  check_unfinished(job)
+  job.estimate = change.over(job.estimate) else fail calls.invalid("Say how long it will take.")
+  db.put_job(id, job)
+  job.estimate
+}
+
+export mutation finish(staff: Staff, edit db: State, seen: Seen<Ticket>) {
+  id = seen.value.id
+  job = access.job(db, User.of_staff(staff), id)
+  check_unfinished(job)
+  seen.check_unchanged(describe(id, job).ticket)
+  db.put_job(id, Job { ..job, stage: :finished })
+}
+
+export mutation reopen(staff: Staff, edit db: State, id: Text) {
+  job = access.job(db, User.of_staff(staff), id)
+  check_finished(job)
+  db.put_job(id, Job { ..job, stage: :unfinished })
+}
+
+export mutation hand_back(staff: Staff, edit db: State, seen: Seen<Ticket>) {
+  id = seen.value.id
+  job = access.job(db, User.of_staff(staff), id)
+  check_finished(job)
+  seen.check_unchanged(describe(id, job).ticket)
+  db.put_job(id, Job { ..job, stage: :collected })
+}
+
+fn check_finished(job: Job) {
+  requests.check_open(job)
+  if job.stage is :unfinished { fail calls.invalid("That repair isn't finished.") }
+}

@@ -1,0 +1,99 @@
+import server/scenarios { TestClient }
+import ./account { signed_in }
+import ./job { Minutes }
+import ./main { play }
+import ./requests { carrying, change_request, customer, open_job }
+
+// Books a repair for someone who has walked in, and returns its id.
+pub fn book_in(
+  mechanic: TestClient,
+  name: Str,
+  request: Request,
+  minutes: Minutes? = none,
+) -> Text {
+  id = mechanic.send(Server.repairs.book(name, request))
+  if minutes is some(length) { set_estimate(mechanic, id, Estimate { minutes: length }) }
+  id
+}
+
+pub fn repair(mechanic: TestClient, id: Str) -> Repair { mechanic.send(Server.repairs.one(id)) }
+
+pub fn ticket(mechanic: TestClient, id: Str) -> Seen<Ticket> {
+  Seen.of(repair(mechanic, id).ticket)
+}
+
+pub fn set_estimate(mechanic: TestClient, id: Str, new: Estimate) {
+  _ = mechanic.send(Server.repairs.estimate(id, Edit.of(repair(mechanic, id).estimate, some(new))))
+}
+
+pub fn mark_finished(mechanic: TestClient, id: Str) {
+  mechanic.send(Server.repairs.finish(ticket(mechanic, id)))
+}
+
+pub fn mark_collected(mechanic: TestClient, id: Str) {
+  mechanic.send(Server.repairs.hand_back(ticket(mechanic, id)))
+}
+
+test "a repair is estimated, finished and handed back, and then it's closed" with scenarios {
+  play(() => {
+    (mads, (ann, id)) = (signed_in("admin"), customer("ann", carrying(seats: 2)))
+    expect open_job(ann).status is :requested
+    set_estimate(mads, id, Estimate { minutes: 90, awaits_parts: true })
+    expect open_job(ann).status is :awaiting_parts
+    set_estimate(mads, id, Estimate { minutes: 90 })
+    expect open_job(ann).status is :queued
+    expect mark_collected(mads, id) fails e and e.message == "That repair isn't finished."
+
+    mark_finished(mads, id)
+    expect mark_finished(mads, id) fails e and e.message == "That repair has already been finished."
+    expect change_request(ann, carrying(seats: 1)) fails e and e.message.contains("finished")
+    mads.send(Server.repairs.reopen(id))
+    expect open_job(ann).status is :queued
+
+    mark_finished(mads, id)
+    mark_collected(mads, id)
+    expect ann.send(Server.requests.mine()).open is none
+    expect mads.send(Server.repairs.reopen(id)) fails e
+      and e.message == "That bike has already been collected."
+  })
+}
+
+test "once there's an estimate, only a mechanic can cancel" with scenarios {
+  play(() => {
+    (mads, (ann, id)) = (signed_in("admin"), customer("ann", carrying(seats: 2)))
+    expect open_job(ann).may_cancel
+    set_estimate(mads, id, Estimate { minutes: 30 })
+    expect not open_job(ann).may_cancel
+    expect ann.send(Server.requests.cancel(id)) fails e and e.kind is :forbidden
+    mads.send(Server.requests.cancel(id))
+    expect repair(mads, id).status is :canceled
+  })
+}
+
+test "a repair isn't finished from a screen that doesn't show all that's wrong" with scenarios {
+  play(() => {
+    (mads, (ann, id)) = (signed_in("admin"), customer("ann", carrying(seats: 2)))
+    seen = ticket(mads, id)
+    change_request(ann, Request { ..carrying(seats: 2), problem: "The frame is cracked too." })
+    expect mads.send(Server.repairs.finish(seen)) fails e and e.code == "changed_elsewhere"
+  })
+}
+
+test "an estimate doesn't overwrite one that its mechanic hasn't seen" with scenarios {
+  play(() => {
+    mads = signed_in("admin")
+    id = book_in(mads, "Ann", carrying(seats: 2), minutes: 30)
+    late = Server.repairs.estimate(id, Edit.of(none, some(Estimate { minutes: 60 })))
+    expect mads.send(late) fails e and e.code == "changed_elsewhere"
+  })
+}
+
+test "a customer can't do a mechanic's part, even on their own repair" with scenarios {
+  play(() => {
+    (mads, (ann, id)) = (signed_in("admin"), customer("ann", carrying(seats: 2)))
+    quick = Server.repairs.estimate(id, Edit.of(none, some(Estimate { minutes: 5 })))
+    expect ann.send(quick) fails e and e.kind is :forbidden
+    expect ann.send(Server.repairs.finish(ticket(mads, id))) fails e and e.kind is :forbidden
+    expect book_in(ann, "Bo", carrying(seats: 1)) fails e and e.kind is :forbidden
+  })
+}
