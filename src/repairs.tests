@@ -1,4 +1,5 @@
-import server/scenarios { TestClient }
+import test_tabs { css }
+import server/scenarios { TestClient, becomes_true }
 import ./account { signed_in }
 import ./job { Minutes }
 import ./main { play }
@@ -95,5 +96,53 @@ test "a customer can't do a mechanic's part, even on their own repair" with scen
     expect ann.send(quick) fails e and e.kind is :forbidden
     expect ann.send(Server.repairs.finish(ticket(mads, id))) fails e and e.kind is :forbidden
     expect book_in(ann, "Bo", carrying(seats: 1)) fails e and e.kind is :forbidden
+  })
+}
+
+// ## Through the page
+
+test "a customer's page follows what the mechanic does" with scenarios, test_tabs {
+  play(() => {
+    (ann, id) = customer("ann", carrying(seats: 2))
+    (phone, desk) = (ann.open_tab("/"), signed_in("admin").open_tab("/repairs/{id}"))
+    expect phone.texts(css(".reached")) == ["Asked for"]
+
+    desk.click("Estimate: ann")
+    desk.click("1 h 30 min")
+    desk.type("Note to the customer", "It needs new pads.")
+    desk.click("Save")
+    expect desk.is_visible("1 h 30 min of work") and desk.is_visible("In the queue")
+    expect becomes_true(15s, () => phone.is_visible("It needs about 1 h 30 min of work."))
+    expect phone.is_visible("It needs new pads.") and not phone.is_visible("Cancel the repair")
+    expect phone.texts(css(".reached")) == ["Asked for", "Estimated"]
+
+    desk.click("Change estimate: ann")
+    desk.click("It can't be finished until parts arrive")
+    desk.click("Save")
+    expect becomes_true(15s, () => phone.is_visible("We're waiting for parts"))
+
+    desk.click("Mark finished: ann")
+    desk.click("It isn't finished")
+    desk.click("Mark finished: ann")
+    expect becomes_true(15s, () => phone.is_visible("Your bike is ready"))
+    expect phone.count(css(".reached")) == 3 and not phone.is_visible("Change")
+
+    desk.click("Hand back: ann")
+    desk.click("Hand it back")
+    expect becomes_true(15s, () => phone.texts(css(".earlier .badge")) == ["Collected"])
+  })
+}
+
+test "a mechanic books a repair for someone who walks in" with scenarios, test_tabs {
+  play(() => {
+    tab = signed_in("admin").open_tab("/book")
+    tab.type("Customer's name", "Oskar")
+    tab.type("Bike", "Omnium")
+    tab.type("Phone (optional)", "20 12 34 56")
+    tab.type("What's wrong?", "A spoke has snapped.")
+    tab.type("Freight in kg", "60")
+    tab.click("Book it")
+    expect tab.texts(css("h1")) == ["Oskar"] and tab.is_visible("60 kg")
+    expect tab.attribute("20 12 34 56", "href") == "tel:20123456"
   })
 }

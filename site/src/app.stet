@@ -7,6 +7,7 @@ import ./account_screen
 import ./home_screen
 import ./loaners_screen
 import ./people_screen
+import ./repair_screen
 import ./reset_screens
 import ./sign_in { SignInForm }
 

@@ -1,9 +1,9 @@
 // What a customer sees: their own repair, or the form that asks for one.
-import icons { Icon }
 import locale
-import widgets/dialog
 import ../../src/requests { OwnJob, OwnJobs }
-import ./request_forms { NewRequestForm, RequestDialog }
+import ./request_card { RequestCard }
+import ./request_forms { NewRequestForm }
+import ./wording { StatusBadge, work_time }
 
 pub view MyRepair(own: OwnJobs) {
   <title>"Your repair"</title>
@@ -22,47 +22,39 @@ pub view MyRepair(own: OwnJobs) {
 }
 
 view OpenRepair(job: OwnJob) {
-  <hgroup>
-    <h1>"We've got your request"</h1>
-    <p>"Bring the bike in, and a mechanic will estimate the work."</p>
-  </hgroup>
-  <RequestCard job={job}/>
+  <Headline job={job}/>
+  <ol class="steps" aria-label="Progress">
+    <li class="reached">"Asked for"</li>
+    <li class.reached={job.status is not :requested}>"Estimated"</li>
+    <li class.reached={job.status is :finished}>"Ready"</li>
+  </ol>
+  if job.estimate is some(estimate) and not estimate.note.is_blank() {
+    <div class="card stack"><h2>"From the mechanic"</h2><p class="written">{estimate.note}</p></div>
+  }
+  <RequestCard
+    id={job.id}
+    request={job.request}
+    requested_at={job.requested_at}
+    may_change={job.status is not :finished}
+    may_cancel={job.may_cancel}
+  />
 }
 
-view RequestCard(job: OwnJob) {
-  var is_editing = false
-
-  fn cancel() {
-    question = "Cancel this repair?"
-    if await dialog.confirm(
-      question,
-      accept: "Cancel it",
-      decline: "Keep it",
-      is_destructive: true,
-    ) {
-      await Server.requests.cancel(job.id)
+view Headline(job: OwnJob) {
+  <hgroup>
+    if job.status is :finished {
+      <h1>"Your bike is ready"</h1>
+      <p>"Come and collect it."</p>
+    } else if job.estimate is some(estimate) {
+      <h1>
+        if estimate.awaits_parts { "We're waiting for parts" } else { "Your bike is in the queue" }
+      </h1>
+      <p>"It needs about {work_time(estimate.minutes)} of work."</p>
+    } else {
+      <h1>"We've got your request"</h1>
+      <p>"Bring the bike in, and a mechanic will estimate the work."</p>
     }
-  }
-
-  <div class="card stack">
-    <h2>{job.request.bike}</h2>
-    <p class="written">{job.request.problem}</p>
-    <dl class="facts">
-      <div><dt>"Carries each day"</dt><dd>{job.request.need.in_words()}</dd></div>
-      <div><dt>"Asked for"</dt><dd>{locale.date_time(job.requested_at)}</dd></div>
-    </dl>
-    if job.status is not :finished {
-      <div class="row">
-        <button on.click={@is_editing = true}><Icon name={icons.pencil}/>"Change"</button>
-        if job.may_cancel {
-          <button class="ghost" on.click={await cancel()}>"Cancel the repair"</button>
-        }
-      </div>
-    }
-  </div>
-  if @is_editing {
-    <RequestDialog id={job.id} request={job.request} on.close={@is_editing = false}/>
-  }
+  </hgroup>
 }
 
 view EarlierRepairs(jobs: List<OwnJob>) {
@@ -72,9 +64,7 @@ view EarlierRepairs(jobs: List<OwnJob>) {
       for job in jobs {
         <li>
           <div>{job.request.bike} <small>{locale.date_time(job.requested_at)}</small></div>
-          <span class="badge">
-            if job.status is :canceled { "Canceled" } else { "Collected" }
-          </span>
+          <StatusBadge status={job.status}/>
         </li>
       }
     </ul>

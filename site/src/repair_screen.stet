@@ -1,0 +1,80 @@
+// One repair, as a mechanic sees it, and the form that books one at the desk.
+import editing { Draft }
+import router
+import ../../src/job { Request }
+import ../../src/repairs { Repair }
+import ./layout { Field, Shell }
+import ./repair_buttons { EstimateButton, FinishButton, HandBackButton }
+import ./request_card { RequestCard }
+import ./request_forms { RequestFields }
+import ./wording { StatusBadge, work_time }
+
+view RepairScreen(id: Text) at "/repairs/{id}" in Shell {
+  live repair = await Server.repairs.one(id)
+  live is_unfinished = @repair.status is :requested | :queued | :awaiting_parts
+
+  <title>"{@repair.customer_name}'s repair"</title>
+  <div class="row"><h1>{@repair.customer_name}</h1><StatusBadge status={@repair.status}/></div>
+  <div class="columns">
+    <div class="stack wide">
+      <RequestCard
+        id={id}
+        request={@repair.request}
+        requested_at={@repair.requested_at}
+        may_change={@is_unfinished}
+        may_cancel={@is_unfinished}
+      />
+      <WorkCard repair={@repair}/>
+    </div>
+  </div>
+}
+
+view WorkCard(repair: Repair) {
+  <div class="card stack">
+    if repair.estimate is some(estimate) {
+      <h2>"{work_time(estimate.minutes)} of work"</h2>
+      if not estimate.note.is_blank() { <p class="written">{estimate.note}</p> }
+    } else {
+      <h2>"No estimate"</h2>
+    }
+    match repair.status {
+      :requested => <div class="row">
+        <EstimateButton repair={repair} class="primary"/>
+        <FinishButton repair={repair}/>
+      </div>
+      :queued | :awaiting_parts => <div class="row">
+        <FinishButton repair={repair} class="primary"/>
+        <EstimateButton repair={repair}/>
+      </div>
+      :finished => <div class="row">
+        <HandBackButton repair={repair} class="primary"/>
+        <button on.click={await Server.repairs.reopen(repair.id)}>"It isn't finished"</button>
+      </div>
+      :collected | :canceled => <p class="muted">"This repair is closed."</p>
+    }
+  </div>
+}
+
+view BookingScreen() at "/book" in Shell {
+  var draft = Draft<Request>.blank()
+
+  <title>"Book a repair"</title>
+  <hgroup>
+    <h1>"Book a repair"</h1>
+    <p>"This is for someone at the desk. They get a place in line, but can't follow it online."</p>
+  </hgroup>
+  <form
+    class="card short-form"
+    edits={edit @draft}
+    key={1}
+    on.submit={
+      id = await Server.repairs.book(form)
+      form.reset()
+      router.push("/repairs/{id}")
+    }
+  >
+    <Field label="Customer's name" name="customer_name" required autocomplete="off" autofocus/>
+    <RequestFields request={edit @draft}/>
+    <footer><button class="primary">"Book it"</button></footer>
+  </form>
+}
