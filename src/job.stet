@@ -39,6 +39,8 @@ pub data Job {
 
 pub fn Job.is_open(self) -> Bool { @stage is :unfinished | :finished }
 
+pub fn Job.needs_loaner(self) -> Bool { @stage is :unfinished and @request.wants_loaner }
+
 // The stage and the estimate together, as the screens show them.
 pub type Status = requested | queued | awaiting_parts | finished | collected | canceled
 

@@ -9,4 +9,18 @@ pub type Model = Text where it.char_count() <= 60, "Keep the model to 60 charact
 // What a mechanic types in about a loaner.
 pub data Bike { name: LoanerName, model: Model, capacity: Load }
 
-pub data Loaner { bike: Bike }
+// A loaner has room for only one job's id, so it can't be with two customers.
+pub type Whereabouts = free | offered(job_id: Text) | lent(job_id: Text) | out_of_service
+
+pub data Loaner { bike: Bike, whereabouts: Whereabouts = :free }
+
+// The job that it's held for or lent to.
+pub fn Loaner.job_id(self) -> Text? {
+  match @whereabouts {
+    :offered(id) | :lent(id) => id
+    :free | :out_of_service => none
+  }
+}
+
+// Whether it's at the workshop and fit to ride.
+pub fn Loaner.is_available(self) -> Bool { @whereabouts is :free | :offered(_) }

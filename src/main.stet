@@ -17,8 +17,13 @@ import ./people
 import ./routes
 import ./state { database }
 
-// Only these can look inside a saved job.
-claim never uses private_rows.read_as except [access.read_job, state.State.rules]
+// An export can only look inside a saved job through access.read_job. The rest send no replies.
+claim never uses private_rows.read_as except [
+  access.read_job,
+  state.State.add_to_change,
+  state.State.invariants,
+  state.State.rules,
+]
 
 fn main() {
   system.private_file_modes()  // so that this machine's other users can't read what it saves

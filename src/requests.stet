@@ -4,6 +4,7 @@ import server/backend { Tx, User }
 import ./access
 import ./account
 import ./job { Estimate, Job, Request, Status }
+import ./loans { Loan, loan_of }
 import ./state { State }
 
 pub data OwnJob {
@@ -12,19 +13,21 @@ pub data OwnJob {
   requested_at: Moment,
   status: Status,
   estimate: Estimate?,
+  loan: Loan,
   may_cancel: Bool,
 }
 
 // `earlier` has the newest first.
 pub data OwnJobs { open: OwnJob? = none, earlier: List<OwnJob> = [] }
 
-fn describe(user: User, id: Str, job: Job) -> OwnJob {
+fn describe(db: State, user: User, id: Str, job: Job) -> OwnJob {
   OwnJob {
     id,
     request: job.request,
     requested_at: job.requested_at,
     status: job.status(),
     estimate: job.estimate,
+    loan: loan_of(db, id, job),
     may_cancel: job.stage is :unfinished and access.may_cancel(user, job),
   }
 }
@@ -32,7 +35,7 @@ fn describe(user: User, id: Str, job: Job) -> OwnJob {
 export query mine(user: User, db: State) -> OwnJobs {
   var own = OwnJobs {}
   for (id, job) in reverse access.own_jobs(db, user) {
-    shown = describe(user, id, job)
+    shown = describe(db, user, id, job)
     if job.is_open() { own.open = shown } else { own.earlier.push(shown) }
   }
 
@@ -58,6 +61,15 @@ export mutation change(user: User, edit db: State, id: Text, request: Edit<Reque
   check_need(job.request)
   db.put_job(id, job)
   job.request
+}
+
+// This turns an offer down, or joins the line again.
+export mutation set_wants_loaner(user: User, edit db: State, id: Text, wants_loaner: Bool) {
+  var job = access.job(db, user, id)
+  check_unfinished(job)
+  job.request.wants_loaner = wants_loaner
+  check_need(job.request)
+  db.put_job(id, job)
 }
 
 export mutation cancel(user: User, edit db: State, id: Text) {

@@ -1,11 +1,23 @@
-// The tests behind the rules that state.stet names. Each looks at the rows that a change touched.
-import server/private_rows { Private }
-import ./job { Job }
-import ./state { State }
+// The tests behind the rules that state.stet names.
+import ./loaner { Loaner }
+import ./state { State, opened }
 
-// The rules hold for every customer, so they read everyone's jobs.
-fn opened(stored: Private<Job>) -> Job {
-  stored.read(private_rows.read_as(stored.owner)) else panic("a row's owner can read it")
+// The fleet is small, so this looks at all of it. That way it also notices a change to a job.
+pub fn every_loaner_fits(db: State) -> Bool { db.loaners.all().values().all(it => fits(db, it)) }
+
+fn fits(db: State, loaner: Loaner) -> Bool {
+  job_id = loaner.job_id() else return true
+  job = opened(db.jobs.get(job_id) else return false)
+  is_wanted = if loaner.whereabouts is :lent(_) { job.is_open() } else { job.needs_loaner() }
+  is_wanted and loaner.bike.capacity.carries(job.request.need)
+}
+
+// A customer's change may set off new offers, but does nothing else to a loaner.
+pub fn only_offers_changed(before: State, after: State) -> Bool {
+  after.loaners.all_changes(before.loaners, (_, old_row, new_row) => {
+    (some(was), some(loaner)) = (old_row, new_row) else return false
+    was.bike == loaner.bike and was.is_available() and loaner.is_available()
+  })
 }
 
 // A customer may add a job of their own, change its request while it's unfinished, and cancel it

@@ -4,8 +4,10 @@ import server/members
 import server/private_rows { Private }
 import server/saved_state
 import server/store
+import ../share/load { Load }
 import ./job { Job }
 import ./loaner { Loaner }
+import ./offers
 import ./roles { Role }
 import ./rules
 
@@ -35,14 +37,41 @@ pub JobIndexes is store.Indexes<Text, Private<Job>> {
   }
 }
 
+pub data LoanerIndexes { job: store.Index<Text> }
+
+pub LoanerIndexes is store.Indexes<Text, Loaner> {
+  fn add_keys(edit self, _id: Text, loaner: Loaner) {
+    // Nobody has two loaners.
+    if loaner.job_id() is some(id) { @job.add_unique(id) }
+  }
+}
+
 pub type State {
   // By user id. Show these to others, and not email addresses.
   pub names: store.Table<Text, UserName> = store.Table(),
-  pub loaners: store.Table<Text, Loaner> = store.Table(),
+  pub loaners: store.Table<Text, Loaner, store.InMemory, LoanerIndexes> = store.Table(),
   pub jobs: store.Table<Text, Private<Job>, store.InMemory, JobIndexes> = store.Table(),
 }
 
 pub State is store.Tables
+
+// The oldest request comes first.
+pub fn State.open_job_ids(self) -> List<Text> { @jobs.all_by(it => it.line).keys() }
+
+// Gives the loaner that's held for a job or lent to it, and that loaner's id.
+pub fn State.loaner_of(self, job_id: Str) -> (Text, Loaner)? { @loaners.find(it => it.job, job_id) }
+
+// The offers and the rules cover every customer, so they can read any job. main.stet keeps the
+// exports from calling this.
+pub fn opened(stored: Private<Job>) -> Job {
+  stored.read(private_rows.read_as(stored.owner)) else panic("a row's owner can read it")
+}
+
+// What a loaner for this job has to carry, or none if it doesn't need one.
+pub fn State.need_of(self, job_id: Str) -> Load? {
+  job = opened(try @jobs.get(job_id))
+  if job.needs_loaner() { job.request.need } else { none }
+}
 
 pub fn State.add_job(edit self, id: Str, owner: Str, take job: Job) {
   @jobs.insert(id, Private(owner, job))
@@ -71,10 +100,21 @@ pub State is saved_state.Stored {
   keeps_jobs = true
   staff_role = Role.mechanic.rank()  // The lowest rank for an export that takes `Staff`.
 
+  fn add_to_change(before: State, edit after: State, edit _tx: saved_state.Tx) {
+    offers.update(before, edit after)
+  }
+
+  fn invariants(before: State, after: State, edit checks: saved_state.Checks) {
+    checks.guard_rule(
+      "a loaner carries the load of whoever it's for",
+      rules.every_loaner_fits(after),
+    )
+  }
+
   // This runs after every change, whichever mutation, job or sign-up made it. If a rule is broken,
   // nothing is saved.
   fn rules(before: State, after: State, edit tx: saved_state.Tx) {
-    State { names, loaners, jobs: _ } = after
+    State { names, loaners: _, jobs: _ } = after
     is_mechanic = tx.role >= Role.mechanic.rank()
 
     only_own_name = names.all_changes(before.names, (member_id, _, _) => member_id == tx.user_id)
@@ -86,7 +126,9 @@ pub State is saved_state.Stored {
     )
     proved require kept_jobs
 
-    same_loaners = loaners.all_changes(before.loaners, (_, _, _) => false)
-    tx.guard_rule("only a mechanic can change a loaner", is_mechanic or same_loaners)
+    tx.guard_rule(
+      "only a mechanic can change a loaner",
+      is_mechanic or rules.only_offers_changed(before, after),
+    )
   }
 }

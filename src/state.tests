@@ -1,8 +1,7 @@
 // These tests break each rule on purpose. The mutations never do, so nothing else would notice if a
 // rule were weakened or removed.
-import ../share/load { Load }
 import ./job { Estimate, Stage }
-import ./loaner { Bike }
+import ./loaner { Bike, Whereabouts }
 import ./requests { carrying }
 
 const trike = Bike { name: "Trike", model: "", capacity: Load { seats: 2, kilos: 40 } }
@@ -13,13 +12,19 @@ const school_run = Job {
   requested_at: Moment.epoch(),
 }
 
-// Each job has its customer's id. Bo's repair is finished.
+// Each job has its customer's id. Ann is offered a trike, and Cy has too many children for one.
+// Bo's repair is finished, and he's riding a second trike.
 fn sample_state() -> State {
   var db = State {}
   db.add_job("ann", "ann", school_run)
   db.add_job("bo", "bo", at_stage(:finished))
+  db.add_job("cy", "cy", Job { ..school_run, request: carrying(seats: 3) })
+  db.loaners.insert("trike", trike_that_is(:offered("ann")))
+  db.loaners.insert("second", trike_that_is(:lent("bo")))
   db
 }
+
+fn trike_that_is(whereabouts: Whereabouts) -> Loaner { Loaner { bike: trike, whereabouts } }
 
 fn at_stage(stage: Stage) -> Job { Job { ..school_run, stage } }
 
@@ -43,6 +48,8 @@ test "only a mechanic can change a loaner" {
   rule = "only a mechanic can change a loaner"
   expect broken_rule("mads", db => db.loaners.put("new", Loaner { bike: trike })) is none
   expect broken_rule("ann", db => db.loaners.put("new", Loaner { bike: trike })) == rule
+  expect broken_rule("ann", db => db.loaners.put("trike", trike_that_is(:lent("ann")))) == rule
+  expect broken_rule("ann", db => db.loaners.remove("trike")) == rule
 }
 
 test "a customer can only ask for, change or cancel their own repair" {
@@ -61,4 +68,18 @@ test "a customer can only ask for, change or cancel their own repair" {
   expect broken_rule("eva", db => db.add_job("new", "eva", quick)) == rule
   backdated = Job { ..school_run, requested_at: Moment.epoch() - 1h }
   expect broken_rule("ann", db => db.put_job("ann", backdated)) == rule
+}
+
+test "a loaner carries the load of whoever it's for" {
+  rule = "a loaner carries the load of whoever it's for"
+  misplaced = trike_that_is(each(:offered("cy"), :lent("cy"), :offered("nobody")))
+  expect broken_rule("mads", db => db.loaners.put("trike", misplaced)) == rule
+
+  heavier = Job { ..school_run, request: each(carrying(seats: 3), carrying(seats: 2, kilos: 41)) }
+  expect broken_rule("mads", db => db.put_job("bo", heavier)) == rule
+  expect broken_rule("mads", db => db.put_job("bo", at_stage(:collected))) == rule
+
+  var smaller = trike_that_is(:lent("bo"))
+  smaller.bike.capacity.seats = 1
+  expect broken_rule("mads", db => db.loaners.put("second", smaller)) == rule
 }

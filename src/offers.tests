@@ -1,0 +1,75 @@
+import tasks
+import server/scenarios { TestClient, kill, start, wait }
+import ./account { joined, signed_in }
+import ./loaners { add_loaner }
+import ./main { play }
+import ./repairs { mark_finished }
+import ./requests { carrying, change_request, customer, open_job }
+
+pub fn offer_to(client: TestClient) -> Text? {
+  job = try client.send(Server.requests.mine()).open
+  if job.loan is :offered(assigned) { assigned.bike.name } else { none }
+}
+
+test "each customer is offered the smallest free loaner that fits" with scenarios {
+  play(() => {
+    mads = signed_in("admin")
+    _ = add_loaner(mads, "Bus", seats: 4)
+    _ = add_loaner(mads, "Trike", seats: 2)
+    _ = add_loaner(mads, "Mule", kilos: 40)
+    offered = ["ann", "bo", "cy"].map(name => offer_to(customer(name, carrying(seats: 1)).0))
+    expect offered == [some("Trike"), some("Bus"), none]
+  })
+}
+
+test "an offer stands when a smaller bike turns up, and through a restart" with scenarios {
+  play(() => {
+    (mads, (ann, _)) = (signed_in("admin"), customer("ann", carrying(seats: 2)))
+    _ = add_loaner(mads, "Bus", seats: 4)
+    _ = add_loaner(mads, "Trike", seats: 2)
+    kill()
+    wait(48h)
+    start([])
+    expect offer_to(ann) == "Bus"
+  })
+}
+
+test "an offer that's no longer of use goes to the next in line" with scenarios {
+  play(() => {
+    mads = signed_in("admin")
+    _ = add_loaner(mads, "Trike", seats: 2)
+    (ann, id) = customer("ann", carrying(seats: 2))
+    ((bo, _), (cy, _)) = (customer("bo", carrying(seats: 2)), customer("cy", carrying(seats: 1)))
+    match each(0..4) {
+      0 => ann.send(Server.requests.cancel(id))
+      1 => ann.send(Server.requests.set_wants_loaner(id, false))
+      2 => change_request(ann, carrying(seats: 3))
+      else => mark_finished(mads, id)
+    }
+
+    expect [offer_to(ann), offer_to(bo), offer_to(cy)] == [none, some("Trike"), none]
+  })
+}
+
+test "someone who turns out to carry less is offered a smaller bike" with scenarios {
+  play(() => {
+    mads = signed_in("admin")
+    _ = add_loaner(mads, "Bus", seats: 4)
+    _ = add_loaner(mads, "Trike", seats: 2)
+    ((ann, _), (bo, _)) = (customer("ann", carrying(seats: 3)), customer("bo", carrying(seats: 4)))
+    change_request(ann, carrying(seats: 2))
+    expect offer_to(ann) == "Trike" and offer_to(bo) == "Bus"
+  })
+}
+
+test "three customers ask at once, and just one is offered the only loaner" with scenarios {
+  play(() => {
+    _ = add_loaner(signed_in("admin"), "Trike", seats: 2)
+    askers = ["ann", "bo", "cy"].map(name => joined(name))
+    simulate(only: [], () => {
+      _ = tasks.map_index(askers.size, i => askers[i].send(Server.requests.add(carrying(seats: 2))))
+    })
+
+    expect askers.count(asker => offer_to(asker) == "Trike") == 1
+  })
+}
