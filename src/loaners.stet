@@ -20,6 +20,10 @@ export mutation add(_: Staff, edit db: State, edit tx: Tx, bike: Bike) -> Text {
   id
 }
 
+pub fn find_loaner(db: State, id: Str) -> Loaner {
+  db.loaners.get(id) else fail calls.not_found("That loaner has been removed.")
+}
+
 fn check_bike(db: State, id: Str, bike: Bike) {
   if bike.capacity.is_empty() {
     fail calls.invalid("Say how many seats or kilos it carries.")

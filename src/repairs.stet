@@ -3,12 +3,14 @@ import calls { Edit, Seen }
 import server/backend { Staff, Tx, User }
 import ./access
 import ./job { Estimate, Job, Request, Status }
+import ./loaner { Loaner }
+import ./loans { Loan, loan_of }
 import ./requests { check_need, check_unfinished }
 import ./state { State, UserName, walk_in }
 
 // What a mechanic goes by when they finish a repair or hand it back. Their screen may be out of
 // date, so the page sends this in place of an id, and is refused if any of it has changed.
-pub data Ticket { id: Text, problem: Text }
+pub data Ticket { id: Text, problem: Text, loaner_id: Text? }
 
 pub data Repair {
   key id: Text,
@@ -17,10 +19,12 @@ pub data Repair {
   requested_at: Moment,
   status: Status,
   estimate: Estimate?,
+  loan: Loan,
   ticket: Ticket,
 }
 
-pub fn describe(id: Str, job: Job) -> Repair {
+pub fn describe(db: State, id: Str, job: Job) -> Repair {
+  loan = loan_of(db, id, job)
   Repair {
     id,
     customer_name: job.customer_name,
@@ -28,12 +32,13 @@ pub fn describe(id: Str, job: Job) -> Repair {
     requested_at: job.requested_at,
     status: job.status(),
     estimate: job.estimate,
-    ticket: Ticket { id, problem: job.request.problem },
+    loan,
+    ticket: Ticket { id, problem: job.request.problem, loaner_id: loan.on_loan()?.id },
   }
 }
 
 export query one(staff: Staff, db: State, id: Text) -> Repair {
-  describe(id, access.job(db, User.of_staff(staff), id))
+  describe(db, id, access.job(db, User.of_staff(staff), id))
 }
 
 // This is for someone at the desk, who needs no account.
@@ -67,7 +72,7 @@ export mutation finish(staff: Staff, edit db: State, seen: Seen<Ticket>) {
   id = seen.value.id
   job = access.job(db, User.of_staff(staff), id)
   check_unfinished(job)
-  seen.check_unchanged(describe(id, job).ticket)
+  seen.check_unchanged(describe(db, id, job).ticket)
   db.put_job(id, Job { ..job, stage: :finished })
 }
 
@@ -77,12 +82,16 @@ export mutation reopen(staff: Staff, edit db: State, id: Text) {
   db.put_job(id, Job { ..job, stage: :unfinished })
 }
 
+// The customer swaps their loaner, if they have one, for their own bike.
 export mutation hand_back(staff: Staff, edit db: State, seen: Seen<Ticket>) {
   id = seen.value.id
   job = access.job(db, User.of_staff(staff), id)
   check_finished(job)
-  seen.check_unchanged(describe(id, job).ticket)
+  seen.check_unchanged(describe(db, id, job).ticket)
   db.put_job(id, Job { ..job, stage: :collected })
+  if db.loaner_of(id) is some((loaner_id, loaner)) {
+    db.loaners.put(loaner_id, Loaner { ..loaner, whereabouts: :free })
+  }
 }
 
 fn check_finished(job: Job) {

@@ -4,7 +4,7 @@ import server/backend { Tx, User }
 import ./access
 import ./account
 import ./job { Estimate, Job, Request, Status }
-import ./loans { Loan, loan_of }
+import ./loans { Assigned, Loan, loan_of }
 import ./state { State }
 
 pub data OwnJob {
@@ -21,14 +21,15 @@ pub data OwnJob {
 pub data OwnJobs { open: OwnJob? = none, earlier: List<OwnJob> = [] }
 
 fn describe(db: State, user: User, id: Str, job: Job) -> OwnJob {
+  loan = loan_of(db, id, job)
   OwnJob {
     id,
     request: job.request,
     requested_at: job.requested_at,
     status: job.status(),
     estimate: job.estimate,
-    loan: loan_of(db, id, job),
-    may_cancel: job.stage is :unfinished and access.may_cancel(user, job),
+    loan,
+    may_cancel: job.stage is :unfinished and loan is not :lent(_) and access.may_cancel(user, job),
   }
 }
 
@@ -59,6 +60,13 @@ export mutation change(user: User, edit db: State, id: Text, request: Edit<Reque
   check_unfinished(job)
   job.request = request.over(job.request)
   check_need(job.request)
+  if loan_of(db, id, job) is :lent(Assigned { bike, .. })
+      and not bike.capacity.carries(job.request.need) {
+    fail calls.invalid(
+      "{bike.name} only carries {bike.capacity.in_words()}, so it has to come back first."
+    )
+  }
+
   db.put_job(id, job)
   job.request
 }
@@ -77,6 +85,10 @@ export mutation cancel(user: User, edit db: State, id: Text) {
   check_unfinished(job)
   if not access.may_cancel(user, job) {
     fail calls.forbidden("We may have started on your bike. To cancel, ask at the desk.")
+  }
+
+  if loan_of(db, id, job) is :lent(loaner) {
+    fail calls.invalid("{loaner.bike.name} has to come back first.")
   }
 
   db.put_job(id, Job { ..job, stage: :canceled })

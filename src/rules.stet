@@ -12,6 +12,16 @@ fn fits(db: State, loaner: Loaner) -> Bool {
   is_wanted and loaner.bike.capacity.carries(job.request.need)
 }
 
+pub fn loans_end_before_others_begin(before: State, after: State) -> Bool {
+  after.loaners.all_changes(before.loaners, (_, old_row, new_row) => {
+    match (old_row?.whereabouts, new_row?.whereabouts) {
+      (some(:lent(first)), some(:lent(second))) => first == second
+      (some(:lent(_)), none) => false
+      else => true
+    }
+  })
+}
+
 // A customer's change may set off new offers, but does nothing else to a loaner.
 pub fn only_offers_changed(before: State, after: State) -> Bool {
   after.loaners.all_changes(before.loaners, (_, old_row, new_row) => {

@@ -130,5 +130,10 @@ pub State is saved_state.Stored {
       "only a mechanic can change a loaner",
       is_mechanic or rules.only_offers_changed(before, after),
     )
+
+    tx.guard_rule(
+      "a loaner has to come back before it's lent again or removed",
+      rules.loans_end_before_others_begin(before, after),
+    )
   }
 }

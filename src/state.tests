@@ -83,3 +83,20 @@ test "a loaner carries the load of whoever it's for" {
   smaller.bike.capacity.seats = 1
   expect broken_rule("mads", db => db.loaners.put("second", smaller)) == rule
 }
+
+test "a loaner has to come back before it's lent again or removed" {
+  rule = "a loaner has to come back before it's lent again or removed"
+  expect broken_rule("mads", db => db.loaners.put("second", trike_that_is(:free))) is none
+  expect broken_rule("mads", db => db.loaners.remove("second")) == rule
+  expect broken_rule("mads", db => {
+    db.add_job("eva", "eva", school_run)
+    db.loaners.put("second", trike_that_is(:lent("eva")))
+  }) == rule
+}
+
+test "nobody has two loaners, or two open repairs" {
+  db = sample_state()
+  expect db.loaners.has_conflict("third", trike_that_is(each(:lent("ann"), :offered("bo"))))
+  expect db.jobs.has_conflict("new", Private(each("ann", "bo"), school_run))
+  expect not db.jobs.has_conflict("new", Private("ann", at_stage(:canceled)))
+}

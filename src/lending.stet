@@ -1,0 +1,80 @@
+// Mechanics lend the loaners, and take them back.
+import calls
+import server/backend { Staff, User }
+import ./access
+import ./job { Job }
+import ./loaner { Loaner }
+import ./loaners { find_loaner }
+import ./loans { loan_of }
+import ./requests { check_unfinished }
+import ./state { State }
+
+// The loaner needn't be the one that was offered. To lend one that's held for someone else, pass
+// their job as `instead_of`, which shows that the mechanic knew of them.
+export mutation lend(
+  staff: Staff,
+  edit db: State,
+  id: Text,
+  job_id: Text,
+  instead_of: Text? = none,
+) {
+  user = User.of_staff(staff)
+  (loaner, job) = (find_loaner(db, id), access.job(db, user, job_id))
+  if loaner.whereabouts is :out_of_service {
+    fail calls.invalid("{loaner.bike.name} is out of service.")
+  }
+
+  if loaner.job_id() is some(holder) {
+    name = access.job(db, user, holder).customer_name
+    if loaner.whereabouts is :lent(_) {
+      fail calls.invalid("{loaner.bike.name} has already been lent to {name}.")
+    }
+
+    if holder != job_id and holder != instead_of {
+      fail calls.invalid("{loaner.bike.name} is now being held for {name}.")
+    }
+  }
+
+  check_can_borrow(db, job_id, job, loaner)
+  if db.loaner_of(job_id) is some((offered_id, offered)) {
+    db.loaners.put(offered_id, Loaner { ..offered, whereabouts: :free })
+  }
+
+  db.loaners.put(id, Loaner { ..loaner, whereabouts: :lent(job_id) })
+}
+
+fn check_can_borrow(db: State, job_id: Str, job: Job, loaner: Loaner) {
+  check_unfinished(job)
+  if loan_of(db, job_id, job) is :lent(other) {
+    fail calls.invalid("{job.customer_name} already has {other.bike.name}.")
+  }
+
+  if not job.request.wants_loaner {
+    fail calls.invalid("{job.customer_name} doesn't want a loaner.")
+  }
+
+  if not loaner.bike.capacity.carries(job.request.need) {
+    fail calls.invalid("{loaner.bike.name} can't carry {job.request.need.in_words()}.")
+  }
+}
+
+pub type Reason = not_needed | broken
+
+// This is for a loaner that comes back before its rider's own bike is handed over. `job_id` keeps a
+// screen that's out of date from taking it back from its next rider.
+export mutation take_back(staff: Staff, edit db: State, id: Text, job_id: Text, reason: Reason) {
+  loaner = find_loaner(db, id)
+  var job = access.job(db, User.of_staff(staff), job_id)
+  if loaner.whereabouts != :lent(job_id) {
+    fail calls.invalid("{job.customer_name} no longer has {loaner.bike.name}.")
+  }
+
+  match reason {
+    :broken => db.loaners.put(id, Loaner { ..loaner, whereabouts: :out_of_service })
+    :not_needed => {
+      db.loaners.put(id, Loaner { ..loaner, whereabouts: :free })
+      job.request.wants_loaner = false
+      db.put_job(job_id, job)
+    }
+  }
+}

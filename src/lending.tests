@@ -1,0 +1,109 @@
+import tasks
+import server/scenarios { TestClient }
+import ./account { signed_in }
+import ./loaners { add_loaner }
+import ./main { play }
+import ./offers { offer_to }
+import ./people { invited }
+import ./repairs { book_in, mark_collected, mark_finished, repair, ticket }
+import ./requests { carrying, change_request, customer }
+
+fn loaner_with(mechanic: TestClient, job_id: Str) -> Text? {
+  repair(mechanic, job_id).loan.on_loan()?.bike.name
+}
+
+test "two mechanics lend one bike at once, and the second is told who has it" with scenarios {
+  play(() => {
+    mechanics = [signed_in("admin"), invited("sofie", :mechanic).0]
+    trike = add_loaner(mechanics[0], "Trike", seats: 2)
+    jobs = ["Ann", "Bo"].map(name => book_in(mechanics[0], name, carrying(seats: 2)))
+    replies = simulate(only: [], () => tasks.map_index(2, i => {
+      mechanics[i].post_call(Server.lending.lend(trike, jobs[i], instead_of: jobs[0]))
+    }))
+
+    expect replies.count(reply => reply.status() == 200) == 1
+    expect replies.count(reply => reply.contains("Trike has already been lent to")) == 1
+    expect jobs.count(id => loaner_with(mechanics[0], id) == "Trike") == 1
+  })
+}
+
+test "a loan is saved, even if the server crashes or its disk fails" with scenarios {
+  play(() => {
+    mads = signed_in("admin")
+    (trike, id) = (add_loaner(mads, "Trike", seats: 2), book_in(mads, "Ann", carrying(seats: 2)))
+    same_call = mads.with_header("idempotency-key", "k1")
+    _ = simulate(() => same_call.post_call(Server.lending.lend(trike, id)))
+    same_call.send(Server.lending.lend(trike, id))
+    expect loaner_with(mads, id) == "Trike"
+  })
+}
+
+test "a loaner is only lent to someone who wants one, fits it and has no other" with scenarios {
+  play(() => {
+    (mads, (ann, id)) = (signed_in("admin"), customer("ann", carrying(seats: 2)))
+    (trike, bus) = (add_loaner(mads, "Trike", seats: 2), add_loaner(mads, "Bus", seats: 4))
+    expect mads.send(Server.lending.lend(add_loaner(mads, "Mule", kilos: 200), id)) fails e
+      and e.message == "Mule can't carry 2 child seats."
+    expect ann.send(Server.lending.lend(trike, id)) fails e and e.kind is :forbidden
+
+    ann.send(Server.requests.set_wants_loaner(id, false))
+    expect mads.send(Server.lending.lend(trike, id)) fails e
+      and e.message == "ann doesn't want a loaner."
+    ann.send(Server.requests.set_wants_loaner(id, true))
+
+    mads.send(Server.lending.lend(bus, id))
+    expect mads.send(Server.lending.lend(trike, id)) fails e and e.message == "ann already has Bus."
+    expect offer_to(customer("bo", carrying(seats: 1)).0) == "Trike"
+  })
+}
+
+test "a held bike is only lent to someone else knowingly, and its holder stays first in line"
+    with scenarios {
+  play(() => {
+    (mads, (ann, anns_job)) = (signed_in("admin"), customer("ann", carrying(seats: 2)))
+    _ = book_in(mads, "Bo", carrying(seats: 2))
+    (trike, cys_job) =
+      (add_loaner(mads, "Trike", seats: 2), book_in(mads, "Cy", carrying(seats: 1)))
+    expect mads.send(Server.lending.lend(trike, cys_job)) fails e
+      and e.message == "Trike is now being held for ann."
+    mads.send(Server.lending.lend(trike, cys_job, instead_of: anns_job))
+    expect offer_to(ann) is none
+    mads.send(Server.lending.take_back(trike, cys_job, :not_needed))
+    expect offer_to(ann) == "Trike" and repair(mads, cys_job).loan is :not_needed
+
+    mads.send(Server.lending.lend(trike, anns_job))
+    expect mads.send(Server.lending.take_back(trike, cys_job, :not_needed)) fails e
+      and e.message == "Cy no longer has Trike."
+  })
+}
+
+test "someone whose loaner breaks is offered another" with scenarios {
+  play(() => {
+    (mads, (ann, id)) = (signed_in("admin"), customer("ann", carrying(seats: 2)))
+    (trike, _) = (add_loaner(mads, "Trike", seats: 2), add_loaner(mads, "Bus", seats: 4))
+    mads.send(Server.lending.lend(trike, id))
+    mads.send(Server.lending.take_back(trike, id, :broken))
+    expect offer_to(ann) == "Bus"
+    expect mads.send(Server.lending.lend(trike, id)) fails e
+      and e.message == "Trike is out of service."
+  })
+}
+
+test "a loaner that's out can't be overloaded or forgotten" with scenarios {
+  play(() => {
+    (mads, (ann, id)) = (signed_in("admin"), customer("ann", carrying(seats: 2)))
+    ((bo, _), before_the_loan) = (customer("bo", carrying(seats: 1)), ticket(mads, id))
+    mads.send(Server.lending.lend(add_loaner(mads, "Trike", seats: 2), id))
+    expect change_request(ann, carrying(seats: 3)) fails e
+      and e.message.starts_with("Trike only carries 2 child seats")
+    expect ann.send(Server.requests.cancel(id)) fails e
+      and e.message == "Trike has to come back first."
+
+    mark_finished(mads, id)
+    expect offer_to(bo) is none
+    expect mads.send(Server.repairs.hand_back(before_the_loan)) fails e
+      and e.code == "changed_elsewhere"
+    mark_collected(mads, id)
+    expect offer_to(bo) == "Trike"
+  })
+}
