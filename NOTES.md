@@ -48,3 +48,4 @@
 - A repair that's booked at the desk belongs to no account, and each one counts as a person. Only mechanics see it.
 - A loaner that comes back early is either no longer needed, which takes its rider out of the line, or broken, which puts it out of service and its rider back in line.
 - A place in line goes by when the repair was asked for, so someone who turns a loaner down and asks again gets their place back, though not a bike that's now held for someone else.
+- No two loaners have the same name, and one can only be removed while it's out of service.

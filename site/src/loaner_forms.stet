@@ -29,6 +29,28 @@ pub view NewLoanerDialog(on.close) {
   </Dialog>
 }
 
+pub view LoanerDialog(id: Text, bike: Bike, on.close) {
+  var draft = Draft.of(bike)
+
+  <Dialog aria-label="The loaner" on.close={on.close()}>
+    <form
+      edits={edit @draft}
+      key={id}
+      on.submit={
+        await Server.loaners.change(id, form)
+        on.close()
+      }
+    >
+      <h2>"Edit {bike.name}"</h2>
+      <BikeFields bike={edit @draft}/>
+      <footer>
+        <button type="button" on.click={on.close()}>"Cancel"</button>
+        <button class="primary">"Save"</button>
+      </footer>
+    </form>
+  </Dialog>
+}
+
 view BikeFields(edit bike: Draft<Bike>) {
   <Field label="Name" value={edit @bike.name} required autofocus/>
   <Field label="Model" value={edit @bike.model}/>
