@@ -1,5 +1,6 @@
 import tasks
-import server/scenarios { TestClient }
+import test_tabs { css }
+import server/scenarios { TestClient, becomes_true }
 import ./account { signed_in }
 import ./loaners { add_loaner }
 import ./main { play }
@@ -105,5 +106,69 @@ test "a loaner that's out can't be overloaded or forgotten" with scenarios {
       and e.code == "changed_elsewhere"
     mark_collected(mads, id)
     expect offer_to(bo) == "Trike"
+  })
+}
+
+// ## Through the page
+
+test "a customer waits, is offered a loaner, turns it down, asks again and rides it"
+    with scenarios, test_tabs {
+  play(() => {
+    (mads, (ann, id)) = (signed_in("admin"), customer("ann", carrying(seats: 2)))
+    (phone, desk) = (ann.open_tab("/"), mads.open_tab("/repairs/{id}"))
+    expect phone.has_text(css(".loan"), "We have none free that carries 2 child seats.")
+    _ = add_loaner(mads, "Bus", seats: 4)
+    expect becomes_true(15s, () => phone.is_visible("We're holding Bus for you"))
+    expect phone.is_visible("It carries 4 child seats.")
+
+    phone.click("I don't need a loaner")
+    phone.click("Do without")
+    expect becomes_true(15s, () => desk.is_visible("They don't need a loaner."))
+    phone.click("I need a loaner")
+    expect becomes_true(15s, () => desk.is_visible("Bus is held for them"))
+    desk.click("Lend Bus to ann")
+    expect becomes_true(15s, () => phone.is_visible("You're riding Bus"))
+    expect not phone.is_visible("Cancel the repair")
+
+    desk.click("Take it back")
+    (reason, outcome) = each(
+      ("It's broken", "They're waiting for a loaner"),
+      ("It isn't needed", "They don't need a loaner."),
+    )
+    desk.click(reason)
+    expect desk.is_visible(outcome)
+  })
+}
+
+test "a mechanic can choose among the other loaners that are in and fit" with scenarios, test_tabs {
+  play(() => {
+    mads = signed_in("admin")
+    out = add_loaner(mads, "Out", seats: 2)
+    mads.send(Server.lending.lend(out, book_in(mads, "Cy", carrying(seats: 2))))
+    _ = (add_loaner(mads, "Trike", seats: 2), add_loaner(mads, "Van", seats: 3))
+    _ = (add_loaner(mads, "Bus", seats: 4), add_loaner(mads, "Mule", kilos: 200))
+    (_, id) = (book_in(mads, "Ann", carrying(seats: 2)), book_in(mads, "Bo", carrying(seats: 2)))
+    tab = mads.open_tab("/repairs/{id}")
+    expect tab.is_visible("Van is held for them")
+    expect tab.texts(css(".others button")) == ["Lend Trike", "Lend Bus"]
+    tab.click("Lend Trike to Bo")
+    expect tab.is_visible("Trike is being held for Ann")
+    tab.click("Lend it anyway")
+    expect tab.is_visible("They're riding Trike")
+  })
+}
+
+test "a mechanic whose click is overtaken is told who has the bike" with scenarios, test_tabs {
+  play(() => {
+    (mads, (sofie, _)) = (signed_in("admin"), invited("sofie", :mechanic))
+    trike = add_loaner(mads, "Trike", seats: 2)
+    (anns, bos) =
+      (book_in(mads, "Ann", carrying(seats: 2)), book_in(mads, "Bo", carrying(seats: 2)))
+    tab = sofie.open_tab("/repairs/{anns}")
+    tab.set_network(:late_request(2s))
+    tab.click("Lend Trike to Ann")
+    mads.send(Server.lending.lend(trike, bos, instead_of: anns))
+    expect becomes_true(10s, () => tab.is_visible("Trike has already been lent to Bo."))
+    expect loaner_with(mads, anns) is none
   })
 }

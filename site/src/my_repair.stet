@@ -1,6 +1,7 @@
 // What a customer sees: their own repair, or the form that asks for one.
 import locale
 import ../../src/requests { OwnJob, OwnJobs }
+import ./my_loaner { MyLoaner }
 import ./request_card { RequestCard }
 import ./request_forms { NewRequestForm }
 import ./wording { StatusBadge, work_time }
@@ -28,6 +29,7 @@ view OpenRepair(job: OwnJob) {
     <li class.reached={job.status is not :requested}>"Estimated"</li>
     <li class.reached={job.status is :finished}>"Ready"</li>
   </ol>
+  <MyLoaner job={job}/>
   if job.estimate is some(estimate) and not estimate.note.is_blank() {
     <div class="card stack"><h2>"From the mechanic"</h2><p class="written">{estimate.note}</p></div>
   }

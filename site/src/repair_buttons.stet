@@ -84,7 +84,13 @@ pub view HandBackButton(repair: Repair, ...button) {
 
   fn hand_back() {
     question = "Hand {repair.customer_name} their bike?"
-    if await dialog.confirm(question, detail: "This closes the repair.", accept: "Hand it back") {
+    detail = match repair.loan {
+      :lent(loaner) =>
+        "Check that they've brought {loaner.bike.name} back. It goes to the next in line."
+      else => "This closes the repair."
+    }
+
+    if await dialog.confirm(question, detail: detail, accept: "Hand it back") {
       await Server.repairs.hand_back(@decision.seen)
     }
   }

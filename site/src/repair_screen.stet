@@ -2,8 +2,10 @@
 import editing { Draft }
 import router
 import ../../src/job { Request }
+import ../../src/loaners
 import ../../src/repairs { Repair }
 import ./layout { Field, Shell }
+import ./loan_panel { LoanPanel }
 import ./repair_buttons { EstimateButton, FinishButton, HandBackButton }
 import ./request_card { RequestCard }
 import ./request_forms { RequestFields }
@@ -11,12 +13,13 @@ import ./wording { StatusBadge, work_time }
 
 view RepairScreen(id: Text) at "/repairs/{id}" in Shell {
   live repair = await Server.repairs.one(id)
+  live fleet = await Server.loaners.list()
   live is_unfinished = @repair.status is :requested | :queued | :awaiting_parts
 
   <title>"{@repair.customer_name}'s repair"</title>
   <div class="row"><h1>{@repair.customer_name}</h1><StatusBadge status={@repair.status}/></div>
   <div class="columns">
-    <div class="stack wide">
+    <div class="stack">
       <RequestCard
         id={id}
         request={@repair.request}
@@ -26,6 +29,7 @@ view RepairScreen(id: Text) at "/repairs/{id}" in Shell {
       />
       <WorkCard repair={@repair}/>
     </div>
+    <div class="stack"><LoanPanel repair={@repair} fleet={@fleet}/></div>
   </div>
 }
 

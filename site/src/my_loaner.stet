@@ -1,0 +1,60 @@
+// Where a customer stands with the loaners.
+import widgets/dialog
+import ../../src/loaner { Bike }
+import ../../src/requests { OwnJob }
+import ./bike_picture { BikePicture }
+
+pub view MyLoaner(job: OwnJob) {
+  match job.loan {
+    :offered(loaner) => <LoanerCard
+      bike={loaner.bike}
+      title="We're holding {loaner.bike.name} for you"
+    >
+      <p>"Ask for it at the desk."</p>
+      <TurnDownButton id={job.id}/>
+    </LoanerCard>
+    :lent(loaner) => <LoanerCard bike={loaner.bike} title="You're riding {loaner.bike.name}">
+      <p>"Bring it back when you collect your own bike."</p>
+    </LoanerCard>
+    :waiting => <div class="card stack loan">
+      <h2>"You're in line for a loaner"</h2>
+      <p>
+        "We have none free that carries {job.request.need.in_words()}. When it's your turn, we'll hold one for you."
+      </p>
+      <TurnDownButton id={job.id}/>
+    </div>
+    :not_needed => if job.status is not :finished {
+      <div class="card stack loan">
+        <h2>"You're managing without a loaner"</h2>
+        <div>
+          <button on.click={await Server.requests.set_wants_loaner(job.id, true)}>
+            "I need a loaner"
+          </button>
+        </div>
+      </div>
+    }
+  }
+}
+
+pub view LoanerCard(bike: Bike, title: Str, children: view()) {
+  <div class="card row loan with-bike">
+    <div class="stack">
+      <hgroup><h2>{title}</h2><p>"It carries {bike.capacity.in_words()}."</p></hgroup>
+      children()
+    </div>
+    <BikePicture load={bike.capacity}/>
+  </div>
+}
+
+view TurnDownButton(id: Text) {
+  fn turn_down() {
+    is_sure = await dialog.confirm(
+      "Do without a loaner?",
+      detail: "Any bike that we're holding for you goes to the next person in line.",
+      accept: "Do without",
+    )
+    if is_sure { await Server.requests.set_wants_loaner(id, false) }
+  }
+
+  <div><button on.click={await turn_down()}>"I don't need a loaner"</button></div>
+}
