@@ -1,0 +1,133 @@
+// Ranks repairs by the people that each puts back on the road per hour of work.
+import ../share/load { Load }
+
+// `frees` is what the owner's loaner carries, if they have one. A finished repair has 0 minutes
+// left, so its loaner is counted before any other.
+pub data Work { job_id: Text, minutes: u16, frees: Load? = none }
+
+pub data Waiting { job_id: Text, need: Load }
+
+// `helps` is the waiting customer who would get the loaner.
+pub data Ranked { work: Work, helps: Waiting? }
+
+pub fn Ranked.people(self) -> Int {
+  if @helps is none { 1 } else { 2 }
+}
+
+// This multiplies out the two rates, so that nothing is rounded.
+fn Ranked.beats(self, other: Ranked) -> Bool {
+  @people() * other.work.minutes > other.people() * @work.minutes
+}
+
+fn Ranked.puts_on_road(self, customer: Waiting) -> Bool {
+  customer.job_id == @work.job_id or customer.job_id == @helps?.job_id
+}
+
+// Picks the best repair, takes those whom it puts back on the road out of the line, and goes on
+// with the rest. Both lists have the oldest request first, which wins a tie.
+pub fn rank(repairs: [Work], line: [Waiting]) -> List<Ranked> {
+  claim is_permutation(result.map(it => it.work), repairs)
+
+  // A customer is only counted against a loaner that can carry their load.
+  claim every ranked in result { is_fitting(ranked, line) }
+
+  // Nobody is counted against a second loaner, or against one that comes after their own bike.
+  claim every i in 0..result.size {
+    every earlier in 0..i {
+      if result[i].helps is some(customer) {
+        customer.job_id != result[earlier].helps?.job_id
+          and customer.job_id != result[earlier].work.job_id
+      }
+    }
+  }
+
+  // Nobody is overlooked who could use the loaner.
+  claim every i in 0..result.size {
+    result[i].people() == people_after(result[..i], result[i].work, line)
+  }
+
+  // No later repair would put more people on the road per hour, if it took this one's place.
+  claim every i in 0..result.size {
+    every later in i..result.size {
+      is_no_better(result[later].work, result[i], result[..i], line)
+    }
+  }
+
+  var left: List<Work> = copy repairs, waiting: List<Waiting> = copy line, ranking = List<Ranked>()
+  while not left.is_empty() {
+    invariant is_permutation(ranking.map(it => it.work) + left, repairs)
+    invariant every customer: Waiting {
+      waiting.has(customer)
+        == (line.has(customer) and not ranking.any(it => it.puts_on_road(customer)))
+    }
+
+    invariant every ranked in ranking { is_fitting(ranked, line) }
+    invariant every i in 0..ranking.size {
+      ranking[i].people() == people_after(ranking[..i], ranking[i].work, line)
+    }
+
+    invariant every i in 0..ranking.size {
+      every work in left { is_no_better(work, ranking[i], ranking[..i], line) }
+    }
+
+    invariant every i in 0..ranking.size {
+      every later in i..ranking.size {
+        is_no_better(ranking[later].work, ranking[i], ranking[..i], line)
+      }
+    }
+
+    next = pair(left.remove(find_best(left, waiting)), waiting)
+    prove every work: Work {
+      pair(work, waiting).people() == people_after(ranking, work, line)
+    }
+
+    waiting.retain(customer => not next.puts_on_road(customer))
+    ranking.push(next)
+  }
+
+  ranking
+}
+
+spec fn is_fitting(ranked: Ranked, line: [Waiting]) -> Bool {
+  customer = ranked.helps else return true
+  line.has(customer) and ranked.work.frees is some(bike) and bike.carries(customer.need)
+}
+
+spec fn is_no_better(work: Work, chosen: Ranked, done: [Ranked], line: [Waiting]) -> Bool {
+  people_after(done, work, line) * chosen.work.minutes <= chosen.people() * work.minutes
+}
+
+// How many people `work` puts back on the road, once the repairs in `done` are finished.
+spec fn people_after(done: [Ranked], work: Work, line: [Waiting]) -> Int {
+  is_useful = work.frees is some(bike) and any customer in line {
+    bike.carries(customer.need) and not done.any(it => it.puts_on_road(customer))
+  }
+
+  if is_useful { 2 } else { 1 }
+}
+
+// A loaner goes to the first in line whom it fits, just as its offer will.
+fn pair(work: Work, waiting: [Waiting]) -> Ranked {
+  bike = work.frees else return Ranked { work, helps: none }
+  Ranked { work, helps: waiting.first_where(customer => bike.carries(customer.need)) }
+}
+
+fn find_best(repairs: [Work], waiting: [Waiting]) -> Size {
+  require not repairs.is_empty()
+  claim result < repairs.size
+  claim every work in repairs {
+    not pair(work, waiting).beats(pair(repairs[result], waiting))
+  }
+
+  var best = 0
+  for at, work in repairs {
+    invariant 0 <= best < repairs.size
+    invariant every i in 0..at {
+      not pair(repairs[i], waiting).beats(pair(repairs[best], waiting))
+    }
+
+    if pair(work, waiting).beats(pair(repairs[best], waiting)) { best = at }
+  }
+
+  best
+}
