@@ -49,3 +49,5 @@
 - A loaner that comes back early is either no longer needed, which takes its rider out of the line, or broken, which puts it out of service and its rider back in line.
 - A place in line goes by when the repair was asked for, so someone who turns a loaner down and asks again gets their place back, though not a bike that's now held for someone else.
 - No two loaners have the same name, and one can only be removed while it's out of service.
+- A loaner that's only being held counts as returning too, since finishing that repair frees it.
+- The ranking looks one rider ahead for each loaner, and is worked out again after every change. So a forecast far down the list may change as loaners are passed on.

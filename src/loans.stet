@@ -11,6 +11,14 @@ pub fn Loan.on_loan(self) -> Assigned? {
   if self is :lent(assigned) { assigned } else { none }
 }
 
+// The loaner, whether it's only held or has been lent.
+pub fn Loan.bike(self) -> Bike? {
+  match self {
+    :offered(assigned) | :lent(assigned) => assigned.bike
+    :not_needed | :waiting => none
+  }
+}
+
 pub fn loan_of(db: State, job_id: Str, job: Job) -> Loan {
   if db.loaner_of(job_id) is some((id, loaner)) {
     assigned = Assigned { id, bike: loaner.bike }
