@@ -21,3 +21,8 @@ fieldset[name=code] { display: contents }
 .facts { display: flex; flex-wrap: wrap; gap: 0.75rem 2.5rem }
 .facts dt { color: var(--muted-foreground); font-size: 0.875em; font-weight: normal }
 .facts dd { margin: 0; font-weight: 500 }
+.repair-link { color: inherit; font-weight: 600; text-decoration: none; overflow-wrap: anywhere }
+.repair-link:hover { text-decoration: underline }
+.outlook.success { color: var(--success) }
+.outlook.primary { color: var(--primary-text) }
+.outlook.warning { color: var(--warning); font-weight: 600 }

@@ -1,15 +1,17 @@
 // The mechanics' overview: which repair to finish first, and who is stranded meanwhile.
 import server/backend { Staff, User }
 import ./access
+import ./loaner { Bike }
 import ./ranking { Ranked, Waiting, Work }
 import ./repairs { Repair }
 import ./state { State }
 
 // A repair, the work that's left on it, and the waiting customer who would get its loaner.
-pub data Step { repair: Repair, minutes: Int, people: Int, helps: Repair? }
+pub data Step { repair: Repair, minutes: Int, people: Int, frees: Bike?, helps: Repair? }
 
-// The repair whose loaner someone is counted against. It has no `rank` if it's already finished.
-pub data Prospect { repair: Repair, rank: Int? }
+// The loaner that someone is counted against, who has it now, and the rank of that person's repair.
+// There's no rank if it's already finished.
+pub data Prospect { loaner: Text, rider: Text, rank: Int? }
 
 // Someone who needs a loaner and isn't riding one, though one may be held for them.
 pub data Stranded { repair: Repair, prospect: Prospect? }
@@ -61,10 +63,12 @@ fn work_left(repair: Repair) -> Work? {
 }
 
 fn to_step(ranked: Ranked, open: [Repair]) -> Step {
+  repair = find_repair(open, ranked.work.job_id)
   Step {
-    repair: find_repair(open, ranked.work.job_id),
+    repair,
     minutes: ranked.work.minutes,
     people: ranked.people(),
+    frees: repair.loan.bike(),
     helps: ranked.helps.map(customer => find_repair(open, customer.job_id)),
   }
 }
@@ -74,10 +78,11 @@ fn find_repair(open: [Repair], id: Str) -> Repair {
 }
 
 fn find_prospect(id: Str, ready: [Step], ranked: [Step]) -> Prospect? {
-  if ready.first_where(it => it.helps?.id == id) is some(step) {
-    return Prospect { repair: step.repair, rank: none }
+  at = ranked.find_where(it => it.helps?.id == id)
+  step = if at is some(i) { ranked[i] } else { try ready.first_where(it => it.helps?.id == id) }
+  Prospect {
+    loaner: try step.frees?.name,
+    rider: step.repair.customer_name,
+    rank: at.map(i => i + 1),
   }
-
-  at = try ranked.find_where(it => it.helps?.id == id)
-  Prospect { repair: ranked[at].repair, rank: at + 1 }
 }

@@ -1,3 +1,4 @@
+import test_tabs { css }
 import server/scenarios { TestClient }
 import ./account { signed_in }
 import ./job { Estimate, Minutes, Request }
@@ -74,5 +75,65 @@ test "finishing the top repair gives its loaner to the customer that the desk na
       helped = step.helps else continue
       expect repairs.repair(mads, helped.id).loan.bike() == step.repair.loan.bike()
     }
+  })
+}
+
+// ## Through the page
+
+test "the desk shows each figure, and the reason for each place" with scenarios, test_tabs {
+  play(() => {
+    tab = busy_workshop().open_tab("/")
+    expect tab.texts(css(".stats dd")) == ["5 people", "1 of 7", "12 h 20 min", "2 bikes"]
+    expect tab.texts(css(".first h2")) == ["Bo's Bullitt"]
+    expect tab.texts(css(".rider p"))
+      == ["Bo gets their own bike back", "Gus gets Van, for 2 child seats"]
+
+    expect tab.texts(css(".later a"))
+      == ["Jo", "Di", "Ann", "Hal", "Flo"].map(it => "{it}'s Bullitt")
+    expect tab.texts(css(".rank")) == ["2", "3", "4", "5", "6"]
+    expect tab.texts(css(".rate")) == ["1.33", "1.20", "1.00", "0.50", "0.33", "0.25"]
+    expect tab.texts(css(".reckoning"))[..2] == ["2 people in 1 h 30 min", "1 person in 50 min"]
+    expect tab.attribute(css(".later li:nth-child(2) .bar"), "style")?.contains("75%") == true
+    expect tab.texts(css(".later .outlook"))[0] == "Frees Pony, with nobody left in line for it"
+
+    expect tab.texts(css(".stranded a")) == ["Flo", "Gus", "Hal", "Ida", "Jo"]
+    expect tab.texts(css(".need"))[2..] == ["80 kg", "1 child seat and 30 kg", "10 kg"]
+    expect tab.texts(css(".stranded .outlook")) == [
+      "No loaner in sight",
+      "Gets Van after repair 1",
+      "Gets Mule when Cy collects",
+      "No loaner in sight",
+      "Pony is held for them",
+    ]
+    expect tab.texts(css(".ready .outlook")) == ["Frees Mule for Hal"]
+    expect tab.texts(css("#unranked .badge"))
+      == ["Waiting for parts", "Needs an estimate", "Needs an estimate"]
+  })
+}
+
+test "a mechanic finishes the first repair, and passes its loaner on" with scenarios, test_tabs {
+  play(() => {
+    tab = busy_workshop().open_tab("/")
+    tab.click("Mark finished: Bo")
+    tab.click("It's finished")
+    expect tab.texts(css(".rider p")) == ["Jo gets their own bike back"]
+    tab.click("Hand back: Bo")
+    expect tab.has_text(css("dialog"), "Check that they've brought Van back.")
+    tab.click("Hand it back")
+    tab.click("Lend Van to Gus")
+    expect tab.texts(css(".stranded a")) == ["Flo", "Hal", "Ida", "Jo"]
+
+    tab.click("Change estimate: Ed")
+    tab.click("It can't be finished until parts arrive")
+    tab.click("Save")
+    expect tab.texts(css(".rider strong")) == ["Ed", "Flo"] and tab.texts(css(".rate"))[0] == "8.00"
+  })
+}
+
+test "a new workshop's desk says what to do" with scenarios, test_tabs {
+  play(() => {
+    tab = signed_in("admin").open_tab("/")
+    expect tab.texts(css(".stats dd")) == ["0 people", "0 of 0", "0 min", "0 bikes"]
+    expect tab.is_visible("Add your spare bikes.") and tab.is_visible("Nobody is stranded.")
   })
 }

@@ -122,8 +122,10 @@ test "a customer's page follows what the mechanic does" with scenarios, test_tab
     expect becomes_true(15s, () => phone.is_visible("We're waiting for parts"))
 
     desk.click("Mark finished: ann")
+    desk.click("It's finished")
     desk.click("It isn't finished")
     desk.click("Mark finished: ann")
+    desk.click("It's finished")
     expect becomes_true(15s, () => phone.is_visible("Your bike is ready"))
     expect phone.count(css(".reached")) == 3 and not phone.is_visible("Change")
 

@@ -66,14 +66,16 @@ view EstimateDialog(repair: Repair, on.close) {
 pub view FinishButton(repair: Repair, ...button) {
   live decision = calls.deciding_on(repair.ticket)
 
-  <button
-    aria-label="Mark finished: {repair.customer_name}"
-    on.click={
+  // The desk reorders itself as others work, so this checks that the click found the right row.
+  fn finish() {
+    question = "Is {repair.customer_name}'s {repair.request.bike} finished?"
+    if await dialog.confirm(question, detail: repair.request.problem, accept: "It's finished") {
       await Server.repairs.finish(@decision.seen)
       toasts.show("{repair.customer_name}'s bike is ready to collect.", kind: :success)
     }
-    ...
-  >
+  }
+
+  <button aria-label="Mark finished: {repair.customer_name}" on.click={await finish()} ...>
     <Icon name={icons.check}/>
     "Mark finished"
   </button>

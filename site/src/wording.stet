@@ -1,5 +1,7 @@
 // How figures and statuses are put into words.
+import ../../src/desk { Step }
 import ../../src/job { Status }
+import ../../src/repairs { Repair }
 
 pub fn work_time(minutes: Int) -> Text {
   (hours, rest) = (minutes / 60, minutes % 60)
@@ -27,4 +29,19 @@ pub view StatusBadge(status: Status) {
   >
     {status_label(status)}
   </span>
+}
+
+pub view RepairLink(repair: Repair) {
+  <a class="repair-link" href="/repairs/{repair.id}">
+    "{repair.customer_name}'s {repair.request.bike}"
+  </a>
+}
+
+// Says what would become of this repair's loaner, if it has one.
+pub fn loaner_outlook(step: Step) -> Text? {
+  loaner = try step.frees
+  match step.helps {
+    some(helped) => "Frees {loaner.name} for {helped.customer_name}"
+    none => "Frees {loaner.name}, with nobody left in line for it"
+  }
 }

@@ -1,0 +1,95 @@
+// The desk's lists, apart from the ranking.
+import widgets/relative_time { RelativeTime }
+import ../../src/desk { Prospect, Step, Stranded }
+import ../../src/repairs { Repair }
+import ./loan_panel { LendButton }
+import ./repair_buttons { EstimateButton, HandBackButton }
+import ./wording { RepairLink, StatusBadge, loaner_outlook }
+
+pub view StrandedList(stranded: List<Stranded>) {
+  <div class="stranded">
+    <h2>"Who needs a loaner"</h2>
+    if stranded.is_empty() { <p class="muted">"Nobody is stranded."</p> }
+    <ul class="list">
+      for person in stranded key person.repair.id { <StrandedRow person={person}/> }
+    </ul>
+  </div>
+}
+
+view StrandedRow(person: Stranded) {
+  live repair = person.repair
+
+  <li>
+    <div>
+      <a class="repair-link" href="/repairs/{@repair.id}">{@repair.customer_name}</a>
+      <small>
+        <span class="need">{@repair.request.need.in_words()}</span>
+        " · asked "
+        <RelativeTime at={@repair.requested_at} is_past={true}/>
+      </small>
+      if @repair.loan is :offered(loaner) {
+        <small class="outlook success">"{loaner.bike.name} is held for them"</small>
+      } else if person.prospect is some(prospect) {
+        <small class="outlook primary">{describe(prospect)}</small>
+      } else {
+        <small class="outlook warning">"No loaner in sight"</small>
+      }
+    </div>
+    if @repair.loan is :offered(loaner) {
+      <LendButton repair={@repair} loaner={loaner} class="small"/>
+    }
+  </li>
+}
+
+fn describe(prospect: Prospect) -> Text {
+  match prospect.rank {
+    some(rank) => "Gets {prospect.loaner} after repair {rank}"
+    none => "Gets {prospect.loaner} when {prospect.rider} collects"
+  }
+}
+
+pub view ReadyList(steps: List<Step>) {
+  if steps.is_empty() { return }
+  <div class="ready">
+    <h2>"Ready to collect"</h2>
+    <ul class="list">
+      for step in steps key step.repair.id {
+        <li>
+          <div>
+            <RepairLink repair={step.repair}/>
+            if not step.repair.request.phone.is_blank() {
+              <small>{step.repair.request.phone}</small>
+            }
+            if loaner_outlook(step) is some(outlook) {
+              <small class="outlook" class.success={step.helps is not none}>{outlook}</small>
+            }
+          </div>
+          <HandBackButton repair={step.repair} class="small"/>
+        </li>
+      }
+    </ul>
+  </div>
+}
+
+pub view UnrankedList(unranked: List<Repair>) {
+  if unranked.is_empty() { return }
+  <div id="unranked">
+    <h2>"Not ranked yet"</h2>
+    <ul class="list">
+      for repair in unranked {
+        <li>
+          <div>
+            <RepairLink repair={repair}/>
+            <small>
+              "Asked "
+              <RelativeTime at={repair.requested_at} is_past={true}/>
+              if repair.loan is :lent(loaner) { " · riding {loaner.bike.name}" }
+            </small>
+          </div>
+          <StatusBadge status={repair.status}/>
+          <EstimateButton repair={repair} class="small"/>
+        </li>
+      }
+    </ul>
+  </div>
+}

@@ -1,0 +1,56 @@
+// What a mechanic sees first.
+import icons { Icon }
+import ../../src/desk { Desk }
+import ./desk_lists { ReadyList, StrandedList, UnrankedList }
+import ./ranked_repairs { RankedRepairs }
+import ./wording { work_time }
+
+pub view DeskScreen() {
+  live overview = Server.desk.overview()
+
+  <title>"The desk"</title>
+  <header>
+    <h1>"The desk"</h1>
+    <a class="button" href="/book"><Icon name={icons.plus}/>"Book a repair"</a>
+  </header>
+  if @overview is some(loaded) {
+    <Overview overview={loaded}/>
+  } else if @overview.failure is some(error) {
+    <p class="alert danger">{error.message}</p>
+  } else {
+    <div class="skeleton" aria-busy="true"></div>
+  }
+}
+
+view Overview(overview: Desk) {
+  live to_estimate = overview.unranked.count(it => it.status is :requested)
+
+  <dl class="stats">
+    <div><dt>"Stranded"</dt><dd>{overview.stranded.size.with_noun("person", "people")}</dd></div>
+    <div><dt>"Loaners free"</dt><dd>"{overview.free_loaners} of {overview.all_loaners}"</dd></div>
+    <div>
+      <dt>"Work in the queue"</dt><dd>{work_time(overview.ranked.sum(it => it.minutes))}</dd>
+    </div>
+    <div>
+      <dt>
+        if @to_estimate > 0 { <a href="#unranked">"To estimate"</a> } else { "To estimate" }
+      </dt>
+      <dd>{@to_estimate.with_noun("bike", "bikes")}</dd>
+    </div>
+  </dl>
+  if overview.all_loaners == 0 {
+    <p class="alert">
+      <span>"There's nothing to lend yet. " <a href="/loaners">"Add your spare bikes."</a></span>
+    </p>
+  }
+  <div class="desk">
+    <div class="stack">
+      <RankedRepairs steps={overview.ranked}/>
+      <UnrankedList unranked={overview.unranked}/>
+    </div>
+    <div class="stack">
+      <StrandedList stranded={overview.stranded}/>
+      <ReadyList steps={overview.ready}/>
+    </div>
+  </div>
+}
