@@ -4,6 +4,7 @@ import server/http
 import ./account
 import ./account_mail
 import ./desk
+import ./history
 import ./lending
 import ./loaners
 import ./people
@@ -23,6 +24,7 @@ pub fn config() -> http.Config {
 pub fn add(edit router: backend.Router) {
   account.add_routes(edit router)
   desk.add_routes(edit router)
+  history.add_routes(edit router)
   lending.add_routes(edit router)
   loaners.add_routes(edit router)
   people.add_routes(edit router)

@@ -49,6 +49,7 @@ pub view Shell(children: view()) in Layout {
 view MechanicNav() {
   <nav>
     <NavLink section=""><Icon name={icons.wrench}/>"Desk"</NavLink>
+    <NavLink section="repairs"><Icon name={icons.clipboard_list}/>"Repairs"</NavLink>
     <NavLink section="loaners"><Icon name={icons.bike}/>"Loaners"</NavLink>
     <NavLink section="people"><Icon name={icons.users}/>"People"</NavLink>
   </nav>
