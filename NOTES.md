@@ -51,3 +51,4 @@
 - No two loaners have the same name, and one can only be removed while it's out of service.
 - A loaner that's only being held counts as returning too, since finishing that repair frees it.
 - The ranking looks one rider ahead for each loaner, and is worked out again after every change. So a forecast far down the list may change as loaners are passed on.
+- A customer with an account is mailed when someone else's change brings or ends an offer, or finishes, reopens or cancels their repair.

@@ -7,6 +7,7 @@ import ./desk
 import ./history
 import ./lending
 import ./loaners
+import ./news
 import ./people
 import ./repairs
 import ./requests
@@ -34,6 +35,7 @@ pub fn add(edit router: backend.Router) {
   backend.add_sign_out(edit router, database)
   router.background(() => account_mail.send_codes(database))
   router.background(() => account_mail.send_links(database))
+  router.background(() => news.send_all())
 }
 
 // Says who sent each request.

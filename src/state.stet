@@ -7,6 +7,7 @@ import server/store
 import ../share/load { Load }
 import ./job { Job }
 import ./loaner { Loaner }
+import ./news
 import ./offers
 import ./roles { Role }
 import ./rules
@@ -100,8 +101,9 @@ pub State is saved_state.Stored {
   keeps_jobs = true
   staff_role = Role.mechanic.rank()  // The lowest rank for an export that takes `Staff`.
 
-  fn add_to_change(before: State, edit after: State, edit _tx: saved_state.Tx) {
+  fn add_to_change(before: State, edit after: State, edit tx: saved_state.Tx) {
     offers.update(before, edit after)
+    news.queue_mail(before, after, edit tx)
   }
 
   fn invariants(before: State, after: State, edit checks: saved_state.Checks) {

@@ -19,7 +19,7 @@ pub view MyLoaner(job: OwnJob) {
     :waiting => <div class="card stack loan">
       <h2>"You're in line for a loaner"</h2>
       <p>
-        "We have none free that carries {job.request.need.in_words()}. When it's your turn, we'll hold one for you."
+        "We have none free that carries {job.request.need.in_words()}. When it's your turn, we'll hold one and email you."
       </p>
       <TurnDownButton id={job.id}/>
     </div>

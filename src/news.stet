@@ -1,0 +1,85 @@
+// Mails a customer when there's a reason to come to the workshop, or no longer is one.
+import error
+import json { Json }
+import smtp
+import server/jobs
+import server/mail
+import server/saved_state { Tx }
+import ./job { Job }
+import ./loans { loan_of }
+import ./mail_settings
+import ./state { State, database, opened, walk_in }
+
+data News { customer_id: Text, sentence: Text }
+
+News is Json { is_saved = true }
+
+// Each mail is queued under its customer's id.
+data Outbox {}
+
+Outbox is jobs.Queue {
+  name = "news"
+  Value = News
+}
+
+// As much of a job as its customer is mailed about.
+type Standing = on_foot | offered(loaner: Text) | riding | ready | collected | canceled
+
+// The store runs this at the end of every change, so a mail is saved along with its cause.
+pub fn queue_mail(before: State, after: State, edit tx: Tx) {
+  for id in before.open_job_ids() {
+    (some(old_row), some(row)) = (before.jobs.get(id), after.jobs.get(id)) else continue
+    (was, now) = (standing(before, id, opened(old_row)), standing(after, id, opened(row)))
+    if was == now or row.owner == walk_in { continue }
+
+    // Any news that hasn't gone out yet is no longer true.
+    Outbox {}.remove_for(edit tx, row.owner)
+    if row.owner != tx.user_id and sentence(was, now) is some(text) {
+      Outbox {}.add(edit tx, row.owner, News { customer_id: row.owner, sentence: text })
+    }
+  }
+}
+
+fn standing(db: State, id: Str, job: Job) -> Standing {
+  match (job.stage, loan_of(db, id, job)) {
+    (:finished, _) => :ready
+    (:collected, _) => :collected
+    (:canceled, _) => :canceled
+    (:unfinished, :offered(loaner)) => :offered(loaner.bike.name)
+    (:unfinished, :lent(_)) => :riding
+    (:unfinished, _) => :on_foot
+  }
+}
+
+fn sentence(was: Standing, now: Standing) -> Text? {
+  match (was, now) {
+    (_, :collected) => none
+    (_, :canceled) => "Your repair has been canceled"
+    (_, :ready) => "Your bike is ready to collect"
+    (:ready, _) => "Sorry, your bike needs more work before you can collect it"
+    (_, :offered(loaner)) => "We're holding a loaner for you: {loaner}"
+    (:offered(_), :on_foot) => "We're no longer holding a loaner for you"
+    else => none
+  }
+}
+
+// Sends the queued mail until the server stops.
+pub fn send_all() { Outbox {}.run_calls(database, :one_peer, send) }
+
+// If this fails, it's called again later.
+fn send(queued: jobs.Job<News>) {
+  customer = database.members().get(queued.value.customer_id) else return
+  if customer.disabled { return }
+  address = smtp.Address.parse_international(customer.name)
+    else fail jobs.give_up(error.other("bad address"))
+
+  mailer = mail_settings.mailer()
+  message = smtp.Mail {
+    sender: smtp.Mailbox { name: "", address: mailer.sender },
+    to: [smtp.Mailbox { name: "", address }],
+    subject: "News from the bike workshop",
+    text: "{queued.value.sentence}.\n\nFollow your repair at {mail_settings.site_url()}\n",
+  }
+
+  jobs.require_sent(mail.try_send_smtp(mailer.relay, queued.idempotency_key, message))
+}

@@ -1,0 +1,45 @@
+import server/scenarios { checkpoint, last_as_reply, wait }
+import ./account { signed_in }
+import ./lending
+import ./loaners { add_loaner }
+import ./main { play }
+import ./repairs { mark_collected, mark_finished }
+import ./requests { carrying, customer }
+
+// Gives the first line of the mail that `act` causes to be sent to them, if there is one.
+fn mail_to<E>(name: Str, act: fn() fails E) -> Text? {
+  since = checkpoint()
+  act()
+  wait(30s)
+  sent = since.outgoing_calls("MAIL {name}@example.com")
+  expect sent.size <= 1
+  if sent.is_empty() { none } else { Text(last_as_reply(sent).body.lines()[0]) }
+}
+
+test "a customer is mailed when their loaner or their bike is waiting" with scenarios {
+  play(() => {
+    (mads, (_, id)) = (signed_in("admin"), customer("ann", carrying(seats: 2)))
+    _ = customer("bo", carrying(seats: 2))
+    var trike = ""
+    expect mail_to("ann", () => { trike = add_loaner(mads, "Trike", seats: 2) })
+      == "We're holding a loaner for you: Trike."
+    expect mail_to("ann", () => mads.send(Server.lending.lend(trike, id))) is none
+    expect mail_to("ann", () => mark_finished(mads, id)) == "Your bike is ready to collect."
+    expect mail_to("ann", () => mads.send(Server.repairs.reopen(id)))
+      == "Sorry, your bike needs more work before you can collect it."
+    expect mail_to("bo", () => mark_finished(mads, id)) is none
+    expect mail_to("bo", () => mark_collected(mads, id)) == "We're holding a loaner for you: Trike."
+    expect mail_to("bo", () => mads.send(Server.loaners.take_out_of_service(trike)))
+      == "We're no longer holding a loaner for you."
+  })
+}
+
+test "a customer isn't mailed about what they did themselves" with scenarios {
+  play(() => {
+    ((ann, anns), (_, bos)) =
+      (customer("ann", carrying(seats: 2)), customer("bo", carrying(seats: 2)))
+    expect mail_to("ann", () => ann.send(Server.requests.cancel(anns))) is none
+    expect mail_to("bo", () => signed_in("admin").send(Server.requests.cancel(bos)))
+      == "Your repair has been canceled."
+  })
+}
