@@ -3,7 +3,10 @@
 /* This is the blue of Copenhagen's cycle crossings. */
 @palette { color: #0b6bb3; gray: warm }
 
-:root { --radius: 0.625rem }
+:root { --radius: 0.625rem; --font-size: 0.9375rem }
+
+h1, h2 { overflow-wrap: anywhere }
+.card.stack { gap: 0.75rem }
 
 .sign-in { width: 100%; max-width: 24rem; margin-inline: auto }
 .signed-out { visibility: hidden }
@@ -17,6 +20,10 @@ fieldset[name=code] { display: contents }
 .short-form { max-width: 36rem }
 .pair { display: grid; grid-template-columns: 1fr 1fr; gap: 1rem }
 .pair input { width: 100% }
+.load-fields { --picture-height: 4.25rem; display: flex; flex-wrap: wrap; justify-content: center; gap: 1rem }
+.load-fields > div { flex: 1 1 6.5rem }
+.load-fields input { width: 100% }
+.load-fields svg { width: 9.5rem }
 .written { white-space: pre-line; overflow-wrap: anywhere }
 .facts { display: flex; flex-wrap: wrap; gap: 0.75rem 2.5rem }
 .facts dt { color: var(--muted-foreground); font-size: 0.875em; font-weight: normal }

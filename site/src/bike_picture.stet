@@ -30,7 +30,7 @@ pub view BikePicture(load: Load) {
         <circle cx={x} cy="30" r="6"/>
       </g>
     }
-    if load.seats == 0 {
+    if load.seats == 0 and load.kilos > 0 {
       <rect class="crate" x={box_left + 6} y="24" width={@box_width / 2} height="26" rx="2"/>
       <rect
         class="crate"
