@@ -1,4 +1,5 @@
 // The staff's list of accounts. For anyone else the query is refused, and they get the error page.
+import extra/data_table { DataTable, column }
 import ../../src/account
 import ../../src/people { Person }
 import ../../src/roles { Role }
@@ -7,12 +8,27 @@ import ./layout { Field, Shell }
 view PeopleScreen() at "/people" in Shell {
   live everyone = await Server.people.list()
   live me = await Server.account.me()
+  live columns = [
+    column("name", "Name"),
+    column("email", "Email"),
+    column("role", "Role", filter: true),
+    data_table.actions_column("Actions", width: 420),
+  ]
+  live table = data_table.table(@everyone, person => person.id, @columns, default_sort: "name")
 
   <title>"People"</title>
   <h1>"People"</h1>
-  <ul class="list">
-    for person in @everyone { <PersonRow person={person} is_admin={@me.is_admin}/> }
-  </ul>
+  <DataTable table={@table} label="People">
+    view cell(person, field) {
+      match field {
+        "role" => <RoleBadges person={person}/>
+        "actions" => if person.may_change {
+          <PersonButtons person={person} is_admin={@me.is_admin}/>
+        }
+        else => "{@table.cell_text(person, field)}"
+      }
+    }
+  </DataTable>
   <h2>"Invite someone"</h2>
   <form
     class="card short-form"
@@ -38,39 +54,39 @@ view PeopleScreen() at "/people" in Shell {
   </form>
 }
 
-view PersonRow(person: Person, is_admin: Bool) {
-  <li tabindex="-1">
-    <div>
-      "{person.name} ({person.email})"
-      <small>
-        {person.role.name}
-        if person.is_invited { ", invited" }
-      </small>
-    </div>
-    if person.may_change {
-      for role in Role.all.filter(it => is_admin and it != person.role) key role {
-        <button
-          aria-label="Make {person.email} {role.name}"
-          on.click={await Server.people.set_role(person.id, role)}
-        >
-          "Make {role.name}"
-        </button>
-      }
-      verb = if person.is_disabled { "Enable" } else { "Disable" }
+view RoleBadges(person: Person) {
+  <span class="badge" class.primary={person.role is not :customer}>{person.role.name}</span>
+  if person.is_invited { <span class="muted">" invited"</span> }
+  if person.is_disabled { <span class="muted">" disabled"</span> }
+}
+
+view PersonButtons(person: Person, is_admin: Bool) {
+  <div class="row">
+    for role in Role.all.filter(it => is_admin and it != person.role) key role {
       <button
-        aria-label="{verb} {person.email}"
-        on.click={await Server.people.set_disabled(person.id, not person.is_disabled)}
+        class="small"
+        aria-label="Make {person.email} {role.name}"
+        on.click={await Server.people.set_role(person.id, role)}
       >
-        {verb}
+        "Make {role.name}"
       </button>
-      if person.is_invited {
-        <button
-          aria-label="Delete {person.email}"
-          on.click={await Server.people.withdraw(person.id)}
-        >
-          "Delete"
-        </button>
-      }
     }
-  </li>
+    verb = if person.is_disabled { "Enable" } else { "Disable" }
+    <button
+      class="small"
+      aria-label="{verb} {person.email}"
+      on.click={await Server.people.set_disabled(person.id, not person.is_disabled)}
+    >
+      {verb}
+    </button>
+    if person.is_invited {
+      <button
+        class="small"
+        aria-label="Delete {person.email}"
+        on.click={await Server.people.withdraw(person.id)}
+      >
+        "Delete"
+      </button>
+    }
+  </div>
 }

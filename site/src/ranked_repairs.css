@@ -1,4 +1,4 @@
-.first { gap: 1.25rem; padding: 1.5rem; border: 2px solid var(--primary) }
+.card.first { gap: 1.25rem; padding: 1.5rem; border: 2px solid var(--primary) }
 .top { display: flex; justify-content: space-between; gap: 1rem }
 .first h2 { margin-block: 0.25rem; font-size: 1.5rem; line-height: 1.2 }
 .eyebrow { color: var(--primary-text); font-weight: 600 }
@@ -21,7 +21,7 @@
 .bar { display: block; height: 0.5rem; border-radius: 1rem; background: var(--primary) }
 
 @media (max-width: 40rem) {
-  .first { padding: 1rem }
+  .card.first { padding: 1rem }
   .riders { flex-direction: column; align-items: stretch }
   .later > li { grid-template-columns: 1.25rem minmax(0, 1fr) auto }
   .about { grid-column: span 2 }
