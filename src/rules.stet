@@ -3,7 +3,18 @@ import ./loaner { Loaner }
 import ./state { State, opened }
 
 // The fleet is small, so this looks at all of it. That way it also notices a change to a job.
-pub fn every_loaner_fits(db: State) -> Bool { db.loaners.all().values().all(it => fits(db, it)) }
+pub fn every_loaner_fits(db: State) -> Bool {
+  claim result == all_fit(db)
+
+  db.loaners.all().keys().all(id => db.loaners.get(id) is some(loaner) and fits(db, loaner))
+}
+
+// This says the same, for the proofs.
+pub spec fn all_fit(db: State) -> Bool {
+  every id: Text {
+    if db.loaners.row(id) is some(loaner) { fits(db, loaner) }
+  }
+}
 
 fn fits(db: State, loaner: Loaner) -> Bool {
   job_id = loaner.job_id() else return true

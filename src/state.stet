@@ -128,14 +128,21 @@ pub State is saved_state.Stored {
     )
     proved require kept_jobs
 
-    tx.guard_rule(
+    kept_loaners = tx.keeps_rule(
       "only a mechanic can change a loaner",
       is_mechanic or rules.only_offers_changed(before, after),
     )
+    proved require kept_loaners
 
-    tx.guard_rule(
+    kept_loans = tx.keeps_rule(
       "a loaner has to come back before it's lent again or removed",
       rules.loans_end_before_others_begin(before, after),
     )
+    proved require kept_loans
+
+    // No change ever has to be stopped by the first invariant.
+    if not tx.skips_proof {
+      proved require if rules.all_fit(before) { rules.all_fit(after) }
+    }
   }
 }
