@@ -1,11 +1,15 @@
 import server/access_test { Customer }
-import server/scenarios { anonymous }
+import server/request_search
+import server/scenarios { TestClient, anonymous }
 import server/two_worlds
 import ./account { joined, signed_in }
-import ./job { Request }
+import ./job { Estimate, Request }
+import ./lending
+import ./loaners { add_loaner }
 import ./main { play }
 import ./people { invited }
-import ./requests { carrying }
+import ./repairs { book_in, mark_collected, mark_finished, set_estimate }
+import ./requests { carrying, change_request }
 
 // This fails if a customer can see or change what's another's, or use what's only for mechanics. It
 // finds each export by itself.
@@ -15,6 +19,11 @@ test "each route keeps users apart" with scenarios {
     :shared("/_calls/account/join"),
     :shared("/_calls/reset/*"),
   ])
+}
+
+test "no run of requests breaks a rule or crashes" (seed: request_search.Seed) with scenarios {
+  set_time_limit(10m)
+  request_search.run(play, seed, set_up_users)
 }
 
 // These play a scene twice, changing only a secret, and fail if any route then sends an outsider
@@ -30,6 +39,7 @@ test "a customer can't tell what's in someone else's request" with scenarios {
       () => ann.post_call(Server.requests.add(Request { ..carrying(kilos: 80), phone: "2012" })),
     )
     _ = bo.send(Server.requests.add(carrying(seats: 1)))
+    change_request(bo, carrying(seats: 2))
   })
 }
 
@@ -59,6 +69,7 @@ fn set_up_users(name: Str) -> Customer {
   expect signed_out.post("/_calls/sign_out", "").status() == 204
   ((clerk, _), (leaver, leaver_id)) =
     (invited("clerk-{name}", :mechanic), invited("left-{name}", :mechanic))
+  visit_twice(name, user, admin)
   Customer {
     people: [user],
     staff: [copy admin, copy clerk],  // They may see every user's data.
@@ -69,4 +80,27 @@ fn set_up_users(name: Str) -> Customer {
     refused: [(signed_out, "/_calls/account/me"), (clerk, only_for_admins)],
     leavers: [(leaver, admin.new_call(Server.people.set_disabled(leaver_id, true)))],
   }
+}
+
+// Takes a repair through every stage, and leaves a second one open with an offer.
+// The tests above copy these requests, and vary them.
+fn visit_twice(name: Str, user: TestClient, mechanic: TestClient) {
+  request = Request { ..carrying(seats: 2), bike: "{name} trike", phone: "{name} phone" }
+  loaner = add_loaner(mechanic, "Spare {name.size}", seats: 2)
+  first = user.send(Server.requests.add(request))
+  set_estimate(mechanic, first, Estimate { minutes: 30, note: "For {name}" })
+  mechanic.send(Server.lending.lend(loaner, first))
+  mechanic.send(Server.lending.take_back(loaner, first, :not_needed))
+  mark_finished(mechanic, first)
+  mechanic.send(Server.repairs.reopen(first))
+  mark_finished(mechanic, first)
+  mark_collected(mechanic, first)
+
+  _ = user.send(Server.requests.add(request))
+  change_request(user, Request { ..request, problem: "{name} has a puncture." })
+  _ = book_in(mechanic, "Oskar", carrying(seats: 3), minutes: 60)
+
+  worn_out = add_loaner(mechanic, "Wreck", kilos: 50)
+  mechanic.send(Server.loaners.take_out_of_service(worn_out))
+  mechanic.send(Server.loaners.remove(worn_out))
 }

@@ -23,6 +23,14 @@ fn fits(db: State, loaner: Loaner) -> Bool {
   is_wanted and loaner.bike.capacity.carries(job.request.need)
 }
 
+pub fn nobody_waits_needlessly(db: State) -> Bool {
+  free = db.loaners.all().values().filter(it => it.whereabouts is :free)
+  db.open_job_ids().all(id => {
+    need = db.need_of(id) else return true
+    db.loaner_of(id) is not none or not free.any(it => it.bike.capacity.carries(need))
+  })
+}
+
 pub fn loans_end_before_others_begin(before: State, after: State) -> Bool {
   after.loaners.all_changes(before.loaners, (_, old_row, new_row) => {
     match (old_row?.whereabouts, new_row?.whereabouts) {

@@ -111,6 +111,10 @@ pub State is saved_state.Stored {
       "a loaner carries the load of whoever it's for",
       rules.every_loaner_fits(after),
     )
+    checks.guard_rule(
+      "nobody waits while a loaner that fits is free",
+      rules.nobody_waits_needlessly(after),
+    )
   }
 
   // This runs after every change, whichever mutation, job or sign-up made it. If a rule is broken,

@@ -100,3 +100,12 @@ test "nobody has two loaners, or two open repairs" {
   expect db.jobs.has_conflict("new", Private(each("ann", "bo"), school_run))
   expect not db.jobs.has_conflict("new", Private("ann", at_stage(:canceled)))
 }
+
+// The offers are made before the rules run, so this asks the rule directly.
+test "nobody waits while a loaner that fits is free" {
+  var db = sample_state()
+  db.loaners.put("third", trike_that_is(:free))
+  expect rules.nobody_waits_needlessly(db)
+  db.put_job("cy", school_run)
+  expect not rules.nobody_waits_needlessly(db)
+}
