@@ -13,8 +13,9 @@ pub data Step { repair: Repair, minutes: Int, people: Int, frees: Bike?, helps: 
 // There's no rank if it's already finished.
 pub data Prospect { loaner: Text, rider: Text, rank: Int? }
 
-// Someone who needs a loaner and isn't riding one, though one may be held for them.
-pub data Stranded { repair: Repair, prospect: Prospect? }
+// Someone who needs a loaner and isn't riding one, though one may be held for them. `rank` is
+// that of their own repair.
+pub data Stranded { repair: Repair, rank: Int?, prospect: Prospect? }
 
 pub data Desk {
   ranked: List<Step>,
@@ -30,9 +31,11 @@ export query overview(staff: Staff, db: State) -> Desk {
   open = db.open_job_ids().map(id => repairs.describe(db, id, access.job(db, user, id)))
   steps = plan(open)
   (ready, ranked) = (steps.filter(it => it.minutes == 0), steps.filter(it => it.minutes > 0))
-  stranded = open
-    .filter(it => it.loan is :waiting | :offered(_))
-    .map(repair => Stranded { repair, prospect: find_prospect(repair.id, ready, ranked) })
+  stranded = open.filter(it => it.loan is :waiting | :offered(_)).map(repair => Stranded {
+    repair,
+    rank: ranked.find_where(it => it.repair.id == repair.id).map(at => at + 1),
+    prospect: find_prospect(repair.id, ready, ranked),
+  })
 
   Desk {
     ranked,

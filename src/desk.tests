@@ -99,7 +99,7 @@ test "the desk shows each figure, and the reason for each place" with scenarios,
     expect tab.texts(css(".stranded a")) == ["Flo", "Gus", "Hal", "Ida", "Jo"]
     expect tab.texts(css(".need"))[2..] == ["80 kg", "1 child seat and 30 kg", "10 kg"]
     expect tab.texts(css(".stranded .outlook")) == [
-      "No loaner in sight",
+      "Waits for their own bike, which is repair 6",
       "Gets Van after repair 1",
       "Gets Mule when Cy collects",
       "No loaner in sight",

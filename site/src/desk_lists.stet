@@ -31,6 +31,8 @@ view StrandedRow(person: Stranded) {
         <small class="outlook success">"{loaner.bike.name} is held for them"</small>
       } else if person.prospect is some(prospect) {
         <small class="outlook primary">{describe(prospect)}</small>
+      } else if person.rank is some(rank) {
+        <small class="outlook warning">"Waits for their own bike, which is repair {rank}"</small>
       } else {
         <small class="outlook warning">"No loaner in sight"</small>
       }
