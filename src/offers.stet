@@ -3,9 +3,20 @@
 import ../share/load { Load }
 import ./loaner { Loaner }
 import ./matching
+import ./rules
 import ./state { State }
 
 pub fn update(before: State, edit db: State) {
+  claim identical(db.jobs, old db.jobs)
+
+  // Each loaner fits whoever it's for, or was left as it was and isn't an outdated offer.
+  claim every id: Text {
+    if db.loaners.row(id) is some(loaner) {
+      rules.fits(db, loaner)
+        or ((old db).loaners.row(id) == loaner and still_stands(before, db, id, loaner))
+    }
+  }
+
   withdraw_outdated(before, edit db)
   offer_free_loaners(edit db)
 }

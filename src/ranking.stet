@@ -100,7 +100,8 @@ spec fn is_no_better(work: Work, chosen: Ranked, done: [Ranked], line: [Waiting]
 // How many people `work` puts back on the road, once the repairs in `done` are finished.
 spec fn people_after(done: [Ranked], work: Work, line: [Waiting]) -> Int {
   is_useful = work.frees is some(bike) and any customer in line {
-    bike.carries(customer.need) and not done.any(it => it.puts_on_road(customer))
+    bike.carries(customer.need)
+      and done.all(it => customer.job_id != it.work.job_id and customer.job_id != it.helps?.job_id)
   }
 
   if is_useful { 2 } else { 1 }

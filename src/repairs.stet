@@ -6,7 +6,6 @@ import ./job { Estimate, Job, Request, Status }
 import ./loaner { Loaner }
 import ./loans { Loan, loan_of }
 import ./requests { check_need, check_unfinished }
-import ./rules
 import ./state { State, UserName, walk_in }
 
 // What a mechanic goes by when they finish a repair or hand it back. Their screen may be out of
@@ -66,9 +65,6 @@ export mutation estimate(
   check_unfinished(job)
   job.estimate = change.over(job.estimate) else fail calls.invalid("Say how long it will take.")
   db.put_job(id, job)
-
-  // The proof of State.rules needs this step.
-  prove if rules.all_fit(old db) { rules.all_fit(db) }
   job.estimate
 }
 

@@ -16,8 +16,8 @@ pub spec fn all_fit(db: State) -> Bool {
   }
 }
 
-fn fits(db: State, loaner: Loaner) -> Bool {
-  job_id = loaner.job_id() else return true
+pub fn fits(db: State, loaner: Loaner) -> Bool {
+  (:offered(job_id) | :lent(job_id)) = loaner.whereabouts else return true
   job = opened(db.jobs.get(job_id) else return false)
   is_wanted = if loaner.whereabouts is :lent(_) { job.is_open() } else { job.needs_loaner() }
   is_wanted and loaner.bike.capacity.carries(job.request.need)

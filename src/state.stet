@@ -79,6 +79,11 @@ pub fn State.add_job(edit self, id: Str, owner: Str, take job: Job) {
 }
 
 pub fn State.put_job(edit self, id: Str, take job: Job) {
+  claim identical(@loaners, old @loaners) and @jobs.differs_only_at(old @jobs, id)
+  claim @jobs.row(id) is some(row)
+    and opened(row) == job
+    and row.owner == (old @jobs).row(id)?.owner
+
   stored = @jobs.get(id) else panic("a job is read before it's changed")
   @jobs.put(id, Private(stored.owner, job))
 }
@@ -91,7 +96,7 @@ pub const store_options: saved_state.Options = saved_state.Options {
     token_transport: :cookie,
     names: :confirmed_emails,
     // So that an admin who leaves can be removed by another. Any admin can then demote or disable
-    // the rest, so say that in your README.
+    // the rest.
     top_role: Role.admin.rank(),
   },
 }
