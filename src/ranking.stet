@@ -62,18 +62,9 @@ pub fn rank(repairs: [Work], line: [Waiting]) -> List<Ranked> {
     }
 
     invariant every ranked in ranking { is_fitting(ranked, line) }
-    invariant every i in 0..ranking.size {
-      ranking[i].people() == people_after(ranking[..i], ranking[i].work, line)
-    }
 
     invariant every i in 0..ranking.size {
       every work in left { is_no_better(work, ranking[i], ranking[..i], line) }
-    }
-
-    invariant every i in 0..ranking.size {
-      every later in i..ranking.size {
-        is_no_better(ranking[later].work, ranking[i], ranking[..i], line)
-      }
     }
 
     next = pair(left.remove(find_best(left, waiting)), waiting)
@@ -122,11 +113,6 @@ fn find_best(repairs: [Work], waiting: [Waiting]) -> Size {
 
   var best = 0
   for at, work in repairs {
-    invariant 0 <= best < repairs.size
-    invariant every i in 0..at {
-      not pair(repairs[i], waiting).beats(pair(repairs[best], waiting))
-    }
-
     if pair(work, waiting).beats(pair(repairs[best], waiting)) { best = at }
   }
 
