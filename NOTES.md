@@ -12,8 +12,8 @@
 ### Who may see and do what
 
 - A **visitor** can only join, sign in or reset a password.
-- A **customer** asks for a repair, follows it, and changes what they asked for until it's finished. They can cancel it until it has an estimate.
-- A **mechanic** sees every job and loaner. They book repairs for people who walk in, estimate, finish, hand back and cancel repairs, and look after and lend the loaners.
+- A **customer** asks for a repair, follows it, and changes what they asked for until it's finished. They can cancel it until it has an estimate, unless they have a loaner out.
+- A **mechanic** sees every job and loaner. They book repairs for people who walk in, estimate, finish, hand back and cancel repairs, and look after and lend the loaners. They can invite and disable customers.
 - An **admin** is a mechanic who also gives out roles.
 
 ### Privacy
@@ -52,3 +52,6 @@
 - A loaner that's only being held counts as returning too, since finishing that repair frees it.
 - The ranking looks one rider ahead for each loaner, and is worked out again after every change. So a forecast far down the list may change as loaners are passed on.
 - A customer with an account is mailed when someone else's change brings or ends an offer, or finishes, reopens or cancels their repair.
+- To want a loaner, a customer has to give at least one seat or one kilo.
+- An estimate stands if the customer then changes what's wrong, but the repair can't be finished from a screen that doesn't show the change.
+- Disabling an account leaves its repair open, for a mechanic to finish or cancel.
