@@ -155,6 +155,9 @@ test "a mechanic can choose among the other loaners that are in and fit" with sc
     expect tab.is_visible("Trike is being held for Ann")
     tab.click("Lend it anyway")
     expect tab.is_visible("They're riding Trike")
+    tab.click("Loaners")
+    expect tab.texts(css(".status"))
+      == ["Out with Cy", "Out with Bo", "Held for Ann", "Free", "Free"]
   })
 }
 

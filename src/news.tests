@@ -1,4 +1,4 @@
-import server/scenarios { checkpoint, last_as_reply, wait }
+import server/scenarios { checkpoint, last_as_reply, set_peer, wait }
 import ./account { signed_in }
 import ./lending
 import ./loaners { add_loaner }
@@ -41,5 +41,20 @@ test "a customer isn't mailed about what they did themselves" with scenarios {
     expect mail_to("ann", () => ann.send(Server.requests.cancel(anns))) is none
     expect mail_to("bo", () => signed_in("admin").send(Server.requests.cancel(bos)))
       == "Your repair has been canceled."
+  })
+}
+
+test "news that's out of date by the time the mail works again isn't sent" with scenarios {
+  play(() => {
+    (mads, (_, id)) = (signed_in("admin"), customer("ann", carrying(seats: 2)))
+    set_peer("smtp", :down)
+    _ = add_loaner(mads, "Trike", seats: 2)
+    wait(1m)
+    mark_finished(mads, id)
+    wait(1m)
+    expect mail_to("ann", () => {
+      set_peer("smtp", :ok)
+      wait(20m)
+    }) == "Your bike is ready to collect."
   })
 }

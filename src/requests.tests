@@ -35,6 +35,8 @@ test "a customer has one open repair at a time" with scenarios {
     second = ann.send(Server.requests.add(carrying(kilos: 50)))
     own = ann.send(Server.requests.mine())
     expect own.open?.id == second and own.earlier.map(it => copy it.id) == [first]
+    ann.send(Server.requests.cancel(second))
+    expect ann.send(Server.requests.mine()).earlier.map(it => copy it.id) == [second, first]
   })
 }
 
@@ -82,6 +84,7 @@ test "a new customer asks for a repair, changes it and cancels it" with scenario
     tab.click("Ask for a repair")
     expect tab.is_visible("Enter from 0 to 8 seats.")
     tab.type("Child seats", "2")
+    expect tab.count(css(".child")) == 2
     tab.click("Ask for a repair")
     expect tab.is_visible("We've got your request") and tab.is_visible("2 child seats")
 
