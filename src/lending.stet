@@ -63,12 +63,16 @@ pub type Reason = not_needed | broken
 // This is for a loaner that comes back before its rider's own bike is handed over. `job_id` keeps a
 // screen that's out of date from taking it back from its next rider.
 export mutation take_back(staff: Staff, edit db: State, id: Text, job_id: Text, reason: Reason) {
+  claim db.loaners.differs_only_at(old db.loaners, id)
+  claim if succeeds { (old db).loaners.row(id)?.whereabouts == :lent(job_id) }
+
   loaner = find_loaner(db, id)
   var job = access.job(db, User.of_staff(staff), job_id)
   if loaner.whereabouts != :lent(job_id) {
     fail calls.invalid("{job.customer_name} no longer has {loaner.bike.name}.")
   }
 
+  db.returns.record(id)
   match reason {
     :broken => db.loaners.put(id, Loaner { ..loaner, whereabouts: :out_of_service })
     :not_needed => {

@@ -13,7 +13,10 @@ import server/http
 import server/private_rows
 import server/saved_state
 import ./access
+import ./lending
 import ./people
+import ./repairs
+import ./returns
 import ./routes
 import ./state { database }
 
@@ -24,6 +27,9 @@ claim never uses private_rows.read_as except [
   state.State.invariants,
   state.State.rules,
 ]
+
+// By the rules in state.stet, then, only these two can end a loan.
+claim never uses returns.Returns.record except [lending.take_back, repairs.hand_back]
 
 fn main() {
   system.private_file_modes()  // so that this machine's other users can't read what it saves

@@ -84,12 +84,21 @@ export mutation reopen(staff: Staff, edit db: State, id: Text) {
 
 // The customer swaps their loaner, if they have one, for their own bike.
 export mutation hand_back(staff: Staff, edit db: State, seen: Seen<Ticket>) {
+  // The only loan that this ends is theirs, and only if the mechanic's screen showed it.
+  claim every key: Text {
+    if (old db).loaners.row(key)?.whereabouts is some(:lent(rider))
+        and db.loaners.row(key) != (old db).loaners.row(key) {
+      rider == seen.value.id and seen.value.loaner_id == key
+    }
+  }
+
   id = seen.value.id
   job = access.job(db, User.of_staff(staff), id)
   check_finished(job)
   seen.check_unchanged(describe(db, id, job).ticket)
   db.put_job(id, Job { ..job, stage: :collected })
   if db.loaner_of(id) is some((loaner_id, loaner)) {
+    if loaner.whereabouts is :lent(_) { db.returns.record(loaner_id) }
     db.loaners.put(loaner_id, Loaner { ..loaner, whereabouts: :free })
   }
 }

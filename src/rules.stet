@@ -41,6 +41,14 @@ pub fn loans_end_before_others_begin(before: State, after: State) -> Bool {
   })
 }
 
+pub fn loans_end_by_returns(before: State, after: State) -> Bool {
+  after.loaners.all_changes(before.loaners, (id, old_row, new_row) => {
+    old_row?.whereabouts is not some(:lent(_))
+      or new_row?.whereabouts == old_row?.whereabouts
+      or after.returns.count(id) > before.returns.count(id)
+  })
+}
+
 // A customer's change may set off new offers, but does nothing else to a loaner.
 pub fn only_offers_changed(before: State, after: State) -> Bool {
   after.loaners.all_changes(before.loaners, (_, old_row, new_row) => {

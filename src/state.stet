@@ -9,6 +9,7 @@ import ./job { Job }
 import ./loaner { Loaner }
 import ./news
 import ./offers
+import ./returns { Returns }
 import ./roles { Role }
 import ./rules
 
@@ -52,6 +53,7 @@ pub type State {
   pub names: store.Table<Text, UserName> = store.Table(),
   pub loaners: store.Table<Text, Loaner, store.InMemory, LoanerIndexes> = store.Table(),
   pub jobs: store.Table<Text, Private<Job>, store.InMemory, JobIndexes> = store.Table(),
+  pub returns: Returns = Returns(),
 }
 
 pub State is store.Tables
@@ -125,7 +127,7 @@ pub State is saved_state.Stored {
   // This runs after every change, whichever mutation, job or sign-up made it. If a rule is broken,
   // nothing is saved.
   fn rules(before: State, after: State, edit tx: saved_state.Tx) {
-    State { names, loaners: _, jobs: _ } = after
+    State { names, loaners: _, jobs: _, returns: _ } = after
     is_mechanic = tx.role >= Role.mechanic.rank()
 
     only_own_name = names.all_changes(before.names, (member_id, _, _) => member_id == tx.user_id)
@@ -148,6 +150,12 @@ pub State is saved_state.Stored {
       rules.loans_end_before_others_begin(before, after),
     )
     proved require kept_loans
+
+    kept_returns = tx.keeps_rule(
+      "a loaner is out until it's taken back",
+      rules.loans_end_by_returns(before, after),
+    )
+    proved require kept_returns
 
     // No change ever has to be stopped by the first invariant.
     if not tx.skips_proof {

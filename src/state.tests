@@ -21,12 +21,19 @@ fn sample_state() -> State {
   db.add_job("cy", "cy", Job { ..school_run, request: carrying(seats: 3) })
   db.loaners.insert("trike", trike_that_is(:offered("ann")))
   db.loaners.insert("second", trike_that_is(:lent("bo")))
+  db.returns.record("second")  // That was from an earlier rider, and doesn't end Bo's loan.
   db
 }
 
 fn trike_that_is(whereabouts: Whereabouts) -> Loaner { Loaner { bike: trike, whereabouts } }
 
 fn at_stage(stage: Stage) -> Job { Job { ..school_run, stage } }
+
+// Takes back the trike that Bo is riding.
+fn take_back(edit db: State, whereabouts: Whereabouts) {
+  db.returns.record("second")
+  db.loaners.put("second", trike_that_is(whereabouts))
+}
 
 // Returns the name of the rule that stops this user's edit, if any does. Mads is the mechanic.
 fn broken_rule(user_id: Str, make_edit: fn(edit State)) -> Text? {
@@ -86,11 +93,30 @@ test "a loaner carries the load of whoever it's for" {
 
 test "a loaner has to come back before it's lent again or removed" {
   rule = "a loaner has to come back before it's lent again or removed"
-  expect broken_rule("mads", db => db.loaners.put("second", trike_that_is(:free))) is none
+  expect broken_rule("mads", db => take_back(edit db, :free)) is none
   expect broken_rule("mads", db => db.loaners.remove("second")) == rule
   expect broken_rule("mads", db => {
     db.add_job("eva", "eva", school_run)
     db.loaners.put("second", trike_that_is(:lent("eva")))
+  }) == rule
+}
+
+test "a loaner is out until it's taken back" {
+  rule = "a loaner is out until it's taken back"
+  whereabouts: Whereabouts = each(:free, :out_of_service)
+  expect broken_rule("mads", db => take_back(edit db, whereabouts)) is none
+  expect broken_rule("mads", db => db.loaners.put("second", trike_that_is(whereabouts))) == rule
+
+  // Taking back another bike doesn't count.
+  expect broken_rule("mads", db => {
+    db.returns.record("trike")
+    db.loaners.put("second", trike_that_is(whereabouts))
+  }) == rule
+
+  // Here it's held for Eva by the time that the rules see it.
+  expect broken_rule("mads", db => {
+    db.add_job("eva", "eva", school_run)
+    db.loaners.put("second", trike_that_is(:free))
   }) == rule
 }
 
