@@ -28,7 +28,7 @@ fn Ranked.puts_on_road(self, customer: Waiting) -> Bool {
 pub fn rank(repairs: [Work], line: [Waiting]) -> List<Ranked> {
   claim is_permutation(result.map(it => it.work), repairs)
 
-  // A customer is only counted against a loaner that can carry their load.
+  // A customer is only counted against someone else's loaner, which can carry their load.
   claim every ranked in result { is_fitting(ranked, line) }
 
   // Nobody is counted against a second loaner, or against one that comes after their own bike.
@@ -39,6 +39,11 @@ pub fn rank(repairs: [Work], line: [Waiting]) -> List<Ranked> {
           and customer.job_id != result[earlier].work.job_id
       }
     }
+  }
+
+  // The loaner counts for the first in line who could use it.
+  claim every i in 0..result.size {
+    result[i].helps == line.first_where(it => could_use(it, result[i].work, result[..i]))
   }
 
   // Nobody is overlooked who could use the loaner.
@@ -53,12 +58,38 @@ pub fn rank(repairs: [Work], line: [Waiting]) -> List<Ranked> {
     }
   }
 
+  // A repair only passes an older one by doing better.
+  claim if has_no_repeats(repairs) {
+    every i in 0..result.size {
+      every later in i..result.size {
+        wins_fairly(result[i], result[later].work, result[..i], repairs, line)
+      }
+    }
+  }
+
   var left: List<Work> = copy repairs, waiting: List<Waiting> = copy line, ranking = List<Ranked>()
   while not left.is_empty() {
     invariant is_permutation(ranking.map(it => it.work) + left, repairs)
     invariant every customer: Waiting {
       waiting.has(customer)
         == (line.has(customer) and not ranking.any(it => it.puts_on_road(customer)))
+    }
+
+    invariant waiting == line.filter(it => is_still_waiting(it, ranking))
+    invariant every i in 0..ranking.size {
+      ranking[i].helps == line.first_where(it => could_use(it, ranking[i].work, ranking[..i]))
+    }
+
+    invariant if has_no_repeats(repairs) {
+      every i in 0..left.size {
+        every earlier in 0..i { place(left[earlier], repairs) < place(left[i], repairs) }
+      }
+    }
+
+    invariant if has_no_repeats(repairs) {
+      every i in 0..ranking.size {
+        every work in left { wins_fairly(ranking[i], work, ranking[..i], repairs, line) }
+      }
     }
 
     invariant every ranked in ranking { is_fitting(ranked, line) }
@@ -72,6 +103,8 @@ pub fn rank(repairs: [Work], line: [Waiting]) -> List<Ranked> {
       pair(work, waiting).people() == people_after(ranking, work, line)
     }
 
+    prove next.helps == line.first_where(it => could_use(it, next.work, ranking))
+    proof one_more_leaves(line, ranking, next)
     waiting.retain(customer => not next.puts_on_road(customer))
     ranking.push(next)
   }
@@ -81,7 +114,10 @@ pub fn rank(repairs: [Work], line: [Waiting]) -> List<Ranked> {
 
 spec fn is_fitting(ranked: Ranked, line: [Waiting]) -> Bool {
   customer = ranked.helps else return true
-  line.has(customer) and ranked.work.frees is some(bike) and bike.carries(customer.need)
+  line.has(customer)
+    and customer.job_id != ranked.work.job_id
+    and ranked.work.frees is some(bike)
+    and bike.carries(customer.need)
 }
 
 spec fn is_no_better(work: Work, chosen: Ranked, done: [Ranked], line: [Waiting]) -> Bool {
@@ -90,18 +126,53 @@ spec fn is_no_better(work: Work, chosen: Ranked, done: [Ranked], line: [Waiting]
 
 // How many people `work` puts back on the road, once the repairs in `done` are finished.
 spec fn people_after(done: [Ranked], work: Work, line: [Waiting]) -> Int {
-  is_useful = work.frees is some(bike) and any customer in line {
-    bike.carries(customer.need)
-      and done.all(it => customer.job_id != it.work.job_id and customer.job_id != it.helps?.job_id)
-  }
+  if any customer in line { could_use(customer, work, done) } { 2 } else { 1 }
+}
 
-  if is_useful { 2 } else { 1 }
+spec fn could_use(customer: Waiting, work: Work, done: [Ranked]) -> Bool {
+  work.frees is some(bike)
+    and bike.carries(customer.need)
+    and customer.job_id != work.job_id
+    and is_still_waiting(customer, done)
+}
+
+spec fn is_still_waiting(customer: Waiting, done: [Ranked]) -> Bool {
+  done.all(it => customer.job_id != it.work.job_id and customer.job_id != it.helps?.job_id)
+}
+
+spec fn wins_fairly(
+  chosen: Ranked,
+  work: Work,
+  done: [Ranked],
+  repairs: [Work],
+  line: [Waiting],
+) -> Bool {
+  place(chosen.work, repairs) <= place(work, repairs)
+    or people_after(done, work, line) * chosen.work.minutes < chosen.people() * work.minutes
+}
+
+spec fn place(work: Work, repairs: [Work]) -> Int { repairs.find(work) else repairs.size }
+
+spec fn has_no_repeats(repairs: [Work]) -> Bool {
+  every i in 0..repairs.size { place(repairs[i], repairs) == i }
+}
+
+proof fn one_more_leaves(line: [Waiting], done: [Ranked], next: Ranked) {
+  claim line.filter(it => is_still_waiting(it, done)).filter(it => not next.puts_on_road(it))
+    == line.filter(it => is_still_waiting(it, done + [next]))
+
+  if line.last() is some(last) {
+    one_more_leaves(line[..line.size - 1], done, next)
+    prove is_still_waiting(last, done + [next])
+      == (is_still_waiting(last, done) and not next.puts_on_road(last))
+  }
 }
 
 // A loaner goes to the first in line whom it fits, just as its offer will.
 fn pair(work: Work, waiting: [Waiting]) -> Ranked {
   bike = work.frees else return Ranked { work, helps: none }
-  Ranked { work, helps: waiting.first_where(customer => bike.carries(customer.need)) }
+  helps = waiting.first_where(it => it.job_id != work.job_id and bike.carries(it.need))
+  Ranked { work, helps }
 }
 
 fn find_best(repairs: [Work], waiting: [Waiting]) -> Size {
@@ -109,6 +180,10 @@ fn find_best(repairs: [Work], waiting: [Waiting]) -> Size {
   claim result < repairs.size
   claim every work in repairs {
     not pair(work, waiting).beats(pair(repairs[result], waiting))
+  }
+
+  claim every at in 0..result {
+    pair(repairs[result], waiting).beats(pair(repairs[at], waiting))
   }
 
   var best = 0

@@ -52,4 +52,9 @@ test "someone whose own bike is fixed sooner isn't counted against a loaner" {
   expect order(repairs, [needs("bo", trike)]) == "bo cy ann"
 }
 
+test "a repair doesn't count its own owner as the second person" {
+  expect order([repair("ann", 60, trike)], [needs("ann", trike)]) == "ann"
+  expect order([repair("ann", 60, trike)], [needs("ann", trike), needs("bo", trike)]) == "ann+bo"
+}
+
 expect order([], [needs("ann", trike)]) == ""
