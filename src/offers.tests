@@ -1,6 +1,8 @@
 import tasks
 import server/scenarios { TestClient, kill, start, wait }
 import ./account { joined, signed_in }
+import ./job { Job }
+import ./loaner { Bike }
 import ./loaners { add_loaner }
 import ./main { play }
 import ./repairs { mark_finished }
@@ -60,6 +62,28 @@ test "someone who turns out to carry less is offered a smaller bike" with scenar
     change_request(ann, carrying(seats: 2))
     expect offer_to(ann) == "Trike" and offer_to(bo) == "Bus"
   })
+}
+
+// The proofs leave ties open.
+test "of two requests in one instant, or two bikes of one size, the lower id comes first" {
+  var db = State {}
+  for (id, delay) in [("c", 0s), ("a", 1ms), ("b", 0s)] {
+    job = Job {
+      customer_name: "",
+      request: carrying(kilos: 5),
+      requested_at: Moment.epoch() + delay,
+    }
+
+    db.add_job(id, id, job)
+  }
+
+  for (id, capacity) in [("2", Load { kilos: 30 }), ("1", Load { seats: 1, kilos: 5 })] {
+    db.loaners.insert(id, Loaner { bike: Bike { name: "Spare", model: "", capacity } })
+  }
+
+  update(State {}, edit db)
+  expect db.open_job_ids() == ["b", "c", "a"]
+  expect db.loaners.all().values().map(it => it.job_id()) == [some("b"), some("c")]
 }
 
 test "three customers ask at once, and just one is offered the only loaner" with scenarios {

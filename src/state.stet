@@ -5,6 +5,7 @@ import server/private_rows { Private }
 import server/saved_state
 import server/store
 import ../share/load { Load }
+import ./fairness
 import ./job { Job }
 import ./loaner { Loaner }
 import ./news
@@ -12,6 +13,7 @@ import ./offers
 import ./returns { Returns }
 import ./roles { Role }
 import ./rules
+import ./terms
 
 // A form shows the message that follows each `where`.
 pub type UserName = Text
@@ -59,10 +61,56 @@ pub type State {
 pub State is store.Tables
 
 // The oldest request comes first.
-pub fn State.open_job_ids(self) -> List<Text> { @jobs.all_by(it => it.line).keys() }
+pub fn State.open_job_ids(self) -> List<Text> {
+  claim every id: Text {
+    result.has(id) == (terms.saved_job(self, id)?.stage is some(:unfinished | :finished))
+  }
+
+  claim terms.is_in_order(self, result)
+
+  ids = @jobs.all_by(it => it.line).keys()
+  prove every i in 0..ids.size {
+    every ahead in 0..i { not terms.asked_before(self, ids[i], ids[ahead]) }
+  }
+
+  // The index has each job once, but the store doesn't promise that to a proof.
+  without_repeats(ids)
+}
+
+fn without_repeats(ids: [Text]) -> List<Text> {
+  claim every id: Text { result.has(id) == ids.has(id) }
+  claim every i in 0..result.size {
+    every earlier in 0..i {
+      ids.find(result[earlier]) is some(a) and ids.find(result[i]) is some(b) and a < b
+    }
+  }
+
+  var kept = List<Text>(), seen = Set<Text>()
+  for done, id in ids {
+    invariant every other: Text { seen.has(other) == ids[..done].has(other) }
+    invariant every other: Text { kept.has(other) == seen.has(other) }
+    invariant every other in kept { ids.find(other) is some(at) and at < done }
+
+    if seen.has(id) { continue }
+    prove ids.find(id) == done
+    seen.add(id)
+    kept.push(id)
+  }
+
+  kept
+}
 
 // Gives the loaner that's held for a job or lent to it, and that loaner's id.
-pub fn State.loaner_of(self, job_id: Str) -> (Text, Loaner)? { @loaners.find(it => it.job, job_id) }
+pub fn State.loaner_of(self, job_id: Str) -> (Text, Loaner)? {
+  claim if result is some((id, loaner)) {
+    @loaners.row(id) == loaner
+      and every other: Text { terms.is_with(self, other, job_id) == (other == id) }
+  } else {
+    every id: Text { not terms.is_with(self, id, job_id) }
+  }
+
+  @loaners.find(it => it.job, job_id)
+}
 
 // The offers and the rules cover every customer, so they can read any job. main.stet keeps the
 // exports from calling this.
@@ -72,6 +120,8 @@ pub fn opened(stored: Private<Job>) -> Job {
 
 // What a loaner for this job has to carry, or none if it doesn't need one.
 pub fn State.need_of(self, job_id: Str) -> Load? {
+  claim result == terms.need(self, job_id)
+
   job = opened(try @jobs.get(job_id))
   if job.needs_loaner() { job.request.need } else { none }
 }
@@ -157,9 +207,12 @@ pub State is saved_state.Stored {
     )
     proved require kept_returns
 
-    // No change ever has to be stopped by the first invariant.
     if not tx.skips_proof {
+      proved require fairness.new_offers_are_fair(before, after)
+
+      // No change ever has to be stopped by the invariants.
       proved require if rules.all_fit(before) { rules.all_fit(after) }
+      proved require fairness.nobody_waits_for_a_free_bike(after)
     }
   }
 }

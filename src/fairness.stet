@@ -1,0 +1,72 @@
+// What it means for the offers to be fair. state.stet has this proved of every change.
+import ./state { State }
+import ./terms { asked_before, is_waiting, is_with, need, place_of, size_of, would_fit }
+
+pub spec fn new_offers_are_fair(before: State, after: State) -> Bool {
+  opaque
+
+  every id: Text {
+    if newly_offered_to(before, after, id) is some(job_id) {
+      would_fit(after, id, job_id)
+        and is_their_only_loaner(after, id, job_id)
+        and is_their_turn(after, id, job_id)
+        and is_smallest_left(before, after, id, job_id)
+    }
+  }
+}
+
+// An offer is made again if the need or the capacity changes, so then it counts as new.
+spec fn newly_offered_to(before: State, after: State, id: Text) -> Text? {
+  some(:offered(job_id)) = place_of(after, id) else return none
+  is_old = place_of(before, id) == :offered(job_id) and has_same_terms(before, after, id, job_id)
+  if is_old { none } else { job_id }
+}
+
+pub spec fn has_same_terms(before: State, after: State, id: Text, job_id: Text) -> Bool {
+  need(before, job_id) == need(after, job_id)
+    and before.loaners.row(id)?.bike.capacity == after.loaners.row(id)?.bike.capacity
+}
+
+pub spec fn is_their_only_loaner(db: State, id: Text, job_id: Text) -> Bool {
+  every other: Text { other == id or not is_with(db, other, job_id) }
+}
+
+// Nobody who asked earlier, and could use this bike, is left waiting.
+pub spec fn is_their_turn(db: State, id: Text, job_id: Text) -> Bool {
+  every earlier: Text {
+    not (asked_before(db, earlier, job_id)
+      and is_waiting(db, earlier)
+      and would_fit(db, id, earlier))
+  }
+}
+
+// No smaller bike that fits them is left free, or has just gone to someone who asked later.
+spec fn is_smallest_left(before: State, after: State, id: Text, job_id: Text) -> Bool {
+  every other: Text {
+    if is_better(after, other, id, job_id) {
+      place_of(after, other) != :free
+        and not (newly_offered_to(before, after, other) is some(rival)
+          and asked_before(after, job_id, rival))
+    }
+  }
+}
+
+pub spec fn is_better(db: State, other: Text, id: Text, job_id: Text) -> Bool {
+  would_fit(db, other, job_id) and size_of(db, other) < size_of(db, id)
+}
+
+pub spec fn nobody_waits_for_a_free_bike(db: State) -> Bool {
+  opaque
+
+  every id: Text {
+    every job_id: Text {
+      not (place_of(db, id) == :free and is_waiting(db, job_id) and would_fit(db, id, job_id))
+    }
+  }
+}
+
+pub spec fn makes_no_offers(before: State, after: State) -> Bool {
+  every id: Text {
+    if place_of(after, id) is some(:offered(_)) { place_of(before, id) == place_of(after, id) }
+  }
+}

@@ -1,0 +1,53 @@
+// The words that the claims use. They read the saved rows, and not the indexes or the helpers that
+// the code goes by, so a slip in those can't change the claims too.
+import ../share/load { Load }
+import ./job { Job }
+import ./loaner { Whereabouts }
+import ./state { State, opened }
+
+pub spec fn saved_job(db: State, job_id: Text) -> Job? { opened(try db.jobs.row(job_id)) }
+
+// What a loaner for this job has to carry, or none if it doesn't need one.
+pub spec fn need(db: State, job_id: Text) -> Load? {
+  job = try saved_job(db, job_id)
+  if job.stage is :unfinished and job.request.wants_loaner { job.request.need } else { none }
+}
+
+pub spec fn asked_before(db: State, first: Text, second: Text) -> Bool {
+  (some(a), some(b)) = (saved_job(db, first), saved_job(db, second)) else return false
+  a.requested_at < b.requested_at
+}
+
+// No job is listed twice, or ahead of an older one.
+pub spec fn is_in_order(db: State, job_ids: [Text]) -> Bool {
+  every i in 0..job_ids.size {
+    every ahead in 0..i { may_be_ahead(db, job_ids[ahead], job_ids[i]) }
+  }
+}
+
+pub spec fn may_be_ahead(db: State, first: Text, second: Text) -> Bool {
+  first != second and not asked_before(db, second, first)
+}
+
+pub spec fn place_of(db: State, id: Text) -> Whereabouts? { db.loaners.row(id)?.whereabouts }
+
+pub spec fn is_with(db: State, id: Text, job_id: Text) -> Bool {
+  place_of(db, id) == :offered(job_id) or place_of(db, id) == :lent(job_id)
+}
+
+// They need a loaner, and none is held for them or lent to them.
+pub spec fn is_waiting(db: State, job_id: Text) -> Bool {
+  need(db, job_id) is not none and every id: Text { not is_with(db, id, job_id) }
+}
+
+pub spec fn would_fit(db: State, id: Text, job_id: Text) -> Bool {
+  db.loaners.row(id) is some(loaner)
+    and need(db, job_id) is some(load)
+    and loaner.bike.capacity.carries(load)
+}
+
+// A child seat counts as 25 kg.
+pub spec fn size_of(db: State, id: Text) -> Int {
+  loaner = db.loaners.row(id) else return 0
+  25 * loaner.bike.capacity.seats + loaner.bike.capacity.kilos
+}
