@@ -65,6 +65,17 @@ pub spec fn nobody_waits_for_a_free_bike(db: State) -> Bool {
   }
 }
 
+// Whatever one customer does, no other loses a bike that's held for them or lent to them.
+pub spec fn others_keep_their_bikes(before: State, after: State, user_id: Text) -> Bool {
+  every id: Text {
+    if place_of(before, id) is some(:offered(job_id) | :lent(job_id))
+        and before.jobs.row(job_id) is some(stored)
+        and stored.owner != user_id {
+      after.loaners.row(id) == before.loaners.row(id)
+    }
+  }
+}
+
 pub spec fn makes_no_offers(before: State, after: State) -> Bool {
   every id: Text {
     if place_of(after, id) is some(:offered(_)) { place_of(before, id) == place_of(after, id) }

@@ -36,6 +36,22 @@ test "an offer stands when a smaller bike turns up, and through a restart" with 
   })
 }
 
+test "an offer stands when someone who asked earlier comes back into line" with scenarios {
+  play(() => {
+    _ = add_loaner(signed_in("admin"), "Trike", seats: 2)
+    (ann, anns_job) = customer("ann", carrying(seats: 2))
+    ((bo, bos_job), (cy, _)) =
+      (customer("bo", carrying(seats: 2)), customer("cy", carrying(seats: 2)))
+    ann.send(Server.requests.set_wants_loaner(anns_job, false))
+    ann.send(Server.requests.set_wants_loaner(anns_job, true))
+    expect [offer_to(ann), offer_to(bo), offer_to(cy)] == [none, some("Trike"), none]
+
+    // She has her place back, though.
+    bo.send(Server.requests.cancel(bos_job))
+    expect [offer_to(ann), offer_to(cy)] == [some("Trike"), none]
+  })
+}
+
 test "an offer that's no longer of use goes to the next in line" with scenarios {
   play(() => {
     mads = signed_in("admin")

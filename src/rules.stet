@@ -49,6 +49,21 @@ pub fn loans_end_by_returns(before: State, after: State) -> Bool {
   })
 }
 
+// An offer ends only if the need or the bike changes, or if a mechanic lends the bike, takes it out
+// of service or lends its holder another.
+pub fn offers_stand(before: State, after: State) -> Bool {
+  after.loaners.all_changes(before.loaners, (_, old_row, new_row) => {
+    some(Loaner { bike, whereabouts: :offered(job_id) }) = old_row else return true
+    loaner = new_row else return false
+    loaner.whereabouts == :offered(job_id)
+      or loaner.whereabouts is :lent(_) | :out_of_service
+      or loaner.bike.capacity != bike.capacity
+      or after.need_of(job_id) is none
+      or after.need_of(job_id) != before.need_of(job_id)
+      or (after.loaner_of(job_id) is some((_, other)) and other.whereabouts is :lent(_))
+  })
+}
+
 // A customer's change may set off new offers, but does nothing else to a loaner.
 pub fn only_offers_changed(before: State, after: State) -> Bool {
   after.loaners.all_changes(before.loaners, (_, old_row, new_row) => {

@@ -207,8 +207,15 @@ pub State is saved_state.Stored {
     )
     proved require kept_returns
 
+    kept_offers = tx.keeps_rule(
+      "an offer stands until there's a reason to end it",
+      rules.offers_stand(before, after),
+    )
+    proved require kept_offers
+
     if not tx.skips_proof {
       proved require fairness.new_offers_are_fair(before, after)
+      proved require is_mechanic or fairness.others_keep_their_bikes(before, after, tx.user_id)
 
       // No change ever has to be stopped by the invariants.
       proved require if rules.all_fit(before) { rules.all_fit(after) }

@@ -80,7 +80,10 @@ test "a customer can only ask for, change or cancel their own repair" {
 test "a loaner carries the load of whoever it's for" {
   rule = "a loaner carries the load of whoever it's for"
   misplaced = trike_that_is(each(:offered("cy"), :lent("cy"), :offered("nobody")))
-  expect broken_rule("mads", db => db.loaners.put("trike", misplaced)) == rule
+  expect broken_rule("mads", db => {
+    db.put_job("ann", at_stage(:canceled))  // so that her offer may end
+    db.loaners.put("trike", misplaced)
+  }) == rule
 
   heavier = Job { ..school_run, request: each(carrying(seats: 3), carrying(seats: 2, kilos: 41)) }
   expect broken_rule("mads", db => db.put_job("bo", heavier)) == rule
@@ -118,6 +121,28 @@ test "a loaner is out until it's taken back" {
     db.add_job("eva", "eva", school_run)
     db.loaners.put("second", trike_that_is(:free))
   }) == rule
+}
+
+test "an offer stands until there's a reason to end it" {
+  rule = "an offer stands until there's a reason to end it"
+  taken = trike_that_is(:offered("cy"))
+  expect broken_rule(each("cy", "mads"), db => db.loaners.put("trike", taken)) == rule
+
+  // Here Ann would be offered the new bike instead.
+  expect broken_rule("mads", db => {
+    db.loaners.put("new", trike_that_is(:free))
+    db.loaners.put("trike", trike_that_is(:free))
+  }) == rule
+
+  expect broken_rule("mads", db => db.loaners.remove("trike")) == rule
+
+  expect broken_rule("mads", db => db.loaners.put("trike", trike_that_is(:out_of_service))) is none
+  expect broken_rule("mads", db => db.loaners.put("trike", trike_that_is(:lent("ann")))) is none
+  expect broken_rule("mads", db => db.put_job("ann", at_stage(:finished))) is none
+  expect broken_rule("mads", db => {
+    db.loaners.put("trike", trike_that_is(:free))
+    db.loaners.put("third", trike_that_is(:lent("ann")))
+  }) is none
 }
 
 test "nobody has two loaners, or two open repairs" {
