@@ -6,6 +6,7 @@ import server/private_rows { Private }
 import ./job { Job }
 import ./roles { Role }
 import ./state { State }
+import ./terms
 
 pub fn is_mechanic(user: User) -> Bool { user.role >= Role.mechanic.rank() }
 
@@ -18,6 +19,10 @@ pub fn read_job(user: User, stored: Private<Job>) -> Job? {
 
 // Someone else's job gets the same refusal as one that doesn't exist.
 pub fn job(db: State, user: User, id: Str) -> Job {
+  claim succeeds
+    == (db.jobs.row(id) is some(row) and (row.owner == user.id or user.role > Role.customer.rank()))
+  claim if succeeds { terms.saved_job(db, id) == result }
+
   if db.jobs.get(id) is some(stored) and read_job(user, stored) is some(found) { return found }
   fail calls.not_found("There's no such repair.")
 }

@@ -1,10 +1,14 @@
 // The mechanics' overview: which repair to finish first, and who is stranded meanwhile.
+part proofs/desk
+
 import server/backend { Staff, User }
 import ./access
 import ./loaner { Bike }
 import ./ranking { Ranked, Waiting, Work }
 import ./repairs { Repair }
 import ./state { State }
+import ./terms
+import ./true_desk
 
 // A repair, the work that's left on it, and the waiting customer who would get its loaner.
 pub data Step { repair: Repair, minutes: Int, people: Int, frees: Bike?, helps: Repair? }
@@ -27,10 +31,25 @@ pub data Desk {
 }
 
 export query overview(staff: Staff, db: State) -> Desk {
-  user = User.of_staff(staff)
-  open = db.open_job_ids().map(id => repairs.describe(db, id, access.job(db, user, id)))
-  steps = plan(open)
+  claim if succeeds {
+    true_desk.has_each_repair_once(db, result.ready + result.ranked)
+  }
+
+  claim if succeeds { true_desk.counts_nobody_twice(result.ready + result.ranked) }
+
+  claim if succeeds {
+    true_desk.counts_the_right_people(db, result.ready + result.ranked)
+  }
+
+  claim if succeeds { true_desk.has_best_first(db, result.ready + result.ranked) }
+  claim if succeeds {
+    result.ready.all(it => it.minutes == 0) and result.ranked.all(it => it.minutes > 0)
+  }
+
+  open = open_repairs(db, User.of_staff(staff))
+  steps = plan(proof_only(db), open)
   (ready, ranked) = (steps.filter(it => it.minutes == 0), steps.filter(it => it.minutes > 0))
+  proof finished_come_first(db, steps)
   stranded = open.filter(it => it.loan is :waiting | :offered(_)).map(repair => Stranded {
     repair,
     rank: ranked.find_where(it => it.repair.id == repair.id).map(at => at + 1),
@@ -47,11 +66,87 @@ export query overview(staff: Staff, db: State) -> Desk {
   }
 }
 
-fn plan(open: [Repair]) -> List<Step> {
-  line = open
-    .filter(it => it.loan is :waiting)
-    .map(it => Waiting { job_id: it.id, need: it.request.need })
-  ranking.rank(open.filter_map(work_left), line).map(ranked => to_step(ranked, open))
+fn open_repairs(db: State, user: User) -> List<Repair> {
+  claim if succeeds { true_desk.are_the_open_repairs(db, result) }
+
+  ids = db.open_job_ids()
+  var open = List<Repair>()
+  for done, id in ids {
+    invariant open.size == done
+    invariant every i in 0..done { open[i].id == ids[i] and true_desk.is_true(db, open[i]) }
+
+    open.push(repairs.describe(db, id, access.job(db, user, id)))
+  }
+
+  open
+}
+
+fn plan(db: ProofOnly<State>, open: [Repair]) -> List<Step> {
+  proved require true_desk.are_the_open_repairs(db, open)
+  claim true_desk.has_each_repair_once(db, result)
+  claim true_desk.counts_nobody_twice(result)
+  claim true_desk.counts_the_right_people(db, result)
+  claim true_desk.has_best_first(db, result)
+
+  (work, line) = (all_work(db, open), waiting_line(db, open))
+  order = ranking.rank(work, line)
+  steps = order.map(ranked => to_step(ranked, open))
+
+  proof place_is_age(db, work)
+  proof permutation_distinct(order.map(it => it.work), work, it => it.job_id)
+  prove every i in 0..steps.size { work.has(order[i].work) and mirrors(steps[i], order[i]) }
+  prove every i in 0..steps.size { true_desk.is_true_step(db, steps[i]) }
+  prove is_made_from(db, line, order, steps)
+  prove every i in 0..steps.size { true_desk.helps_first_in_line(db, steps[i], steps[..i]) } by {
+    same_helped(db, line, order, steps, i)
+  }
+
+  prove every i in 0..steps.size {
+    every later in i..steps.size { true_desk.outranks(db, steps[i], steps[later], steps[..i]) }
+  } by {
+    same_lead(db, line, order, steps, i, later)
+  }
+
+  steps
+}
+
+fn waiting_line(db: ProofOnly<State>, open: [Repair]) -> List<Waiting> {
+  proved require true_desk.are_the_open_repairs(db, open)
+  claim is_the_line(db, result)
+
+  open.filter(it => it.loan is :waiting).map(it => Waiting { job_id: it.id, need: it.request.need })
+}
+
+spec fn is_the_line(db: State, line: [Waiting]) -> Bool {
+  line.all(it => terms.is_waiting(db, it.job_id) and terms.need(db, it.job_id) == it.need)
+    and (every id: Text {
+      if terms.is_waiting(db, id) { line.any(it => it.job_id == id) }
+    })
+    and every i in 0..line.size {
+      every ahead in 0..i { terms.may_be_ahead(db, line[ahead].job_id, line[i].job_id) }
+    }
+}
+
+fn all_work(db: ProofOnly<State>, open: [Repair]) -> List<Work> {
+  proved require true_desk.are_the_open_repairs(db, open)
+  claim every work in result { terms.minutes_left(db, work.job_id) == Int(work.minutes) }
+  claim every work in result {
+    every it in open {
+      if it.id == work.job_id { work.frees == it.loan.bike()?.capacity }
+    }
+  }
+
+  claim every id: Text {
+    if terms.minutes_left(db, id) is not none { result.any(it => it.job_id == id) }
+  }
+
+  claim every i in 0..result.size {
+    every ahead in 0..i {
+      terms.may_be_ahead(db, result[ahead].job_id, result[i].job_id)
+    }
+  }
+
+  open.filter_map(work_left)
 }
 
 // Returns none for a repair that can't be planned yet.

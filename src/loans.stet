@@ -2,6 +2,7 @@
 import ./job { Job }
 import ./loaner { Bike }
 import ./state { State }
+import ./terms
 
 pub data Assigned { id: Text, bike: Bike }
 
@@ -20,6 +21,8 @@ pub fn Loan.bike(self) -> Bike? {
 }
 
 pub fn loan_of(db: State, job_id: Str, job: Job) -> Loan {
+  claim if terms.saved_job(db, job_id) == job { terms.has_loan(db, job_id, result) }
+
   if db.loaner_of(job_id) is some((id, loaner)) {
     assigned = Assigned { id, bike: loaner.bike }
     return if loaner.whereabouts is :lent(_) { :lent(assigned) } else { :offered(assigned) }

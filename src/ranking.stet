@@ -125,18 +125,18 @@ spec fn is_no_better(work: Work, chosen: Ranked, done: [Ranked], line: [Waiting]
 }
 
 // How many people `work` puts back on the road, once the repairs in `done` are finished.
-spec fn people_after(done: [Ranked], work: Work, line: [Waiting]) -> Int {
+pub spec fn people_after(done: [Ranked], work: Work, line: [Waiting]) -> Int {
   if any customer in line { could_use(customer, work, done) } { 2 } else { 1 }
 }
 
-spec fn could_use(customer: Waiting, work: Work, done: [Ranked]) -> Bool {
+pub spec fn could_use(customer: Waiting, work: Work, done: [Ranked]) -> Bool {
   work.frees is some(bike)
     and bike.carries(customer.need)
     and customer.job_id != work.job_id
     and is_still_waiting(customer, done)
 }
 
-spec fn is_still_waiting(customer: Waiting, done: [Ranked]) -> Bool {
+pub spec fn is_still_waiting(customer: Waiting, done: [Ranked]) -> Bool {
   done.all(it => customer.job_id != it.work.job_id and customer.job_id != it.helps?.job_id)
 }
 
@@ -151,9 +151,9 @@ spec fn wins_fairly(
     or people_after(done, work, line) * chosen.work.minutes < chosen.people() * work.minutes
 }
 
-spec fn place(work: Work, repairs: [Work]) -> Int { repairs.find(work) else repairs.size }
+pub spec fn place(work: Work, repairs: [Work]) -> Int { repairs.find(work) else repairs.size }
 
-spec fn has_no_repeats(repairs: [Work]) -> Bool {
+pub spec fn has_no_repeats(repairs: [Work]) -> Bool {
   every i in 0..repairs.size { place(repairs[i], repairs) == i }
 }
 

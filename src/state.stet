@@ -62,10 +62,7 @@ pub State is store.Tables
 
 // The oldest request comes first.
 pub fn State.open_job_ids(self) -> List<Text> {
-  claim every id: Text {
-    result.has(id) == (terms.saved_job(self, id)?.stage is some(:unfinished | :finished))
-  }
-
+  claim every id: Text { result.has(id) == terms.is_open(self, id) }
   claim terms.is_in_order(self, result)
 
   ids = @jobs.all_by(it => it.line).keys()

@@ -2,10 +2,15 @@
 // the code goes by, so a slip in those can't change the claims too.
 import ../share/load { Load }
 import ./job { Job }
-import ./loaner { Whereabouts }
+import ./loaner { Loaner, Whereabouts }
+import ./loans { Loan }
 import ./state { State, opened }
 
 pub spec fn saved_job(db: State, job_id: Text) -> Job? { opened(try db.jobs.row(job_id)) }
+
+pub spec fn is_open(db: State, job_id: Text) -> Bool {
+  saved_job(db, job_id)?.stage is some(:unfinished | :finished)
+}
 
 // What a loaner for this job has to carry, or none if it doesn't need one.
 pub spec fn need(db: State, job_id: Text) -> Load? {
@@ -50,4 +55,22 @@ pub spec fn would_fit(db: State, id: Text, job_id: Text) -> Bool {
 pub spec fn size_of(db: State, id: Text) -> Int {
   loaner = db.loaners.row(id) else return 0
   25 * loaner.bike.capacity.seats + loaner.bike.capacity.kilos
+}
+
+// Whether `loan` says where this job really stands with the loaners.
+pub spec fn has_loan(db: State, job_id: Text, loan: Loan) -> Bool {
+  match loan {
+    :offered(it) => db.loaners.row(it.id) == Loaner { bike: it.bike, whereabouts: :offered(job_id) }
+    :lent(it) => db.loaners.row(it.id) == Loaner { bike: it.bike, whereabouts: :lent(job_id) }
+    :waiting => is_waiting(db, job_id)
+    :not_needed => need(db, job_id) is none and every id: Text { not is_with(db, id, job_id) }
+  }
+}
+
+// This is none for a repair that's closed, has no estimate or is waiting for parts.
+pub spec fn minutes_left(db: State, job_id: Text) -> Int? {
+  job = try saved_job(db, job_id)
+  if job.stage is :finished { return 0 }
+  estimate = try job.estimate
+  if job.stage is :unfinished and not estimate.awaits_parts { Int(estimate.minutes) } else { none }
 }

@@ -1,0 +1,103 @@
+// What it means for the desk to be true to the saved rows. desk.stet claims this of its reply.
+import ./desk { Step }
+import ./repairs { Repair }
+import ./state { State }
+import ./terms {
+  asked_before, has_loan, is_open, is_waiting, may_be_ahead, minutes_left, need, saved_job,
+}
+
+// The repair is open, and is shown as it's saved.
+pub spec fn is_true(db: State, repair: Repair) -> Bool {
+  job = saved_job(db, repair.id) else return false
+  is_open(db, repair.id)
+    and repair.customer_name == job.customer_name
+    and repair.request == job.request
+    and repair.estimate == job.estimate
+    and repair.status == job.status()
+    and has_loan(db, repair.id, repair.loan)
+}
+
+pub spec fn are_the_open_repairs(db: State, open: [Repair]) -> Bool {
+  open.all(it => is_true(db, it))
+    and (every id: Text {
+      if is_open(db, id) { open.any(it => it.id == id) }
+    })
+    and every i in 0..open.size {
+      every ahead in 0..i { may_be_ahead(db, open[ahead].id, open[i].id) }
+    }
+}
+
+// Each repair that can be planned has one step, and no other has any.
+pub spec fn has_each_repair_once(db: State, steps: [Step]) -> Bool {
+  steps.all(it => is_true_step(db, it))
+    and steps.all_distinct(it => it.repair.id)
+    and every id: Text {
+      if minutes_left(db, id) is not none { steps.any(it => it.repair.id == id) }
+    }
+}
+
+pub spec fn is_true_step(db: State, step: Step) -> Bool {
+  is_true(db, step.repair)
+    and minutes_left(db, step.repair.id) == step.minutes
+    and (if step.helps is some(helped) {
+      step.people == 2 and is_true(db, helped)
+    } else {
+      step.people == 1
+    })
+    and match step.repair.loan {
+      :offered(it) | :lent(it) => step.frees == it.bike
+      :waiting | :not_needed => step.frees is none
+    }
+}
+
+// Each loaner counts for the first in line who could use it, and for nobody if nobody could.
+pub spec fn counts_the_right_people(db: State, steps: [Step]) -> Bool {
+  every i in 0..steps.size { helps_first_in_line(db, steps[i], steps[..i]) }
+}
+
+pub spec fn helps_first_in_line(db: State, step: Step, done: [Step]) -> Bool {
+  opaque
+
+  helped = step.helps else return every id: Text { not could_use(db, id, step, done) }
+  could_use(db, helped.id, step, done) and every id: Text {
+    not (asked_before(db, id, helped.id) and could_use(db, id, step, done))
+  }
+}
+
+// Nobody is counted against two loaners, or against their own.
+pub spec fn counts_nobody_twice(steps: [Step]) -> Bool {
+  every i in 0..steps.size {
+    if steps[i].helps is some(helped) {
+      helped.id != steps[i].repair.id
+        and every earlier in 0..i { helped.id != steps[earlier].helps?.id }
+    }
+  }
+}
+
+// The steps in `done` have already given some people their own bike or a loaner.
+pub spec fn could_use(db: State, job_id: Text, step: Step, done: [Step]) -> Bool {
+  is_waiting(db, job_id)
+    and step.frees is some(bike)
+    and need(db, job_id) is some(load)
+    and bike.capacity.carries(load)
+    and done.all(it => job_id != it.repair.id and job_id != it.helps?.id)
+}
+
+// No later repair would put more people on the road per hour in a step's place, and no older one
+// would put as many.
+pub spec fn has_best_first(db: State, steps: [Step]) -> Bool {
+  every i in 0..steps.size {
+    every later in i..steps.size { outranks(db, steps[i], steps[later], steps[..i]) }
+  }
+}
+
+pub spec fn outranks(db: State, step: Step, rival: Step, done: [Step]) -> Bool {
+  lead = step.people * rival.minutes - people_helped(db, rival, done) * step.minutes
+  lead > 0 or (lead == 0 and not asked_before(db, rival.repair.id, step.repair.id))
+}
+
+pub spec fn people_helped(db: State, step: Step, done: [Step]) -> Int {
+  opaque
+
+  if any id: Text { could_use(db, id, step, done) } { 2 } else { 1 }
+}
