@@ -6,6 +6,7 @@ import ./access
 import ./loaner { Bike }
 import ./ranking { Ranked, Waiting, Work }
 import ./repairs { Repair }
+import ./roles { Role }
 import ./state { State }
 import ./terms
 import ./true_desk
@@ -31,42 +32,41 @@ pub data Desk {
 }
 
 export query overview(staff: Staff, db: State) -> Desk {
+  claim if User.of_staff(staff).role > Role.customer.rank() { succeeds }
   claim if succeeds {
     true_desk.has_each_repair_once(db, result.ready + result.ranked)
-  }
-
-  claim if succeeds { true_desk.counts_nobody_twice(result.ready + result.ranked) }
-
-  claim if succeeds {
-    true_desk.counts_the_right_people(db, result.ready + result.ranked)
+      and result.ready.all(it => it.minutes == 0)
+      and result.ranked.all(it => it.minutes > 0)
   }
 
   claim if succeeds { true_desk.has_best_first(db, result.ready + result.ranked) }
   claim if succeeds {
-    result.ready.all(it => it.minutes == 0) and result.ranked.all(it => it.minutes > 0)
+    true_desk.counts_the_right_people(db, result.ready + result.ranked)
+  }
+
+  claim if succeeds { true_desk.counts_nobody_twice(result.ready + result.ranked) }
+  claim if succeeds { true_desk.lists_the_unranked(db, result.unranked) }
+  claim if succeeds { true_desk.lists_the_stranded(db, result.stranded) }
+  claim if succeeds {
+    result.stranded.all(it => true_desk.agrees_with_steps(it, result.ready, result.ranked))
   }
 
   open = open_repairs(db, User.of_staff(staff))
   steps = plan(proof_only(db), open)
   (ready, ranked) = (steps.filter(it => it.minutes == 0), steps.filter(it => it.minutes > 0))
   proof finished_come_first(db, steps)
-  stranded = open.filter(it => it.loan is :waiting | :offered(_)).map(repair => Stranded {
-    repair,
-    rank: ranked.find_where(it => it.repair.id == repair.id).map(at => at + 1),
-    prospect: find_prospect(repair.id, ready, ranked),
-  })
-
   Desk {
     ranked,
     ready,
     unranked: open.filter(it => it.status is :requested | :awaiting_parts),
-    stranded,
+    stranded: list_stranded(proof_only(db), open, ready, ranked),
     free_loaners: db.loaners.all().values().count(it => it.whereabouts is :free),
     all_loaners: db.loaners.size(),
   }
 }
 
 fn open_repairs(db: State, user: User) -> List<Repair> {
+  claim if user.role > Role.customer.rank() { succeeds }
   claim if succeeds { true_desk.are_the_open_repairs(db, result) }
 
   ids = db.open_job_ids()
@@ -175,7 +175,32 @@ fn find_repair(open: [Repair], id: Str) -> Repair {
   open.first_where(it => it.id == id) else panic("only open repairs are ranked")
 }
 
+fn list_stranded(
+  db: ProofOnly<State>,
+  open: [Repair],
+  ready: [Step],
+  ranked: [Step],
+) -> List<Stranded> {
+  proved require true_desk.are_the_open_repairs(db, open)
+  proved require (ready + ranked).all(it => it.helps is none or it.frees is not none)
+  claim true_desk.lists_the_stranded(db, result)
+  claim result.all(it => true_desk.agrees_with_steps(it, ready, ranked))
+
+  prove every it in open {
+    true_desk.is_stranded(db, it.id) == (it.loan is :waiting | :offered(_))
+  }
+
+  open.filter(it => it.loan is :waiting | :offered(_)).map(repair => Stranded {
+    repair,
+    rank: ranked.find_where(it => it.repair.id == repair.id).map(at => at + 1),
+    prospect: find_prospect(repair.id, ready, ranked),
+  })
+}
+
 fn find_prospect(id: Str, ready: [Step], ranked: [Step]) -> Prospect? {
+  proved require (ready + ranked).all(it => it.helps is none or it.frees is not none)
+  claim true_desk.is_true_prospect(result, id, ready, ranked)
+
   at = ranked.find_where(it => it.helps?.id == id)
   step = if at is some(i) { ranked[i] } else { try ready.first_where(it => it.helps?.id == id) }
   Prospect {

@@ -1,6 +1,8 @@
 // What it means for the offers to be fair. state.stet has this proved of every change.
 import ./state { State }
-import ./terms { asked_before, is_waiting, is_with, need, place_of, size_of, would_fit }
+import ./terms {
+  asked_before, is_their_only_loaner, is_waiting, need, place_of, size_of, would_fit,
+}
 
 pub spec fn new_offers_are_fair(before: State, after: State) -> Bool {
   opaque
@@ -25,10 +27,6 @@ spec fn newly_offered_to(before: State, after: State, id: Text) -> Text? {
 pub spec fn has_same_terms(before: State, after: State, id: Text, job_id: Text) -> Bool {
   need(before, job_id) == need(after, job_id)
     and before.loaners.row(id)?.bike.capacity == after.loaners.row(id)?.bike.capacity
-}
-
-pub spec fn is_their_only_loaner(db: State, id: Text, job_id: Text) -> Bool {
-  every other: Text { other == id or not is_with(db, other, job_id) }
 }
 
 // Nobody who asked earlier, and could use this bike, is left waiting.

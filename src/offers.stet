@@ -85,7 +85,7 @@ fn offer_free_loaners(edit db: State) {
   claim every id: Text {
     if terms.place_of(old db, id) == :free and terms.place_of(db, id) is some(:offered(job_id)) {
       terms.is_waiting(old db, job_id)
-        and fairness.is_their_only_loaner(db, id, job_id)
+        and terms.is_their_only_loaner(db, id, job_id)
         and fairness.is_their_turn(db, id, job_id)
         and every other: Text {
           if terms.place_of(old db, other) == :free and fairness.is_better(db, other, id, job_id) {

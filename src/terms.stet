@@ -40,6 +40,10 @@ pub spec fn is_with(db: State, id: Text, job_id: Text) -> Bool {
   place_of(db, id) == :offered(job_id) or place_of(db, id) == :lent(job_id)
 }
 
+pub spec fn is_their_only_loaner(db: State, id: Text, job_id: Text) -> Bool {
+  every other: Text { other == id or not is_with(db, other, job_id) }
+}
+
 // They need a loaner, and none is held for them or lent to them.
 pub spec fn is_waiting(db: State, job_id: Text) -> Bool {
   need(db, job_id) is not none and every id: Text { not is_with(db, id, job_id) }
@@ -61,7 +65,9 @@ pub spec fn size_of(db: State, id: Text) -> Int {
 pub spec fn has_loan(db: State, job_id: Text, loan: Loan) -> Bool {
   match loan {
     :offered(it) => db.loaners.row(it.id) == Loaner { bike: it.bike, whereabouts: :offered(job_id) }
+      and is_their_only_loaner(db, it.id, job_id)
     :lent(it) => db.loaners.row(it.id) == Loaner { bike: it.bike, whereabouts: :lent(job_id) }
+      and is_their_only_loaner(db, it.id, job_id)
     :waiting => is_waiting(db, job_id)
     :not_needed => need(db, job_id) is none and every id: Text { not is_with(db, id, job_id) }
   }

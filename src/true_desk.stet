@@ -1,5 +1,5 @@
 // What it means for the desk to be true to the saved rows. desk.stet claims this of its reply.
-import ./desk { Step }
+import ./desk { Prospect, Step, Stranded }
 import ./repairs { Repair }
 import ./state { State }
 import ./terms {
@@ -40,7 +40,7 @@ pub spec fn is_true_step(db: State, step: Step) -> Bool {
   is_true(db, step.repair)
     and minutes_left(db, step.repair.id) == step.minutes
     and (if step.helps is some(helped) {
-      step.people == 2 and is_true(db, helped)
+      step.people == 2 and step.frees is not none and is_true(db, helped)
     } else {
       step.people == 1
     })
@@ -100,4 +100,43 @@ pub spec fn people_helped(db: State, step: Step, done: [Step]) -> Int {
   opaque
 
   if any id: Text { could_use(db, id, step, done) } { 2 } else { 1 }
+}
+
+// Everyone who is waiting for a loaner, or has one held, is listed, and nobody else.
+pub spec fn lists_the_stranded(db: State, stranded: [Stranded]) -> Bool {
+  stranded.all(it => is_true(db, it.repair) and is_stranded(db, it.repair.id)) and every id: Text {
+    if is_open(db, id) and is_stranded(db, id) { stranded.any(it => it.repair.id == id) }
+  }
+}
+
+pub spec fn is_stranded(db: State, job_id: Text) -> Bool {
+  is_waiting(db, job_id) or any id: Text { terms.place_of(db, id) == :offered(job_id) }
+}
+
+// What a stranded person's row says agrees with the steps. Ranks start at 1.
+pub spec fn agrees_with_steps(person: Stranded, ready: [Step], ranked: [Step]) -> Bool {
+  id = person.repair.id
+  is_true_prospect(person.prospect, id, ready, ranked) and match person.rank {
+    some(rank) => 1 <= rank <= ranked.size and ranked[rank - 1].repair.id == id
+    none => ranked.all(it => it.repair.id != id)
+  }
+}
+
+pub spec fn is_true_prospect(found: Prospect?, id: Text, ready: [Step], ranked: [Step]) -> Bool {
+  prospect = found else return (ready + ranked).all(it => it.helps?.id != id)
+  rank = prospect.rank else return ready.any(it => brings(it, prospect, id))
+  1 <= rank <= ranked.size and brings(ranked[rank - 1], prospect, id)
+}
+
+spec fn brings(step: Step, prospect: Prospect, job_id: Text) -> Bool {
+  step.helps?.id == job_id
+    and step.frees?.name == prospect.loaner
+    and step.repair.customer_name == prospect.rider
+}
+
+// So no open repair is missing from the desk.
+pub spec fn lists_the_unranked(db: State, unranked: [Repair]) -> Bool {
+  unranked.all(it => is_true(db, it) and minutes_left(db, it.id) is none) and every id: Text {
+    if is_open(db, id) and minutes_left(db, id) is none { unranked.any(it => it.id == id) }
+  }
 }
