@@ -1,15 +1,20 @@
+import calls { Edit }
+import json
 import server/access_test { Customer }
 import server/request_search
-import server/scenarios { TestClient, anonymous }
+import server/scenarios { TestClient, anonymous, checkpoint }
 import server/two_worlds
-import ./account { joined, signed_in }
+import ../share/load { Load }
+import ./account { joined, mailed_code, signed_in }
 import ./job { Estimate, Request }
 import ./lending
+import ./loaner { Bike }
 import ./loaners { add_loaner }
 import ./main { play }
 import ./people { invited }
 import ./repairs { book_in, mark_collected, mark_finished, set_estimate }
-import ./requests { carrying, change_request }
+import ./requests { carrying, change_request, customer, open_job }
+import ./reset
 
 // This fails if a customer can see or change what's another's, or use what's only for mechanics. It
 // finds each export by itself.
@@ -32,6 +37,7 @@ test "a customer can't tell what's in someone else's request" with scenarios {
   set_time_limit(5m)
   two_worlds.run(play, worlds => {
     (ann, bo) = (joined("ann"), joined("bo"))
+    trike = lend_trike(book_in(signed_in("admin"), "Cy", carrying(seats: 2)))
     _ = worlds.secretly_either(
       owner: ann,
       outsiders: [bo, anonymous()],
@@ -40,6 +46,78 @@ test "a customer can't tell what's in someone else's request" with scenarios {
     )
     _ = bo.send(Server.requests.add(carrying(seats: 1)))
     change_request(bo, carrying(seats: 2))
+    pry(bo, open_job(ann).id, trike)
+  })
+}
+
+test "a customer can't tell that someone is waiting ahead of them" with scenarios {
+  set_time_limit(5m)
+  two_worlds.run(play, worlds => {
+    (ann, bo) = (joined("ann"), joined("bo"))
+    trike = lend_trike(book_in(signed_in("admin"), "Cy", carrying(seats: 2)))
+    asked = worlds.secretly(
+      owner: ann,
+      outsiders: [bo, anonymous()],
+      () => ann.post_call(Server.requests.add(carrying(seats: 2))),
+    )
+    _ = bo.send(Server.requests.add(carrying(seats: 2)))
+    expect open_job(bo).loan is :waiting
+    pry(bo, json.decode<Text>(asked.body), trike)
+  })
+}
+
+test "a customer can't tell that someone is waiting for their loaner" with scenarios {
+  set_time_limit(5m)
+  is_riding = each(false, true)
+  two_worlds.run(play, worlds => {
+    (mads, ann) = (signed_in("admin"), joined("ann"))
+    ((bo, bos_job), trike) =
+      (customer("bo", carrying(seats: 2)), add_loaner(mads, "Trike", seats: 2))
+    if is_riding { mads.send(Server.lending.lend(trike, bos_job)) }
+    asked = worlds.secretly(
+      owner: ann,
+      outsiders: [bo, anonymous()],
+      () => ann.post_call(Server.requests.add(carrying(seats: 2))),
+    )
+    expect open_job(bo).loan.bike()?.name == "Trike"
+    pry(bo, json.decode<Text>(asked.body), trike)
+  })
+}
+
+test "a customer can't tell who has the loaner that they're waiting for" with scenarios {
+  set_time_limit(5m)
+  two_worlds.run(play, worlds => {
+    (mads, (ann, anns_job)) = (signed_in("admin"), customer("ann", carrying(seats: 2)))
+    cys_job = book_in(mads, "Cy", carrying(seats: 1), minutes: 30)
+    ((bo, _), trike) = (customer("bo", carrying(seats: 2)), add_loaner(mads, "Trike", seats: 2))
+    _ = worlds.secretly_either(
+      owner: ann,
+      outsiders: [bo, anonymous()],
+      () => mads.post_call(Server.lending.lend(trike, anns_job)),
+      () => mads.post_call(Server.lending.lend(trike, cys_job, instead_of: anns_job)),
+    )
+    expect open_job(bo).loan is :waiting
+    pry(bo, anns_job, trike)
+  })
+}
+
+// Bo is waiting for Ann's loaner, and her estimate decides which of them is ranked first.
+test "a customer can't tell someone else's estimate, or the mechanic's note" with scenarios {
+  set_time_limit(5m)
+  quick = Estimate { minutes: 10, note: "A loose cable" }
+  slow = Estimate { minutes: 600, note: "A cracked frame", awaits_parts: each(false, true) }
+  two_worlds.run(play, worlds => {
+    (mads, (ann, anns_job)) = (signed_in("admin"), customer("ann", carrying(seats: 2)))
+    trike = lend_trike(anns_job)
+    (bo, bos_job) = customer("bo", carrying(seats: 2))
+    set_estimate(mads, bos_job, Estimate { minutes: 60, note: "New pads" })
+    _ = worlds.secretly_either(
+      owner: ann,
+      outsiders: [bo, anonymous()],
+      () => mads.post_call(Server.repairs.estimate(anns_job, Edit.of(none, some(quick)))),
+      () => mads.post_call(Server.repairs.estimate(anns_job, Edit.of(none, some(slow)))),
+    )
+    pry(bo, anns_job, trike)
   })
 }
 
@@ -53,7 +131,43 @@ test "only staff can tell what a member's email address is" with scenarios {
       () => admin.post_call(Server.people.invite("Ann", "ann@example.com", :customer)),
       () => admin.post_call(Server.people.invite("Ann", "amy@example.com", :customer)),
     )
+    bos_job = bo.send(Server.requests.add(carrying(seats: 2)))
+    pry(bo, bos_job, lend_trike(bos_job))
   })
+}
+
+// Adds a loaner with two seats, lends it, and returns its id.
+fn lend_trike(job_id: Str) -> Text {
+  mads = signed_in("admin")
+  trike = add_loaner(mads, "Trike", seats: 2)
+  mads.send(Server.lending.lend(trike, job_id))
+  trike
+}
+
+// Bo and a visitor send the writes whose arguments have to agree, which two_worlds can't make up.
+// Each Edit starts from a good guess at the saved value, since a refusal could confirm one.
+fn pry(bo: TestClient, job_id: Str, loaner_id: Str) {
+  trike = Bike { name: "Trike", model: "", capacity: Load { seats: 2 } }
+  guess = some(Estimate { minutes: 10, note: "A loose cable" })
+  for (outsider, friend) in [(bo, "dee"), (anonymous(), "eva")] {
+    _ = outsider.post_call(
+      Server.requests.change(job_id, Edit.of(carrying(seats: 2), carrying(seats: 3)))
+    )
+    _ = outsider.post_call(Server.repairs.estimate(job_id, Edit.of(guess, none)))
+    _ = outsider.post_call(Server.loaners.change(loaner_id, Edit.of(trike, Bike {
+      ..trike,
+      capacity: Load { kilos: 1 },
+    })))
+
+    _ = outsider.post_call(Server.repairs.reopen(job_id))
+    _ = outsider.post_call(Server.lending.lend(loaner_id, job_id))
+    _ = outsider.post_call(Server.lending.take_back(loaner_id, job_id, :broken))
+
+    // They use a friend's link, since Bo's own would sign him out.
+    since = checkpoint()
+    signed_in("admin").send(Server.people.invite(friend, "{friend}@example.com", :customer))
+    outsider.send(Server.reset.set_password(mailed_code(friend, since), "a-password"))
+  }
 }
 
 // List what a lower role may use after `except`, so that a route that's added later is refused too.
