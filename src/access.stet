@@ -29,6 +29,14 @@ pub fn job(db: State, user: User, id: Str) -> Job {
 
 // Gives the user's own jobs and their ids, oldest first.
 pub fn own_jobs(db: State, user: User) -> List<(Text, Job)> {
+  claim succeeds and every (id, own) in result {
+    db.jobs.row(id)?.owner == user.id and terms.saved_job(db, id) == own
+  }
+
+  claim succeeds and every id: Text {
+    if db.jobs.row(id)?.owner == user.id { result.any(it => it.0 == id) }
+  }
+
   db.jobs.all_with_key(it => it.customer, user.id).keys().map(id => (copy id, job(db, user, id)))
 }
 

@@ -7,7 +7,9 @@ import ./loaner { Loaner }
 import ./loaners { find_loaner }
 import ./loans { loan_of }
 import ./requests { check_unfinished }
+import ./roles { Role }
 import ./state { State }
+import ./terms
 
 // The loaner needn't be the one that was offered. To lend one that's held for someone else, pass
 // their job as `instead_of`, which shows that the mechanic knew of them.
@@ -18,6 +20,21 @@ export mutation lend(
   job_id: Text,
   instead_of: Text? = none,
 ) {
+  // Of two mechanics who lend one bike, the second is refused, even if it's to the same customer.
+  // So is one who didn't know whom it's held for. A loan that's in order always goes through.
+  spec is_in = match terms.place_of(old db, id) {
+    some(:free) => true
+    some(:offered(holder)) =>
+      (holder == job_id or holder == instead_of) and (old db).jobs.row(holder) is not none
+    else => false
+  }
+
+  spec is_on_foot = every other: Text { terms.place_of(old db, other) != :lent(job_id) }
+  claim if succeeds { is_in and terms.place_of(db, id) == :lent(job_id) }
+  claim if User.of_staff(staff).role > Role.customer.rank() {
+    succeeds == (is_in and is_on_foot and terms.would_fit(old db, id, job_id))
+  }
+
   user = User.of_staff(staff)
   (loaner, job) = (find_loaner(db, id), access.job(db, user, job_id))
   if loaner.whereabouts is :out_of_service {

@@ -5,7 +5,9 @@ import ./access
 import ./account
 import ./job { Estimate, Job, Request, Status }
 import ./loans { Assigned, Loan, loan_of }
+import ./roles { Role }
 import ./state { State }
+import ./terms
 
 pub data OwnJob {
   key id: Text,
@@ -34,6 +36,17 @@ fn describe(db: State, user: User, id: Str, job: Job) -> OwnJob {
 }
 
 export query mine(user: User, db: State) -> OwnJobs {
+  claim succeeds
+    and result.earlier.all(it => is_their_own(db, user, it) and not terms.is_open(db, it.id))
+  claim succeeds
+    and if result.open is some(shown) {
+      is_their_own(db, user, shown) and terms.is_open(db, shown.id)
+    } else {
+      every id: Text {
+        db.jobs.row(id)?.owner != user.id or not terms.is_open(db, id)
+      }
+    }
+
   var own = OwnJobs {}
   for (id, job) in reverse access.own_jobs(db, user) {
     shown = describe(db, user, id, job)
@@ -41,6 +54,21 @@ export query mine(user: User, db: State) -> OwnJobs {
   }
 
   own
+}
+
+// Every field comes from the user's own job, or from the loaner that's with it. The pattern names
+// them all, so a field that's added has to be accounted for here.
+spec fn is_their_own(db: State, user: User, shown: OwnJob) -> Bool {
+  OwnJob { id, request, requested_at, status, estimate, loan, may_cancel } = shown
+  job = terms.saved_job(db, id) else return false
+  is_theirs_to_cancel = estimate is none or user.role > Role.customer.rank()
+  db.jobs.row(id)?.owner == user.id
+    and request == job.request
+    and requested_at == job.requested_at
+    and status == job.status()
+    and estimate == job.estimate
+    and terms.has_loan(db, id, loan)
+    and may_cancel == (job.stage is :unfinished and loan is not :lent(_) and is_theirs_to_cancel)
 }
 
 export mutation add(user: User, edit db: State, edit tx: Tx, request: Request) -> Text {
