@@ -89,3 +89,12 @@ pub fn is_customers_change(before: State, after: State, user_id: Str) -> Bool {
       and was.requested_at == job.requested_at
   })
 }
+
+// Privacy goes by the owner, and the line by the time, so not even a mechanic may change those.
+pub fn jobs_keep_owner_and_time(before: State, after: State, now: Moment) -> Bool {
+  after.jobs.all_changes(before.jobs, (_, old_row, new_row) => {
+    stored = new_row else return true
+    previous = old_row else return opened(stored).requested_at == now
+    stored.owner == previous.owner and opened(stored).requested_at == opened(previous).requested_at
+  })
+}

@@ -186,6 +186,12 @@ pub State is saved_state.Stored {
     )
     proved require kept_jobs
 
+    kept_places = tx.keeps_rule(
+      "a job keeps its owner, and the time that it was really asked for",
+      rules.jobs_keep_owner_and_time(before, after, tx.now),
+    )
+    proved require kept_places
+
     kept_loaners = tx.keeps_rule(
       "only a mechanic can change a loaner",
       is_mechanic or rules.only_offers_changed(before, after),

@@ -77,6 +77,15 @@ test "a customer can only ask for, change or cancel their own repair" {
   expect broken_rule("ann", db => db.put_job("ann", backdated)) == rule
 }
 
+test "a job keeps its owner, and the time that it was really asked for" {
+  rule = "a job keeps its owner, and the time that it was really asked for"
+  misdated = Job { ..school_run, requested_at: each(Moment.epoch() - 1ms, Moment.epoch() + 1ms) }
+  expect broken_rule("mads", db => db.add_job("new", walk_in, school_run)) is none
+  expect broken_rule(each("eva", "mads"), db => db.add_job("new", "eva", misdated)) == rule
+  expect broken_rule("mads", db => db.put_job("ann", misdated)) == rule
+  expect broken_rule("mads", db => db.jobs.put("ann", Private("eva", school_run))) == rule
+}
+
 test "a loaner carries the load of whoever it's for" {
   rule = "a loaner carries the load of whoever it's for"
   misplaced = trike_that_is(each(:offered("cy"), :lent("cy"), :offered("nobody")))
