@@ -90,7 +90,7 @@ fn plan(db: ProofOnly<State>, open: [Repair]) -> List<Step> {
 
   (work, line) = (all_work(db, open), waiting_line(db, open))
   order = ranking.rank(work, line)
-  steps = order.map(ranked => to_step(ranked, open))
+  steps = to_steps(order, open)
 
   proof place_is_age(db, work)
   proof permutation_distinct(order.map(it => it.work), work, it => it.job_id)
@@ -105,6 +105,8 @@ fn plan(db: ProofOnly<State>, open: [Repair]) -> List<Step> {
     every later in i..steps.size { true_desk.outranks(db, steps[i], steps[later], steps[..i]) }
   } by {
     same_lead(db, line, order, steps, i, later)
+    prove ranking.is_no_better(order[later].work, order[i], order[..i], line)
+    prove ranking.wins_fairly(order[i], order[later].work, order[..i], work, line)
   }
 
   steps
@@ -160,7 +162,28 @@ fn work_left(repair: Repair) -> Work? {
   Work { job_id: repair.id, minutes, frees: repair.loan.bike()?.capacity }
 }
 
+fn to_steps(order: [Ranked], open: [Repair]) -> List<Step> {
+  claim result.size == order.size
+  claim every i in 0..order.size { is_step_for(result[i], order[i], open) }
+
+  var steps = List<Step>()
+  for ranked in order { steps.push(to_step(ranked, open)) }
+  steps
+}
+
+spec fn is_step_for(step: Step, ranked: Ranked, open: [Repair]) -> Bool {
+  open.has(step.repair)
+    and step.repair.id == ranked.work.job_id
+    and step.minutes == ranked.work.minutes
+    and step.people == ranked.people()
+    and step.frees == step.repair.loan.bike()
+    and step.helps?.id == ranked.helps?.job_id
+    and if step.helps is some(helped) { open.has(helped) }
+}
+
 fn to_step(ranked: Ranked, open: [Repair]) -> Step {
+  claim is_step_for(result, ranked, open)
+
   repair = find_repair(open, ranked.work.job_id)
   Step {
     repair,

@@ -120,7 +120,7 @@ spec fn is_fitting(ranked: Ranked, line: [Waiting]) -> Bool {
     and bike.carries(customer.need)
 }
 
-spec fn is_no_better(work: Work, chosen: Ranked, done: [Ranked], line: [Waiting]) -> Bool {
+pub spec fn is_no_better(work: Work, chosen: Ranked, done: [Ranked], line: [Waiting]) -> Bool {
   people_after(done, work, line) * chosen.work.minutes <= chosen.people() * work.minutes
 }
 
@@ -140,7 +140,7 @@ pub spec fn is_still_waiting(customer: Waiting, done: [Ranked]) -> Bool {
   done.all(it => customer.job_id != it.work.job_id and customer.job_id != it.helps?.job_id)
 }
 
-spec fn wins_fairly(
+pub spec fn wins_fairly(
   chosen: Ranked,
   work: Work,
   done: [Ranked],
