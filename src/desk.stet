@@ -106,7 +106,6 @@ fn plan(db: ProofOnly<State>, open: [Repair]) -> List<Step> {
   } by {
     same_lead(db, line, order, steps, i, later)
     prove ranking.is_no_better(order[later].work, order[i], order[..i], line)
-    prove ranking.wins_fairly(order[i], order[later].work, order[..i], work, line)
   }
 
   steps

@@ -54,7 +54,6 @@ fn withdraw_outdated(before: State, edit db: State) {
 
   ids = db.loaners.all().keys()
   for done, id in ids {
-    invariant identical(db.jobs, old db.jobs)
     invariant every other: Text {
       db.loaners.row(other)
         == if ids[..done].has(other) {

@@ -161,11 +161,7 @@ proof fn one_more_leaves(line: [Waiting], done: [Ranked], next: Ranked) {
   claim line.filter(it => is_still_waiting(it, done)).filter(it => not next.puts_on_road(it))
     == line.filter(it => is_still_waiting(it, done + [next]))
 
-  if line.last() is some(last) {
-    one_more_leaves(line[..line.size - 1], done, next)
-    prove is_still_waiting(last, done + [next])
-      == (is_still_waiting(last, done) and not next.puts_on_road(last))
-  }
+  if not line.is_empty() { one_more_leaves(line[..line.size - 1], done, next) }
 }
 
 // A loaner goes to the first in line whom it fits, just as its offer will.

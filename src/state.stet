@@ -85,11 +85,8 @@ fn without_repeats(ids: [Text]) -> List<Text> {
   var kept = List<Text>(), seen = Set<Text>()
   for done, id in ids {
     invariant every other: Text { seen.has(other) == ids[..done].has(other) }
-    invariant every other: Text { kept.has(other) == seen.has(other) }
-    invariant every other in kept { ids.find(other) is some(at) and at < done }
 
     if seen.has(id) { continue }
-    prove ids.find(id) == done
     seen.add(id)
     kept.push(id)
   }

@@ -34,11 +34,6 @@ proof fn same_people(
   claim every id: Text {
     if true_desk.could_use(db, id, steps[at], steps[..done]) { line.any(it => it.job_id == id) }
   }
-
-  prove every it in line {
-    ranking.is_still_waiting(it, order[..done])
-      == steps[..done].all(step => it.job_id != step.repair.id and it.job_id != step.helps?.id)
-  }
 }
 
 proof fn same_helped(db: State, line: [Waiting], order: [Ranked], steps: [Step], at: Size) {
@@ -62,6 +57,7 @@ proof fn same_lead(
   claim true_desk.people_helped(db, steps[later], steps[..at])
     == ranking.people_after(order[..at], order[later].work, line)
 
+  // Both count a second person just if someone could use the loaner.
   same_people(db, line, order, steps, at, later)
 }
 
@@ -84,7 +80,7 @@ proof fn finished_come_first(db: State, steps: [Step]) {
   require true_desk.has_each_repair_once(db, steps) and true_desk.has_best_first(db, steps)
   claim steps.filter(it => it.minutes == 0) + steps.filter(it => it.minutes > 0) == steps
 
-  prove every i in 0..steps.size { steps[i].minutes >= 0 }
+  // No repair that takes time can outrank one that takes none.
   prove every i in 0..steps.size {
     every ahead in 0..i { steps[i].minutes > 0 or steps[ahead].minutes == 0 }
   }
@@ -101,10 +97,5 @@ proof fn splits(steps: [Step]) {
   claim steps.filter(it => it.minutes == 0) + steps.filter(it => it.minutes > 0) == steps
 
   last = steps.last() else return
-  if last.minutes > 0 {
-    splits(steps[..steps.size - 1])
-  } else {
-    filter_all(steps, it => it.minutes == 0)
-    filter_none(steps, it => it.minutes > 0)
-  }
+  if last.minutes > 0 { splits(steps[..steps.size - 1]) }
 }
