@@ -183,6 +183,7 @@ fn set_up_users(name: Str) -> Customer {
   expect signed_out.post("/_calls/sign_out", "").status() == 204
   ((clerk, _), (leaver, leaver_id)) =
     (invited("clerk-{name}", :mechanic), invited("left-{name}", :mechanic))
+  hire_and_withdraw("temp-{name}", admin)
   visit_twice(name, user, admin)
   Customer {
     people: [user],
@@ -217,4 +218,12 @@ fn visit_twice(name: Str, user: TestClient, mechanic: TestClient) {
   worn_out = add_loaner(mechanic, "Wreck", kilos: 50)
   mechanic.send(Server.loaners.take_out_of_service(worn_out))
   mechanic.send(Server.loaners.remove(worn_out))
+}
+
+fn hire_and_withdraw(name: Str, admin: TestClient) {
+  admin.send(Server.people.invite(name, "{name}@example.com", :customer))
+  everyone = admin.send(Server.people.list())
+  person = everyone.first_where(it => it.name == name) else panic("they were just invited")
+  admin.send(Server.people.set_role(person.id, :mechanic))
+  admin.send(Server.people.withdraw(person.id))
 }
