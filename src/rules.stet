@@ -1,4 +1,5 @@
 // The tests behind the rules that state.stet names.
+import ./fairness
 import ./loaner { Loaner }
 import ./state { State, opened }
 
@@ -24,6 +25,8 @@ pub fn fits(db: State, loaner: Loaner) -> Bool {
 }
 
 pub fn nobody_waits_needlessly(db: State) -> Bool {
+  claim result == fairness.nobody_waits_for_a_free_bike(db)
+
   free = db.loaners.all().values().filter(it => it.whereabouts is :free)
   db.open_job_ids().all(id => {
     need = db.need_of(id) else return true
