@@ -20,20 +20,22 @@
 
 - Customers see only their own job. They aren't told who else is waiting, or who has a loaner.
 - Only a mechanic can change someone else's job, estimate or finish a repair, or add, change, lend or take back a loaner.
+- A job keeps its owner, and the time that it was asked for.
 
 ### Loaners
 
 - A loaner is never offered or lent to someone whose seats or load it can't carry.
 - The offer is the smallest free loaner that fits, and whoever asked for their repair first is served first.
 - Nobody is left waiting while a loaner that fits them is free.
-- Two mechanics can't lend the same bike. It has to come back before it goes out again.
+- Nothing that one customer does costs another their offer or their loan.
+- Two mechanics can't lend the same bike. It's out until a mechanic takes it back, or hands its rider their own bike.
 - Nobody has two loaners.
 - A job can't be closed while its loaner is out.
 
 ### Ranking
 
 - Repairs are ranked by people put back on the road per hour of work: the owner, and whoever could use the loaner they'd return.
-- A waiting customer is counted against only one returning loaner, and only one that can carry their load.
+- A waiting customer is counted against only one returning loaner, and only one that can carry their load. Each loaner counts for the first in line whom it fits.
 - An account has only one open repair, so nobody can put themselves in line twice.
 
 ## Other rules that a user would notice

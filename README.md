@@ -11,28 +11,41 @@ Open http://127.0.0.1:8081 and sign in as that admin. Add your spare bikes under
 
 ## What's proved
 
-For every change that the server can make, assuming that Stet's store works as it says:
+The proofs take Stet's store at its word, and say nothing of a call that panics.
+
+For every change that the server can make (src/state.stet):
 
 - A loaner is never held for or lent to someone whose seats or load it can't carry, and no job is closed while its loaner is out.
-- A loaner that's out is never lent to someone else, or removed, before it has been taken back.
+- An offer only goes to someone who has no other loaner. No smaller bike that fits them is left free, or offered just then to someone who asked later, and nobody who asked earlier and fits that bike is left waiting. This is about offers: a mechanic may still lend a larger bike, or out of turn.
+- Nobody is left waiting while a loaner that fits them is free.
+- An offer stands until its holder's need or the bike's capacity changes, or a mechanic lends the bike, takes it out of service or lends its holder another. Nothing that one customer does costs another their offer or their loan.
+- A loaner that's out stays with its rider until a mechanic takes it back, or hands them their own bike from a screen that shows the loan. Nothing else can free it, hold it, lend it or remove it.
+- A job keeps its owner, and the time that it was really asked for.
 - A customer can only change their own job, and can't estimate or finish it. They can set off offers, but can't add, edit, lend or take back a loaner.
 
-For the functions that decide, whatever they're given:
+For these calls, whatever rows are saved:
 
-- Each customer in turn gets the smallest bike that's left and fits, if there is one, and no bike goes to two of them (src/matching.stet).
-- Every repair is ranked once, and none would put more people on the road per hour than one above it, in that one's place. A waiting customer is counted against at most one loaner, which fits them, and a loaner always counts if someone who's left could use it (src/ranking.stet).
-- A job can be read by its own customer and by mechanics, and by nobody else (src/access.stet). The compiler checks that no query or mutation opens a job in another way.
+- **The desk** (src/true_desk.stet). Every open repair is on it, and each that's finished or can be worked on has one place. None would put more people on the road per hour than one above it, in that one's place, and a tie goes to the older request. Each loaner is counted for the first in line who fits it and isn't already on the road by then, if there's anyone. Nobody is counted against two loaners, or as the second person of their own repair. The stranded are just those who are waiting or have a bike held, and their ranks and prospects agree with the ranking.
+- **Lending** (src/lending.stet). It succeeds just when the bike is in, isn't held for someone whom the mechanic didn't name, and fits a customer who needs one and isn't riding another. So the second mechanic to lend a bike is refused.
+- **A customer's own page** (src/requests.stet). Each repair that it's sent is their own, and shows nothing but that job and its loaner. If they have an open repair, it's there. A job can be read by its own customer and by mechanics, and by nobody else (src/access.stet). The compiler checks that no query or mutation opens a job in another way.
+
+## What's checked on every change, and not proved
+
+- Nobody has two loaners, and no account has two open repairs.
+- Only a mechanic can set someone else's name.
 
 ## What's only tested
 
-- Gathering the line, the free bikes and the repairs for those functions, how ties are broken, and turning their answers into offers and the desk.
-- That nobody waits while a fitting loaner is free, has two loaners, or has two open repairs. These are also checked on every change.
-- That customers are refused the mechanics' queries, and learn nothing of what's in another's request.
+- Which comes first of two requests that were made in the same instant, or of two bikes of one size.
+- That finishing the top repair and handing it back gives its loaner to the customer whom the desk named.
+- The desk's counts of loaners, which status a repair is shown with, the other queries, and that the other mutations accept a valid request and save what it asked for.
+- That customers are refused the mechanics' queries. No reply or refusal tells one what's in another's request, their estimate or the mechanic's note, who else is waiting, or who has a loaner (src/access.tests). Those tests don't compare mail or timing.
 - The mail, the accounts, and everything on the page.
 
 ## Finding your way
 
 - src/state.stet has the tables and names the rules, which src/rules.stet spells out. src/offers.stet and src/news.stet run at the end of every change.
+- src/terms.stet has the words that the claims use, and src/fairness.stet says what a fair offer is. The desk's lemmas are in src/proofs/.
 - src/requests, repairs, lending, loaners, desk and history are what the page calls. Each has its scenes in a .tests file.
 - site/src/ has the screens, starting from app.stet.
 
