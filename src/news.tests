@@ -1,10 +1,11 @@
-import server/scenarios { checkpoint, last_as_reply, set_peer, wait }
+import server/scenarios { TestClient, checkpoint, last_as_reply, set_peer, wait }
 import ./account { signed_in }
 import ./lending
 import ./loaners { add_loaner }
 import ./main { play }
-import ./repairs { mark_collected, mark_finished }
-import ./requests { carrying, customer }
+import ./offers { offer_to }
+import ./repairs { mark_collected, mark_finished, repair }
+import ./requests { carrying, customer, open_job }
 
 // Gives the news in the mail that `act` causes to be sent to them, if there is one.
 fn mail_to<E>(name: Str, act: fn() fails E) -> Text? {
@@ -94,4 +95,108 @@ test "news of a loaner doesn't hide that a bike isn't ready after all" with scen
       wait(20m)
     }) == "We're holding a loaner for you: Trike. Your own bike isn't ready yet."
   })
+}
+
+// ## Whatever happens
+
+// What decides whether a customer comes to the workshop. An offer is moot once their bike is ready.
+data Belief { is_ready: Bool = false, held: Text? = none }
+
+fn Belief.acted_on(self) -> Belief {
+  if @is_ready { Belief { is_ready: true } } else { self }
+}
+
+// They go on believing whatever a mail doesn't speak of.
+fn Belief.hear(edit self, news: Str) {
+  for sentence in news.split('.') {
+    said = sentence.trim()
+    match said {
+      "Your bike is ready to collect" => @is_ready = true
+      "Sorry, your bike needs more work before you can collect it"
+        | "Your own bike isn't ready yet" => @is_ready = false
+      "We're no longer holding a loaner for you" | "We aren't holding a loaner for you" =>
+        @held = none
+      "" => {}
+      else => @held = said.strip_prefix("We're holding a loaner for you: ") else panic("odd news")
+    }
+  }
+}
+
+fn truth_for(client: TestClient) -> Belief {
+  Belief { is_ready: open_job(client).status is :finished, held: offer_to(client) }
+}
+
+type Happening =
+  | finish_or_reopen
+  | park_or_unpark(is_trike: Bool)
+  | lend_or_take_back
+  | ann_changes_her_mind
+  | bo_changes_his_mind
+  | relay_fails_or_recovers
+
+// Ann knows how things stand when she uses her page or is at the desk. Otherwise she has her mail.
+test "once the mail is through, a customer knows if their bike or a loaner is waiting" (
+  happenings: [Happening; 40],
+) with scenarios {
+  set_time_limit(5m)
+  play(() => {
+    mads = signed_in("admin")
+    (trike, bus) = (add_loaner(mads, "Trike", seats: 2), add_loaner(mads, "Bus", seats: 4))
+    ((ann, id), (bo, _)) = (customer("ann", carrying(seats: 2)), customer("bo", carrying(seats: 2)))
+    var belief = truth_for(ann), is_relay_down = false
+    for happening in happenings {
+      since = checkpoint()
+      match happening {
+        :finish_or_reopen => finish_or_reopen(mads, id)
+        :park_or_unpark(is_trike) => park_or_unpark(mads, if is_trike { trike } else { bus })
+        :lend_or_take_back => if lend_or_take_back(mads, id) { belief = truth_for(ann) }
+        :ann_changes_her_mind => if change_mind(ann) { belief = truth_for(ann) }
+        :bo_changes_his_mind => _ = change_mind(bo)
+        :relay_fails_or_recovers => {
+          is_relay_down = not is_relay_down
+          set_peer("smtp", if is_relay_down { :down } else { :ok }, optional: true)
+          if not is_relay_down { wait(20m) }
+        }
+      }
+
+      wait(5s)
+      for mail in since.outgoing_calls("MAIL ann@example.com") { belief.hear(news_in(mail.body)) }
+      if not is_relay_down { expect belief.acted_on() == truth_for(ann).acted_on() }
+    }
+  })
+}
+
+fn finish_or_reopen(mads: TestClient, id: Str) {
+  if repair(mads, id).status is :finished {
+    mads.send(Server.repairs.reopen(id))
+  } else {
+    mark_finished(mads, id)
+  }
+}
+
+fn park_or_unpark(mads: TestClient, id: Str) {
+  match mads.send(Server.loaners.list()).first_where(it => it.id == id)?.whereabouts {
+    some(:out_of_service) => mads.send(Server.loaners.put_in_service(id))
+    some(:lent(_)) => {}
+    else => mads.send(Server.loaners.take_out_of_service(id))
+  }
+}
+
+// Returns false if there's no loaner to hand over either way.
+fn lend_or_take_back(mads: TestClient, id: Str) -> Bool {
+  match repair(mads, id).loan {
+    :offered(loaner) => mads.send(Server.lending.lend(loaner.id, id))
+    :lent(loaner) => mads.send(Server.lending.take_back(loaner.id, id, :broken))
+    :waiting | :not_needed => return false
+  }
+
+  true
+}
+
+// Returns false if it's too late to.
+fn change_mind(client: TestClient) -> Bool {
+  job = open_job(client)
+  if job.status is :finished { return false }
+  client.send(Server.requests.set_wants_loaner(job.id, not job.request.wants_loaner))
+  true
 }
