@@ -46,14 +46,14 @@
 - The loaners of finished repairs are counted first, since they come back with no more work.
 - Of two repairs with the same score, the one that was asked for first is ranked higher.
 - A repair isn't ranked until it has an estimate, or while it's waiting for parts.
-- Handing a bike back takes back its owner's loaner too. That can't be undone, and nor can canceling. Finishing can.
+- Handing a bike back takes back its owner's loaner too. That can't be undone, and nor can canceling. Finishing can, though a bike that was held for them may have gone to the next in line.
 - A repair that's booked at the desk belongs to no account, and each one counts as a person. Only mechanics see it.
 - A loaner that comes back early is either no longer needed, which takes its rider out of the line, or broken, which puts it out of service and its rider back in line.
 - A place in line goes by when the repair was asked for, so someone who turns a loaner down and asks again gets their place back, though not a bike that's now held for someone else.
 - No two loaners have the same name, and one can only be removed while it's out of service.
 - A loaner that's only being held counts as returning too, since finishing that repair frees it.
 - The ranking looks one rider ahead for each loaner, and is worked out again after every change. So a forecast far down the list may change as loaners are passed on.
-- A customer with an account is mailed when someone else's change brings or ends an offer, or finishes, reopens or cancels their repair.
+- A customer with an account is mailed when someone else's change brings or ends an offer, or finishes, reopens or cancels their repair. Each mail says where both the repair and the offer stand, and replaces any that hasn't gone out yet.
 - To want a loaner, a customer has to give at least one seat or one kilo.
 - An estimate stands if the customer then changes what's wrong, but the repair can't be finished from a screen that doesn't show the change.
 - Disabling an account leaves its repair open, for a mechanic to finish or cancel.

@@ -32,10 +32,10 @@ pub fn queue_mail(before: State, after: State, edit tx: Tx) {
     (was, now) = (standing(before, id, opened(old_row)), standing(after, id, opened(row)))
     if was == now or row.owner == walk_in { continue }
 
-    // Any news that hasn't gone out yet is no longer true.
+    // Any news that hasn't gone out yet is out of date.
     Outbox {}.remove_for(edit tx, row.owner)
-    if row.owner != tx.user_id and sentence(was, now) is some(text) {
-      Outbox {}.add(edit tx, row.owner, News { customer_id: row.owner, sentence: text })
+    if row.owner != tx.user_id and sentences(was, now) is some(said) {
+      Outbox {}.add(edit tx, row.owner, News { customer_id: row.owner, sentence: said.join(".\n") })
     }
   }
 }
@@ -51,17 +51,25 @@ fn standing(db: State, id: Str, job: Job) -> Standing {
   }
 }
 
-fn sentence(was: Standing, now: Standing) -> Text? {
+// A mail may replace one that they never got, so it says where both the repair and the loaner
+// stand. There's none for what happens at the desk.
+fn sentences(was: Standing, now: Standing) -> List<Text>? {
+  more_work = "Sorry, your bike needs more work before you can collect it"
+  not_ready = "Your own bike isn't ready yet"
   match (was, now) {
     (_, :collected) => none
-    (_, :canceled) => "Your repair has been canceled"
-    (_, :ready) => "Your bike is ready to collect"
-    (:ready, _) => "Sorry, your bike needs more work before you can collect it"
-    (_, :offered(loaner)) => "We're holding a loaner for you: {loaner}"
-    (:offered(_), :on_foot) => "We're no longer holding a loaner for you"
+    (_, :canceled) => ["Your repair has been canceled"]
+    (_, :ready) => ["Your bike is ready to collect"]
+    (:ready, :offered(loaner)) => [more_work, holding(loaner)]
+    (:ready, :on_foot) => [more_work, "We aren't holding a loaner for you"]
+    (:ready, :riding) => [more_work]
+    (_, :offered(loaner)) => [holding(loaner), not_ready]
+    (:offered(_), :on_foot) => ["We're no longer holding a loaner for you", not_ready]
     else => none
   }
 }
+
+fn holding(loaner: Str) -> Text { "We're holding a loaner for you: {loaner}" }
 
 // Sends the queued mail until the server stops.
 pub fn send_all() { Outbox {}.run_calls(database, :one_peer, send) }

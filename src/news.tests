@@ -29,15 +29,16 @@ test "a customer is mailed when their loaner or their bike is waiting" with scen
     _ = customer("bo", carrying(seats: 2))
     var trike = ""
     expect mail_to("ann", () => { trike = add_loaner(mads, "Trike", seats: 2) })
-      == "We're holding a loaner for you: Trike."
+      == "We're holding a loaner for you: Trike. Your own bike isn't ready yet."
     expect mail_to("ann", () => mads.send(Server.lending.lend(trike, id))) is none
     expect mail_to("ann", () => mark_finished(mads, id)) == "Your bike is ready to collect."
     expect mail_to("ann", () => mads.send(Server.repairs.reopen(id)))
       == "Sorry, your bike needs more work before you can collect it."
     expect mail_to("bo", () => mark_finished(mads, id)) is none
-    expect mail_to("bo", () => mark_collected(mads, id)) == "We're holding a loaner for you: Trike."
+    expect mail_to("bo", () => mark_collected(mads, id))
+      == "We're holding a loaner for you: Trike. Your own bike isn't ready yet."
     expect mail_to("bo", () => mads.send(Server.loaners.take_out_of_service(trike)))
-      == "We're no longer holding a loaner for you."
+      == "We're no longer holding a loaner for you. Your own bike isn't ready yet."
   })
 }
 
