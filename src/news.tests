@@ -98,6 +98,22 @@ test "news of a loaner doesn't hide that a bike isn't ready after all" with scen
   })
 }
 
+// If both were on their way at once, the old news could arrive last.
+test "a mail doesn't set off while an earlier one to that customer is on its way" with scenarios {
+  play(() => {
+    (mads, _) = (signed_in("admin"), customer("ann", carrying(seats: 2)))
+    set_peer("smtp", :slow(20s))
+    since = checkpoint()
+    trike = add_loaner(mads, "Trike", seats: 2)
+    wait(2s)
+    mads.send(Server.loaners.take_out_of_service(trike))
+    wait(10s)
+    expect since.outgoing_calls("MAIL ann@example.com").size == 1
+    expect mail_to("ann", () => wait(1m))
+      == "We're no longer holding a loaner for you. Your own bike isn't ready yet."
+  })
+}
+
 // ## Whatever happens
 
 // What decides whether a customer comes to the workshop. An offer is moot once their bike is ready.
