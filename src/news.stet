@@ -71,8 +71,12 @@ fn sentences(was: Standing, now: Standing) -> List<Text>? {
 
 fn holding(loaner: Str) -> Text { "We're holding a loaner for you: {loaner}" }
 
-// Sends the queued mail until the server stops.
-pub fn send_all() { Outbox {}.run_calls(database, :one_peer, send) }
+// Sends the queued mail until the server stops. A customer's mails go one at a time, so that old
+// news can't arrive last.
+pub fn send_all() {
+  one_at_a_time = jobs.Options { max_concurrent_per_owner: 1 }
+  Outbox {}.run_calls(database, :one_peer, send, options: one_at_a_time)
+}
 
 // If this fails, it's called again later.
 fn send(queued: jobs.Job<News>) {
