@@ -1,8 +1,9 @@
 import test_tabs { css, open_tab }
 import server/scenarios { TestClient, anonymous, kill, start, wait }
 import ../share/load { Kilos, Load, Seats }
-import ./account { join_by_form, joined }
+import ./account { join_by_form, joined, signed_in }
 import ./main { play }
+import ./repairs { book_in }
 
 pub fn carrying(seats: Seats = 0, kilos: Kilos = 0) -> Request {
   Request { bike: "Bullitt", problem: "The brakes drag.", need: Load { seats, kilos } }
@@ -37,6 +38,28 @@ test "a customer has one open repair at a time" with scenarios {
     expect own.open?.id == second and own.earlier.map(it => copy it.id) == [first]
     ann.send(Server.requests.cancel(second))
     expect ann.send(Server.requests.mine()).earlier.map(it => copy it.id) == [second, first]
+  })
+}
+
+test "an account can ask for ten repairs in a day, and then has to ask at the desk" with scenarios {
+  play(() => {
+    ann = joined("ann")
+    for _day in 0..2 {
+      wait(24h)
+      for _ in 0..10 {
+        ann.send(Server.requests.cancel(ann.send(Server.requests.add(carrying(seats: 2)))))
+      }
+
+      kill()
+      start([])
+      expect ann.send(Server.requests.add(carrying(seats: 2))) fails e
+        and e.message == "That's too many requests for one day. Please ask at the desk."
+    }
+
+    // Nobody else is held to her count, and the desk has no limit.
+    _ = customer("bo", carrying(seats: 2))
+    mads = signed_in("admin")
+    for _ in 0..11 { _ = book_in(mads, "Ann", carrying(seats: 2)) }
   })
 }
 
