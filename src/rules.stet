@@ -1,7 +1,7 @@
 // The tests behind the rules that state.stet names.
 import ./fairness
 import ./loaner { Loaner }
-import ./state { State, opened }
+import ./state { State, max_requests_a_day, opened, walk_in }
 
 // The fleet is small, so this looks at all of it. That way it also notices a change to a job.
 pub fn every_loaner_fits(db: State) -> Bool {
@@ -99,5 +99,14 @@ pub fn jobs_keep_owner_and_time(before: State, after: State, now: Moment) -> Boo
     stored = new_row else return true
     previous = old_row else return opened(stored).requested_at == now
     stored.owner == previous.owner and opened(stored).requested_at == opened(previous).requested_at
+  })
+}
+
+// Only a mechanic can add a walk-in's job, and there's no limit on those.
+pub fn new_jobs_are_within_limit(before: State, after: State) -> Bool {
+  after.jobs.all_changes(before.jobs, (_, old_row, new_row) => {
+    (none, some(stored)) = (old_row, new_row) else return true
+    stored.owner == walk_in
+      or after.requests_that_day(stored.owner, opened(stored).requested_at) <= max_requests_a_day
   })
 }

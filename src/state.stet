@@ -1,5 +1,6 @@
 // What the server saves, and the rules that it follows. Rows are held in memory, and each change is
 // synced to a log on disk before the reply is sent.
+import time
 import server/members
 import server/private_rows { Private }
 import server/saved_state
@@ -22,17 +23,23 @@ pub type UserName = Text
 // The owner of a job that was booked at the desk. No account has this id.
 pub const walk_in = "walk-in"
 
-// `line` has the open jobs, in the order that they were asked for.
+// Anyone can join, and a job is kept for good, so without this one account could fill the store.
+pub const max_requests_a_day = 10
+
+// `line` has the open jobs, in the order that they were asked for. `asked_on` has every job, under
+// its owner and its date in UTC.
 pub data JobIndexes {
   customer: store.Index<Text>,
   open_for: store.Index<Text>,
   line: store.Index<Moment>,
+  asked_on: store.Index<(Text, time.Date)>,
 }
 
 pub JobIndexes is store.Indexes<Text, Private<Job>> {
   fn add_keys(edit self, _id: Text, stored: Private<Job>) {
     @customer.add(stored.owner)
     job = stored.read_for_index(@line)
+    @asked_on.add((stored.owner, time.date(job.requested_at)))
     if not job.is_open() { return }
     @line.add(job.requested_at)
 
@@ -120,6 +127,10 @@ pub fn State.need_of(self, job_id: Str) -> Load? {
   if job.needs_loaner() { job.request.need } else { none }
 }
 
+pub fn State.requests_that_day(self, owner: Str, when: Moment) -> Int {
+  @jobs.count_by(it => it.asked_on, (owner, time.date(when)))
+}
+
 pub fn State.add_job(edit self, id: Str, owner: Str, take job: Job) {
   @jobs.insert(id, Private(owner, job))
 }
@@ -188,6 +199,12 @@ pub State is saved_state.Stored {
       rules.jobs_keep_owner_and_time(before, after, tx.now),
     )
     proved require kept_places
+
+    kept_limit = tx.keeps_rule(
+      "an account can only ask for so many repairs in a day",
+      rules.new_jobs_are_within_limit(before, after),
+    )
+    proved require kept_limit
 
     kept_loaners = tx.keeps_rule(
       "only a mechanic can change a loaner",

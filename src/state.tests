@@ -86,6 +86,21 @@ test "a job keeps its owner, and the time that it was really asked for" {
   expect broken_rule("mads", db => db.jobs.put("ann", Private("eva", school_run))) == rule
 }
 
+test "an account can only ask for so many repairs in a day" {
+  rule = "an account can only ask for so many repairs in a day"
+  user_id = each("eva", "mads")
+  expect broken_rule(user_id, db => add_canceled(edit db, "eva", 10)) is none
+  expect broken_rule(user_id, db => add_canceled(edit db, "eva", 11)) == rule
+  expect broken_rule("mads", db => add_canceled(edit db, walk_in, 11)) is none
+
+  // Ann's open repair counts too.
+  expect broken_rule("ann", db => add_canceled(edit db, "ann", 10)) == rule
+}
+
+fn add_canceled(edit db: State, owner: Str, count: Int) {
+  for number in 0..count { db.add_job("{number}", owner, at_stage(:canceled)) }
+}
+
 test "a loaner carries the load of whoever it's for" {
   rule = "a loaner carries the load of whoever it's for"
   misplaced = trike_that_is(each(:offered("cy"), :lent("cy"), :offered("nobody")))
