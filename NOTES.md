@@ -6,6 +6,7 @@
 - **Seats or kilos, or both?** A customer may give both, and the loaner then has to meet both. So a loaner's kilos are what it takes with its seats filled.
 - **Does an owner who has a loaner, or doesn't want one, count as put back on the road?** Yes. Every repair counts its owner.
 - **Can a long repair wait forever?** It can, if short ones keep coming, since the ranking doesn't weigh age. The desk shows how long ago each was asked for, and mechanics may finish them in any order.
+- **How many repairs may one account ask for?** Ten in a day, by UTC, counting canceled ones. Repairs are kept for good, so with no limit one account could fill the server. The desk can book any number.
 
 ## Rules that must always hold
 

@@ -21,6 +21,7 @@ For every change that the server can make (src/state.stet):
 - An offer stands until its holder's need or the bike's capacity changes, or a mechanic lends the bike, takes it out of service or lends its holder another. Nothing that one customer does costs another their offer or their loan.
 - A loaner that's out stays with its rider until a mechanic takes it back, or hands them their own bike from a screen that shows the loan. Nothing else can free it, hold it, lend it or remove it.
 - A job keeps its owner, and the time that it was really asked for.
+- No account asks for more than ten repairs in a day, by an index's count, which is only tested.
 - A customer can only change their own job, and can't estimate or finish it. They can set off offers, but can't add, edit, lend or take back a loaner.
 
 For these calls, whatever rows are saved:

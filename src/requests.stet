@@ -6,7 +6,7 @@ import ./account
 import ./job { Estimate, Job, Request, Status }
 import ./loans { Assigned, Loan, loan_of }
 import ./roles { Role }
-import ./state { State }
+import ./state { State, max_requests_a_day }
 import ./terms
 
 pub data OwnJob {
@@ -74,6 +74,10 @@ spec fn is_their_own(db: State, user: User, shown: OwnJob) -> Bool {
 export mutation add(user: User, edit db: State, edit tx: Tx, request: Request) -> Text {
   if db.jobs.count_by(it => it.open_for, user.id) > 0 {
     fail calls.invalid("You already have a repair with us. For a second bike, ask at the desk.")
+  }
+
+  if db.requests_that_day(tx.user_id, tx.now) >= max_requests_a_day {
+    fail calls.invalid("That's too many requests for one day. Please ask at the desk.")
   }
 
   check_need(request)
