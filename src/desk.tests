@@ -52,9 +52,11 @@ type FewSeats = Int where 0 <= it <= 2
 type Crates = Int where 1 <= it <= 3
 type HalfHours = Int where 1 <= it <= 4
 
-test "finishing the top repair gives its loaner to the customer that the desk named" (
+test "going down the desk gives each loaner to the customer that it named" (
   bikes: [(FewSeats, Crates); 3],
   jobs: [(FewSeats, Crates, HalfHours); 7],
+  fetches_loaner: [Bool; 7],
+  is_finished: [Bool; 3],
 ) with scenarios {
   set_time_limit(5m)
   play(() => {
@@ -64,17 +66,41 @@ test "finishing the top repair gives its loaner to the customer that the desk na
     }
 
     for i, (seats, crates, length) in jobs {
-      _ = book_in(mads, "{i}", carrying(seats: seats, kilos: crates * 20), minutes: length * 30)
+      id = book_in(mads, "{i}", carrying(seats: seats, kilos: crates * 20), minutes: length * 30)
+      if fetches_loaner[i] and repairs.repair(mads, id).loan is :offered(loaner) {
+        mads.send(Server.lending.lend(loaner.id, id))
+      }
+
+      if is_finished.get(i) == true { mark_finished(mads, id) }
     }
 
     // The desk looks only one rider ahead for each loaner, so it's read again after each repair.
     for _ in jobs {
-      step = copy mads.send(Server.desk.overview()).ranked[0]
-      mark_finished(mads, step.repair.id)
+      desk = mads.send(Server.desk.overview())
+      step = copy (desk.ready + desk.ranked)[0]
+      if desk.ready.is_empty() { mark_finished(mads, step.repair.id) }
       mark_collected(mads, step.repair.id)
       helped = step.helps else continue
       expect repairs.repair(mads, helped.id).loan.bike() == step.repair.loan.bike()
     }
+  })
+}
+
+// NOTES.md asks the owner whether this is right, since Ida is left without a bike.
+test "a loaner that's back early goes by the line, and not by the desk's forecast" with scenarios {
+  play(() => {
+    mads = signed_in("admin")
+    mark_finished(mads, add_rider(mads, "Cy", "Mule", carrying(kilos: 80), 30))
+    dis_job = add_rider(mads, "Di", "Ox", carrying(kilos: 150), 30)
+    hals_job = book_in(mads, "Hal", carrying(kilos: 50))
+    _ = book_in(mads, "Ida", carrying(kilos: 120))
+    desk = mads.send(Server.desk.overview())
+    expect (desk.ready + desk.ranked).map(summary) == ["Cy:Hal", "Di:Ida"]
+
+    mark_finished(mads, dis_job)
+    mark_collected(mads, dis_job)
+    expect repairs.repair(mads, hals_job).loan.bike()?.name == "Ox"
+    expect mads.send(Server.desk.overview()).ready.map(summary) == ["Cy:"]
   })
 }
 
