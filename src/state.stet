@@ -73,6 +73,7 @@ pub fn State.open_job_ids(self) -> List<Text> {
   claim terms.is_in_order(self, result)
 
   ids = @jobs.all_by(it => it.line).keys()
+  prove every id: Text { ids.has(id) == terms.is_open(self, id) }
   prove every i in 0..ids.size {
     every ahead in 0..i { not terms.asked_before(self, ids[i], ids[ahead]) }
   }
