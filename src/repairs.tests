@@ -59,6 +59,17 @@ test "a repair is estimated, finished and handed back, and then it's closed" wit
   })
 }
 
+test "a canceled repair can't be reopened" with scenarios {
+  play(() => {
+    mads = signed_in("admin")
+    id = book_in(mads, "Ann", carrying(seats: 2))
+    mads.send(Server.requests.cancel(id))
+    expect mads.send(Server.repairs.reopen(id)) fails e
+      and e.message == "That repair has been canceled."
+    expect repair(mads, id).status is :canceled
+  })
+}
+
 test "once there's an estimate, only a mechanic can cancel" with scenarios {
   play(() => {
     (mads, (ann, id)) = (signed_in("admin"), customer("ann", carrying(seats: 2)))
