@@ -25,6 +25,7 @@
 - Customers see only their own job. They aren't told who else is waiting, or who has a loaner.
 - Only a mechanic can change someone else's job, estimate or finish a repair, or add, change, lend or take back a loaner.
 - A job keeps its owner, and the time that it was asked for.
+- A repair is never deleted, and a canceled or collected one stays so.
 
 ### Loaners
 

@@ -20,7 +20,7 @@ For every change that the server can make (src/state.stet):
 - Nobody is left waiting while a loaner that fits them is free.
 - An offer stands until its holder's need or the bike's capacity changes, or a mechanic lends the bike, takes it out of service or lends its holder another. Nothing that one customer does costs another their offer or their loan.
 - A loaner that's out stays with its rider until a mechanic takes it back, or hands them their own bike from a screen that shows the loan. Nothing else can free it, hold it, lend it or remove it.
-- A job keeps its owner, and the time that it was really asked for.
+- A job keeps its owner, and the time that it was really asked for. It's never deleted, and a canceled or collected one stays so.
 - No account asks for more than ten repairs in a day. Counting them is only tested.
 - A customer can only change their own job, and can't estimate or finish it. They can set off offers, but can't add, edit, lend or take back a loaner.
 
@@ -40,7 +40,7 @@ For these calls, whatever rows are saved:
 - Which comes first of two requests that were made in the same instant, or of two bikes of one size.
 - That the first loaner on the desk goes to the customer whom the desk named, if it's the next to come back. One that's back sooner than the desk expects may go to someone who asked earlier, and that includes the top repair's while a finished bike hasn't been collected.
 - The desk's counts of loaners, the order of its stranded and unranked lists, which status a repair is shown with, and that its buttons act on the repair that they're beside.
-- The other queries, and that the other mutations accept a valid request and save what it asked for. No rule stops a mechanic's change from deleting a repair or reopening a closed one, though no mutation does either.
+- The other queries, and that the other mutations accept a valid request and save what it asked for.
 - That customers are refused the mechanics' queries. No reply or refusal tells one what's in another's request, their estimate or the mechanic's note, who else is waiting, or who has a loaner (src/access.tests). Those tests don't compare mail or timing.
 - The mail. Once it's through, a customer knows whether their bike or a loaner is waiting, even after the relay has been down.
 - The accounts, and everything on the page.

@@ -102,6 +102,14 @@ pub fn jobs_keep_owner_and_time(before: State, after: State, now: Moment) -> Boo
   })
 }
 
+pub fn jobs_are_kept_and_stay_closed(before: State, after: State) -> Bool {
+  after.jobs.all_changes(before.jobs, (_, old_row, new_row) => {
+    was = opened(old_row else return true).stage
+    stored = new_row else return false
+    was is :unfinished | :finished or opened(stored).stage == was
+  })
+}
+
 // Only a mechanic can add a walk-in's job, and there's no limit on those.
 pub fn new_jobs_are_within_limit(before: State, after: State) -> Bool {
   after.jobs.all_changes(before.jobs, (_, old_row, new_row) => {

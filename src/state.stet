@@ -201,6 +201,12 @@ pub State is saved_state.Stored {
     )
     proved require kept_places
 
+    kept_history = tx.keeps_rule(
+      "a repair is never deleted, and a canceled or collected one stays so",
+      rules.jobs_are_kept_and_stay_closed(before, after),
+    )
+    proved require kept_history
+
     kept_limit = tx.keeps_rule(
       "an account can only ask for so many repairs in a day",
       rules.new_jobs_are_within_limit(before, after),

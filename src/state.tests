@@ -37,7 +37,10 @@ fn take_back(edit db: State, whereabouts: Whereabouts) {
 
 // Returns the name of the rule that stops this user's edit, if any does. Mads is the mechanic.
 fn broken_rule(user_id: Str, make_edit: fn(edit State)) -> Text? {
-  before = sample_state()
+  broken_rule_from(sample_state(), user_id, make_edit)
+}
+
+fn broken_rule_from(before: State, user_id: Str, make_edit: fn(edit State)) -> Text? {
   role: Role = if user_id == "mads" { :mechanic } else { :customer }
   var after = copy before, tx = saved_state.fake_tx(user_id, Moment.epoch(), role.rank())
   make_edit(edit after)
@@ -84,6 +87,17 @@ test "a job keeps its owner, and the time that it was really asked for" {
   expect broken_rule(each("eva", "mads"), db => db.add_job("new", "eva", misdated)) == rule
   expect broken_rule("mads", db => db.put_job("ann", misdated)) == rule
   expect broken_rule("mads", db => db.jobs.put("ann", Private("eva", school_run))) == rule
+}
+
+test "a repair is never deleted, and a canceled or collected one stays so" {
+  rule = "a repair is never deleted, and a canceled or collected one stays so"
+  (was, stage) = (Stage.all[each(0..4)], Stage.all[each(0..4)])
+  var before = State {}
+  before.add_job("ann", "ann", at_stage(was))
+  expect broken_rule_from(before, "mads", db => db.jobs.remove("ann")) == rule
+
+  broken = broken_rule_from(before, "mads", db => db.put_job("ann", at_stage(stage)))
+  expect broken == if was is :canceled | :collected and stage != was { some(rule) } else { none }
 }
 
 test "an account can only ask for so many repairs in a day" {
