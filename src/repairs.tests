@@ -159,3 +159,11 @@ test "a mechanic books a repair for someone who walks in" with scenarios, test_t
     expect tab.attribute("20 12 34 56", "href") == "tel:20123456"
   })
 }
+
+test "a phone number's link keeps its plus" with scenarios, test_tabs {
+  play(() => {
+    mads = signed_in("admin")
+    id = book_in(mads, "Oskar", Request { ..carrying(seats: 2), phone: "+45 20 12 34 56" })
+    expect mads.open_tab("/repairs/{id}").attribute("+45 20 12 34 56", "href") == "tel:+4520123456"
+  })
+}
