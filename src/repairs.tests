@@ -167,3 +167,12 @@ test "a phone number's link keeps its plus" with scenarios, test_tabs {
     expect mads.open_tab("/repairs/{id}").attribute("+45 20 12 34 56", "href") == "tel:+4520123456"
   })
 }
+
+test "a phone that isn't a number is shown without a link" with scenarios, test_tabs {
+  play(() => {
+    mads = signed_in("admin")
+    id = book_in(mads, "Oskar", Request { ..carrying(seats: 2), phone: "ask for Eva" })
+    tab = mads.open_tab("/repairs/{id}")
+    expect tab.is_visible("ask for Eva") and tab.count(css(".facts a")) == 0
+  })
+}

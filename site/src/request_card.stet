@@ -4,6 +4,7 @@ import locale
 import ../../src/job { Request }
 import ./repair_buttons { CancelButton }
 import ./request_forms { RequestDialog }
+import ./wording { PhoneLink }
 
 pub view RequestCard(
   id: Text,
@@ -23,7 +24,7 @@ pub view RequestCard(
       if not request.phone.is_blank() {
         <div>
           <dt>"Phone"</dt>
-          <dd><a href="tel:{request.phone.replace(" ", "")}">{request.phone}</a></dd>
+          <dd><PhoneLink phone={request.phone}/></dd>
         </div>
       }
     </dl>

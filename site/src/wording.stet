@@ -37,6 +37,11 @@ pub view RepairLink(repair: Repair) {
   </a>
 }
 
+// The field takes any text, such as "ask for Eva", and only a number can be dialed.
+pub view PhoneLink(phone: Str) {
+  if Href.tel(phone) is some(link) { <a href={link}>{phone}</a> } else { "{phone}" }
+}
+
 // Says what would become of this repair's loaner, if it has one.
 pub fn loaner_outlook(step: Step) -> Text? {
   loaner = try step.frees
