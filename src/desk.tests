@@ -163,3 +163,32 @@ test "a new workshop's desk says what to do" with scenarios, test_tabs {
     expect tab.is_visible("Add your spare bikes.") and tab.is_visible("Nobody is stranded.")
   })
 }
+
+test "a 100-letter name stays inside the top card" with scenarios, test_tabs {
+  play(() => {
+    mads = signed_in("admin")
+    _ = book_in(mads, "W".repeat(100), carrying(seats: 2), minutes: 30)
+    tab = mads.open_tab("/")
+    tab.resize(each(390, 1280), 800)
+    expect not tab.overflows_horizontally(css(".first"))
+    expect not tab.overflows_horizontally(css("html"))
+  })
+}
+
+test "on a phone, the work in the queue takes one line" with scenarios, test_tabs {
+  play(() => {
+    tab = busy_workshop().open_tab("/")
+    tab.resize(390, 800)
+    expect tab.bounding_box(css(".stats dd", text: "12 h 20 min")).height
+      == tab.bounding_box(css(".stats dd", text: "5 people")).height
+  })
+}
+
+test "on a phone, an unranked repair shows what its owner is riding" with scenarios, test_tabs {
+  play(() => {
+    tab = busy_workshop().open_tab("/")
+    tab.resize(390, 800)
+    expect tab.texts(css("#unranked small"))[0] == "Asked now · riding Bus"
+    expect not tab.overflows_horizontally(css("#unranked small"))
+  })
+}
