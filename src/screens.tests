@@ -1,0 +1,67 @@
+// Whatever people type, the screens have room for it. These tests run in Chromium.
+import test_tabs { BrowserTab, css }
+import server/scenarios { TestClient }
+import ../share/load { Load }
+import ./account { signed_in }
+import ./job { Estimate, Request }
+import ./lending
+import ./loaner { Bike }
+import ./main { play }
+import ./repairs { book_in, mark_finished, set_estimate }
+import ./requests { customer }
+import ./loaners
+
+const heaviest = Load { seats: 8, kilos: 500 }
+
+// W is the widest letter, and a line can't break between two of them.
+fn widest(size: Int) -> Text { "W".repeat(size) }
+
+fn longest_request() -> Request {
+  Request { bike: widest(60), problem: widest(1_000), need: heaviest, phone: "8".repeat(30) }
+}
+
+fn book_longest(mads: TestClient) -> Text { book_in(mads, widest(100), longest_request()) }
+
+fn add_longest_loaner(mads: TestClient, number: Int) -> Text {
+  bike = Bike { name: "{widest(29)}{number}", model: widest(60), capacity: heaviest }
+  mads.send(Server.loaners.add(bike))
+}
+
+// Nothing spills out of its box, is cut off, or has to be scrolled to sideways.
+fn expect_to_fit(tab: BrowserTab) {
+  for width in [390, 1280] {
+    tab.resize(width, 800)
+    expect not tab.overflows_horizontally(css("html"))
+    expect not tab.overflows_horizontally(css("main :not(svg, svg *, .sr-only)"))
+  }
+}
+
+test "with each text at its longest, the screens fit a phone and a laptop"
+    with scenarios, test_tabs {
+  set_time_limit(3m)
+  play(() => {
+    mads = signed_in("admin")
+    riders = List.filled_by(4, _ => book_longest(mads))
+    for number, id in riders {
+      mads.send(Server.lending.lend(add_longest_loaner(mads, number), id))
+    }
+
+    mark_finished(mads, riders[0])
+    for id in riders[1..3] {
+      set_estimate(mads, id, Estimate { minutes: 5_995, note: widest(500) })
+    }
+
+    // A loaner is held for each of these two, and the rest wait.
+    ((ann, _), holder) = (customer("ann", longest_request()), book_longest(mads))
+    for number in 4..6 { _ = add_longest_loaner(mads, number) }
+    waiting = List.filled_by(4, _ => book_longest(mads))
+
+    expect_to_fit(ann.open_tab("/"))
+    tab = mads.open_tab("/")
+    expect_to_fit(tab)
+    for address in ["/loaners"] + [riders[1], holder, waiting[0]].map(id => "/repairs/{id}") {
+      tab.visit(address)
+      expect_to_fit(tab)
+    }
+  })
+}
