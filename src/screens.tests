@@ -1,15 +1,17 @@
 // Whatever people type, the screens have room for it. These tests run in Chromium.
 import test_tabs { BrowserTab, css }
-import server/scenarios { TestClient }
+import server/scenarios { TestClient, anonymous, checkpoint }
 import ../share/load { Load }
-import ./account { signed_in }
+import ./account { mailed_code, signed_in }
 import ./job { Estimate, Request }
 import ./lending
 import ./loaner { Bike }
 import ./main { play }
 import ./repairs { book_in, mark_finished, set_estimate }
-import ./requests { customer }
+import ./requests
 import ./loaners
+import ./people
+import ./reset
 
 const heaviest = Load { seats: 8, kilos: 500 }
 
@@ -25,6 +27,13 @@ fn book_longest(mads: TestClient) -> Text { book_in(mads, widest(100), longest_r
 fn add_longest_loaner(mads: TestClient, number: Int) -> Text {
   bike = Bike { name: "{widest(29)}{number}", model: widest(60), capacity: heaviest }
   mads.send(Server.loaners.add(bike))
+}
+
+fn longest_named_account(mads: TestClient) -> TestClient {
+  since = checkpoint()
+  mads.send(Server.people.invite(widest(100), "ann@example.com", :customer))
+  anonymous().send(Server.reset.set_password(mailed_code("ann", since), "a-password"))
+  signed_in("ann")
 }
 
 // Nothing spills out of its box, is cut off, or has to be scrolled to sideways.
@@ -52,7 +61,8 @@ test "with each text at its longest, the screens fit a phone and a laptop"
     }
 
     // A loaner is held for each of these two, and the rest wait.
-    ((ann, _), holder) = (customer("ann", longest_request()), book_longest(mads))
+    ann = longest_named_account(mads)
+    (_, holder) = (ann.send(Server.requests.add(longest_request())), book_longest(mads))
     for number in 4..6 { _ = add_longest_loaner(mads, number) }
     waiting = List.filled_by(4, _ => book_longest(mads))
 

@@ -5,3 +5,7 @@
 @media (min-width: 60rem) {
   .desk { grid-template-columns: minmax(0, 5fr) minmax(0, 3fr) }
 }
+
+@media (max-width: 40rem) {
+  .stats dd { font-size: 1.5rem }
+}

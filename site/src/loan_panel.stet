@@ -77,6 +77,7 @@ pub view LendButton(repair: Repair, loaner: Assigned, held_for: Rider? = none, .
   }
 
   <button
+    class="lend"
     aria-label="Lend {loaner.bike.name} to {repair.customer_name}"
     on.click={await lend(loaner, held_for)}
     ...
