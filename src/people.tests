@@ -1,8 +1,14 @@
 import test_tabs { open_tab }
 import server/scenarios { TestClient, anonymous, checkpoint }
 import ./account { mailed_code, signed_in }
+import ./desk
+import ./lending
+import ./loaners { add_loaner }
 import ./main { play }
+import ./offers { offer_to }
 import ./people
+import ./repairs { mark_finished, repair }
+import ./requests { carrying, customer }
 import ./reset
 import ./roles { Role }
 
@@ -17,6 +23,10 @@ pub fn invited(name: Str, role: Role = :customer) -> (TestClient, Text) {
 fn id_of(staff: TestClient, name: Str) -> Text {
   everyone = staff.send(Server.people.list())
   copy (everyone.first_where(it => it.email == "{name}@example.com") else panic("not listed")).id
+}
+
+pub fn set_disabled_by_name(staff: TestClient, name: Str, is_disabled: Bool) {
+  staff.send(Server.people.set_disabled(id_of(staff, name), is_disabled))
 }
 
 test "an admin invites someone as a mechanic, demotes them, and disables them"
@@ -56,5 +66,51 @@ test "an admin can disable another, even the first, but not themselves" with sce
     ann.send(Server.people.set_disabled(id_of(ann, "admin"), true))
     expect first.send(Server.people.list()) fails e and e.kind is :signed_out
     expect ann.send(Server.people.set_disabled(ann_id, true)) fails e and e.kind is :forbidden
+  })
+}
+
+// ## Disabled customers
+
+fn stranded_names(mads: TestClient) -> List<Text> {
+  mads.send(Server.desk.overview()).stranded.map(it => copy it.repair.customer_name)
+}
+
+test "a disabled customer leaves the line, and enabling doesn't put them back" with scenarios {
+  play(() => {
+    (mads, (_, id)) = (signed_in("admin"), customer("ann", carrying(seats: 2)))
+    (bo, _) = customer("bo", carrying(seats: 2))
+    set_disabled_by_name(mads, "ann", true)
+    _ = add_loaner(mads, "Trike", seats: 2)
+    for is_disabled in [true, false] {
+      set_disabled_by_name(mads, "ann", is_disabled)
+      expect offer_to(bo) == "Trike" and stranded_names(mads) == ["bo"]
+      expect repair(mads, id).status is :requested
+    }
+
+    signed_in(each("ann", "admin")).send(Server.requests.set_wants_loaner(id, true))
+    expect offer_to(bo) == "Trike" and stranded_names(mads) == ["ann", "bo"]
+  })
+}
+
+test "disabling a customer passes their hold on at once, and leaves a loan out" with scenarios {
+  play(() => {
+    mads = signed_in("admin")
+    (trike, (_, id)) = (add_loaner(mads, "Trike", seats: 2), customer("ann", carrying(seats: 2)))
+    ((bo, _), is_riding) = (customer("bo", carrying(seats: 2)), each(false, true))
+    if is_riding { mads.send(Server.lending.lend(trike, id)) }
+    set_disabled_by_name(mads, "ann", true)
+    expect offer_to(bo) == if is_riding { none } else { some("Trike") }
+    expect (repair(mads, id).loan.on_loan()?.id == trike) == is_riding
+  })
+}
+
+test "a customer who's disabled once their bike is finished stays out of line if it's reopened"
+    with scenarios {
+  play(() => {
+    (mads, (_, id)) = (signed_in("admin"), customer("ann", carrying(seats: 2)))
+    mark_finished(mads, id)
+    set_disabled_by_name(mads, "ann", true)
+    mads.send(Server.repairs.reopen(id))
+    expect stranded_names(mads).is_empty()
   })
 }
