@@ -3,7 +3,7 @@
 ## Open questions about the spec
 
 - **Should a loaner that's back early go to whom the desk named?** It goes to the first in line whom it fits, and the desk assumes that bikes are collected in its order. Say that Hal is counted against Cy's small loaner, and Ida against Di's large one. If Di collects first, Hal gets the large one, and Ida gets nothing. Keeping it for Ida would help more people, but Hal would wait on Cy. Today a mechanic has to notice, and lend it to Ida.
-- **Should someone be able to hold a loaner without ever turning up?** They can. Anyone may join, a request gets an offer before a mechanic has seen the bike, and offers don't expire. So a stranger with a few addresses can hold every free loaner, and a disabled account is still offered one, until a mechanic cancels the repair or lends the bike. Offers could expire, or wait for an estimate.
+- **Should someone be able to hold a loaner without ever turning up?** They can. Anyone may join, a request gets an offer before a mechanic has seen the bike, and offers don't expire. So a stranger with a few addresses can hold every free loaner, until a mechanic cancels the repair or lends the bike. Offers could expire, or wait for an estimate.
 - **Should a finished repair's loaner count until it's collected, however long that takes?** It does. Whoever is counted against it raises no other repair's rank meanwhile, even if its rider stays away for weeks.
 - **What's "smallest", between a bike with more seats and one with more kilos?** We count a child seat as 25 kg, and compare the totals. The offer is always the smallest bike that fits, even where a larger one would have left that bike for the next person in line. A mechanic can lend another.
 - **Seats or kilos, or both?** A customer may give both, and the loaner then has to meet both. So a loaner's kilos are what it takes with its seats filled.
@@ -61,4 +61,4 @@
 - A customer with an account is mailed when someone else's change brings or ends an offer, or finishes, reopens or cancels their repair. A mail replaces any that hasn't gone out yet. So one about an offer also says that their bike isn't ready, and one about reopening says whether a loaner is held.
 - To want a loaner, a customer has to give at least one seat or one kilo.
 - An estimate stands if the customer then changes what's wrong, but the repair can't be finished from a screen that doesn't show the change.
-- Disabling an account leaves its repair open, for a mechanic to finish or cancel.
+- Disabling an account counts as saying that they need no loaner. Their repair stays open, and a loaner that's out stays out. Enabling doesn't undo it, though they or a mechanic may ask again.
