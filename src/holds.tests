@@ -1,0 +1,53 @@
+import time
+import server/scenarios { checkpoint, kill, move_clock, start, wait }
+import ./account { signed_in }
+import ./loaners { add_loaner }
+import ./main { play }
+import ./offers { offer_to }
+import ./requests { carrying, change_request, customer, open_job }
+
+// Reads a time in January 2027, such as "11T10:00", by Copenhagen's clocks.
+pub fn january(day_and_time: Str) -> Moment { moment("2027-01-{day_and_time}:00+01:00") }
+
+fn moment(written: Str) -> Moment { time.parse(written) else panic("that isn't a time") }
+
+// Call this before anyone signs in.
+pub fn begin_at(when: Moment) { move_clock(when - Moment.from_ms(checkpoint().at)) }
+
+pub fn wait_until(when: Moment) { wait(when - Moment.from_ms(checkpoint().at)) }
+
+test "a hold runs out at 18:00 on the next weekday, and the bike is offered on" with scenarios {
+  play(() => {
+    begin_at(january("11T10:00"))
+    _ = add_loaner(signed_in("admin"), "Trike", seats: 2)
+    ((ann, id), (bo, _)) = (customer("ann", carrying(seats: 2)), customer("bo", carrying(seats: 2)))
+    wait_until(january("12T17:00"))
+    change_request(ann, carrying(seats: 1))
+    wait_until(january("12T17:59"))
+    expect [offer_to(ann), offer_to(bo)] == [some("Trike"), none]
+
+    wait_until(january("12T18:01"))
+    expect [offer_to(ann), offer_to(bo)] == [none, some("Trike")]
+    expect open_job(ann).loan is :not_needed and open_job(ann).status is :requested
+
+    // She gets her place back, ahead of Cy, but not the bike.
+    (cy, _) = customer("cy", carrying(seats: 1))
+    ann.send(Server.requests.set_wants_loaner(id, true))
+    expect open_job(ann).loan is :waiting and offer_to(bo) == "Trike"
+    wait_until(january("13T18:01"))
+    expect [offer_to(ann), offer_to(bo), offer_to(cy)] == [some("Trike"), none, none]
+  })
+}
+
+test "a hold that ran out while the server was down has ended once it has started" with scenarios {
+  play(() => {
+    begin_at(january("11T10:00"))
+    _ = add_loaner(signed_in("admin"), "Trike", seats: 2)
+    ((ann, _), (bo, _)) = (customer("ann", carrying(seats: 2)), customer("bo", carrying(seats: 2)))
+    wait_until(january("12T12:00"))
+    kill()
+    wait_until(january("14T09:00"))
+    start([])
+    expect [offer_to(ann), offer_to(bo)] == [none, some("Trike")]
+  })
+}
