@@ -1,4 +1,5 @@
 // The tests behind the rules that state.stet names.
+import ./deadline
 import ./fairness
 import ./loaner { Loaner }
 import ./state { State, max_requests_a_day, opened, walk_in }
@@ -64,6 +65,20 @@ pub fn offers_stand(before: State, after: State) -> Bool {
       or after.need_of(job_id) is none
       or after.need_of(job_id) != before.need_of(job_id)
       or (after.loaner_of(job_id) is some((_, other)) and other.whereabouts is :lent(_))
+  })
+}
+
+// A hold gets its deadline when it begins, and keeps it whichever bike is held. Nobody else has one,
+// so a loan can't run out, and the next hold starts afresh.
+pub fn holds_keep_their_deadlines(before: State, after: State, now: Moment) -> Bool {
+  holds_are_in_time = after.loaners.all().values().all(loaner => {
+    :offered(job_id) = loaner.whereabouts else return true
+    until = before.deadlines.get(job_id) else deadline.for_hold(now)
+    after.deadlines.get(job_id) == until and now < until
+  })
+
+  holds_are_in_time and after.deadlines.all().keys().all(job_id => {
+    after.loaners.all().values().any(it => it.whereabouts == :offered(job_id))
   })
 }
 

@@ -63,6 +63,9 @@ pub type State {
   pub loaners: store.Table<Text, Loaner, store.InMemory, LoanerIndexes> = store.Table(),
   pub jobs: store.Table<Text, Private<Job>, store.InMemory, JobIndexes> = store.Table(),
   pub returns: Returns = Returns(),
+
+  // When each hold runs out. It's by the job's id, since the bike may change meanwhile.
+  pub deadlines: store.Table<Text, Moment> = store.Table(),
 }
 
 pub State is store.Tables
@@ -183,7 +186,7 @@ pub State is saved_state.Stored {
   // This runs after every change, whichever mutation, job or sign-up made it. If a rule is broken,
   // nothing is saved.
   fn rules(before: State, after: State, edit tx: saved_state.Tx) {
-    State { names, loaners: _, jobs: _, returns: _ } = after
+    State { names, loaners: _, jobs: _, returns: _, deadlines: _ } = after
     is_mechanic = tx.role >= Role.mechanic.rank()
 
     only_own_name = names.all_changes(before.names, (member_id, _, _) => member_id == tx.user_id)
@@ -237,7 +240,11 @@ pub State is saved_state.Stored {
     )
     proved require kept_offers
 
+    holds_are_in_time = rules.holds_keep_their_deadlines(before, after, tx.now)
+    tx.guard_rule("a hold has one deadline, and doesn't outlast it", holds_are_in_time)
+
     if not tx.skips_proof {
+      proved require if rules.all_fit(before) { holds_are_in_time }
       proved require fairness.new_offers_are_fair(before, after)
       proved require is_mechanic or fairness.others_keep_their_bikes(before, after, tx.user_id)
 
