@@ -32,6 +32,7 @@
 - A loaner is never offered or lent to someone whose seats or load it can't carry.
 - The offer is the smallest free loaner that fits, and whoever asked for their repair first is served first.
 - Nobody is left waiting while a loaner that fits them is free.
+- No hold outlasts its deadline, and nothing pushes that deadline back. A loan never runs out.
 - Nothing that one customer does costs another their offer or their loan.
 - Two mechanics can't lend the same bike. It's out until a mechanic takes it back, or hands its rider their own bike.
 - Nobody has two loaners.
@@ -45,7 +46,9 @@
 
 ## Other rules that a user would notice
 
-- An offer holds the bike until it's lent or turned down, or the repair is finished or canceled. It doesn't expire, but a mechanic may lend the bike to someone who is at the desk. Whoever it was held for keeps their place in line.
+- A hold runs out at 18:00, Copenhagen time, on the first weekday after the day when it began, or at the next start if the server is down. The customer then leaves the line, as if they'd turned it down, and can't be lent a bike until they or a mechanic ask again.
+- The deadline stays as long as they have a hold without a break, even if their need or the bike changes. Holds that run out together are offered on together.
+- Until then, an offer holds the bike unless it's lent or turned down, or the repair is finished or canceled. A mechanic may lend the bike to someone who is at the desk. Whoever it was held for keeps their place in line.
 - Changing what a customer carries, or what a held loaner carries, makes the offer again. While a loaner is out, a change that would overload it is refused.
 - Someone who has an offer isn't counted against a returning loaner. Nor is someone whose own repair is ranked higher, since they'll be on their own bike by then.
 - The loaners of finished repairs are counted first, since they come back with no more work.

@@ -1,7 +1,7 @@
 // What it means for the offers to be fair. state.stet has this proved of every change.
 import ./state { State }
 import ./terms {
-  asked_before, is_their_only_loaner, is_waiting, need, place_of, size_of, would_fit,
+  asked_before, is_overdue, is_their_only_loaner, is_waiting, need, place_of, size_of, would_fit,
 }
 
 pub spec fn new_offers_are_fair(before: State, after: State) -> Bool {
@@ -63,13 +63,19 @@ pub spec fn nobody_waits_for_a_free_bike(db: State) -> Bool {
   }
 }
 
-// Whatever one customer does, no other loses a bike that's held for them or lent to them.
-pub spec fn others_keep_their_bikes(before: State, after: State, user_id: Text) -> Bool {
+// Whatever one customer does, no other loses a loan, or a hold that has time left.
+pub spec fn others_keep_their_bikes(
+  before: State,
+  after: State,
+  user_id: Text,
+  now: Moment,
+) -> Bool {
   every id: Text {
     if place_of(before, id) is some(:offered(job_id) | :lent(job_id))
         and before.jobs.row(job_id) is some(stored)
         and stored.owner != user_id {
       after.loaners.row(id) == before.loaners.row(id)
+        or (place_of(before, id) == :offered(job_id) and is_overdue(before, job_id, now))
     }
   }
 }

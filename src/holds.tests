@@ -1,6 +1,7 @@
 import time
 import server/scenarios { checkpoint, kill, move_clock, start, wait }
 import ./account { signed_in }
+import ./lending
 import ./loaners { add_loaner }
 import ./main { play }
 import ./offers { offer_to }
@@ -49,5 +50,51 @@ test "a hold that ran out while the server was down has ended once it has starte
     wait_until(january("14T09:00"))
     start([])
     expect [offer_to(ann), offer_to(bo)] == [none, some("Trike")]
+  })
+}
+
+test "a bike that's lent before the deadline is still out a week later" with scenarios {
+  play(() => {
+    begin_at(moment("2027-10-29T10:00:00+02:00"))
+    mads = signed_in("admin")
+    (trike, (ann, id)) = (add_loaner(mads, "Trike", seats: 2), customer("ann", carrying(seats: 2)))
+    wait_until(moment("2027-11-01T16:59:00Z"))
+    mads.send(Server.lending.lend(trike, id))
+    wait(168h)
+    expect open_job(ann).loan.on_loan()?.id == trike and open_job(ann).request.wants_loaner
+  })
+}
+
+// The clock jumps, so the call gets in before the server has noticed the time.
+test "a call that comes just after the deadline can't save the hold" with scenarios {
+  play(() => {
+    begin_at(january("11T10:00"))
+    mads = signed_in("admin")
+    (trike, (ann, id)) = (add_loaner(mads, "Trike", seats: 2), customer("ann", carrying(seats: 2)))
+    (bo, _) = customer("bo", carrying(seats: 2))
+    move_clock(32h)
+    match each(0..3) {
+      0 => ann.send(Server.requests.set_wants_loaner(id, true))
+      1 => change_request(bo, carrying(seats: 1))
+      else => {
+        expect mads.send(Server.lending.lend(trike, id)) fails e
+          and e.message == "ann's hold has run out, so they have to ask again."
+        wait(2s)
+      }
+    }
+
+    expect [offer_to(ann), offer_to(bo)] == [none, some("Trike")]
+  })
+}
+
+// If Ann's ran out first, Cy would be offered Bus, which isn't the smallest.
+test "holds that run out together are offered on together" with scenarios {
+  play(() => {
+    mads = signed_in("admin")
+    _ = (add_loaner(mads, "Bus", seats: 4), add_loaner(mads, "Trike", seats: 2))
+    _ = (customer("ann", carrying(seats: 4)), customer("bo", carrying(seats: 2)))
+    ((cy, _), (di, _)) = (customer("cy", carrying(seats: 1)), customer("di", carrying(seats: 1)))
+    wait(36h)
+    expect [offer_to(cy), offer_to(di)] == [some("Trike"), some("Bus")]
   })
 }

@@ -35,6 +35,15 @@ pub data Job {
   requested_at: Moment,
   stage: Stage = :unfinished,
   estimate: Estimate? = none,
+  hold_ran_out: Bool = false,  // and they haven't asked again
+} where not (hold_ran_out and request.wants_loaner)
+
+pub fn Job.with_request(self, request: Request) -> Job {
+  Job { ..self, request, hold_ran_out: @hold_ran_out and not request.wants_loaner }
+}
+
+pub fn Job.after_running_out(self) -> Job {
+  Job { ..self, request: Request { ..@request, wants_loaner: false }, hold_ran_out: true }
 }
 
 pub fn Job.is_open(self) -> Bool { @stage is :unfinished | :finished }

@@ -1,6 +1,6 @@
 // Mechanics lend the loaners, and take them back.
 import calls
-import server/backend { Staff, User }
+import server/backend { Staff, Tx, User }
 import ./access
 import ./job { Job }
 import ./loaner { Loaner }
@@ -16,6 +16,7 @@ import ./terms
 export mutation lend(
   staff: Staff,
   edit db: State,
+  edit tx: Tx,
   id: Text,
   job_id: Text,
   instead_of: Text? = none,
@@ -30,9 +31,10 @@ export mutation lend(
   }
 
   spec is_on_foot = every other: Text { terms.place_of(old db, other) != :lent(job_id) }
+  spec is_in_time = not terms.is_overdue(old db, job_id, (old tx).now)
   claim if succeeds { is_in and terms.place_of(db, id) == :lent(job_id) }
   claim if User.of_staff(staff).role > Role.customer.rank() {
-    succeeds == (is_in and is_on_foot and terms.would_fit(old db, id, job_id))
+    succeeds == (is_in and is_on_foot and is_in_time and terms.would_fit(old db, id, job_id))
   }
 
   user = User.of_staff(staff)
@@ -52,7 +54,7 @@ export mutation lend(
     }
   }
 
-  check_can_borrow(db, job_id, job, loaner)
+  check_can_borrow(db, job_id, job, loaner, tx.now)
   if db.loaner_of(job_id) is some((offered_id, offered)) {
     db.loaners.put(offered_id, Loaner { ..offered, whereabouts: :free })
   }
@@ -60,10 +62,14 @@ export mutation lend(
   db.loaners.put(id, Loaner { ..loaner, whereabouts: :lent(job_id) })
 }
 
-fn check_can_borrow(db: State, job_id: Str, job: Job, loaner: Loaner) {
+fn check_can_borrow(db: State, job_id: Str, job: Job, loaner: Loaner, now: Moment) {
   check_unfinished(job)
   if loan_of(db, job_id, job) is :lent(other) {
     fail calls.invalid("{job.customer_name} already has {other.bike.name}.")
+  }
+
+  if job.hold_ran_out or db.has_run_out(job_id, now) {
+    fail calls.invalid("{job.customer_name}'s hold has run out, so they have to ask again.")
   }
 
   if not job.request.wants_loaner {

@@ -22,5 +22,9 @@ pub fn Loaner.job_id(self) -> Text? {
   }
 }
 
+pub fn Loaner.held_for(self) -> Text? {
+  if @whereabouts is :offered(job_id) { job_id } else { none }
+}
+
 // Whether it's at the workshop and fit to ride.
 pub fn Loaner.is_available(self) -> Bool { @whereabouts is :free | :offered(_) }

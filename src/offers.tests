@@ -30,7 +30,7 @@ test "an offer stands when a smaller bike turns up, and through a restart" with 
     _ = add_loaner(mads, "Bus", seats: 4)
     _ = add_loaner(mads, "Trike", seats: 2)
     kill()
-    wait(48h)
+    wait(24h)
     start([])
     expect offer_to(ann) == "Bus"
   })

@@ -90,7 +90,7 @@ export mutation add(user: User, edit db: State, edit tx: Tx, request: Request) -
 export mutation change(user: User, edit db: State, id: Text, request: Edit<Request>) -> Request {
   var job = access.job(db, user, id)
   check_unfinished(job)
-  job.request = request.over(job.request)
+  job = job.with_request(request.over(job.request))
   check_need(job.request)
   if loan_of(db, id, job) is :lent(Assigned { bike, .. })
       and not bike.capacity.carries(job.request.need) {
@@ -107,7 +107,7 @@ export mutation change(user: User, edit db: State, id: Text, request: Edit<Reque
 export mutation set_wants_loaner(user: User, edit db: State, id: Text, wants_loaner: Bool) {
   var job = access.job(db, user, id)
   check_unfinished(job)
-  job.request.wants_loaner = wants_loaner
+  job = job.with_request(Request { ..job.request, wants_loaner })
   check_need(job.request)
   db.put_job(id, job)
 }

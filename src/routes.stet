@@ -5,6 +5,7 @@ import ./account
 import ./account_mail
 import ./desk
 import ./history
+import ./holds
 import ./lending
 import ./loaners
 import ./news
@@ -35,6 +36,7 @@ pub fn add(edit router: backend.Router) {
   backend.add_sign_out(edit router, database)
   router.background(() => account_mail.send_codes(database))
   router.background(() => account_mail.send_links(database))
+  router.background(() => holds.watch_deadlines())
   router.background(() => news.send_all())
 }
 

@@ -68,8 +68,8 @@ pub fn offers_stand(before: State, after: State) -> Bool {
   })
 }
 
-// A hold gets its deadline when it begins, and keeps it whichever bike is held. Nobody else has one,
-// so a loan can't run out, and the next hold starts afresh.
+// A hold gets its deadline when it begins, and keeps it whichever bike is held. Nobody else has
+// one, so a loan can't run out, and the next hold starts afresh.
 pub fn holds_keep_their_deadlines(before: State, after: State, now: Moment) -> Bool {
   holds_are_in_time = after.loaners.all().values().all(loaner => {
     :offered(job_id) = loaner.whereabouts else return true
@@ -91,11 +91,15 @@ pub fn only_offers_changed(before: State, after: State) -> Bool {
 }
 
 // A customer may add a job of their own, change its request while it's unfinished, and cancel it
-// until it has an estimate.
-pub fn is_customers_change(before: State, after: State, user_id: Str) -> Bool {
-  after.jobs.all_changes(before.jobs, (_, old_row, new_row) => {
+// until it has an estimate. Anyone's change may be the one in which a hold runs out.
+pub fn is_customers_change(before: State, after: State, user_id: Str, now: Moment) -> Bool {
+  after.jobs.all_changes(before.jobs, (id, old_row, new_row) => {
     stored = new_row else return false
     job = opened(stored)
+    if before.has_run_out(id, now) and job == old_row.map(it => opened(it).after_running_out()) {
+      return true
+    }
+
     may_have_stage = job.stage is :unfinished or (job.stage is :canceled and job.estimate is none)
     if stored.owner != user_id or not may_have_stage { return false }
 

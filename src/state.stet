@@ -7,6 +7,7 @@ import server/saved_state
 import server/store
 import ../share/load { Load }
 import ./fairness
+import ./holds
 import ./job { Job }
 import ./loaner { Loaner }
 import ./news
@@ -57,6 +58,12 @@ pub LoanerIndexes is store.Indexes<Text, Loaner> {
   }
 }
 
+pub data DeadlineIndexes { due: store.Due }
+
+pub DeadlineIndexes is store.Indexes<Text, Moment> {
+  fn add_keys(edit self, _job_id: Text, until: Moment) { @due.add(until) }
+}
+
 pub type State {
   // By user id. Show these to others, and not email addresses.
   pub names: store.Table<Text, UserName> = store.Table(),
@@ -65,7 +72,7 @@ pub type State {
   pub returns: Returns = Returns(),
 
   // When each hold runs out. It's by the job's id, since the bike may change meanwhile.
-  pub deadlines: store.Table<Text, Moment> = store.Table(),
+  pub deadlines: store.Table<Text, Moment, store.InMemory, DeadlineIndexes> = store.Table(),
 }
 
 pub State is store.Tables
@@ -131,6 +138,13 @@ pub fn State.need_of(self, job_id: Str) -> Load? {
   if job.needs_loaner() { job.request.need } else { none }
 }
 
+// This can be true for a moment, until the next change ends the hold.
+pub fn State.has_run_out(self, job_id: Str, now: Moment) -> Bool {
+  claim result == terms.is_overdue(self, job_id, now)
+
+  @deadlines.get(job_id) is some(until) and until <= now
+}
+
 pub fn State.requests_that_day(self, owner: Str, when: Moment) -> Int {
   @jobs.count_by(it => it.asked_on, (owner, time.date(when)))
 }
@@ -168,7 +182,9 @@ pub State is saved_state.Stored {
   staff_role = Role.mechanic.rank()  // The lowest rank for an export that takes `Staff`.
 
   fn add_to_change(before: State, edit after: State, edit tx: saved_state.Tx) {
+    holds.end_overdue(edit after, tx.now)
     offers.update(before, edit after)
+    holds.update_deadlines(edit after, tx.now)
     news.queue_mail(before, after, edit tx)
   }
 
@@ -194,7 +210,7 @@ pub State is saved_state.Stored {
 
     kept_jobs = tx.keeps_rule(
       "a customer can only ask for, change or cancel their own repair",
-      is_mechanic or rules.is_customers_change(before, after, tx.user_id),
+      is_mechanic or rules.is_customers_change(before, after, tx.user_id, tx.now),
     )
     proved require kept_jobs
 
@@ -246,7 +262,8 @@ pub State is saved_state.Stored {
     if not tx.skips_proof {
       proved require if rules.all_fit(before) { holds_are_in_time }
       proved require fairness.new_offers_are_fair(before, after)
-      proved require is_mechanic or fairness.others_keep_their_bikes(before, after, tx.user_id)
+      proved require is_mechanic
+        or fairness.others_keep_their_bikes(before, after, tx.user_id, tx.now)
 
       // No change ever has to be stopped by the invariants.
       proved require if rules.all_fit(before) { rules.all_fit(after) }

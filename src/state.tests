@@ -183,6 +183,31 @@ test "an offer stands until there's a reason to end it" {
   }) is none
 }
 
+test "a hold has one deadline, and doesn't outlast it" {
+  rule = "a hold has one deadline, and doesn't outlast it"
+  var before = sample_state()
+  before.deadlines.put("ann", Moment.epoch() + 1ms)
+  user_id = each("ann", "mads")
+  expect broken_rule_from(before, user_id, _ => {}) is none
+  expect broken_rule_from(before, user_id, db => db.deadlines.remove("ann")) == rule
+  expect broken_rule_from(before, user_id, db => db.deadlines.put("ann", Moment.epoch() + 2ms))
+    == rule
+
+  // Here it's a new hold that gets the wrong one.
+  expect broken_rule(user_id, db => db.deadlines.put("ann", Moment.epoch() + 1_000h)) == rule
+}
+
+test "someone else's change can only end a hold once it's overdue" {
+  rule = "a customer can only ask for, change or cancel their own repair"
+  var before = sample_state()
+  before.deadlines.put("ann", Moment.epoch() + 1ms)
+  expect broken_rule_from(before, "cy", db => db.put_job("ann", school_run.after_running_out()))
+    == rule
+  before.deadlines.put("ann", Moment.epoch())
+  expect broken_rule_from(before, each("cy", ""), _ => {}) is none
+  expect broken_rule_from(before, "cy", db => db.put_job("ann", at_stage(:canceled))) == rule
+}
+
 test "nobody has two loaners, or two open repairs" {
   db = sample_state()
   expect db.loaners.has_conflict("third", trike_that_is(each(:lent("ann"), :offered("bo"))))
