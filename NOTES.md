@@ -61,7 +61,7 @@
 - No two loaners have the same name, and one can only be removed while it's out of service.
 - A loaner that's only being held counts as returning too, since finishing that repair frees it.
 - The ranking looks one rider ahead for each loaner, and is worked out again after every change. So a forecast may change as loaners are passed on.
-- A customer with an account is mailed when someone else's change brings or ends an offer, or finishes, reopens or cancels their repair. A mail replaces any that hasn't gone out yet. So one about an offer also says that their bike isn't ready, and one about reopening says whether a loaner is held.
+- A customer with an account is mailed when someone else's change brings or ends an offer, or finishes, reopens or cancels their repair, and when their hold runs out. A mail replaces any that hasn't gone out yet. So one about an offer gives its deadline and also says that their bike isn't ready, and one about reopening says whether a loaner is held.
 - To want a loaner, a customer has to give at least one seat or one kilo.
 - An estimate stands if the customer then changes what's wrong, but the repair can't be finished from a screen that doesn't show the change.
 - Disabling an account counts as saying that they need no loaner. Their repair stays open, and a loaner that's out stays out. Enabling doesn't undo it, though they or a mechanic may ask again.

@@ -26,3 +26,5 @@ pub fn for_hold(began: Moment) -> Moment {
   if closing <= began { panic("a later day comes later") }
   closing
 }
+
+pub fn in_words(until: Moment) -> Text { copenhagen.format("%A %-d %B at %H:%M", until) }

@@ -5,6 +5,7 @@ import smtp
 import server/jobs
 import server/mail
 import server/saved_state { Tx }
+import ./deadline
 import ./job { Job }
 import ./loans { loan_of }
 import ./mail_settings
@@ -23,7 +24,10 @@ Outbox is jobs.Queue {
 }
 
 // As much of a job as its customer is mailed about.
-type Standing = on_foot | offered(loaner: Text) | riding | ready | collected | canceled
+type Standing = on_foot | offered(Hold) | riding | ready | collected | canceled
+
+// A hold that an earlier release saved has no deadline until the first change.
+data Hold { loaner: Text, until: Moment? }
 
 // The store runs this at the end of every change, so a mail is saved along with its cause.
 pub fn queue_mail(before: State, after: State, edit tx: Tx) {
@@ -34,7 +38,8 @@ pub fn queue_mail(before: State, after: State, edit tx: Tx) {
 
     // Any news that hasn't gone out yet is out of date.
     Outbox {}.remove_for(edit tx, row.owner)
-    if row.owner != tx.user_id and sentences(was, now) is some(said) {
+    has_run_out = opened(row).hold_ran_out and not opened(old_row).hold_ran_out
+    if (row.owner != tx.user_id or has_run_out) and sentences(was, now, has_run_out) is some(said) {
       Outbox {}.add(edit tx, row.owner, News { customer_id: row.owner, sentence: said.join(".\n") })
     }
   }
@@ -45,7 +50,8 @@ fn standing(db: State, id: Str, job: Job) -> Standing {
     (:finished, _) => :ready
     (:collected, _) => :collected
     (:canceled, _) => :canceled
-    (:unfinished, :offered(loaner)) => :offered(loaner.bike.name)
+    (:unfinished, :offered(loaner)) =>
+      :offered(Hold { loaner: loaner.bike.name, until: db.deadlines.get(id) })
     (:unfinished, :lent(_)) => :riding
     (:unfinished, _) => :on_foot
   }
@@ -53,23 +59,31 @@ fn standing(db: State, id: Str, job: Job) -> Standing {
 
 // A mail may replace one that they never got, so it says where both the repair and the loaner
 // stand. There's none for what happens at the desk.
-fn sentences(was: Standing, now: Standing) -> List<Text>? {
+fn sentences(was: Standing, now: Standing, has_run_out: Bool) -> List<Text>? {
   more_work = "Sorry, your bike needs more work before you can collect it"
   not_ready = "Your own bike isn't ready yet"
   match (was, now) {
     (_, :collected) => none
     (_, :canceled) => ["Your repair has been canceled"]
     (_, :ready) => ["Your bike is ready to collect"]
-    (:ready, :offered(loaner)) => [more_work, holding(loaner)]
+    (:ready, :offered(hold)) => [more_work, holding(hold)]
     (:ready, :on_foot) => [more_work, "We aren't holding a loaner for you"]
     (:ready, :riding) => [more_work]
-    (_, :offered(loaner)) => [holding(loaner), not_ready]
+    (_, :offered(hold)) => [holding(hold), not_ready]
+    (_, :on_foot) if has_run_out => [
+      "Your hold ran out, so we're no longer holding a loaner for you",
+      "If you still need one, ask again and you'll get your place in line back",
+      not_ready,
+    ]
     (:offered(_), :on_foot) => ["We're no longer holding a loaner for you", not_ready]
     else => none
   }
 }
 
-fn holding(loaner: Str) -> Text { "We're holding a loaner for you: {loaner}" }
+fn holding(hold: Hold) -> Text {
+  until = deadline.in_words(hold.until else panic("a change leaves each hold with a deadline"))
+  "We're holding a loaner for you: {hold.loaner}.\nIt's held until {until}"
+}
 
 // Sends the queued mail until the server stops. A customer's mails go one at a time, so that old
 // news can't arrive last.

@@ -1,17 +1,27 @@
-import server/scenarios { TestClient, checkpoint, last_as_reply, set_peer, wait }
+import server/scenarios {
+  Checkpoint, TestClient, checkpoint, last_as_reply, move_clock, set_peer, wait,
+}
 import ./account { signed_in }
+import ./holds { begin_at, january, wait_until }
 import ./lending
 import ./loaners { add_loaner }
 import ./main { play }
 import ./offers { offer_to }
 import ./repairs { mark_collected, mark_finished, repair }
-import ./requests { carrying, customer, open_job }
+import ./requests { carrying, change_request, customer, open_job }
+
+// A scene starts on Monday 1 March.
+const until_tuesday = "It's held until Tuesday 2 March at 18:00."
 
 // Gives the news in the mail that `act` causes to be sent to them, if there is one.
 fn mail_to<E>(name: Str, act: fn() fails E) -> Text? {
   since = checkpoint()
   act()
   wait(30s)
+  news_since(since, name)
+}
+
+pub fn news_since(since: Checkpoint, name: Str) -> Text? {
   sent = since.outgoing_calls("MAIL {name}@example.com")
   expect sent.size <= 1
   if sent.is_empty() { none } else { news_in(last_as_reply(sent).body) }
@@ -29,14 +39,14 @@ test "a customer is mailed when their loaner or their bike is waiting" with scen
     _ = customer("bo", carrying(seats: 2))
     var trike = ""
     expect mail_to("ann", () => { trike = add_loaner(mads, "Trike", seats: 2) })
-      == "We're holding a loaner for you: Trike. Your own bike isn't ready yet."
+      == "We're holding a loaner for you: Trike. {until_tuesday} Your own bike isn't ready yet."
     expect mail_to("ann", () => mads.send(Server.lending.lend(trike, id))) is none
     expect mail_to("ann", () => mark_finished(mads, id)) == "Your bike is ready to collect."
     expect mail_to("ann", () => mads.send(Server.repairs.reopen(id)))
       == "Sorry, your bike needs more work before you can collect it."
     expect mail_to("bo", () => mark_finished(mads, id)) is none
     expect mail_to("bo", () => mark_collected(mads, id))
-      == "We're holding a loaner for you: Trike. Your own bike isn't ready yet."
+      == "We're holding a loaner for you: Trike. {until_tuesday} Your own bike isn't ready yet."
     expect mail_to("bo", () => mads.send(Server.loaners.take_out_of_service(trike)))
       == "We're no longer holding a loaner for you. Your own bike isn't ready yet."
   })
@@ -49,6 +59,28 @@ test "a customer isn't mailed about what they did themselves" with scenarios {
     expect mail_to("ann", () => ann.send(Server.requests.cancel(anns))) is none
     expect mail_to("bo", () => signed_in("admin").send(Server.requests.cancel(bos)))
       == "Your repair has been canceled."
+  })
+}
+
+test "when a hold runs out, its customer is mailed, and so is the next" with scenarios {
+  play(() => {
+    begin_at(january("11T10:00"))
+    _ = add_loaner(signed_in("admin"), "Trike", seats: 2)
+    ((ann, _), _) = (customer("ann", carrying(seats: 2)), customer("bo", carrying(seats: 2)))
+    wait_until(january("12T17:59"))
+    since = checkpoint()
+
+    // It may be her own change that ends it.
+    if each(false, true) {
+      move_clock(1m)
+      change_request(ann, carrying(seats: 1))
+    }
+
+    wait(2m)
+    expect news_since(since, "ann")
+      == "Your hold ran out, so we're no longer holding a loaner for you. If you still need one, ask again and you'll get your place in line back. Your own bike isn't ready yet."
+    expect news_since(since, "bo")
+      == "We're holding a loaner for you: Trike. It's held until Wednesday 13 January at 18:00. Your own bike isn't ready yet."
   })
 }
 
@@ -72,7 +104,7 @@ test "a customer whose repair is reopened is told whether a loaner is held" with
     (mads, (_, id)) = (signed_in("admin"), customer("ann", carrying(seats: 2)))
     _ = add_loaner(mads, "Trike", seats: 2)
     (is_anyone_next, loaner_news) = each(
-      (false, "We're holding a loaner for you: Trike."),
+      (false, "We're holding a loaner for you: Trike. {until_tuesday}"),
       (true, "We aren't holding a loaner for you."),
     )
     if is_anyone_next { _ = customer("bo", carrying(seats: 2)) }
@@ -94,7 +126,7 @@ test "news of a loaner doesn't hide that a bike isn't ready after all" with scen
     expect mail_to("ann", () => {
       set_peer("smtp", :ok)
       wait(20m)
-    }) == "We're holding a loaner for you: Trike. Your own bike isn't ready yet."
+    }) == "We're holding a loaner for you: Trike. {until_tuesday} Your own bike isn't ready yet."
   })
 }
 
@@ -117,10 +149,10 @@ test "a mail doesn't set off while an earlier one to that customer is on its way
 // ## Whatever happens
 
 // What decides whether a customer comes to the workshop. An offer is moot once their bike is ready.
-data Belief { is_ready: Bool = false, held: Text? = none }
+data Belief { is_ready: Bool = false, held: Text? = none, until: Text? = none }
 
 fn Belief.acted_on(self) -> Belief {
-  if @is_ready { Belief { is_ready: true } } else { self }
+  if @is_ready or @held is none { Belief { is_ready: @is_ready } } else { self }
 }
 
 // They go on believing whatever a mail doesn't speak of.
@@ -131,16 +163,19 @@ fn Belief.hear(edit self, news: Str) {
       "Your bike is ready to collect" => @is_ready = true
       "Sorry, your bike needs more work before you can collect it"
         | "Your own bike isn't ready yet" => @is_ready = false
-      "We're no longer holding a loaner for you" | "We aren't holding a loaner for you" =>
-        @held = none
-      "" => {}
+      "We're no longer holding a loaner for you" | "We aren't holding a loaner for you"
+        | "Your hold ran out, so we're no longer holding a loaner for you" => @held = none
+      "" | "If you still need one, ask again and you'll get your place in line back" => {}
+      _ if said.strip_prefix("It's held until ") is some(until) => @until = until
       else => @held = said.strip_prefix("We're holding a loaner for you: ") else panic("odd news")
     }
   }
 }
 
 fn truth_for(client: TestClient) -> Belief {
-  Belief { is_ready: open_job(client).status is :finished, held: offer_to(client) }
+  job = open_job(client)
+  until = job.held_until.map(deadline.in_words)
+  Belief { is_ready: job.status is :finished, held: offer_to(client), until }
 }
 
 type Happening =
@@ -150,6 +185,7 @@ type Happening =
   | ann_changes_her_mind
   | bo_changes_his_mind
   | relay_fails_or_recovers
+  | half_a_day_passes
 
 // Ann knows how things stand when she uses her page or is at the desk. Otherwise she has her mail.
 test "once the mail is through, a customer knows if their bike or a loaner is waiting" (
@@ -160,7 +196,7 @@ test "once the mail is through, a customer knows if their bike or a loaner is wa
     mads = signed_in("admin")
     (trike, bus) = (add_loaner(mads, "Trike", seats: 2), add_loaner(mads, "Bus", seats: 4))
     ((ann, id), (bo, _)) = (customer("ann", carrying(seats: 2)), customer("bo", carrying(seats: 2)))
-    var belief = truth_for(ann), is_relay_down = false
+    var belief = truth_for(ann), is_relay_down = false, half_days_down = 0
     for happening in happenings {
       since = checkpoint()
       match happening {
@@ -169,8 +205,14 @@ test "once the mail is through, a customer knows if their bike or a loaner is wa
         :lend_or_take_back => if lend_or_take_back(mads, id) { belief = truth_for(ann) }
         :ann_changes_her_mind => if change_mind(ann) { belief = truth_for(ann) }
         :bo_changes_his_mind => _ = change_mind(bo)
+        // The queue gives a mail up after three days, so an outage stays shorter than that.
+        :half_a_day_passes => if half_days_down < 4 {
+          if is_relay_down { half_days_down += 1 }
+          wait(12h)
+        }
         :relay_fails_or_recovers => {
           is_relay_down = not is_relay_down
+          half_days_down = 0
           set_peer("smtp", if is_relay_down { :down } else { :ok }, optional: true)
           if not is_relay_down { wait(20m) }
         }

@@ -16,6 +16,7 @@ pub data OwnJob {
   status: Status,
   estimate: Estimate?,
   loan: Loan,
+  held_until: Moment?,
   may_cancel: Bool,
 }
 
@@ -31,6 +32,7 @@ fn describe(db: State, user: User, id: Str, job: Job) -> OwnJob {
     status: job.status(),
     estimate: job.estimate,
     loan,
+    held_until: db.deadlines.get(id),
     may_cancel: job.stage is :unfinished and loan is not :lent(_) and access.may_cancel(user, job),
   }
 }
@@ -59,7 +61,7 @@ export query mine(user: User, db: State) -> OwnJobs {
 // Every field comes from the user's own job, or from the loaner that's with it. The pattern names
 // them all, so a field that's added has to be accounted for here.
 spec fn is_their_own(db: State, user: User, shown: OwnJob) -> Bool {
-  OwnJob { id, request, requested_at, status, estimate, loan, may_cancel } = shown
+  OwnJob { id, request, requested_at, status, estimate, loan, held_until, may_cancel } = shown
   job = terms.saved_job(db, id) else return false
   is_theirs_to_cancel = estimate is none or user.role > Role.customer.rank()
   db.jobs.row(id)?.owner == user.id
@@ -68,6 +70,7 @@ spec fn is_their_own(db: State, user: User, shown: OwnJob) -> Bool {
     and status == job.status()
     and estimate == job.estimate
     and terms.has_loan(db, id, loan)
+    and held_until == db.deadlines.row(id)
     and may_cancel == (job.stage is :unfinished and loan is not :lent(_) and is_theirs_to_cancel)
 }
 
