@@ -1,10 +1,13 @@
+import test_tabs { css, open_blank_tab }
 import time
 import server/scenarios { checkpoint, kill, move_clock, start, wait }
-import ./account { signed_in }
+import ./account { sign_in_by_form, signed_in }
 import ./lending
 import ./loaners { add_loaner }
 import ./main { play }
 import ./offers { offer_to }
+import ./job { Request }
+import ./repairs { book_in }
 import ./requests { carrying, change_request, customer, open_job }
 
 // Reads a time in January 2027, such as "11T10:00", by Copenhagen's clocks.
@@ -26,9 +29,11 @@ test "a hold runs out at 18:00 on the next weekday, and the bike is offered on" 
     change_request(ann, carrying(seats: 1))
     wait_until(january("12T17:59"))
     expect [offer_to(ann), offer_to(bo)] == [some("Trike"), none]
+    expect open_job(ann).held_until == january("12T18:00")
 
     wait_until(january("12T18:01"))
     expect [offer_to(ann), offer_to(bo)] == [none, some("Trike")]
+    expect open_job(bo).held_until == january("13T18:00")
     expect open_job(ann).loan is :not_needed and open_job(ann).status is :requested
 
     // She gets her place back, ahead of Cy, but not the bike.
@@ -50,6 +55,7 @@ test "a hold that ran out while the server was down has ended once it has starte
     wait_until(january("14T09:00"))
     start([])
     expect [offer_to(ann), offer_to(bo)] == [none, some("Trike")]
+    expect open_job(ann).hold_ran_out and open_job(bo).held_until == january("15T18:00")
   })
 }
 
@@ -58,6 +64,7 @@ test "a bike that's lent before the deadline is still out a week later" with sce
     begin_at(moment("2027-10-29T10:00:00+02:00"))
     mads = signed_in("admin")
     (trike, (ann, id)) = (add_loaner(mads, "Trike", seats: 2), customer("ann", carrying(seats: 2)))
+    expect open_job(ann).held_until == moment("2027-11-01T17:00:00Z")
     wait_until(moment("2027-11-01T16:59:00Z"))
     mads.send(Server.lending.lend(trike, id))
     wait(168h)
@@ -96,5 +103,61 @@ test "holds that run out together are offered on together" with scenarios {
     ((cy, _), (di, _)) = (customer("cy", carrying(seats: 1)), customer("di", carrying(seats: 1)))
     wait(36h)
     expect [offer_to(cy), offer_to(di)] == [some("Trike"), some("Bus")]
+  })
+}
+
+// ## Through the page
+
+test "the pages give the deadline, and then say that the hold ran out" with scenarios, test_tabs {
+  play(() => {
+    begin_at(january("11T10:00"))
+    mads = signed_in("admin")
+    _ = add_loaner(mads, "Trike", seats: 2)
+    ((_, id), _) = (customer("ann", carrying(seats: 2)), customer("bo", carrying(seats: 2)))
+    (phone, desk) = (open_blank_tab("phone"), mads.open_tab("/repairs/{id}"))
+    phone.set_time_zone("Asia/Tokyo")
+    phone.visit("/")
+    sign_in_by_form(phone, "ann", "a-password")
+    expect phone.texts(css(".deadline")) == ["It's held until Tuesday 12 January at 18:00."]
+    expect desk.texts(css(".deadline")) == ["Until Tuesday 12 January at 18:00"]
+
+    move_clock(32h)
+    wait(15s)
+    expect phone.is_visible("Your hold ran out") and desk.is_visible("Their hold ran out")
+    if each(false, true) {
+      phone.click("I need a loaner")
+    } else {
+      desk.click("They still need one")
+    }
+
+    wait(15s)
+    expect phone.is_visible("You're in line for a loaner")
+    expect desk.is_visible("They're waiting for a loaner")
+
+    // This time it's her own choice.
+    phone.click("I don't need a loaner")
+    phone.click("Do without")
+    expect phone.is_visible("You're managing without a loaner")
+  })
+}
+
+test "the desk gives each hold's deadline, and a walk-in's number" with scenarios, test_tabs {
+  play(() => {
+    begin_at(january("15T10:00"))
+    mads = signed_in("admin")
+    for name in ["Trike", "Bus", "Van"] { _ = add_loaner(mads, name, seats: 2) }
+    with_phone = Request { ..carrying(seats: 2), phone: "+45 20 12 34 56" }
+    _ = book_in(mads, "W".repeat(100), with_phone, minutes: 30)
+    _ = (customer("ann", with_phone), book_in(mads, "Bo", carrying(seats: 2)))
+    _ = book_in(mads, "Cy", with_phone)
+    tab = mads.open_tab("/")
+    expect tab.texts(css(".deadline")) == List.filled(3, "Until Monday 18 January at 18:00")
+    expect tab.texts(css(".phone"))
+      == ["They get no mail, so call +45 20 12 34 56", "They get no mail, and gave no number"]
+    expect tab.attribute("+45 20 12 34 56", "href") == "tel:+4520123456"
+    for width in [390, 1280] {
+      tab.resize(width, 800)
+      expect not tab.overflows_horizontally(css("html"))
+    }
   })
 }

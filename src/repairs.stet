@@ -20,6 +20,9 @@ pub data Repair {
   status: Status,
   estimate: Estimate?,
   loan: Loan,
+  held_until: Moment?,
+  hold_ran_out: Bool,
+  is_walk_in: Bool,
   ticket: Ticket,
 }
 
@@ -33,6 +36,9 @@ pub fn describe(db: State, id: Str, job: Job) -> Repair {
     status: job.status(),
     estimate: job.estimate,
     loan,
+    held_until: db.deadlines.get(id),
+    hold_ran_out: job.hold_ran_out,
+    is_walk_in: db.jobs.get(id)?.owner == walk_in,
     ticket: Ticket { id, problem: job.request.problem, loaner_id: loan.on_loan()?.id },
   }
 }

@@ -17,6 +17,7 @@ pub data OwnJob {
   estimate: Estimate?,
   loan: Loan,
   held_until: Moment?,
+  hold_ran_out: Bool,
   may_cancel: Bool,
 }
 
@@ -33,6 +34,7 @@ fn describe(db: State, user: User, id: Str, job: Job) -> OwnJob {
     estimate: job.estimate,
     loan,
     held_until: db.deadlines.get(id),
+    hold_ran_out: job.hold_ran_out,
     may_cancel: job.stage is :unfinished and loan is not :lent(_) and access.may_cancel(user, job),
   }
 }
@@ -61,7 +63,7 @@ export query mine(user: User, db: State) -> OwnJobs {
 // Every field comes from the user's own job, or from the loaner that's with it. The pattern names
 // them all, so a field that's added has to be accounted for here.
 spec fn is_their_own(db: State, user: User, shown: OwnJob) -> Bool {
-  OwnJob { id, request, requested_at, status, estimate, loan, held_until, may_cancel } = shown
+  OwnJob { id, request, requested_at, status, estimate, loan, held_until, hold_ran_out, may_cancel } = shown
   job = terms.saved_job(db, id) else return false
   is_theirs_to_cancel = estimate is none or user.role > Role.customer.rank()
   db.jobs.row(id)?.owner == user.id
@@ -71,6 +73,7 @@ spec fn is_their_own(db: State, user: User, shown: OwnJob) -> Bool {
     and estimate == job.estimate
     and terms.has_loan(db, id, loan)
     and held_until == db.deadlines.row(id)
+    and hold_ran_out == job.hold_ran_out
     and may_cancel == (job.stage is :unfinished and loan is not :lent(_) and is_theirs_to_cancel)
 }
 

@@ -4,7 +4,7 @@ import ../../src/desk { Prospect, Step, Stranded }
 import ../../src/repairs { Repair }
 import ./loan_panel { LendButton }
 import ./repair_buttons { EstimateButton, HandBackButton }
-import ./wording { RepairLink, StatusBadge, loaner_outlook }
+import ./wording { PhoneLink, RepairLink, StatusBadge, deadline_in_words, loaner_outlook }
 
 pub view StrandedList(stranded: List<Stranded>) {
   <div class="stranded">
@@ -29,6 +29,10 @@ view StrandedRow(person: Stranded) {
       </small>
       if @repair.loan is :offered(loaner) {
         <small class="outlook success">"{loaner.bike.name} is held for them"</small>
+        if @repair.held_until is some(until) {
+          <small class="deadline">"Until {deadline_in_words(until)}"</small>
+        }
+        if @repair.is_walk_in { <WalkInPhone phone={@repair.request.phone}/> }
       } else if person.prospect is some(prospect) {
         <small class="outlook primary">{describe(prospect)}</small>
       } else if person.rank is some(rank) {
@@ -41,6 +45,18 @@ view StrandedRow(person: Stranded) {
       <LendButton repair={@repair} loaner={loaner} class="small"/>
     }
   </li>
+}
+
+// A walk-in isn't mailed about their hold, so a mechanic has to call them.
+view WalkInPhone(phone: Str) {
+  <small class="phone">
+    if phone.is_blank() {
+      "They get no mail, and gave no number"
+    } else {
+      "They get no mail, so call "
+      <PhoneLink phone={phone}/>
+    }
+  </small>
 }
 
 fn describe(prospect: Prospect) -> Text {

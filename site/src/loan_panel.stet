@@ -7,10 +7,14 @@ import ../../src/loans { Assigned }
 import ../../src/repairs { Repair }
 import ../../src/requests
 import ./my_loaner { LoanerCard }
+import ./wording { deadline_in_words }
 
 pub view LoanPanel(repair: Repair, fleet: List<ListedLoaner>) {
   match repair.loan {
     :offered(loaner) => <LoanerCard bike={loaner.bike} title="{loaner.bike.name} is held for them">
+      if repair.held_until is some(until) {
+        <p class="deadline">"Until {deadline_in_words(until)}"</p>
+      }
       <div class="row">
         <LendButton repair={repair} loaner={loaner}/>
         <NotNeededButton id={repair.id}/>
@@ -23,6 +27,16 @@ pub view LoanPanel(repair: Repair, fleet: List<ListedLoaner>) {
       <h2>"They're waiting for a loaner"</h2>
       <p>"No free loaner carries {repair.request.need.in_words()}."</p>
       <div><NotNeededButton id={repair.id}/></div>
+    </div>
+    :not_needed if repair.hold_ran_out => <div class="card stack loan">
+      <h2>"Their hold ran out"</h2>
+      if repair.status is :requested | :queued | :awaiting_parts {
+        <div>
+          <button on.click={await Server.requests.set_wants_loaner(repair.id, true)}>
+            "They still need one"
+          </button>
+        </div>
+      }
     </div>
     :not_needed => <p class="empty">"They don't need a loaner."</p>
   }

@@ -3,6 +3,7 @@ import widgets/dialog
 import ../../src/loaner { Bike }
 import ../../src/requests { OwnJob }
 import ./bike_picture { BikePicture }
+import ./wording { deadline_in_words }
 
 pub view MyLoaner(job: OwnJob) {
   match job.loan {
@@ -10,6 +11,9 @@ pub view MyLoaner(job: OwnJob) {
       bike={loaner.bike}
       title="We're holding {loaner.bike.name} for you"
     >
+      if job.held_until is some(until) {
+        <p class="deadline">"It's held until " <strong>{deadline_in_words(until)}</strong> "."</p>
+      }
       <p>"Ask for it at the desk."</p>
       <TurnDownButton id={job.id}/>
     </LoanerCard>
@@ -25,7 +29,12 @@ pub view MyLoaner(job: OwnJob) {
     </div>
     :not_needed => if job.status is not :finished {
       <div class="card stack loan">
-        <h2>"You're managing without a loaner"</h2>
+        if job.hold_ran_out {
+          <h2>"Your hold ran out"</h2>
+          <p>"If you still need a loaner, ask again and you'll get your place in line back."</p>
+        } else {
+          <h2>"You're managing without a loaner"</h2>
+        }
         <div>
           <button on.click={await Server.requests.set_wants_loaner(job.id, true)}>
             "I need a loaner"

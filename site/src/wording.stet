@@ -1,4 +1,6 @@
 // How figures and statuses are put into words.
+import locale
+import ../../share/workshop
 import ../../src/desk { Step }
 import ../../src/job { Status }
 import ../../src/repairs { Repair }
@@ -10,6 +12,13 @@ pub fn work_time(minutes: Int) -> Text {
 }
 
 expect [work_time(45), work_time(120), work_time(95)] == ["45 min", "2 h", "1 h 35 min"]
+
+// As in "Tuesday 12 January at 18:00", which is how the mail has it.
+pub fn deadline_in_words(until: Moment) -> Text {
+  day = locale.local_date(until, zone: workshop.time_zone) else panic("the zone is known")
+  clock = locale.moment_time(until, zone: workshop.time_zone)
+  "{locale.weekday_name(day.weekday())} {day.day} {locale.month_name(day.month)} at {clock}"
+}
 
 pub table status_label(status: Status) -> Literal {
   :requested      => "Needs an estimate"
