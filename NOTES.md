@@ -49,7 +49,8 @@
 - A hold runs out at 18:00, Copenhagen time, on the first weekday after the day when it began, or at the next start if the server is down. The customer then leaves the line, as if they'd turned it down, and can't be lent a bike until they or a mechanic ask again.
 - Their page, the offer's mail and the desk give the deadline. The desk also shows a walk-in's phone number beside their hold. Their page and their repair's say that a hold ran out until they ask again.
 - The deadline stays as long as they have a hold without a break, even if their need or the bike changes. Holds that run out together are offered on together.
-- Until then, an offer holds the bike unless it's lent or turned down, or the repair is finished or canceled. A mechanic may lend the bike to someone who is at the desk. Whoever it was held for keeps their place in line.
+- Holds that were saved before there were deadlines begin at the upgrade, and their customers are mailed the deadline. Accounts that were already disabled leave the line then.
+- An offer holds the bike until it runs out, is lent or turned down, or the repair is finished or canceled. A mechanic may lend the bike to someone who is at the desk. Whoever it was held for keeps their place in line.
 - Changing what a customer carries, or what a held loaner carries, makes the offer again. While a loaner is out, a change that would overload it is refused.
 - Someone who has an offer isn't counted against a returning loaner. Nor is someone whose own repair is ranked higher, since they'll be on their own bike by then.
 - The loaners of finished repairs are counted first, since they come back with no more work.

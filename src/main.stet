@@ -18,11 +18,13 @@ import ./people
 import ./repairs
 import ./returns
 import ./routes
+import ./startup
 import ./state { database }
 
 // An export can only look inside a saved job through access.read_job. The rest send no replies.
 claim never uses private_rows.read_as except [
   access.read_job,
+  startup.catch_up,
   state.State.add_to_change,
   state.State.invariants,
   state.State.rules,
@@ -40,6 +42,7 @@ fn main() {
   with saved_state.Store = database.open(state.store_options) {
     // After a deploy, a returning visitor then downloads only what has changed in the scripts.
     earlier_pages.remember(edit page, database.upload_folder().path)
+    startup.catch_up()
     people.add_first_admin()
 
     // Up to four cores serve requests. They share what's provided above, and each has its own

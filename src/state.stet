@@ -73,6 +73,8 @@ pub type State {
 
   // When each hold runs out. It's by the job's id, since the bike may change meanwhile.
   pub deadlines: store.Table<Text, Moment, store.InMemory, DeadlineIndexes> = store.Table(),
+
+  pub is_upgraded: Bool = false,  // See startup.stet.
 }
 
 pub State is store.Tables
@@ -202,15 +204,18 @@ pub State is saved_state.Stored {
   // This runs after every change, whichever mutation, job or sign-up made it. If a rule is broken,
   // nothing is saved.
   fn rules(before: State, after: State, edit tx: saved_state.Tx) {
-    State { names, loaners: _, jobs: _, returns: _, deadlines: _ } = after
+    State { names, loaners: _, jobs: _, returns: _, deadlines: _, is_upgraded } = after
     is_mechanic = tx.role >= Role.mechanic.rank()
+
+    // The upgrade has no caller, and finishes what the mechanics began by disabling accounts.
+    is_upgrade = tx.user_id == "" and is_upgraded and not before.is_upgraded
 
     only_own_name = names.all_changes(before.names, (member_id, _, _) => member_id == tx.user_id)
     tx.guard_rule("only a mechanic can set someone else's name", is_mechanic or only_own_name)
 
     kept_jobs = tx.keeps_rule(
       "a customer can only ask for, change or cancel their own repair",
-      is_mechanic or rules.is_customers_change(before, after, tx.user_id, tx.now),
+      is_mechanic or is_upgrade or rules.is_customers_change(before, after, tx.user_id, tx.now),
     )
     proved require kept_jobs
 
@@ -263,6 +268,7 @@ pub State is saved_state.Stored {
       proved require if rules.all_fit(before) { holds_are_in_time }
       proved require fairness.new_offers_are_fair(before, after)
       proved require is_mechanic
+        or is_upgrade
         or fairness.others_keep_their_bikes(before, after, tx.user_id, tx.now)
 
       // No change ever has to be stopped by the invariants.

@@ -1,6 +1,6 @@
 // These tests break each rule on purpose. The mutations never do, so nothing else would notice if a
 // rule were weakened or removed.
-import ./job { Estimate, Stage }
+import ./job { Estimate, Request, Stage }
 import ./loaner { Bike, Whereabouts }
 import ./requests { carrying }
 
@@ -206,6 +206,21 @@ test "someone else's change can only end a hold once it's overdue" {
   before.deadlines.put("ann", Moment.epoch())
   expect broken_rule_from(before, each("cy", ""), _ => {}) is none
   expect broken_rule_from(before, "cy", db => db.put_job("ann", at_stage(:canceled))) == rule
+}
+
+test "only the upgrade, which has no caller and happens once, may change anyone's job" {
+  (user_id, was_upgraded) = (each("", "cy"), each(false, true))
+  var before = sample_state()
+  before.is_upgraded = was_upgraded
+  broken = broken_rule_from(before, user_id, db => {
+    db.is_upgraded = true
+    db.put_job("ann", school_run.with_request(Request {
+      ..school_run.request,
+      wants_loaner: false,
+    }))
+  })
+
+  expect (broken is none) == (user_id == "" and not was_upgraded)
 }
 
 test "nobody has two loaners, or two open repairs" {
