@@ -1,9 +1,10 @@
 // Plays whatever may happen at the workshop on both the server and a plain model of NOTES.md, and
-// compares who has which loaner. The model shares no code with the server.
+// compares who has which loaner, and until when. The model shares no code with the server.
 import calls { Edit }
-import server/scenarios { TestClient, kill, start }
+import server/scenarios { TestClient, kill, start, wait }
 import ../share/load { Load }
 import ./account { signed_in }
+import ./holds { begin_at, january }
 import ./job { Request }
 import ./lending
 import ./loaner { Bike }
@@ -16,6 +17,7 @@ import ./requests { carrying, customer }
 // Customers are numbered in the order that they asked, and bikes in the order that they were added.
 type Who = Int where 0 <= it <= 4
 type Which = Int where 0 <= it <= 2
+type Hours = Int where 0 <= it <= 17  // Forty of these end before a sign-in's 30 days do.
 
 // None carries the other of the first two, which are the same size.
 table Cargo | seats: Int | kilos: Int {
@@ -35,7 +37,8 @@ type Event =
   | lend_or_take_back(Which, is_broken: Bool)
   | park_or_unpark(Which)
   | resize(Which, Cargo)
-  | crash
+  | wait(Hours)
+  | crash(down_for: Hours)
 
 // ## The model
 
@@ -44,10 +47,14 @@ data Person {
   wants_loaner: Bool = true,
   is_finished: Bool = false,
   is_disabled: Bool = false,
+  held_until: Int? = none,
+  ran_out: Bool = false,
 }
 
 data Spare { capacity: Cargo, holder: Who? = none, is_out: Bool = false, is_parked: Bool = false }
-data Model { people: List<Person>, spares: List<Spare> }
+
+// Hours count from the start of Monday 11 January, and everything happens at half past.
+data Model { people: List<Person>, spares: List<Spare>, hour: Int = 3 * 24 + 10 }
 
 fn Model.spare_of(self, who: Who) -> Size? { @spares.find_where(it => it.holder == who) }
 
@@ -84,7 +91,7 @@ fn Model.allows(self, event: Event) -> Bool {
     :lend_or_take_back(which, _) => @spares[which].holder is not none
     :park_or_unpark(which) => not @spares[which].is_out
     :resize(which, capacity) => not @spares[which].is_out and capacity != @spares[which].capacity
-    :disable_or_enable(_) | :finish_or_reopen(_) | :crash => true
+    :disable_or_enable(_) | :finish_or_reopen(_) | :wait(_) | :crash(_) => true
   }
 }
 
@@ -117,13 +124,31 @@ fn Model.apply(edit self, event: Event) {
       @spares[which].capacity = capacity
       @spares[which].holder = none
     }
-    :crash => {}
+    :wait(hours) => for _ in 0..hours {
+      @hour += 1
+      @settle()
+    }
+    :crash(hours) => @hour += hours
   }
 
   @settle()
 }
 
+fn Model.next_closing_time(self) -> Int {
+  var day = @hour / 24 + 1
+  while day % 7 >= 5 { day += 1 }
+  day * 24 + 18
+}
+
 fn Model.settle(edit self) {
+  for edit person in @people {
+    if person.wants_loaner { person.ran_out = false }
+    if person.held_until is some(until) and until <= @hour {
+      person.wants_loaner = false
+      person.ran_out = true
+    }
+  }
+
   for which in 0..@spares.size {
     who = @spares[which].holder else continue
     if not @spares[which].is_out and not @needs_one(who) { @spares[which].holder = none }
@@ -131,6 +156,12 @@ fn Model.settle(edit self) {
 
   for who in 0..@people.size {
     if @is_waiting(who) and @smallest_free(who) is some(which) { @spares[which].holder = who }
+  }
+
+  for who in 0..@people.size {
+    has_hold = @spare_of(who) is not none and not @is_riding(who)
+    until = @people[who].held_until else @next_closing_time()
+    @people[who].held_until = if has_hold { until } else { none }
   }
 }
 
@@ -183,8 +214,10 @@ fn Workshop.apply(edit self, event: Event, model: Model) {
       change = Edit.of(was, Bike { ..was, capacity: capacity.load() })
       _ = @mads.send(Server.loaners.change(@loaners[which], change))
     }
-    :crash => {
+    :wait(hours) => wait(1h * hours)
+    :crash(hours) => {
       kill()
+      wait(1h * hours)
       start([])
     }
   }
@@ -196,6 +229,9 @@ fn Workshop.expect_to_match(self, model: Model) {
     expect shown.loan.bike()?.name == model.spare_of(who).map(which => "{which}")
     expect (shown.loan is :lent(_)) == model.is_riding(who)
     expect (shown.loan is :waiting) == model.is_waiting(who)
+    person = model.people[who]
+    expect shown.held_until == person.held_until.map(hour => january("11T00:00") + 1h * hour)
+    expect shown.hold_ran_out == person.ran_out
   }
 }
 
@@ -206,6 +242,7 @@ test "whatever happens, each customer has the loaner that a plain model gives th
 ) with scenarios {
   set_time_limit(5m)
   play(() => {
+    begin_at(january("14T10:30"))
     mads = signed_in("admin")
     var workshop = Workshop { mads, clients: [], jobs: [], loaners: [] }
     var model = Model { people: [], spares: capacities.map(capacity => Spare { capacity }) }
