@@ -1,11 +1,14 @@
 import tasks
-import server/scenarios { TestClient, kill, start, wait }
+import server/scenarios { TestClient, checkpoint, kill, start, wait }
 import ./account { joined, signed_in }
+import ./holds { begin_at, january, wait_until }
 import ./job { Job }
+import ./lending
 import ./loaner { Bike }
 import ./loaners { add_loaner }
 import ./main { play }
-import ./repairs { mark_finished }
+import ./news { news_since }
+import ./repairs { mark_collected, mark_finished }
 import ./requests { carrying, change_request, customer, open_job }
 
 pub fn offer_to(client: TestClient) -> Text? {
@@ -77,6 +80,60 @@ test "someone who turns out to carry less is offered a smaller bike" with scenar
     ((ann, _), (bo, _)) = (customer("ann", carrying(seats: 3)), customer("bo", carrying(seats: 4)))
     change_request(ann, carrying(seats: 2))
     expect offer_to(ann) == "Trike" and offer_to(bo) == "Bus"
+  })
+}
+
+test "a hold moves to a bike that comes back, so that someone stranded gets theirs" with scenarios {
+  play(() => {
+    begin_at(january("11T10:00"))
+    mads = signed_in("admin")
+    (mule, ox) = (add_loaner(mads, "Mule", kilos: 100), add_loaner(mads, "Ox", kilos: 120))
+    ((_, cys), (_, dis)) =
+      (customer("cy", carrying(kilos: 100)), customer("di", carrying(kilos: 120)))
+    mads.send(Server.lending.lend(mule, cys))
+    mads.send(Server.lending.lend(ox, dis))
+    ((hal, hals), (ida, _)) =
+      (customer("hal", carrying(kilos: 50)), customer("ida", carrying(kilos: 120)))
+    mark_finished(mads, dis)
+    mark_collected(mads, dis)
+    expect offer_to(hal) == "Ox" and open_job(hal).held_until == january("12T18:00")
+    has_fetched_it = each(false, true)
+    if has_fetched_it { mads.send(Server.lending.lend(ox, hals)) }
+
+    wait_until(january("12T09:00"))
+    since = checkpoint()
+    mark_finished(mads, cys)
+    mark_collected(mads, cys)
+    if has_fetched_it {
+      expect mads.send(Server.loaners.list()).map(it => copy it.whereabouts) == [:free, :lent(hals)]
+      expect open_job(ida).loan is :waiting
+      return
+    }
+
+    expect offer_to(hal) == "Mule" and open_job(hal).held_until == january("12T18:00")
+    expect offer_to(ida) == "Ox" and open_job(ida).held_until == january("13T18:00")
+    wait(30s)
+    expect news_since(since, "hal")
+      == "We're holding a loaner for you: Mule. It's held until Tuesday 12 January at 18:00. Your own bike isn't ready yet."
+    expect news_since(since, "ida")
+      == "We're holding a loaner for you: Ox. It's held until Wednesday 13 January at 18:00. Your own bike isn't ready yet."
+    expect mads.send(Server.lending.lend(ox, hals)) fails e
+      and e.message == "Ox is now being held for ida."
+  })
+}
+
+test "a hold moves to a larger bike for someone who only fits theirs, and doesn't move back"
+    with scenarios {
+  play(() => {
+    mads = signed_in("admin")
+    _ = (add_loaner(mads, "Trike", seats: 2), add_loaner(mads, "Van", seats: 1, kilos: 60))
+    (ann, anns_job) = customer("ann", carrying(seats: 1))
+    expect offer_to(ann) == "Trike"
+    (bo, bos_job) = customer("bo", carrying(seats: 2))
+    expect offer_to(ann) == "Van" and offer_to(bo) == "Trike"
+    bo.send(Server.requests.set_wants_loaner(bos_job, false))
+    expect mads.send(Server.loaners.list()).map(it => copy it.whereabouts)
+      == [:free, :offered(anns_job)]
   })
 }
 
