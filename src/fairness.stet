@@ -63,6 +63,22 @@ pub spec fn nobody_waits_for_a_free_bike(db: State) -> Bool {
   }
 }
 
+// Nobody waits for a bike that's held for someone who could have a free one instead.
+pub spec fn nobody_waits_for_a_movable_hold(db: State) -> Bool {
+  opaque
+
+  every id: Text {
+    every job_id: Text {
+      not (is_movable(db, id) and is_waiting(db, job_id) and would_fit(db, id, job_id))
+    }
+  }
+}
+
+pub spec fn is_movable(db: State, id: Text) -> Bool {
+  some(:offered(holder)) = place_of(db, id) else return false
+  any spare: Text { place_of(db, spare) == :free and would_fit(db, spare, holder) }
+}
+
 // Whatever one customer does, no other loses a loan, or a hold that has time left.
 pub spec fn others_keep_their_bikes(
   before: State,

@@ -274,6 +274,7 @@ pub State is saved_state.Stored {
       // No change ever has to be stopped by the invariants.
       proved require if rules.all_fit(before) { rules.all_fit(after) }
       proved require fairness.nobody_waits_for_a_free_bike(after)
+      proved require fairness.nobody_waits_for_a_movable_hold(after)
     }
   }
 }

@@ -19,11 +19,13 @@ type Who = Int where 0 <= it <= 4
 type Which = Int where 0 <= it <= 2
 type Hours = Int where 0 <= it <= 17  // Forty of these end before a sign-in's 30 days do.
 
-// None carries the other of the first two, which are the same size.
+// A hold only moves between unlike bikes, so several of these don't carry one another.
 table Cargo | seats: Int | kilos: Int {
   child     | 1          | 0
   crate     | 0          | 25
   both      | 1          | 25
+  twins     | 2          | 0
+  pallet    | 0          | 75
   family    | 2          | 25
 }
 
@@ -156,6 +158,16 @@ fn Model.settle(edit self) {
 
   for who in 0..@people.size {
     if @is_waiting(who) and @smallest_free(who) is some(which) { @spares[which].holder = who }
+  }
+
+  for who in 0..@people.size {
+    for which in @smallest_first() {
+      holder = @spares[which].holder else continue
+      if @spares[which].is_out or not @is_waiting(who) or not @fits(which, who) { continue }
+      spare = @smallest_free(holder) else continue
+      @spares[spare].holder = holder
+      @spares[which].holder = who
+    }
   }
 
   for who in 0..@people.size {
