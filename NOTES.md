@@ -30,10 +30,11 @@
 ### Loaners
 
 - A loaner is never offered or lent to someone whose seats or load it can't carry.
-- The offer is the smallest free loaner that fits, and whoever asked for their repair first is served first.
-- Nobody is left waiting while a loaner that fits them is free.
+- The offer is the smallest free loaner that fits, unless it's then moved, and whoever asked for their repair first is served first.
+- Nobody is left waiting while a loaner that fits them is free, or is held for someone who fits a free one.
+- Moving a hold leaves its customer with a bike that carries their load.
 - No hold outlasts its deadline, and nothing pushes that deadline back. A loan never runs out.
-- Nothing that one customer does costs another their offer or their loan.
+- Nothing that one customer does leaves another without their hold or loan.
 - Two mechanics can't lend the same bike. It's out until a mechanic takes it back, or hands its rider their own bike.
 - Nobody has two loaners.
 - A job can't be closed while its loaner is out.
@@ -51,6 +52,8 @@
 - The deadline stays as long as they have a hold without a break, even if their need or the bike changes. Holds that run out together are offered on together.
 - Holds that were saved before there were deadlines begin at the upgrade, and their customers are mailed the deadline. Accounts that were already disabled leave the line then.
 - An offer holds the bike until it runs out, is lent or turned down, or the repair is finished or canceled. A mechanic may lend the bike to someone who is at the desk. Whoever it was held for keeps their place in line.
+- After each change's offers, we go down the line. If a bike that fits a waiting customer is held for someone who fits a free one, that hold moves to the smallest such bike, and the first is offered to whoever was waiting. If several holds could move, the smallest bike is released. There are no longer chains, and a hold moves for no other reason. The moved customer is mailed the new bike's name.
+- Of two bikes of one size, the one that was added first counts as the smaller.
 - Changing what a customer carries, or what a held loaner carries, makes the offer again. While a loaner is out, a change that would overload it is refused.
 - Someone who has an offer isn't counted against a returning loaner. Nor is someone whose own repair is ranked higher, since they'll be on their own bike by then.
 - The loaners of finished repairs are counted first, since they come back with no more work.

@@ -79,7 +79,8 @@ pub spec fn is_movable(db: State, id: Text) -> Bool {
   any spare: Text { place_of(db, spare) == :free and would_fit(db, spare, holder) }
 }
 
-// Whatever one customer does, no other loses a loan, or a hold that has time left.
+// Whatever one customer does, no other loses a loan, or a hold that has time left. The hold may
+// move to another bike.
 pub spec fn others_keep_their_bikes(
   before: State,
   after: State,
@@ -91,9 +92,13 @@ pub spec fn others_keep_their_bikes(
         and before.jobs.row(job_id) is some(stored)
         and stored.owner != user_id {
       after.loaners.row(id) == before.loaners.row(id)
-        or (place_of(before, id) == :offered(job_id) and is_overdue(before, job_id, now))
+        or (place_of(before, id) == :offered(job_id) and (is_overdue(before, job_id, now) or holds_one_that_fits(after, job_id)))
     }
   }
+}
+
+spec fn holds_one_that_fits(db: State, job_id: Text) -> Bool {
+  any id: Text { place_of(db, id) == :offered(job_id) and would_fit(db, id, job_id) }
 }
 
 pub spec fn makes_no_offers(before: State, after: State) -> Bool {

@@ -125,7 +125,7 @@ spec fn only_adds_offers(before: State, after: State) -> Bool {
   }
 }
 
-fn free_loaners(db: State) -> List<(Text, Loaner)> {
+pub fn free_loaners(db: State) -> List<(Text, Loaner)> {
   claim every (id, loaner) in result {
     db.loaners.row(id) == loaner and loaner.whereabouts is :free
   }
@@ -142,7 +142,7 @@ fn free_loaners(db: State) -> List<(Text, Loaner)> {
 }
 
 // Gives the job's id and the need of each customer who has no loaner or offer, in order.
-fn waiting_line(db: State) -> List<(Text, Load)> {
+pub fn waiting_line(db: State) -> List<(Text, Load)> {
   claim every (id, need) in result { terms.need(db, id) == need and terms.is_waiting(db, id) }
   claim every id: Text {
     if terms.is_waiting(db, id) { result.any(it => it.0 == id) }

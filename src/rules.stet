@@ -54,7 +54,7 @@ pub fn loans_end_by_returns(before: State, after: State) -> Bool {
 }
 
 // An offer ends only if the need or the bike changes, or if a mechanic lends the bike, takes it out
-// of service or lends its holder another.
+// of service or lends its holder another, or if the hold moves.
 pub fn offers_stand(before: State, after: State) -> Bool {
   after.loaners.all_changes(before.loaners, (_, old_row, new_row) => {
     some(Loaner { bike, whereabouts: :offered(job_id) }) = old_row else return true
@@ -64,8 +64,15 @@ pub fn offers_stand(before: State, after: State) -> Bool {
       or loaner.bike.capacity != bike.capacity
       or after.need_of(job_id) is none
       or after.need_of(job_id) != before.need_of(job_id)
-      or (after.loaner_of(job_id) is some((_, other)) and other.whereabouts is :lent(_))
+      or (after.loaner_of(job_id) is some((_, other))
+        and (other.whereabouts is :lent(_) or made_room(after, loaner, other)))
   })
+}
+
+// The bike that was released is held for someone who couldn't have had the other.
+fn made_room(db: State, released: Loaner, other: Loaner) -> Bool {
+  :offered(job_id) = released.whereabouts else return false
+  db.need_of(job_id) is some(need) and not other.bike.capacity.carries(need)
 }
 
 // A hold gets its deadline when it begins, and keeps it whichever bike is held. Nobody else has

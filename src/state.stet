@@ -10,6 +10,7 @@ import ./fairness
 import ./holds
 import ./job { Job }
 import ./loaner { Loaner }
+import ./moves
 import ./news
 import ./offers
 import ./returns { Returns }
@@ -186,6 +187,11 @@ pub State is saved_state.Stored {
   fn add_to_change(before: State, edit after: State, edit tx: saved_state.Tx) {
     holds.end_overdue(edit after, tx.now)
     offers.update(before, edit after)
+    if not tx.skips_proof {
+      proved require fairness.new_offers_are_fair(before, after)
+    }
+
+    moves.make_room(edit after)
     holds.update_deadlines(edit after, tx.now)
     news.queue_mail(before, after, edit tx)
   }
@@ -266,7 +272,6 @@ pub State is saved_state.Stored {
 
     if not tx.skips_proof {
       proved require if rules.all_fit(before) { holds_are_in_time }
-      proved require fairness.new_offers_are_fair(before, after)
       proved require is_mechanic
         or is_upgrade
         or fairness.others_keep_their_bikes(before, after, tx.user_id, tx.now)

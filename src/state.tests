@@ -183,6 +183,20 @@ test "an offer stands until there's a reason to end it" {
   }) is none
 }
 
+test "a hold only moves for someone who doesn't fit the other bike" {
+  rule = "an offer stands until there's a reason to end it"
+  other_kilos = each(0, 40)
+  broken = broken_rule("mads", db => {
+    db.add_job("eva", "eva", Job { ..school_run, request: carrying(seats: 2, kilos: 40) })
+    db.loaners.put("trike", trike_that_is(:offered("eva")))
+    var other = trike_that_is(:offered("ann"))
+    other.bike.capacity.kilos = other_kilos
+    db.loaners.put("other", other)
+  })
+
+  expect broken == if other_kilos == 40 { some(rule) } else { none }
+}
+
 test "a hold has one deadline, and doesn't outlast it" {
   rule = "a hold has one deadline, and doesn't outlast it"
   var before = sample_state()
