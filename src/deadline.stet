@@ -7,9 +7,10 @@ import ../share/workshop
 const copenhagen = tzdata.load(workshop.time_zone) else panic("it's in the database")
 const closing_time = time.TimeOfDay { hour: 18, minute: 0, second: 0, ms: 0 }
 
-// That's 18:00 on the first weekday after the day when the hold began. Holidays aren't known.
-pub fn for_hold(began: Moment) -> Moment {
-  claim result > began
+// That's 18:00 on the first weekday after the day when the hold began. Holidays aren't known. It's
+// only none where the calendar ends, in the year 9999.
+pub fn for_hold(began: Moment) -> Moment? {
+  claim if result is some(until) { began < until }
 
   first_day = copenhagen.to_local(began).date
   days = match first_day.weekday() {
@@ -18,13 +19,10 @@ pub fn for_hold(began: Moment) -> Moment {
     else => 1
   }
 
-  date = first_day.plus_days(days) else panic("the year is before 10000")
-  :unique(closing) = copenhagen.to_moment(zone.LocalTime { date, time: closing_time })
-    else panic("the clocks only change at night")
+  wall = zone.LocalTime { date: try first_day.plus_days(days), time: closing_time }
 
-  // A proof doesn't know how far a zone's clocks can jump.
-  if closing <= began { panic("a later day comes later") }
-  closing
+  // The clocks only change at night, and not by a day, but a proof doesn't know that.
+  if copenhagen.to_moment(wall) is :unique(until) and began < until { until } else { none }
 }
 
 pub fn in_words(until: Moment) -> Text { copenhagen.format("%A %-d %B at %H:%M", until) }

@@ -1,5 +1,5 @@
 fn for_hold_in_utc(began: Str) -> Text {
-  time.format(for_hold(time.parse(began) else panic("that isn't a time")))
+  time.format(for_hold(time.parse(began) else panic("that isn't a time")) else panic("no deadline"))
 }
 
 test for_hold_in_utc {
@@ -23,7 +23,8 @@ test for_hold_in_utc {
 
 test "in any year, a hold lasts until closing time on the next weekday" (hours: u16, years: u8) {
   began = Moment.epoch() + 8_766h * Int(years) + 1h * Int(hours)
-  (first, last) = (copenhagen.to_local(began), copenhagen.to_local(for_hold(began)))
+  until = for_hold(began) else panic("no deadline")
+  (first, last) = (copenhagen.to_local(began), copenhagen.to_local(until))
   expect last.time == time.TimeOfDay.of(18, 0, 0)
   expect first.date.through(last.date)[1..].filter(it => it.weekday() <= 5) == [last.date]
 }

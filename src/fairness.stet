@@ -1,7 +1,9 @@
 // What it means for the offers to be fair. state.stet has this proved of every change.
+import ./deadline
 import ./state { State }
 import ./terms {
-  asked_before, is_overdue, is_their_only_loaner, is_waiting, need, place_of, size_of, would_fit,
+  asked_before, has_hold, is_overdue, is_their_only_loaner, is_waiting, need, place_of, size_of,
+  would_fit,
 }
 
 pub spec fn new_offers_are_fair(before: State, after: State) -> Bool {
@@ -76,7 +78,22 @@ pub spec fn nobody_waits_for_a_movable_hold(db: State) -> Bool {
 
 pub spec fn is_movable(db: State, id: Text) -> Bool {
   some(:offered(holder)) = place_of(db, id) else return false
-  any spare: Text { place_of(db, spare) == :free and would_fit(db, spare, holder) }
+  any spare: Text {
+    place_of(db, spare) == :free and would_fit(db, spare, holder)
+  }
+}
+
+// A hold gets its deadline when it begins, and keeps it whichever bike is held. Nobody else has
+// one, so a loan can't run out, and their next hold starts afresh.
+pub spec fn holds_are_in_time(before: State, after: State, now: Moment) -> Bool {
+  every job_id: Text {
+    match after.deadlines.row(job_id) {
+      some(until) => has_hold(after, job_id)
+        and now < until
+        and until == (before.deadlines.row(job_id) else deadline.for_hold(now))
+      none => not has_hold(after, job_id)
+    }
+  }
 }
 
 // Whatever one customer does, no other loses a loan, or a hold that has time left. The hold may
@@ -92,13 +109,16 @@ pub spec fn others_keep_their_bikes(
         and before.jobs.row(job_id) is some(stored)
         and stored.owner != user_id {
       after.loaners.row(id) == before.loaners.row(id)
-        or (place_of(before, id) == :offered(job_id) and (is_overdue(before, job_id, now) or holds_one_that_fits(after, job_id)))
+        or (place_of(before, id) == :offered(job_id)
+          and (is_overdue(before, job_id, now) or holds_one_that_fits(after, job_id)))
     }
   }
 }
 
 spec fn holds_one_that_fits(db: State, job_id: Text) -> Bool {
-  any id: Text { place_of(db, id) == :offered(job_id) and would_fit(db, id, job_id) }
+  any id: Text {
+    place_of(db, id) == :offered(job_id) and would_fit(db, id, job_id)
+  }
 }
 
 pub spec fn makes_no_offers(before: State, after: State) -> Bool {

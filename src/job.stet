@@ -42,9 +42,11 @@ pub fn Job.with_request(self, request: Request) -> Job {
   Job { ..self, request, hold_ran_out: @hold_ran_out and not request.wants_loaner }
 }
 
-pub fn Job.after_running_out(self) -> Job {
-  Job { ..self, request: Request { ..@request, wants_loaner: false }, hold_ran_out: true }
+pub fn Job.without_loaner(self) -> Job {
+  Job { ..self, request: Request { ..@request, wants_loaner: false } }
 }
+
+pub fn Job.after_running_out(self) -> Job { Job { ..@without_loaner(), hold_ran_out: true } }
 
 pub fn Job.is_open(self) -> Bool { @stage is :unfinished | :finished }
 

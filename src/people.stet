@@ -14,7 +14,8 @@ import ./account { UserName }
 import ./account_mail
 import ./roles
 import ./roles { Role }
-import ./state { database, State }
+import ./state { database, State, walk_in }
+import ./terms
 
 // If the role went to whoever joined first, a stranger could take over a new server. If no admin
 // can sign in, a new ADMIN_EMAIL adds another, who can then disable the old ones.
@@ -92,12 +93,16 @@ export mutation set_disabled(
   id: Text,
   is_disabled: Bool,
 ) {
+  claim if succeeds and is_disabled and id != walk_in {
+    every job_id: Text {
+      db.jobs.row(job_id)?.owner != id or terms.need(db, job_id) is none
+    }
+  }
+
   if is_disabled {
     members.disable(edit tx, id, members.as_staff(staff), database)
     if db.jobs.find(it => it.open_for, id) is some((job_id, _)) {
-      var job = access.job(db, User.of_staff(staff), job_id)
-      job.request.wants_loaner = false
-      db.put_job(job_id, job)
+      db.put_job(job_id, access.job(db, User.of_staff(staff), job_id).without_loaner())
     }
   } else {
     members.enable(edit tx, id, members.as_staff(staff), database)

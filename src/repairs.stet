@@ -7,6 +7,7 @@ import ./loaner { Loaner }
 import ./loans { Loan, loan_of }
 import ./requests { check_need, check_unfinished }
 import ./state { State, UserName, walk_in }
+import ./terms
 
 // What a mechanic goes by when they finish a repair or hand it back. Their screen may be out of
 // date, so the page sends this in place of an id, and is refused if any of it has changed.
@@ -95,6 +96,14 @@ export mutation hand_back(staff: Staff, edit db: State, seen: Seen<Ticket>) {
     if (old db).loaners.row(key)?.whereabouts is some(:lent(rider))
         and db.loaners.row(key) != (old db).loaners.row(key) {
       rider == seen.value.id and seen.value.loaner_id == key
+    }
+  }
+
+  // And the only offer that it ends is one that's of no more use.
+  claim every key: Text {
+    if terms.place_of(old db, key) is some(:offered(holder)) {
+      db.loaners.row(key) == (old db).loaners.row(key)
+        or (terms.place_of(db, key) == :free and terms.need(db, holder) is none)
     }
   }
 

@@ -63,7 +63,18 @@ export query mine(user: User, db: State) -> OwnJobs {
 // Every field comes from the user's own job, or from the loaner that's with it. The pattern names
 // them all, so a field that's added has to be accounted for here.
 spec fn is_their_own(db: State, user: User, shown: OwnJob) -> Bool {
-  OwnJob { id, request, requested_at, status, estimate, loan, held_until, hold_ran_out, may_cancel } = shown
+  OwnJob {
+    id,
+    request,
+    requested_at,
+    status,
+    estimate,
+    loan,
+    held_until,
+    hold_ran_out,
+    may_cancel,
+  } = shown
+
   job = terms.saved_job(db, id) else return false
   is_theirs_to_cancel = estimate is none or user.role > Role.customer.rank()
   db.jobs.row(id)?.owner == user.id

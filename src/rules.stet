@@ -75,17 +75,13 @@ fn made_room(db: State, released: Loaner, other: Loaner) -> Bool {
   db.need_of(job_id) is some(need) and not other.bike.capacity.carries(need)
 }
 
-// A hold gets its deadline when it begins, and keeps it whichever bike is held. Nobody else has
-// one, so a loan can't run out, and the next hold starts afresh.
 pub fn holds_keep_their_deadlines(before: State, after: State, now: Moment) -> Bool {
-  holds_are_in_time = after.loaners.all().values().all(loaner => {
-    :offered(job_id) = loaner.whereabouts else return true
-    until = before.deadlines.get(job_id) else deadline.for_hold(now)
-    after.deadlines.get(job_id) == until and now < until
-  })
+  claim result == fairness.holds_are_in_time(before, after, now)
 
-  holds_are_in_time and after.deadlines.all().keys().all(job_id => {
-    after.loaners.all().values().any(it => it.whereabouts == :offered(job_id))
+  holders = after.holders()
+  after.deadlines.all().keys().all(job_id => holders.has(job_id)) and holders.all(job_id => {
+    until = after.deadlines.get(job_id) else return false
+    now < until and until == (before.deadlines.get(job_id) else deadline.for_hold(now))
   })
 }
 

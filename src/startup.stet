@@ -17,11 +17,25 @@ pub fn catch_up() {
 // Earlier releases left a disabled account in line. This is only done once, since a mechanic may
 // ask again for them.
 fn upgrade(edit db: State, disabled: [Text]) {
+  claim db.is_upgraded and only_leave_the_line(old db, db)
+
   db.is_upgraded = true
   for user_id in disabled {
+    invariant only_leave_the_line(old db, db)
+
     (job_id, stored) = db.jobs.find(it => it.open_for, user_id) else continue
-    var job = opened(stored)
-    job.request.wants_loaner = false
-    db.put_job(job_id, job)
+    db.put_job(job_id, opened(stored).without_loaner())
   }
+}
+
+spec fn only_leave_the_line(before: State, after: State) -> Bool {
+  identical(after.loaners, before.loaners)
+    and identical(after.deadlines, before.deadlines)
+    and every id: Text {
+      after.jobs.row(id) == before.jobs.row(id)
+        or (before.jobs.row(id) is some(was)
+          and after.jobs.row(id) is some(stored)
+          and stored.owner == was.owner
+          and opened(stored) == opened(was).without_loaner())
+    }
 }

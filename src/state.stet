@@ -141,6 +141,13 @@ pub fn State.need_of(self, job_id: Str) -> Load? {
   if job.needs_loaner() { job.request.need } else { none }
 }
 
+// Gives the id of each job that a loaner is held for.
+pub fn State.holders(self) -> List<Text> {
+  claim every job_id: Text { result.has(job_id) == terms.has_hold(self, job_id) }
+
+  @loaners.all().keys().filter_map(id => @loaners.get(id)?.held_for())
+}
+
 // This can be true for a moment, until the next change ends the hold.
 pub fn State.has_run_out(self, job_id: Str, now: Moment) -> Bool {
   claim result == terms.is_overdue(self, job_id, now)
@@ -153,6 +160,14 @@ pub fn State.requests_that_day(self, owner: Str, when: Moment) -> Int {
 }
 
 pub fn State.add_job(edit self, id: Str, owner: Str, take job: Job) {
+  claim identical(@loaners, old @loaners) and @jobs.differs_only_at(old @jobs, id)
+  claim (old @jobs).row(id) is none
+  claim @jobs.row(id) is some(row) and opened(row) == job and row.owner == owner
+  claim every day: (Text, time.Date) {
+    @jobs.rows_with(it => it.asked_on, day).size()
+      <= (old @jobs).rows_with(it => it.asked_on, day).size() + 1
+  }
+
   @jobs.insert(id, Private(owner, job))
 }
 
@@ -187,6 +202,8 @@ pub State is saved_state.Stored {
   fn add_to_change(before: State, edit after: State, edit tx: saved_state.Tx) {
     holds.end_overdue(edit after, tx.now)
     offers.update(before, edit after)
+
+    // This is claimed here, since a move is an exception to the offer's being the smallest.
     if not tx.skips_proof {
       proved require fairness.new_offers_are_fair(before, after)
     }
@@ -271,7 +288,7 @@ pub State is saved_state.Stored {
     tx.guard_rule("a hold has one deadline, and doesn't outlast it", holds_are_in_time)
 
     if not tx.skips_proof {
-      proved require if rules.all_fit(before) { holds_are_in_time }
+      proved require if rules.all_fit(after) { holds_are_in_time }
       proved require is_mechanic
         or is_upgrade
         or fairness.others_keep_their_bikes(before, after, tx.user_id, tx.now)

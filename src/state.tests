@@ -1,6 +1,6 @@
 // These tests break each rule on purpose. The mutations never do, so nothing else would notice if a
 // rule were weakened or removed.
-import ./job { Estimate, Request, Stage }
+import ./job { Estimate, Stage }
 import ./loaner { Bike, Whereabouts }
 import ./requests { carrying }
 
@@ -228,10 +228,7 @@ test "only the upgrade, which has no caller and happens once, may change anyone'
   before.is_upgraded = was_upgraded
   broken = broken_rule_from(before, user_id, db => {
     db.is_upgraded = true
-    db.put_job("ann", school_run.with_request(Request {
-      ..school_run.request,
-      wants_loaner: false,
-    }))
+    db.put_job("ann", school_run.without_loaner())
   })
 
   expect (broken is none) == (user_id == "" and not was_upgraded)

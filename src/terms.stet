@@ -44,6 +44,10 @@ pub spec fn is_their_only_loaner(db: State, id: Text, job_id: Text) -> Bool {
   every other: Text { other == id or not is_with(db, other, job_id) }
 }
 
+pub spec fn has_hold(db: State, job_id: Text) -> Bool {
+  any id: Text { place_of(db, id) == :offered(job_id) }
+}
+
 pub spec fn is_overdue(db: State, job_id: Text, now: Moment) -> Bool {
   db.deadlines.row(job_id) is some(until) and until <= now
 }

@@ -15,6 +15,7 @@ pub spec fn is_true(db: State, repair: Repair) -> Bool {
     and repair.estimate == job.estimate
     and repair.status == job.status()
     and has_loan(db, repair.id, repair.loan)
+    and repair.held_until == db.deadlines.row(repair.id)
 }
 
 pub spec fn are_the_open_repairs(db: State, open: [Repair]) -> Bool {
