@@ -101,6 +101,23 @@ test "a customer can't tell who has the loaner that they're waiting for" with sc
   })
 }
 
+test "a customer whose hold moves can't tell anything of whoever it moved for" with scenarios {
+  set_time_limit(5m)
+  two_worlds.run(play, worlds => {
+    (mads, ann) = (signed_in("admin"), joined("ann"))
+    (trike, _) = (add_loaner(mads, "Trike", seats: 3), add_loaner(mads, "Van", seats: 1, kilos: 60))
+    (bo, _) = customer("bo", carrying(seats: 1))
+    _ = worlds.secretly_either(
+      owner: ann,
+      outsiders: [bo, anonymous()],
+      () => ann.post_call(Server.requests.add(carrying(seats: 2))),
+      () => ann.post_call(Server.requests.add(Request { ..carrying(seats: 3), phone: "2012" })),
+    )
+    expect open_job(bo).loan.bike()?.name == "Van"
+    pry(bo, open_job(ann).id, trike)
+  })
+}
+
 // Bo is waiting for Ann's loaner, and her estimate decides which of them is ranked first.
 test "a customer can't tell someone else's estimate, or the mechanic's note" with scenarios {
   set_time_limit(5m)

@@ -86,7 +86,7 @@ test "going down the desk gives each loaner to the customer that it named" (
   })
 }
 
-// NOTES.md asks the owner whether this is right, since Ida is left without a bike.
+// The owner has settled this. Ida waits, until Mule is back and Hal's hold can move to it.
 test "a loaner that's back early goes by the line, and not by the desk's forecast" with scenarios {
   play(() => {
     mads = signed_in("admin")

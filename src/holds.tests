@@ -1,7 +1,8 @@
+import tasks
 import test_tabs { css, open_blank_tab }
 import time
 import server/scenarios { checkpoint, kill, move_clock, start, wait }
-import ./account { sign_in_by_form, signed_in }
+import ./account { joined, sign_in_by_form, signed_in }
 import ./lending
 import ./loaners { add_loaner }
 import ./main { play }
@@ -15,10 +16,12 @@ pub fn january(day_and_time: Str) -> Moment { moment("2027-01-{day_and_time}:00+
 
 fn moment(written: Str) -> Moment { time.parse(written) else panic("that isn't a time") }
 
-// Call this before anyone signs in.
-pub fn begin_at(when: Moment) { move_clock(when - Moment.from_ms(checkpoint().at)) }
+fn server_time() -> Moment { Moment.from_ms(checkpoint().at) }
 
-pub fn wait_until(when: Moment) { wait(when - Moment.from_ms(checkpoint().at)) }
+// Call this before anyone signs in.
+pub fn begin_at(when: Moment) { move_clock(when - server_time()) }
+
+pub fn wait_until(when: Moment) { wait(when - server_time()) }
 
 test "a hold runs out at 18:00 on the next weekday, and the bike is offered on" with scenarios {
   play(() => {
@@ -91,6 +94,32 @@ test "a call that comes just after the deadline can't save the hold" with scenar
     }
 
     expect [offer_to(ann), offer_to(bo)] == [none, some("Trike")]
+  })
+}
+
+test "of a loan, a new request and a deadline that come at once, only one gets the bike"
+    with scenarios {
+  play(() => {
+    begin_at(january("11T10:00"))
+    mads = signed_in("admin")
+    (trike, (ann, id)) = (add_loaner(mads, "Trike", seats: 2), customer("ann", carrying(seats: 2)))
+    bo = joined("bo")
+    early_by = each(0ms, 5ms, 1s)
+    move_clock(january("12T18:00") - early_by - server_time())
+    replies = simulate(only: [], () => tasks.map_index(2, i => if i == 0 {
+      mads.post_call(Server.lending.lend(trike, id))
+    } else {
+      bo.post_call(Server.requests.add(carrying(seats: 2)))
+    }))
+
+    wait(5s)
+    was_lent = replies[0].status() == 200
+    expect was_lent
+      or replies[0].contains("ann's hold has run out")
+      or replies[0].contains("Trike is now being held for bo.")
+    expect early_by != 0ms or not was_lent
+    expect (open_job(ann).loan is :lent(_)) == was_lent and open_job(ann).hold_ran_out != was_lent
+    expect offer_to(bo) == if was_lent { none } else { some("Trike") }
   })
 }
 
