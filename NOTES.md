@@ -2,14 +2,9 @@
 
 ## Open questions about the spec
 
-- **Should a loaner that's back early go to whom the desk named?** It goes to the first in line whom it fits, and the desk assumes that bikes are collected in its order. Say that Hal is counted against Cy's small loaner, and Ida against Di's large one. If Di collects first, Hal gets the large one, and Ida gets nothing. Keeping it for Ida would help more people, but Hal would wait on Cy. Today a mechanic has to notice, and lend it to Ida.
-- **Should someone be able to hold a loaner without ever turning up?** They can. Anyone may join, a request gets an offer before a mechanic has seen the bike, and offers don't expire. So a stranger with a few addresses can hold every free loaner, until a mechanic cancels the repair or lends the bike. Offers could expire, or wait for an estimate.
-- **Should a finished repair's loaner count until it's collected, however long that takes?** It does. Whoever is counted against it raises no other repair's rank meanwhile, even if its rider stays away for weeks.
-- **What's "smallest", between a bike with more seats and one with more kilos?** We count a child seat as 25 kg, and compare the totals. The offer is always the smallest bike that fits, even where a larger one would have left that bike for the next person in line. A mechanic can lend another.
-- **Seats or kilos, or both?** A customer may give both, and the loaner then has to meet both. So a loaner's kilos are what it takes with its seats filled.
-- **Does an owner who has a loaner, or doesn't want one, count as put back on the road?** Yes. Every repair counts its owner.
-- **Can a long repair wait forever?** It can, if short ones keep coming, since the ranking doesn't weigh age. The desk shows how long ago each was asked for, and mechanics may finish them in any order.
-- **How many repairs may one account ask for?** Ten in a day, by UTC, counting canceled ones. Repairs are kept for good, so with no limit one account could fill the server. The desk can book any number.
+- **Should the ranking count someone whom a move would help?** It doesn't. If Ox is held for Hal, who would fit Mule, and Ida only fits Ox, the desk says that Mule's repair frees it "with nobody left in line for it". Yet finishing that repair gets Ida a bike.
+- **May a mechanic ask for a loaner for an account that's still disabled?** They may. That customer gets no mail and can't sign in, and the desk only shows a walk-in's number beside a hold.
+- **Should asking again have a limit?** It has none. Two people who never come, and who each ask again when their hold runs out, can pass a bike between them, ahead of everyone who asked later. A mechanic can cancel their repairs, disable them or lend the bike.
 
 ## Rules that must always hold
 
@@ -47,12 +42,25 @@
 
 ## Other rules that a user would notice
 
+### Settled by the owner
+
+- Offers don't wait for an estimate.
+- A returning loaner follows the line, and not the desk's forecast.
+- A finished repair's loaner counts until it's collected.
+- A child seat counts as 25 kg, when bikes are compared by size.
+- A need may have both seats and kilos, and the loaner has to meet both. So a loaner's kilos are what it takes with its seats filled.
+- Every repair counts its owner, even one who has a loaner or doesn't want one.
+- The ranking doesn't weigh age.
+- An account may ask for ten repairs in a day, by UTC, counting canceled ones. The desk can book any number.
+
+### The rest
+
 - A hold runs out at 18:00, Copenhagen time, on the first weekday after the day when it began, or at the next start if the server is down. The customer then leaves the line, as if they'd turned it down, and can't be lent a bike until they or a mechanic ask again.
-- Their page, the offer's mail and the desk give the deadline. The desk also shows a walk-in's phone number beside their hold. Their page and their repair's say that a hold ran out until they ask again.
+- Their page, the offer's mail and the desk give the deadline. The desk also shows a walk-in's phone number beside their hold. Their page and the mechanics' page of their repair say that a hold ran out until they ask again.
 - The deadline stays as long as they have a hold without a break, even if their need or the bike changes. Holds that run out together are offered on together.
 - Holds that were saved before there were deadlines begin at the upgrade, and their customers are mailed the deadline. Accounts that were already disabled leave the line then.
 - An offer holds the bike until it runs out, is lent or turned down, or the repair is finished or canceled. A mechanic may lend the bike to someone who is at the desk. Whoever it was held for keeps their place in line.
-- After each change's offers, we go down the line. If a bike that fits a waiting customer is held for someone who fits a free one, that hold moves to the smallest such bike, and the first is offered to whoever was waiting. If several holds could move, the smallest bike is released. There are no longer chains, and a hold moves for no other reason. The moved customer is mailed the new bike's name.
+- After each change's offers, we go down the line. If a bike that fits a waiting customer is held for someone who fits a free one, that hold moves to the smallest such bike, and the first is offered to whoever was waiting. If several holds could move, the smallest bike is released. We don't look for longer chains, and a hold moves for no other reason. The moved customer is mailed the new bike's name, and learns nothing of the other customer.
 - Of two bikes of one size, the one that was added first counts as the smaller.
 - Changing what a customer carries, or what a held loaner carries, makes the offer again. While a loaner is out, a change that would overload it is refused.
 - Someone who has an offer isn't counted against a returning loaner. Nor is someone whose own repair is ranked higher, since they'll be on their own bike by then.
@@ -67,6 +75,7 @@
 - A loaner that's only being held counts as returning too, since finishing that repair frees it.
 - The ranking looks one rider ahead for each loaner, and is worked out again after every change. So a forecast may change as loaners are passed on.
 - A customer with an account is mailed when someone else's change brings or ends an offer, or finishes, reopens or cancels their repair, and when their hold runs out. A mail replaces any that hasn't gone out yet. So one about an offer gives its deadline and also says that their bike isn't ready, and one about reopening says whether a loaner is held.
+- A phone number is only a link if it can be dialed.
 - To want a loaner, a customer has to give at least one seat or one kilo.
 - An estimate stands if the customer then changes what's wrong, but the repair can't be finished from a screen that doesn't show the change.
 - Disabling an account counts as saying that they need no loaner. Their repair stays open, and a loaner that's out stays out. Enabling doesn't undo it, though they or a mechanic may ask again.
