@@ -2,9 +2,7 @@
 
 ## Open questions about the spec
 
-- **Should the ranking count someone whom a move would help?** It doesn't. If Ox is held for Hal, who would fit Mule, and Ida only fits Ox, the desk says that Mule's repair frees it "with nobody left in line for it". Yet finishing that repair gets Ida a bike.
-- **May a mechanic ask for a loaner for an account that's still disabled?** They may. That customer gets no mail and can't sign in, and the desk only shows a walk-in's number beside a hold.
-- **Should asking again have a limit?** It has none. Two people who never come, and who each ask again when their hold runs out, can pass a bike between them, ahead of everyone who asked later. A mechanic can cancel their repairs, disable them or lend the bike.
+None.
 
 ## Rules that must always hold
 
@@ -12,13 +10,13 @@
 
 - A **visitor** can only join, sign in or reset a password.
 - A **customer** asks for a repair, follows it, and changes what they asked for until it's finished. They can cancel it until it has an estimate, unless they have a loaner out.
-- A **mechanic** sees every job and loaner. They book repairs for people who walk in, estimate, finish, hand back and cancel repairs, and look after and lend the loaners. They can invite and disable customers.
+- A **mechanic** sees every job and loaner. They book repairs for people who walk in, estimate, promise, start, put down, finish, hand back and cancel repairs, and look after and lend the loaners. They can invite and disable customers.
 - An **admin** is a mechanic who also gives out roles.
 
 ### Privacy
 
-- Customers see only their own job. They aren't told who else is waiting, or who has a loaner.
-- Only a mechanic can change someone else's job, estimate or finish a repair, or add, change, lend or take back a loaner.
+- Customers see only their own job. They aren't told who else is waiting, who has a loaner, or which mechanic has their bike.
+- Only a mechanic can change someone else's job, estimate, promise, start, put down or finish a repair, or add, change, lend or take back a loaner.
 - A job keeps its owner, and the time that it was asked for.
 - A repair is never deleted, and a canceled or collected one stays so.
 
@@ -34,9 +32,18 @@
 - Nobody has two loaners.
 - A job can't be closed while its loaner is out.
 
+### Stands and promises
+
+- No repair is on two stands, and no mechanic has two.
+- Only a repair that can be worked on is on a stand, and only an active mechanic's. Nothing puts one there but that mechanic's starting it.
+- A promised day changes only when a mechanic changes or withdraws it, from a screen that shows it.
+- No later change loses the news of a promise while the repair is unfinished.
+- Stands and promises never change the line for loaners, a hold or a loan.
+
 ### Ranking
 
-- Repairs are ranked by people put back on the road per hour of work: the owner, and whoever could use the loaner they'd return.
+- Started repairs aren't ranked. Due ones head the ranking, earliest promised day first.
+- Within one day, and for all the rest, repairs are ranked by people put back on the road per hour of work: the owner, and whoever could use the loaner they'd return.
 - A waiting customer is counted against only one returning loaner, and only one that can carry their load. Each loaner counts for the first in line whom it fits.
 - An account has only one open repair, so nobody can put themselves in line twice.
 
@@ -52,6 +59,26 @@
 - Every repair counts its owner, even one who has a loaner or doesn't want one.
 - The ranking doesn't weigh age.
 - An account may ask for ten repairs in a day, by UTC, counting canceled ones. The desk can book any number.
+- The ranking doesn't foresee moves. So a loaner may have "nobody left in line for it", though its return would let a hold move and get someone a bike.
+- A mechanic may ask for a loaner for an account that's still disabled.
+- Asking again after a hold has run out has no limit.
+
+### Stands
+
+- A mechanic can start any unfinished repair that has an estimate and isn't waiting for parts. If someone has it, or their own stand is taken, they're told which.
+- Any mechanic can put a started repair down, unless their screen showed it on another stand than the one that it's on. The minutes left become its estimate, and the note stays.
+- A repair also leaves its stand when it's finished, canceled or set to wait for parts, or when its mechanic is disabled or made a customer. Any mechanic can finish any repair, started or not.
+- The desk lists the started repairs above the ranking, with who has them and since when: the reader's own, and then the first started first. They count as work in the queue, and the list of all repairs shows them as in the queue.
+- The customer's page says that we're working on their bike. There's no mail for that.
+
+### Promises
+
+- A day can be promised, changed or withdrawn while the repair is unfinished and has an estimate. It's a weekday from today to 90 days on, by Copenhagen's calendar. Holidays aren't known.
+- While choosing, the mechanic sees the sum of the estimates of the other unfinished repairs that are promised for that day or earlier, even those that are started or wait for parts.
+- The desk and both pages of the repair show the day. It stays when the repair is finished, so it applies again if that's reopened.
+- An unfinished repair is due from the start of the weekday before its day, and one weekday sooner for each full 8 hours of its estimate. It's late once its day has ended, and then still ranks as due.
+- The desk counts the late repairs, and marks the due and the late, ranked or not. A late repair's customer reads that we're sorry, and gets no mail for that. An open page shows all this within a minute.
+- The customer is mailed when a day is given, changed or withdrawn, but not when the same day is promised again. For a walk-in, the mechanic is shown the number to call. A disabled account gets no mail.
 
 ### The rest
 
@@ -63,8 +90,8 @@
 - After each change's offers, we go down the line. If a bike that fits a waiting customer is held for someone who fits a free one, that hold moves to the smallest such bike, and the first is offered to whoever was waiting. If several holds could move, the smallest bike is released. We don't look for longer chains, and a hold moves for no other reason. The moved customer is mailed the new bike's name, and learns nothing of the other customer.
 - Of two bikes of one size, the one that was added first counts as the smaller.
 - Changing what a customer carries, or what a held loaner carries, makes the offer again. While a loaner is out, a change that would overload it is refused.
-- Someone who has an offer isn't counted against a returning loaner. Nor is someone whose own repair is ranked higher, since they'll be on their own bike by then.
-- The loaners of finished repairs are counted first, since they come back with no more work.
+- Someone who has an offer isn't counted against a returning loaner. Nor is someone whose own repair is counted earlier, since they'll be on their own bike by then.
+- Returning loaners are counted in this order: finished repairs, started ones (first started first), and then the ranking.
 - Of two repairs with the same score, the one that was asked for first is ranked higher.
 - A repair isn't ranked until it has an estimate, or while it's waiting for parts.
 - Handing a bike back takes back its owner's loaner too. That can't be undone, and nor can canceling. Finishing can, though a bike that was held for them may have gone to the next in line.
@@ -74,7 +101,7 @@
 - No two loaners have the same name, and one can only be removed while it's out of service.
 - A loaner that's only being held counts as returning too, since finishing that repair frees it.
 - The ranking looks one rider ahead for each loaner, and is worked out again after every change. So a forecast may change as loaners are passed on.
-- A customer with an account is mailed when someone else's change brings or ends an offer, or finishes, reopens or cancels their repair, and when their hold runs out. A mail replaces any that hasn't gone out yet. So one about an offer gives its deadline and also says that their bike isn't ready, and one about reopening says whether a loaner is held.
+- A customer with an account is mailed when someone else's change brings or ends an offer, or finishes, reopens or cancels their repair, and when their hold runs out. A mail replaces any that hasn't gone out yet. So each one about an unfinished repair says that the bike isn't ready, gives any promised day, and says whether a loaner is held and until when, or is out with them. If the news of a promise hasn't gone out, even a change that causes no mail sends it afresh.
 - A phone number is only a link if it can be dialed.
 - To want a loaner, a customer has to give at least one seat or one kilo.
 - An estimate stands if the customer then changes what's wrong, but the repair can't be finished from a screen that doesn't show the change.
