@@ -15,6 +15,7 @@ import ./people { invited }
 import ./repairs { book_in, mark_collected, mark_finished, set_estimate }
 import ./requests { carrying, change_request, customer, open_job }
 import ./reset
+import ./stands { set_down, start_on }
 
 // This fails if a customer can see or change what's another's, or use what's only for mechanics. It
 // finds each export by itself.
@@ -138,6 +139,27 @@ test "a customer can't tell someone else's estimate, or the mechanic's note" wit
   })
 }
 
+test "a customer can't tell which mechanic has their bike, or that anyone has another's"
+    with scenarios {
+  set_time_limit(5m)
+  is_his_own = each(false, true)
+  two_worlds.run(play, worlds => {
+    (mads, (nina, _)) = (signed_in("admin"), invited("nina", :mechanic))
+    ((_, anns_job), (bo, bos_job)) =
+      (customer("ann", carrying(seats: 2)), customer("bo", carrying(seats: 2)))
+    (trike, cys_job) = (lend_trike(anns_job), book_in(mads, "Cy", carrying(seats: 2), minutes: 30))
+    for id in [anns_job, bos_job] { set_estimate(mads, id, Estimate { minutes: 60 }) }
+    _ = worlds.secretly_either(
+      owner: mads,
+      outsiders: [bo, anonymous()],
+      () => mads.post_call(Server.stands.start(if is_his_own { bos_job } else { anns_job })),
+      () => nina.post_call(Server.stands.start(if is_his_own { bos_job } else { cys_job })),
+    )
+    expect open_job(bo).is_started == is_his_own
+    pry(bo, anns_job, trike)
+  })
+}
+
 test "only staff can tell what a member's email address is" with scenarios {
   set_time_limit(5m)
   two_worlds.run(play, worlds => {
@@ -177,6 +199,7 @@ fn pry(bo: TestClient, job_id: Str, loaner_id: Str) {
     })))
 
     _ = outsider.post_call(Server.repairs.reopen(job_id))
+    _ = outsider.post_call(Server.stands.start(job_id))
     _ = outsider.post_call(Server.lending.lend(loaner_id, job_id))
     _ = outsider.post_call(Server.lending.take_back(loaner_id, job_id, :broken))
 
@@ -207,7 +230,7 @@ fn set_up_users(name: Str) -> Customer {
     staff: [copy admin, copy clerk],  // They may see every user's data.
     staff_only: [
       "/_calls/people/*", "/_calls/desk/*", "/_calls/history/*", "/_calls/lending/*",
-      "/_calls/loaners/*", "/_calls/repairs/*",
+      "/_calls/loaners/*", "/_calls/repairs/*", "/_calls/stands/*",
     ],
     refused: [(signed_out, "/_calls/account/me"), (clerk, only_for_admins)],
     leavers: [(leaver, admin.new_call(Server.people.set_disabled(leaver_id, true)))],
@@ -221,6 +244,8 @@ fn visit_twice(name: Str, user: TestClient, mechanic: TestClient) {
   loaner = add_loaner(mechanic, "Spare {name.size}", seats: 2)
   first = user.send(Server.requests.add(request))
   set_estimate(mechanic, first, Estimate { minutes: 30, note: "For {name}" })
+  start_on(mechanic, first)
+  set_down(mechanic, first, 20)
   mechanic.send(Server.lending.lend(loaner, first))
   mechanic.send(Server.lending.take_back(loaner, first, :not_needed))
   mark_finished(mechanic, first)

@@ -2,6 +2,7 @@
 import calls { Edit, Seen }
 import server/backend { Staff, Tx, User }
 import ./access
+import ./account
 import ./job { Estimate, Job, Request, Status }
 import ./loaner { Loaner }
 import ./loans { Loan, loan_of }
@@ -12,6 +13,8 @@ import ./terms
 // What a mechanic goes by when they finish a repair or hand it back. Their screen may be out of
 // date, so the page sends this in place of an id, and is refused if any of it has changed.
 pub data Ticket { id: Text, problem: Text, loaner_id: Text? }
+
+pub data OnStand { mechanic_id: Text, mechanic_name: Text, since: Moment, turn: Int }
 
 pub data Repair {
   key id: Text,
@@ -24,6 +27,7 @@ pub data Repair {
   held_until: Moment?,
   hold_ran_out: Bool,
   is_walk_in: Bool,
+  stand: OnStand?,
   ticket: Ticket,
 }
 
@@ -40,6 +44,12 @@ pub fn describe(db: State, id: Str, job: Job) -> Repair {
     held_until: db.deadlines.get(id),
     hold_ran_out: job.hold_ran_out,
     is_walk_in: db.jobs.get(id)?.owner == walk_in,
+    stand: db.stands.get(id).map(it => OnStand {
+      mechanic_id: it.mechanic_id,
+      mechanic_name: account.name_of(db, it.mechanic_id),
+      since: it.since,
+      turn: it.turn,
+    }),
     ticket: Ticket { id, problem: job.request.problem, loaner_id: loan.on_loan()?.id },
   }
 }

@@ -19,6 +19,7 @@ pub data OwnJob {
   held_until: Moment?,
   hold_ran_out: Bool,
   may_cancel: Bool,
+  is_started: Bool,
 }
 
 // `earlier` has the newest first.
@@ -36,6 +37,7 @@ fn describe(db: State, user: User, id: Str, job: Job) -> OwnJob {
     held_until: db.deadlines.get(id),
     hold_ran_out: job.hold_ran_out,
     may_cancel: job.stage is :unfinished and loan is not :lent(_) and access.may_cancel(user, job),
+    is_started: db.stands.has(id),
   }
 }
 
@@ -73,6 +75,7 @@ spec fn is_their_own(db: State, user: User, shown: OwnJob) -> Bool {
     held_until,
     hold_ran_out,
     may_cancel,
+    is_started,
   } = shown
 
   job = terms.saved_job(db, id) else return false
@@ -86,6 +89,7 @@ spec fn is_their_own(db: State, user: User, shown: OwnJob) -> Bool {
     and held_until == db.deadlines.row(id)
     and hold_ran_out == job.hold_ran_out
     and may_cancel == (job.stage is :unfinished and loan is not :lent(_) and is_theirs_to_cancel)
+    and is_started == (db.stands.row(id) is not none)
 }
 
 export mutation add(user: User, edit db: State, edit tx: Tx, request: Request) -> Text {

@@ -13,6 +13,7 @@ import ./people
 import ./repairs
 import ./requests
 import ./reset
+import ./stands
 import ./state { database }
 
 // To keep one user from filling the server, add `calls_per_tenant` (`stet doc OVERLOAD`).
@@ -33,6 +34,7 @@ pub fn add(edit router: backend.Router) {
   repairs.add_routes(edit router)
   requests.add_routes(edit router)
   reset.add_routes(edit router)
+  stands.add_routes(edit router)
   backend.add_sign_out(edit router, database)
   router.background(() => account_mail.send_codes(database))
   router.background(() => account_mail.send_links(database))

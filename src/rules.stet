@@ -1,7 +1,10 @@
 // The tests behind the rules that state.stet names.
+import server/members { Members }
 import ./deadline
 import ./fairness
 import ./loaner { Loaner }
+import ./roles { Role }
+import ./stand { Stand }
 import ./state { State, max_requests_a_day, opened, walk_in }
 
 // The fleet is small, so this looks at all of it. That way it also notices a change to a job.
@@ -82,6 +85,26 @@ pub fn holds_keep_their_deadlines(before: State, after: State, now: Moment) -> B
   after.deadlines.all().keys().all(job_id => holders.has(job_id)) and holders.all(job_id => {
     until = after.deadlines.get(job_id) else return false
     now < until and until == (before.deadlines.get(job_id) else deadline.for_hold(now))
+  })
+}
+
+// There are no more stands than mechanics, so this looks at them all. That way it also notices a
+// change to a job or an account.
+pub fn stands_are_usable(db: State, people: Members) -> Bool {
+  db.stands.all().to_list().all(((job_id, stand)) => may_be_on_stand(db, people, job_id, stand))
+}
+
+pub fn may_be_on_stand(db: State, people: Members, job_id: Str, stand: Stand) -> Bool {
+  mechanic = people.get(stand.mechanic_id) else return false
+  job = opened(db.jobs.get(job_id) else return false)
+  job.status() is :queued and mechanic.role >= Role.mechanic.rank() and not mechanic.disabled
+}
+
+// A stand is never edited, so a repair can't pass from one mechanic to another without a new start.
+pub fn stands_are_filled_by_starts(before: State, after: State, user_id: Str, now: Moment) -> Bool {
+  after.stands.all_changes(before.stands, (_, old_row, new_row) => {
+    stand = new_row else return true
+    old_row is none and stand.mechanic_id == user_id and stand.since == now
   })
 }
 

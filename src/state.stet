@@ -16,6 +16,8 @@ import ./offers
 import ./returns { Returns }
 import ./roles { Role }
 import ./rules
+import ./stand { Stand }
+import ./stands
 import ./terms
 
 // A form shows the message that follows each `where`.
@@ -65,6 +67,13 @@ pub DeadlineIndexes is store.Indexes<Text, Moment> {
   fn add_keys(edit self, _job_id: Text, until: Moment) { @due.add(until) }
 }
 
+pub data StandIndexes { mechanic: store.Index<Text> }
+
+pub StandIndexes is store.Indexes<Text, Stand> {
+  // No mechanic has two repairs.
+  fn add_keys(edit self, _job_id: Text, stand: Stand) { @mechanic.add_unique(stand.mechanic_id) }
+}
+
 pub type State {
   // By user id. Show these to others, and not email addresses.
   pub names: store.Table<Text, UserName> = store.Table(),
@@ -76,6 +85,9 @@ pub type State {
   pub deadlines: store.Table<Text, Moment, store.InMemory, DeadlineIndexes> = store.Table(),
 
   pub is_upgraded: Bool = false,  // See startup.stet.
+
+  // It's by the job's id, so a repair can't be on two stands.
+  pub stands: store.Table<Text, Stand, store.InMemory, StandIndexes> = store.Table(),
 }
 
 pub State is store.Tables
@@ -211,6 +223,7 @@ pub State is saved_state.Stored {
     moves.make_room(edit after)
     holds.update_deadlines(edit after, tx.now)
     news.queue_mail(before, after, edit tx)
+    stands.clear_unusable(edit after, tx.members)
   }
 
   fn invariants(before: State, after: State, edit checks: saved_state.Checks) {
@@ -227,11 +240,23 @@ pub State is saved_state.Stored {
   // This runs after every change, whichever mutation, job or sign-up made it. If a rule is broken,
   // nothing is saved.
   fn rules(before: State, after: State, edit tx: saved_state.Tx) {
-    State { names, loaners: _, jobs: _, returns: _, deadlines: _, is_upgraded } = after
+    State { names, loaners: _, jobs: _, returns: _, deadlines: _, is_upgraded, stands: _ } = after
     is_mechanic = tx.role >= Role.mechanic.rank()
 
     // The upgrade has no caller, and finishes what the mechanics began by disabling accounts.
     is_upgrade = tx.user_id == "" and is_upgraded and not before.is_upgraded
+
+    kept_stands = tx.keeps_rule(
+      "a stand only has a repair that can be worked on, and is an active mechanic's",
+      rules.stands_are_usable(after, tx.members),
+    )
+    proved require kept_stands
+
+    kept_starts = tx.keeps_rule(
+      "a repair only comes onto a stand when that stand's mechanic starts it",
+      rules.stands_are_filled_by_starts(before, after, tx.user_id, tx.now),
+    )
+    proved require kept_starts
 
     only_own_name = names.all_changes(before.names, (member_id, _, _) => member_id == tx.user_id)
     tx.guard_rule("only a mechanic can set someone else's name", is_mechanic or only_own_name)

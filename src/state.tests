@@ -249,3 +249,61 @@ test "nobody waits while a loaner that fits is free" {
   db.put_job("cy", school_run)
   expect not rules.nobody_waits_needlessly(db)
 }
+
+// ## Stands
+
+fn on_stand_of(mechanic_id: Str) -> Stand { Stand { mechanic_id, since: Moment.epoch(), turn: 1 } }
+
+fn queued(awaits_parts: Bool = false) -> Job {
+  Job { ..school_run, estimate: Estimate { minutes: 30, awaits_parts } }
+}
+
+fn hire(edit tx: saved_state.Tx, name: Str, role: Role) -> Text {
+  id = members.add_account(edit tx, "{name}@example.com", members.no_password(), database).id
+  members.set_role(edit tx, id, role.rank(), members.allowed_by_app(), database)
+  id
+}
+
+// The stands are cleared before the rules run, so this asks the rule directly.
+test "a stand only has a repair that can be worked on, and is an active mechanic's" {
+  var db = State {}, tx = saved_state.fake_tx("", Moment.epoch())
+  (mads, eva) = (hire(edit tx, "mads", :mechanic), hire(edit tx, "eva", :customer))
+  db.add_job("ann", "ann", queued())
+  db.stands.put("ann", on_stand_of(mads))
+  expect rules.stands_are_usable(db, tx.members)
+  match each(0..7) {
+    0 => db.put_job("ann", school_run)
+    1 => db.put_job("ann", queued(awaits_parts: true))
+    2 => db.put_job("ann", Job { ..queued(), stage: :finished })
+    3 => db.put_job("ann", Job { ..queued(), stage: :canceled })
+    4 => db.stands.put("ann", on_stand_of(eva))
+    5 => db.stands.put("ann", on_stand_of("nobody"))
+    else => members.disable(edit tx, mads, members.allowed_by_app(), database)
+  }
+
+  expect not rules.stands_are_usable(db, tx.members)
+}
+
+test "a repair only comes onto a stand when that stand's mechanic starts it" {
+  (is_his_own, was_taken, is_now) = (each(false, true), each(false, true), each(false, true))
+  var before = State {}, tx = saved_state.fake_tx("", Moment.epoch(), Role.mechanic.rank())
+  (mads, nina) = (hire(edit tx, "mads", :mechanic), hire(edit tx, "nina", :mechanic))
+  saved_state.act_as(edit tx, if is_his_own { mads } else { nina })
+  before.add_job("ann", "ann", queued())
+  if was_taken { before.stands.put("ann", on_stand_of(nina)) }
+
+  var after = copy before
+  since = if is_now { Moment.epoch() } else { Moment.epoch() - 1ms }
+  after.stands.put("ann", Stand { ..on_stand_of(mads), since })
+  saved_state.run_rules(before, after, edit tx)
+  rule = "a repair only comes onto a stand when that stand's mechanic starts it"
+  expect tx.broken_rule.map(it => "{it.text()}")
+    == if is_his_own and is_now and not was_taken { none } else { some(rule) }
+}
+
+test "no mechanic has two repairs" {
+  var db = State {}
+  db.stands.put("ann", on_stand_of("mads"))
+  expect db.stands.has_conflict("bo", on_stand_of("mads"))
+  expect not db.stands.has_conflict("bo", on_stand_of("nina"))
+}

@@ -1,0 +1,188 @@
+import tasks
+import server/scenarios { TestClient, checkpoint, kill, wait }
+import ./account { signed_in }
+import ./holds { begin_at, january }
+import ./job { Request }
+import ./lending
+import ./loaners { add_loaner }
+import ./main { play }
+import ./news { news_since }
+import ./people { invited }
+import ./repairs { book_in, mark_finished, repair, set_estimate }
+import ./requests { carrying, customer, open_job }
+import ./desk
+
+pub data Visitor { client: TestClient, id: Text }
+
+pub data Monday {
+  mads: TestClient,
+  mads_id: Text,
+  nina: TestClient,
+  ann: Visitor,
+  bo: Visitor,
+  cy: Visitor,
+  di: Visitor,
+}
+
+// It's Monday 11 January at 10:00. Ann rides Trike, Bo rides Van, Cy waits and Di wants no loaner.
+pub fn monday_morning() -> Monday {
+  begin_at(january("11T10:00"))
+  ((mads, mads_id), (nina, _)) = (invited("mads", :mechanic), invited("nina", :mechanic))
+  ann = estimated(mads, "ann", carrying(seats: 2), 120)
+  mads.send(Server.lending.lend(add_loaner(mads, "Trike", seats: 2), ann.id))
+  bo = estimated(mads, "bo", carrying(seats: 3), 90)
+  mads.send(Server.lending.lend(add_loaner(mads, "Van", seats: 3), bo.id))
+  cy = estimated(mads, "cy", carrying(seats: 2), 240)
+  di = estimated(mads, "di", Request { ..carrying(), wants_loaner: false }, 50)
+  Monday { mads, mads_id, nina, ann, bo, cy, di }
+}
+
+fn estimated(mechanic: TestClient, name: Str, request: Request, minutes: Minutes) -> Visitor {
+  (client, id) = customer(name, request)
+  set_estimate(mechanic, id, Estimate { minutes })
+  Visitor { client, id }
+}
+
+pub fn start_on(mechanic: TestClient, id: Str) { mechanic.send(Server.stands.start(id)) }
+
+pub fn placement(mechanic: TestClient, id: Str) -> Seen<Placement> {
+  stand = repair(mechanic, id).stand else panic("it isn't on a stand")
+  Seen.of(Placement { id, mechanic_id: stand.mechanic_id })
+}
+
+pub fn set_down(mechanic: TestClient, id: Str, minutes: Minutes) {
+  mechanic.send(Server.stands.put_down(placement(mechanic, id), minutes))
+}
+
+fn who_has(mechanic: TestClient, id: Str) -> Text? { repair(mechanic, id).stand?.mechanic_name }
+
+test "a repair is on one stand, a mechanic has one repair, and a refusal says why" with scenarios {
+  play(() => {
+    Monday { mads, nina, ann, bo, di, .. } = monday_morning()
+    since = checkpoint()
+    start_on(mads, ann.id)
+    expect start_on(nina, ann.id) fails e and e.message == "mads has that repair on their stand."
+    expect start_on(mads, ann.id) fails e and e.message == "That repair is already on your stand."
+    expect start_on(mads, di.id) fails e
+      and e.message == "ann's Bullitt is on your stand. Finish it or put it down first."
+    start_on(nina, bo.id)
+    expect [ann, bo, di].map(it => who_has(mads, it.id)) == [some("mads"), some("nina"), none]
+    expect [ann, bo, di].map(it => open_job(it.client).is_started) == [true, true, false]
+    wait(1m)
+    expect news_since(since, "ann") is none
+  })
+}
+
+test "of two mechanics who start one repair at once, just one gets it" with scenarios {
+  play(() => {
+    Monday { mads, nina, ann, .. } = monday_morning()
+    mechanics = [copy mads, copy nina]
+    replies = simulate(only: [], () => tasks.map_index(2, i => {
+      mechanics[i].post_call(Server.stands.start(ann.id))
+    }))
+
+    expect replies.count(it => it.status() == 200) == 1
+    (winner, refusal) = if replies[0].status() == 200 { ("mads", 1) } else { ("nina", 0) }
+    expect who_has(mads, ann.id) == winner
+    expect replies[refusal].contains("{winner} has that repair on their stand.")
+  })
+}
+
+test "a mechanic who starts two repairs at once gets just one" with scenarios {
+  play(() => {
+    Monday { mads, ann, bo, .. } = monday_morning()
+    ids = [copy ann.id, copy bo.id]
+    replies = simulate(only: [], () => tasks.map_index(2, i => {
+      mads.post_call(Server.stands.start(ids[i]))
+    }))
+
+    expect replies.count(it => it.contains("is on your stand. Finish it")) == 1
+    expect ids.map(id => who_has(mads, id) == "mads") == replies.map(it => it.status() == 200)
+  })
+}
+
+test "nobody can start a repair that can't be worked on" with scenarios {
+  play(() => {
+    mads = signed_in("admin")
+    id = book_in(mads, "Ann", carrying(seats: 2))
+    expect start_on(mads, id) fails e and e.message == "That repair needs an estimate first."
+    set_estimate(mads, id, Estimate { minutes: 30, awaits_parts: true })
+    expect start_on(mads, id) fails e and e.message == "That repair is waiting for parts."
+    set_estimate(mads, id, Estimate { minutes: 30 })
+    mark_finished(mads, id)
+    expect start_on(mads, id) fails e and e.message == "That repair has already been finished."
+  })
+}
+
+test "any mechanic can put a repair down, from a screen that shows whose stand it's on"
+    with scenarios {
+  play(() => {
+    Monday { mads, nina, cy, .. } = monday_morning()
+    start_on(mads, cy.id)
+    on_his_stand = placement(nina, cy.id)
+    set_estimate(nina, cy.id, Estimate { minutes: 200, note: "New pads" })
+    set_down(nina, cy.id, 20)
+    expect who_has(mads, cy.id) is none
+    expect open_job(cy.client).estimate == Estimate { minutes: 20, note: "New pads" }
+
+    late = Server.stands.put_down(on_his_stand, 90)
+    expect mads.send(late) fails e and e.message == "That repair isn't on a stand."
+    start_on(nina, cy.id)
+    expect mads.send(late) fails e and e.message == "That repair is now on nina's stand."
+    expect who_has(mads, cy.id) == "nina" and repair(mads, cy.id).estimate?.minutes == 20
+  })
+}
+
+type Interruption = finished | awaits_parts | disabled | demoted
+
+test "a stand outlasts a restart, and once it's emptied, undoing the cause doesn't fill it"
+    with scenarios {
+  play(() => {
+    Monday { mads, mads_id, nina, bo, .. } = monday_morning()
+    start_on(mads, bo.id)
+    kill()
+    scenarios.start([])
+    expect who_has(nina, bo.id) == "mads"
+
+    (admin, cause) = (signed_in("admin"), Interruption.all[each(0..4)])
+    for is_undoing in [false, true] {
+      match cause {
+        :finished if is_undoing => nina.send(Server.repairs.reopen(bo.id))
+        :finished => mark_finished(nina, bo.id)
+        :awaits_parts =>
+          set_estimate(nina, bo.id, Estimate { minutes: 90, awaits_parts: not is_undoing })
+        :disabled => admin.send(Server.people.set_disabled(mads_id, not is_undoing))
+        :demoted => admin.send(
+          Server.people.set_role(mads_id, if is_undoing { :mechanic } else { :customer })
+        )
+      }
+
+      expect who_has(nina, bo.id) is none and not open_job(bo.client).is_started
+    }
+
+    expect nina.send(Server.desk.overview()).ranked[0].repair.id == bo.id
+    start_on(signed_in("mads"), bo.id)
+  })
+}
+
+test "canceling a repair empties its stand, and promoting its mechanic doesn't" with scenarios {
+  play(() => {
+    Monday { mads, mads_id, nina, ann, di, .. } = monday_morning()
+    start_on(mads, di.id)
+    signed_in("admin").send(Server.people.set_role(mads_id, :admin))
+    expect who_has(nina, di.id) == "mads"
+    nina.send(Server.requests.cancel(di.id))
+    expect who_has(nina, di.id) is none
+    start_on(mads, ann.id)
+  })
+}
+
+test "a customer can't start or put down even their own repair" with scenarios {
+  play(() => {
+    Monday { mads, ann, .. } = monday_morning()
+    expect start_on(ann.client, ann.id) fails e and e.kind is :forbidden
+    start_on(mads, ann.id)
+    expect ann.client.send(Server.stands.put_down(placement(mads, ann.id), 5)) fails e
+      and e.kind is :forbidden
+  })
+}
