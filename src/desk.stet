@@ -1,10 +1,10 @@
-// The mechanics' overview: which repair to finish first, and who is stranded meanwhile.
+// The mechanics' overview: which repair to start next, and who is stranded meanwhile.
 part proofs/desk
 
 import server/backend { Staff, User }
 import ./access
 import ./loaner { Bike }
-import ./ranking { Ranked, Waiting, Work }
+import ./ranking { Ranked, Tier, Waiting, Work }
 import ./repairs { Repair }
 import ./roles { Role }
 import ./state { State }
@@ -14,16 +14,22 @@ import ./true_desk
 // A repair, the work that's left on it, and the waiting customer who would get its loaner.
 pub data Step { repair: Repair, minutes: Int, people: Int, frees: Bike?, helps: Repair? }
 
-// The loaner that someone is counted against, who has it now, and the rank of that person's repair.
-// There's no rank if it's already finished.
-pub data Prospect { loaner: Text, rider: Text, rank: Int? }
+// Where a repair is on the desk.
+pub type Place = ready | started | ranked(rank: Int)
+
+// The loaner that someone is counted against, who has it now, and the place of that person's
+// repair.
+pub data Prospect { loaner: Text, rider: Text, place: Place }
 
 // Someone who needs a loaner and isn't riding one, though one may be held for them. `rank` is
 // that of their own repair.
 pub data Stranded { repair: Repair, rank: Int?, prospect: Prospect? }
 
+// `started` has the first started first. `own_id` is the repair that's on the reader's own stand.
 pub data Desk {
   ranked: List<Step>,
+  started: List<Step>,
+  own_id: Text?,
   ready: List<Step>,
   unranked: List<Repair>,
   stranded: List<Stranded>,
@@ -34,32 +40,40 @@ pub data Desk {
 export query overview(staff: Staff, db: State) -> Desk {
   claim if User.of_staff(staff).role > Role.customer.rank() { succeeds }
   claim if succeeds {
-    true_desk.has_each_repair_once(db, result.ready + result.ranked)
+    true_desk.has_each_repair_once(db, true_desk.all_steps(result))
       and result.ready.all(it => it.minutes == 0)
-      and result.ranked.all(it => it.minutes > 0)
+      and result.started.all(it => it.minutes > 0 and db.stands.row(it.repair.id) is not none)
+      and result.ranked.all(it => it.minutes > 0 and db.stands.row(it.repair.id) is none)
   }
 
-  claim if succeeds { true_desk.has_best_first(db, result.ready + result.ranked) }
+  claim if succeeds { true_desk.has_best_first(db, true_desk.all_steps(result)) }
   claim if succeeds {
-    true_desk.counts_the_right_people(db, result.ready + result.ranked)
+    true_desk.counts_the_right_people(db, true_desk.all_steps(result))
   }
 
-  claim if succeeds { true_desk.counts_nobody_twice(result.ready + result.ranked) }
+  claim if succeeds { true_desk.counts_nobody_twice(true_desk.all_steps(result)) }
   claim if succeeds { true_desk.lists_the_unranked(db, result.unranked) }
   claim if succeeds { true_desk.lists_the_stranded(db, result.stranded) }
   claim if succeeds {
-    result.stranded.all(it => true_desk.agrees_with_steps(it, result.ready, result.ranked))
+    result.stranded.all(
+      it => true_desk.agrees_with_steps(it, result.ready, result.started, result.ranked)
+    )
   }
 
-  open = open_repairs(db, User.of_staff(staff))
+  user = User.of_staff(staff)
+  open = open_repairs(db, user)
   steps = plan(proof_only(db), open)
-  (ready, ranked) = (steps.filter(it => it.minutes == 0), steps.filter(it => it.minutes > 0))
+  ready = steps.filter(it => it.minutes == 0)
+  started = steps.filter(it => it.minutes > 0 and it.repair.stand is not none)
+  ranked = steps.filter(it => it.minutes > 0 and it.repair.stand is none)
   proof finished_come_first(db, steps)
   Desk {
     ranked,
+    started,
+    own_id: db.stands.find(it => it.mechanic, user.id).map(((id, _)) => id),
     ready,
     unranked: open.filter(it => it.status is :requested | :awaiting_parts),
-    stranded: list_stranded(proof_only(db), open, ready, ranked),
+    stranded: list_stranded(proof_only(db), open, ready, started, ranked),
     free_loaners: db.loaners.all().values().count(it => it.whereabouts is :free),
     all_loaners: db.loaners.size(),
   }
@@ -131,6 +145,7 @@ spec fn is_the_line(db: State, line: [Waiting]) -> Bool {
 fn all_work(db: ProofOnly<State>, open: [Repair]) -> List<Work> {
   proved require true_desk.are_the_open_repairs(db, open)
   claim every work in result { terms.minutes_left(db, work.job_id) == Int(work.minutes) }
+  claim every work in result { terms.tier(db, work.job_id) == work.tier }
   claim every work in result {
     every it in open {
       if it.id == work.job_id { work.frees == it.loan.bike()?.capacity }
@@ -158,7 +173,12 @@ fn work_left(repair: Repair) -> Work? {
     else => return none
   }
 
-  Work { job_id: repair.id, minutes, frees: repair.loan.bike()?.capacity }
+  Work { job_id: repair.id, tier: tier_of(repair), minutes, frees: repair.loan.bike()?.capacity }
+}
+
+fn tier_of(repair: Repair) -> Tier {
+  if repair.status is :finished { return (0, 0) }
+  if repair.stand is some(stand) { (1, stand.turn) } else { (2, 0) }
 }
 
 fn to_steps(order: [Ranked], open: [Repair]) -> List<Step> {
@@ -201,12 +221,13 @@ fn list_stranded(
   db: ProofOnly<State>,
   open: [Repair],
   ready: [Step],
+  started: [Step],
   ranked: [Step],
 ) -> List<Stranded> {
   proved require true_desk.are_the_open_repairs(db, open)
-  proved require (ready + ranked).all(it => it.helps is none or it.frees is not none)
+  proved require (ready + started + ranked).all(it => it.helps is none or it.frees is not none)
   claim true_desk.lists_the_stranded(db, result)
-  claim result.all(it => true_desk.agrees_with_steps(it, ready, ranked))
+  claim result.all(it => true_desk.agrees_with_steps(it, ready, started, ranked))
 
   prove every it in open {
     true_desk.is_stranded(db, it.id) == (it.loan is :waiting | :offered(_))
@@ -215,19 +236,25 @@ fn list_stranded(
   open.filter(it => it.loan is :waiting | :offered(_)).map(repair => Stranded {
     repair,
     rank: ranked.find_where(it => it.repair.id == repair.id).map(at => at + 1),
-    prospect: find_prospect(repair.id, ready, ranked),
+    prospect: find_prospect(repair.id, ready, started, ranked),
   })
 }
 
-fn find_prospect(id: Str, ready: [Step], ranked: [Step]) -> Prospect? {
-  proved require (ready + ranked).all(it => it.helps is none or it.frees is not none)
-  claim true_desk.is_true_prospect(result, id, ready, ranked)
+fn find_prospect(id: Str, ready: [Step], started: [Step], ranked: [Step]) -> Prospect? {
+  proved require (ready + started + ranked).all(it => it.helps is none or it.frees is not none)
+  claim true_desk.is_true_prospect(result, id, ready, started, ranked)
 
-  at = ranked.find_where(it => it.helps?.id == id)
-  step = if at is some(i) { ranked[i] } else { try ready.first_where(it => it.helps?.id == id) }
-  Prospect {
-    loaner: try step.frees?.name,
-    rider: step.repair.customer_name,
-    rank: at.map(i => i + 1),
+  if ranked.find_where(it => it.helps?.id == id) is some(at) {
+    return to_prospect(ranked[at], :ranked(at + 1))
   }
+
+  if started.first_where(it => it.helps?.id == id) is some(step) {
+    return to_prospect(step, :started)
+  }
+
+  to_prospect(try ready.first_where(it => it.helps?.id == id), :ready)
+}
+
+fn to_prospect(step: Step, place: Place) -> Prospect? {
+  Prospect { loaner: try step.frees?.name, rider: step.repair.customer_name, place }
 }

@@ -1,5 +1,5 @@
 import test_tabs { css }
-import server/scenarios { TestClient }
+import server/scenarios { TestClient, move_clock, wait }
 import ./account { signed_in }
 import ./job { Estimate, Minutes, Request }
 import ./lending
@@ -7,6 +7,7 @@ import ./loaners { add_loaner }
 import ./main { play }
 import ./repairs { book_in, mark_collected, mark_finished, set_estimate }
 import ./requests { carrying }
+import ./stands { Monday, monday_morning, set_down, start_on }
 
 // Books a repair, and lends its owner a new loaner that's just large enough.
 fn add_rider(mads: TestClient, name: Str, loaner: Str, request: Request, minutes: Minutes) -> Text {
@@ -104,6 +105,46 @@ test "a loaner that's back early goes by the line, and not by the desk's forecas
   })
 }
 
+// Gives the started repairs and then the ranking, as in "ann:cy | di: bo:".
+pub fn plan_of(mechanic: TestClient) -> Text {
+  desk = mechanic.send(Server.desk.overview())
+  "{desk.started.map(summary).join(" ")} | {desk.ranked.map(summary).join(" ")}"
+}
+
+test "a started repair leaves the ranking, and its loaner is counted first" with scenarios {
+  play(() => {
+    Monday { mads, nina, ann, bo, .. } = monday_morning()
+    expect plan_of(mads) == " | bo:cy di: ann: cy:"
+    start_on(mads, ann.id)
+    expect plan_of(mads) == "ann:cy | di: bo: cy:"
+
+    // Hers is still the second to be started, whatever the clock says.
+    move_clock(each(0s, -5s, -1h))
+    start_on(nina, bo.id)
+    expect plan_of(nina) == "ann:cy bo: | di: cy:"
+    set_down(mads, ann.id, 5)
+    start_on(mads, ann.id)
+    expect plan_of(nina) == "bo:cy ann: | di: cy:"
+
+    mark_finished(nina, ann.id)
+    expect plan_of(nina) == "bo: | di: cy:"
+    expect nina.send(Server.desk.overview()).ready.map(summary) == ["ann:cy"]
+  })
+}
+
+test "nobody is counted against a loaner that comes after their own started repair" with scenarios {
+  play(() => {
+    Monday { mads, nina, bo, cy, .. } = monday_morning()
+    start_on(mads, cy.id)
+    expect plan_of(mads) == "cy: | di: bo: ann:"
+    set_down(nina, cy.id, 20)
+    expect plan_of(mads) == " | cy: di: bo: ann:"
+    start_on(mads, bo.id)
+    start_on(nina, cy.id)
+    expect plan_of(mads) == "bo:cy cy: | di: ann:"
+  })
+}
+
 // ## Through the page
 
 test "the desk shows each figure, and the reason for each place" with scenarios, test_tabs {
@@ -153,6 +194,35 @@ test "a mechanic finishes the first repair, and passes its loaner on" with scena
     tab.click("It can't be finished until parts arrive")
     tab.click("Save")
     expect tab.texts(css(".rider strong")) == ["Ed", "Flo"] and tab.texts(css(".rate"))[0] == "8.00"
+  })
+}
+
+test "the desk lists the stands above the ranking, with the reader's own first"
+    with scenarios, test_tabs {
+  play(() => {
+    Monday { mads, nina, ann, bo, cy, .. } = monday_morning()
+    start_on(mads, ann.id)
+    wait(5m)
+    start_on(nina, bo.id)
+    (his, hers) = (mads.open_tab("/"), nina.open_tab("/"))
+    expect his.texts(css(".started a")) == ["ann's Bullitt", "bo's Bullitt"]
+    expect hers.texts(css(".started a, .first a, .later a"))
+      == ["bo", "ann", "di", "cy"].map(it => "{it}'s Bullitt")
+    expect hers.texts(css(".stand")) == [
+      "On nina's stand since Monday 11 January at 10:05",
+      "On mads's stand since Monday 11 January at 10:00",
+    ]
+    expect hers.texts(css(".started .outlook"))
+      == ["Frees Van, with nobody left in line for it", "Frees Trike for cy"]
+    expect hers.texts(css(".stranded .outlook"))
+      == ["Gets Trike after ann's repair, which is started"]
+    expect hers.texts(css(".stats dd"))[2] == "8 h 20 min" and hers.is_visible("Start this next")
+
+    for id in [ann.id, bo.id] { set_down(mads, id, 60) }
+    start_on(mads, cy.id)
+    wait(5s)
+    expect hers.texts(css(".stranded .outlook"))
+      == ["Waits for their own bike, which is on mads's stand"]
   })
 }
 

@@ -1,9 +1,13 @@
-// Ranks repairs by the people that each puts back on the road per hour of work.
+// Ranks repairs by their tier, and then by the people that each puts back on the road per hour of
+// work.
 import ../share/load { Load }
 
+// A repair in a lower tier comes first, whatever the rates are.
+pub type Tier = (Int, Int)
+
 // `frees` is what the owner's loaner carries, if they have one. A finished repair has 0 minutes
-// left, so its loaner is counted before any other.
-pub data Work { job_id: Text, minutes: u16, frees: Load? = none }
+// left.
+pub data Work { job_id: Text, tier: Tier, minutes: u16, frees: Load? = none }
 
 pub data Waiting { job_id: Text, need: Load }
 
@@ -16,6 +20,7 @@ pub fn Ranked.people(self) -> Int {
 
 // This multiplies out the two rates, so that nothing is rounded.
 fn Ranked.beats(self, other: Ranked) -> Bool {
+  if @work.tier != other.work.tier { return @work.tier < other.work.tier }
   @people() * other.work.minutes > other.people() * @work.minutes
 }
 
@@ -51,14 +56,15 @@ pub fn rank(repairs: [Work], line: [Waiting]) -> List<Ranked> {
     result[i].people() == people_after(result[..i], result[i].work, line)
   }
 
-  // No later repair would put more people on the road per hour, if it took this one's place.
+  // No later repair is in a lower tier, and none in the same one would put more people on the road
+  // per hour, if it took this one's place.
   claim every i in 0..result.size {
     every later in i..result.size {
       is_no_better(result[later].work, result[i], result[..i], line)
     }
   }
 
-  // A repair only passes an older one by doing better.
+  // A repair only passes an older one by its tier, or by doing better.
   claim if has_no_repeats(repairs) {
     every i in 0..result.size {
       every later in i..result.size {
@@ -121,6 +127,7 @@ spec fn is_fitting(ranked: Ranked, line: [Waiting]) -> Bool {
 }
 
 pub spec fn is_no_better(work: Work, chosen: Ranked, done: [Ranked], line: [Waiting]) -> Bool {
+  if chosen.work.tier != work.tier { return chosen.work.tier < work.tier }
   people_after(done, work, line) * chosen.work.minutes <= chosen.people() * work.minutes
 }
 
@@ -148,6 +155,7 @@ pub spec fn wins_fairly(
   line: [Waiting],
 ) -> Bool {
   place(chosen.work, repairs) <= place(work, repairs)
+    or chosen.work.tier < work.tier
     or people_after(done, work, line) * chosen.work.minutes < chosen.people() * work.minutes
 }
 

@@ -1,8 +1,8 @@
 const trike = Load { seats: 2 }
 const mule = Load { kilos: 100 }
 
-fn repair(job_id: Str, minutes: u16, frees: Load? = none) -> Work {
-  Work { job_id, minutes, frees }
+fn repair(job_id: Str, minutes: u16, frees: Load? = none, tier: Tier = (0, 0)) -> Work {
+  Work { job_id, tier, minutes, frees }
 }
 
 fn needs(job_id: Str, need: Load) -> Waiting { Waiting { job_id, need } }
@@ -55,6 +55,13 @@ test "someone whose own bike is fixed sooner isn't counted against a loaner" {
 test "a repair doesn't count its own owner as the second person" {
   expect order([repair("ann", 60, trike)], [needs("ann", trike)]) == "ann"
   expect order([repair("ann", 60, trike)], [needs("ann", trike), needs("bo", trike)]) == "ann+bo"
+}
+
+test "a lower tier comes first, and its loaners and owners are counted first" {
+  (first, second) = each(((0, 9), (1, 0)), ((1, 0), (1, 1)))
+  (ann, bo) = (repair("ann", 5, trike, tier: second), repair("bo", 600, trike, tier: first))
+  expect order([ann, bo], [needs("cy", trike)]) == "bo+cy ann"
+  expect order([ann, repair("cy", 600, tier: first)], [needs("cy", trike)]) == "cy ann"
 }
 
 expect order([], [needs("ann", trike)]) == ""

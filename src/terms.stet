@@ -81,6 +81,13 @@ pub spec fn has_loan(db: State, job_id: Text, loan: Loan) -> Bool {
   }
 }
 
+// The desk takes the finished repairs first, then the started ones by their turn, and then the rest.
+pub spec fn tier(db: State, job_id: Text) -> (Int, Int) {
+  if saved_job(db, job_id)?.stage == :finished { return (0, 0) }
+  if db.stands.row(job_id) is some(stand) { return (1, stand.turn) }
+  (2, 0)
+}
+
 // This is none for a repair that's closed, has no estimate or is waiting for parts.
 pub spec fn minutes_left(db: State, job_id: Text) -> Int? {
   job = try saved_job(db, job_id)

@@ -1,10 +1,13 @@
 // What it means for the desk to be true to the saved rows. desk.stet claims this of its reply.
-import ./desk { Prospect, Step, Stranded }
+import ./desk { Desk, Prospect, Step, Stranded }
 import ./repairs { Repair }
 import ./state { State }
 import ./terms {
-  asked_before, has_loan, is_open, is_waiting, may_be_ahead, minutes_left, need, saved_job,
+  asked_before, has_loan, is_open, is_waiting, may_be_ahead, minutes_left, need, saved_job, tier,
 }
+
+// This is the order in which the loaners are counted.
+pub spec fn all_steps(shown: Desk) -> [Step] { shown.ready + shown.started + shown.ranked }
 
 // The repair is open, and is shown as it's saved.
 pub spec fn is_true(db: State, repair: Repair) -> Bool {
@@ -16,6 +19,8 @@ pub spec fn is_true(db: State, repair: Repair) -> Bool {
     and repair.status == job.status()
     and has_loan(db, repair.id, repair.loan)
     and repair.held_until == db.deadlines.row(repair.id)
+    and repair.stand.map(it => (it.mechanic_id, it.since, it.turn))
+      == db.stands.row(repair.id).map(it => (it.mechanic_id, it.since, it.turn))
 }
 
 pub spec fn are_the_open_repairs(db: State, open: [Repair]) -> Bool {
@@ -84,8 +89,8 @@ pub spec fn could_use(db: State, job_id: Text, step: Step, done: [Step]) -> Bool
     and done.all(it => job_id != it.repair.id and job_id != it.helps?.id)
 }
 
-// No later repair would put more people on the road per hour in a step's place, and no older one
-// would put as many.
+// The tiers are in order. Within one, no later repair would put more people on the road per hour in
+// a step's place, and no older one would put as many.
 pub spec fn has_best_first(db: State, steps: [Step]) -> Bool {
   every i in 0..steps.size {
     every later in i..steps.size { outranks(db, steps[i], steps[later], steps[..i]) }
@@ -93,6 +98,8 @@ pub spec fn has_best_first(db: State, steps: [Step]) -> Bool {
 }
 
 pub spec fn outranks(db: State, step: Step, rival: Step, done: [Step]) -> Bool {
+  (own, rivals) = (tier(db, step.repair.id), tier(db, rival.repair.id))
+  if own != rivals { return own < rivals }
   lead = step.people * rival.minutes - people_helped(db, rival, done) * step.minutes
   lead > 0 or (lead == 0 and not asked_before(db, rival.repair.id, step.repair.id))
 }
@@ -115,18 +122,21 @@ pub spec fn is_stranded(db: State, job_id: Text) -> Bool {
 }
 
 // What a stranded person's row says agrees with the steps. Ranks start at 1.
-pub spec fn agrees_with_steps(person: Stranded, ready: [Step], ranked: [Step]) -> Bool {
+pub spec fn agrees_with_steps(person: Stranded, ready: [Step], started: [Step], ranked: [Step]) -> Bool {
   id = person.repair.id
-  is_true_prospect(person.prospect, id, ready, ranked) and match person.rank {
+  is_true_prospect(person.prospect, id, ready, started, ranked) and match person.rank {
     some(rank) => 1 <= rank <= ranked.size and ranked[rank - 1].repair.id == id
     none => ranked.all(it => it.repair.id != id)
   }
 }
 
-pub spec fn is_true_prospect(found: Prospect?, id: Text, ready: [Step], ranked: [Step]) -> Bool {
-  prospect = found else return (ready + ranked).all(it => it.helps?.id != id)
-  rank = prospect.rank else return ready.any(it => brings(it, prospect, id))
-  1 <= rank <= ranked.size and brings(ranked[rank - 1], prospect, id)
+pub spec fn is_true_prospect(found: Prospect?, id: Text, ready: [Step], started: [Step], ranked: [Step]) -> Bool {
+  prospect = found else return (ready + started + ranked).all(it => it.helps?.id != id)
+  match prospect.place {
+    :ready => ready.any(it => brings(it, prospect, id))
+    :started => started.any(it => brings(it, prospect, id))
+    :ranked(rank) => 1 <= rank <= ranked.size and brings(ranked[rank - 1], prospect, id)
+  }
 }
 
 spec fn brings(step: Step, prospect: Prospect, job_id: Text) -> Bool {

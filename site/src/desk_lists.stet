@@ -1,10 +1,10 @@
-// The desk's lists, apart from the ranking.
+// The desk's lists, apart from the stands and the ranking.
 import widgets/relative_time { RelativeTime }
 import ../../src/desk { Prospect, Step, Stranded }
 import ../../src/repairs { Repair }
 import ./loan_panel { LendButton }
 import ./repair_buttons { EstimateButton, HandBackButton }
-import ./wording { PhoneLink, RepairLink, StatusBadge, deadline_in_words, loaner_outlook }
+import ./wording { PhoneLink, RepairLink, StatusBadge, time_in_words, loaner_outlook }
 
 pub view StrandedList(stranded: List<Stranded>) {
   <div class="stranded">
@@ -30,11 +30,15 @@ view StrandedRow(person: Stranded) {
       if @repair.loan is :offered(loaner) {
         <small class="outlook success">"{loaner.bike.name} is held for them"</small>
         if @repair.held_until is some(until) {
-          <small class="deadline">"Until {deadline_in_words(until)}"</small>
+          <small class="deadline">"Until {time_in_words(until)}"</small>
         }
         if @repair.is_walk_in { <WalkInPhone phone={@repair.request.phone}/> }
       } else if person.prospect is some(prospect) {
         <small class="outlook primary">{describe(prospect)}</small>
+      } else if @repair.stand is some(stand) {
+        <small class="outlook primary">
+          "Waits for their own bike, which is on {stand.mechanic_name}'s stand"
+        </small>
       } else if person.rank is some(rank) {
         <small class="outlook warning">"Waits for their own bike, which is repair {rank}"</small>
       } else {
@@ -60,9 +64,10 @@ view WalkInPhone(phone: Str) {
 }
 
 fn describe(prospect: Prospect) -> Text {
-  match prospect.rank {
-    some(rank) => "Gets {prospect.loaner} after repair {rank}"
-    none => "Gets {prospect.loaner} when {prospect.rider} collects"
+  match prospect.place {
+    :ranked(rank) => "Gets {prospect.loaner} after repair {rank}"
+    :started => "Gets {prospect.loaner} after {prospect.rider}'s repair, which is started"
+    :ready => "Gets {prospect.loaner} when {prospect.rider} collects"
   }
 }
 

@@ -3,6 +3,7 @@ import icons { Icon }
 import ../../src/desk { Desk }
 import ./desk_lists { ReadyList, StrandedList, UnrankedList }
 import ./ranked_repairs { RankedRepairs }
+import ./started_repairs { StartedRepairs }
 import ./wording { work_time }
 
 pub view DeskScreen() {
@@ -24,13 +25,12 @@ pub view DeskScreen() {
 
 view Overview(overview: Desk) {
   live to_estimate = overview.unranked.count(it => it.status is :requested)
+  live minutes = overview.started.sum(it => it.minutes) + overview.ranked.sum(it => it.minutes)
 
   <dl class="stats">
     <div><dt>"Stranded"</dt><dd>{overview.stranded.size.with_noun("person", "people")}</dd></div>
     <div><dt>"Loaners free"</dt><dd>"{overview.free_loaners} of {overview.all_loaners}"</dd></div>
-    <div>
-      <dt>"Work in the queue"</dt><dd>{work_time(overview.ranked.sum(it => it.minutes))}</dd>
-    </div>
+    <div><dt>"Work in the queue"</dt><dd>{work_time(@minutes)}</dd></div>
     <div>
       <dt>
         if @to_estimate > 0 { <a href="#unranked">"To estimate"</a> } else { "To estimate" }
@@ -45,6 +45,7 @@ view Overview(overview: Desk) {
   }
   <div class="desk">
     <div class="stack">
+      <StartedRepairs steps={overview.started} own_id={overview.own_id}/>
       <RankedRepairs steps={overview.ranked}/>
       <UnrankedList unranked={overview.unranked}/>
     </div>

@@ -7,13 +7,13 @@ import ../../src/loans { Assigned }
 import ../../src/repairs { Repair }
 import ../../src/requests
 import ./my_loaner { LoanerCard }
-import ./wording { deadline_in_words }
+import ./wording { time_in_words }
 
 pub view LoanPanel(repair: Repair, fleet: List<ListedLoaner>) {
   match repair.loan {
     :offered(loaner) => <LoanerCard bike={loaner.bike} title="{loaner.bike.name} is held for them">
       if repair.held_until is some(until) {
-        <p class="deadline">"Until {deadline_in_words(until)}"</p>
+        <p class="deadline">"Until {time_in_words(until)}"</p>
       }
       <div class="row">
         <LendButton repair={repair} loaner={loaner}/>

@@ -3,7 +3,7 @@ import widgets/dialog
 import ../../src/loaner { Bike }
 import ../../src/requests { OwnJob }
 import ./bike_picture { BikePicture }
-import ./wording { deadline_in_words }
+import ./wording { time_in_words }
 
 pub view MyLoaner(job: OwnJob) {
   match job.loan {
@@ -12,7 +12,7 @@ pub view MyLoaner(job: OwnJob) {
       title="We're holding {loaner.bike.name} for you"
     >
       if job.held_until is some(until) {
-        <p class="deadline">"It's held until " <strong>{deadline_in_words(until)}</strong> "."</p>
+        <p class="deadline">"It's held until " <strong>{time_in_words(until)}</strong> "."</p>
       }
       <p>"Ask for it at the desk."</p>
       <TurnDownButton id={job.id}/>

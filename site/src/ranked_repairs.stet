@@ -1,4 +1,4 @@
-// The repairs in the order to finish them, each with the reason for its place.
+// The repairs in the order to start them, each with the reason for its place.
 import avatar { Avatar }
 import widgets/relative_time { RelativeTime }
 import ../../src/desk { Step }
@@ -22,7 +22,7 @@ pub view RankedRepairs(steps: List<Step>) {
     </div>
   } else {
     <p class="empty">
-      "There's nothing to finish. Repairs are ranked here once they have an estimate."
+      "There's nothing to start. Repairs are ranked here once they have an estimate."
     </p>
   }
 }
@@ -39,7 +39,7 @@ view FirstRepair(step: Step) {
   <div class="card stack first">
     <div class="top">
       <div>
-        <p class="eyebrow">"Finish this first"</p>
+        <p class="eyebrow">"Start this next"</p>
         <h2><RepairLink repair={@repair}/></h2>
         <p class="muted written problem">{@repair.request.problem}</p>
       </div>

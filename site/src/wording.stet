@@ -3,7 +3,7 @@ import locale
 import ../../share/workshop
 import ../../src/desk { Step }
 import ../../src/job { Status }
-import ../../src/repairs { Repair }
+import ../../src/repairs { OnStand, Repair }
 
 pub fn work_time(minutes: Int) -> Text {
   (hours, rest) = (minutes / 60, minutes % 60)
@@ -14,10 +14,14 @@ pub fn work_time(minutes: Int) -> Text {
 expect [work_time(45), work_time(120), work_time(95)] == ["45 min", "2 h", "1 h 35 min"]
 
 // As in "Tuesday 12 January at 18:00", which is how the mail has it.
-pub fn deadline_in_words(until: Moment) -> Text {
+pub fn time_in_words(until: Moment) -> Text {
   day = locale.local_date(until, zone: workshop.time_zone) else panic("the zone is known")
   clock = locale.moment_time(until, zone: workshop.time_zone)
   "{locale.weekday_name(day.weekday())} {day.day} {locale.month_name(day.month)} at {clock}"
+}
+
+pub fn stand_in_words(stand: OnStand) -> Text {
+  "On {stand.mechanic_name}'s stand since {time_in_words(stand.since)}"
 }
 
 pub table status_label(status: Status) -> Literal {

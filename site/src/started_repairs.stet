@@ -1,0 +1,31 @@
+// The repairs that are on a stand. The reader's own comes first.
+import ../../src/desk { Step }
+import ./repair_buttons { FinishButton }
+import ./wording { RepairLink, loaner_outlook, stand_in_words, work_time }
+
+pub view StartedRepairs(steps: List<Step>, own_id: Text?) {
+  if steps.is_empty() { return }
+  <div class="started">
+    <h2>"On the stands"</h2>
+    <ul class="list">
+      for step in steps.sorted_by(it => it.repair.id != own_id) key step.repair.id {
+        <StartedRepair step={step} is_own={step.repair.id == own_id}/>
+      }
+    </ul>
+  </div>
+}
+
+view StartedRepair(step: Step, is_own: Bool) {
+  stand = step.repair.stand else return
+  <li>
+    <div class="about">
+      <RepairLink repair={step.repair}/>
+      <small><span class="stand">{stand_in_words(stand)}</span>" · {work_time(step.minutes)}"</small>
+      if loaner_outlook(step) is some(outlook) {
+        <small class="outlook" class.success={step.helps is not none}>{outlook}</small>
+      }
+    </div>
+    if is_own { <span class="badge primary">"Yours"</span> }
+    <FinishButton repair={step.repair} class="small"/>
+  </li>
+}
