@@ -1,4 +1,5 @@
 import tasks
+import test_tabs { css }
 import server/scenarios { TestClient, checkpoint, kill, wait }
 import ./account { signed_in }
 import ./holds { begin_at, january }
@@ -184,5 +185,61 @@ test "a customer can't start or put down even their own repair" with scenarios {
     start_on(mads, ann.id)
     expect ann.client.send(Server.stands.put_down(placement(mads, ann.id), 5)) fails e
       and e.kind is :forbidden
+  })
+}
+
+// ## Through the page
+
+test "a mechanic starts a repair from the desk, and its customer's page says so"
+    with scenarios, test_tabs {
+  play(() => {
+    Monday { mads, nina, ann, .. } = monday_morning()
+    (desk, phone) = (mads.open_tab("/"), ann.client.open_tab("/"))
+    hers = nina.open_tab("/repairs/{ann.id}")
+    desk.click("Start: ann")
+    wait(5s)
+    expect desk.texts(css(".started a")) == ["ann's Bullitt"]
+    expect hers.texts(css(".stand")) == ["On mads's stand since Monday 11 January at 10:00"]
+    expect phone.texts(css("h1")) == ["We're working on your bike"]
+    expect not phone.screen().contains("mads")
+
+    desk.click("Start: di")
+    expect desk.is_visible("ann's Bullitt is on your stand. Finish it or put it down first.")
+  })
+}
+
+test "a repair is put down with the minutes that are left" with scenarios, test_tabs {
+  play(() => {
+    Monday { mads, nina, cy, .. } = monday_morning()
+    start_on(mads, cy.id)
+    tab = nina.open_tab(each("/", "/repairs/{cy.id}"))
+    tab.click("Put down: cy")
+    tab.type("Minutes of work left", "4")
+    tab.click("Put it down")
+    expect tab.is_visible("Enter from 5 to 6,000 minutes.") and who_has(nina, cy.id) == "mads"
+    tab.type("Minutes of work left", "20")
+    tab.click("Put it down")
+    expect cy.client.open_tab("/").texts(css("main > div > hgroup > *"))
+      == ["Your bike is in the queue", "It needs about 20 min of work."]
+    tab.click("Start: cy")
+    expect who_has(nina, cy.id) == "nina"
+  })
+}
+
+test "a repair isn't put down if it has changed hands since the dialog opened"
+    with scenarios, test_tabs {
+  play(() => {
+    Monday { mads, nina, cy, .. } = monday_morning()
+    start_on(mads, cy.id)
+    tab = mads.open_tab("/")
+    tab.click("Put down: cy")
+    tab.type("Minutes of work left", "90")
+    tab.set_network(:offline)
+    set_down(nina, cy.id, 20)
+    start_on(nina, cy.id)
+    tab.set_network(:ok)
+    wait(each(0s, 30s))
+    tab.click("Put it down")
+    expect who_has(nina, cy.id) == "nina" and repair(nina, cy.id).estimate?.minutes == 20
   })
 }

@@ -49,7 +49,13 @@ view Headline(job: OwnJob) {
       <p>"Come and collect it."</p>
     } else if job.estimate is some(estimate) {
       <h1>
-        if estimate.awaits_parts { "We're waiting for parts" } else { "Your bike is in the queue" }
+        if job.is_started {
+          "We're working on your bike"
+        } else if estimate.awaits_parts {
+          "We're waiting for parts"
+        } else {
+          "Your bike is in the queue"
+        }
       </h1>
       <p>"It needs about {work_time(estimate.minutes)} of work."</p>
     } else {

@@ -13,7 +13,7 @@
 .road { --picture-height: 4rem; display: grid; flex: 1 0 auto; justify-items: center; border-bottom: 3px dashed var(--input) }
 
 .later { margin-top: 0.75rem }
-.later > li { display: grid; grid-template-columns: 1.25rem minmax(0, 1fr) 8rem auto; gap: 0.5rem 1rem }
+.later > li { display: grid; grid-template-columns: 1.25rem minmax(0, 1fr) 7rem auto; gap: 0.5rem 1rem }
 .rank { color: var(--muted-foreground); font-weight: 600; text-align: center }
 .gauge { display: flex; align-items: center; gap: 0.5rem }
 .rate { font-weight: 600; font-variant-numeric: tabular-nums }

@@ -4,6 +4,7 @@ import widgets/relative_time { RelativeTime }
 import ../../src/desk { Step }
 import ./bike_picture { BikePicture }
 import ./repair_buttons { FinishButton }
+import ./stand_buttons { StartButton }
 import ./wording { RepairLink, loaner_outlook, work_time }
 
 pub view RankedRepairs(steps: List<Step>) {
@@ -50,7 +51,8 @@ view FirstRepair(step: Step) {
     </div>
     <Riders step={step}/>
     <div class="row">
-      <FinishButton repair={@repair} class="primary"/>
+      <StartButton repair={@repair} class="primary"/>
+      <FinishButton repair={@repair}/>
       <span class="muted reckoning">{reckoning(step)}</span>
     </div>
   </div>
@@ -95,6 +97,9 @@ view LaterRepair(step: Step, rank: Int, best: F64) {
       </span>
       <span class="rate">{per_hour(step).to_fixed(2)}</span>
     </span>
-    <FinishButton repair={step.repair} class="small"/>
+    <div class="row">
+      <StartButton repair={step.repair} class="small"/>
+      <FinishButton repair={step.repair} class="small"/>
+    </div>
   </li>
 }

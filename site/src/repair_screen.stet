@@ -9,7 +9,8 @@ import ./loan_panel { LoanPanel }
 import ./repair_buttons { EstimateButton, FinishButton, HandBackButton }
 import ./request_card { RequestCard }
 import ./request_forms { RequestFields }
-import ./wording { StatusBadge, work_time }
+import ./stand_buttons { PutDownButton, StartButton }
+import ./wording { StatusBadge, stand_in_words, work_time }
 
 view RepairScreen(id: Text) at "/repairs/{id}" in Shell {
   live repair = await Server.repairs.one(id)
@@ -41,6 +42,7 @@ view WorkCard(repair: Repair) {
     } else {
       <h2>"No estimate"</h2>
     }
+    if repair.stand is some(stand) { <p class="stand">{stand_in_words(stand)}</p> }
     match repair.status {
       :requested => <div class="row">
         <EstimateButton repair={repair} class="primary"/>
@@ -48,6 +50,11 @@ view WorkCard(repair: Repair) {
       </div>
       :queued | :awaiting_parts => <div class="row">
         <FinishButton repair={repair} class="primary"/>
+        if repair.stand is some(stand) {
+          <PutDownButton repair={repair} stand={stand}/>
+        } else if repair.status is :queued {
+          <StartButton repair={repair}/>
+        }
         <EstimateButton repair={repair}/>
       </div>
       :finished => <div class="row">

@@ -1,6 +1,7 @@
 // The repairs that are on a stand. The reader's own comes first.
 import ../../src/desk { Step }
 import ./repair_buttons { FinishButton }
+import ./stand_buttons { PutDownButton }
 import ./wording { RepairLink, loaner_outlook, stand_in_words, work_time }
 
 pub view StartedRepairs(steps: List<Step>, own_id: Text?) {
@@ -26,6 +27,7 @@ view StartedRepair(step: Step, is_own: Bool) {
       }
     </div>
     if is_own { <span class="badge primary">"Yours"</span> }
+    <PutDownButton repair={step.repair} stand={stand} class="small"/>
     <FinishButton repair={step.repair} class="small"/>
   </li>
 }
