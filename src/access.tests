@@ -1,4 +1,4 @@
-import calls { Edit }
+import calls { Edit, Seen }
 import json
 import server/access_test { Customer }
 import server/request_search
@@ -12,10 +12,11 @@ import ./loaner { Bike }
 import ./loaners { add_loaner }
 import ./main { play }
 import ./people { invited }
-import ./repairs { book_in, mark_collected, mark_finished, set_estimate }
+import ./promises { Promise, on, promise }
+import ./repairs { Ticket, book_in, mark_collected, mark_finished, set_estimate }
 import ./requests { carrying, change_request, customer, open_job }
 import ./reset
-import ./stands { set_down, start_on }
+import ./stands { Placement, set_down, start_on }
 
 // This fails if a customer can see or change what's another's, or use what's only for mechanics. It
 // finds each export by itself.
@@ -160,6 +161,24 @@ test "a customer can't tell which mechanic has their bike, or that anyone has an
   })
 }
 
+test "a customer can't tell what someone else was promised" with scenarios {
+  set_time_limit(5m)
+  two_worlds.run(play, worlds => {
+    (mads, (ann, anns_job)) = (signed_in("admin"), customer("ann", carrying(seats: 2)))
+    (trike, (bo, bos_job)) = (lend_trike(anns_job), customer("bo", carrying(seats: 2)))
+    for id in [anns_job, bos_job] { set_estimate(mads, id, Estimate { minutes: 60 }) }
+    promise(mads, bos_job, on("03-02"))
+    seen = Seen.of(Promise { id: anns_job, day: none })
+    _ = worlds.secretly_either(
+      owner: ann,
+      outsiders: [bo, anonymous()],
+      () => mads.post_call(Server.promises.set(seen, on("03-01"))),
+      () => mads.post_call(Server.promises.set(seen, on("04-01"))),
+    )
+    pry(bo, anns_job, trike)
+  })
+}
+
 test "only staff can tell what a member's email address is" with scenarios {
   set_time_limit(5m)
   two_worlds.run(play, worlds => {
@@ -188,6 +207,7 @@ fn lend_trike(job_id: Str) -> Text {
 fn pry(bo: TestClient, job_id: Str, loaner_id: Str) {
   trike = Bike { name: "Trike", model: "", capacity: Load { seats: 2 } }
   guess = some(Estimate { minutes: 10, note: "A loose cable" })
+  ticket = Ticket { id: job_id, problem: carrying().problem, loaner_id }
   for (outsider, friend) in [(bo, "dee"), (anonymous(), "eva")] {
     _ = outsider.post_call(
       Server.requests.change(job_id, Edit.of(carrying(seats: 2), carrying(seats: 3)))
@@ -199,7 +219,14 @@ fn pry(bo: TestClient, job_id: Str, loaner_id: Str) {
     })))
 
     _ = outsider.post_call(Server.repairs.reopen(job_id))
+    _ = outsider.post_call(Server.repairs.hand_back(Seen.of(ticket)))
     _ = outsider.post_call(Server.stands.start(job_id))
+    _ = outsider.post_call(
+      Server.stands.put_down(Seen.of(Placement { id: job_id, mechanic_id: "" }), 5)
+    )
+    _ = outsider.post_call(
+      Server.promises.set(Seen.of(Promise { id: job_id, day: on("03-01") }), none)
+    )
     _ = outsider.post_call(Server.lending.lend(loaner_id, job_id))
     _ = outsider.post_call(Server.lending.take_back(loaner_id, job_id, :broken))
 
@@ -230,7 +257,7 @@ fn set_up_users(name: Str) -> Customer {
     staff: [copy admin, copy clerk],  // They may see every user's data.
     staff_only: [
       "/_calls/people/*", "/_calls/desk/*", "/_calls/history/*", "/_calls/lending/*",
-      "/_calls/loaners/*", "/_calls/repairs/*", "/_calls/stands/*",
+      "/_calls/loaners/*", "/_calls/promises/*", "/_calls/repairs/*", "/_calls/stands/*",
     ],
     refused: [(signed_out, "/_calls/account/me"), (clerk, only_for_admins)],
     leavers: [(leaver, admin.new_call(Server.people.set_disabled(leaver_id, true)))],
@@ -244,6 +271,8 @@ fn visit_twice(name: Str, user: TestClient, mechanic: TestClient) {
   loaner = add_loaner(mechanic, "Spare {name.size}", seats: 2)
   first = user.send(Server.requests.add(request))
   set_estimate(mechanic, first, Estimate { minutes: 30, note: "For {name}" })
+  _ = mechanic.send(Server.promises.work_by(first, on("03-05")))
+  promise(mechanic, first, on("03-05"))
   start_on(mechanic, first)
   set_down(mechanic, first, 20)
   mechanic.send(Server.lending.lend(loaner, first))

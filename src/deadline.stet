@@ -4,7 +4,7 @@ import tzdata
 import zone
 import ../share/workshop
 
-const copenhagen = tzdata.load(workshop.time_zone) else panic("it's in the database")
+pub const copenhagen = tzdata.load(workshop.time_zone) else panic("it's in the database")
 const closing_time = time.TimeOfDay { hour: 18, minute: 0, second: 0, ms: 0 }
 
 // That's 18:00 on the first weekday after the day when the hold began. Holidays aren't known. It's

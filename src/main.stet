@@ -15,6 +15,7 @@ import server/saved_state
 import ./access
 import ./lending
 import ./people
+import ./promises
 import ./repairs
 import ./returns
 import ./routes
@@ -32,6 +33,9 @@ claim never uses private_rows.read_as except [
 
 // By the rules in state.stet, then, only these two can end a loan.
 claim never uses returns.Returns.record except [lending.take_back, repairs.hand_back]
+
+// So no other change can give, move or withdraw a promised day.
+claim never uses state.State.put_promise except [promises.set]
 
 fn main() {
   system.private_file_modes()  // so that this machine's other users can't read what it saves

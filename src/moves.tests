@@ -5,7 +5,7 @@ import ./requests { carrying }
 // `needs` is in the order of the line. Each bike comes with the name that it's held for, or "", and
 // this gives those names after the moves.
 fn after_moves(needs: [(Str, Kilos)], bikes: [(Kilos, Str)]) -> List<Text> {
-  var db = State {}
+  var db = State()
   for place, (name, kilos) in needs {
     requested_at = Moment.from_ms(place)
     db.add_job(name, name, Job {

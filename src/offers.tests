@@ -139,7 +139,7 @@ test "a hold moves to a larger bike for someone who only fits theirs, and doesn'
 
 // The proofs leave ties open.
 test "of two requests in one instant, or two bikes of one size, the lower id comes first" {
-  var db = State {}
+  var db = State()
   for (id, delay) in [("c", 0s), ("a", 1ms), ("b", 0s)] {
     job = Job {
       customer_name: "",
@@ -154,7 +154,7 @@ test "of two requests in one instant, or two bikes of one size, the lower id com
     db.loaners.insert(id, Loaner { bike: Bike { name: "Spare", model: "", capacity } })
   }
 
-  update(State {}, edit db)
+  update(State(), edit db)
   expect db.open_job_ids() == ["b", "c", "a"]
   expect db.loaners.all().values().map(it => it.job_id()) == [some("b"), some("c")]
 }

@@ -1,5 +1,6 @@
 // What mechanics do with a repair, from booking it to handing the bike back.
 import calls { Edit, Seen }
+import time
 import server/backend { Staff, Tx, User }
 import ./access
 import ./account
@@ -28,6 +29,7 @@ pub data Repair {
   hold_ran_out: Bool,
   is_walk_in: Bool,
   stand: OnStand?,
+  promised: time.Date?,
   ticket: Ticket,
 }
 
@@ -50,6 +52,7 @@ pub fn describe(db: State, id: Str, job: Job) -> Repair {
       since: it.since,
       turn: it.turn,
     }),
+    promised: db.promises.get(id),
     ticket: Ticket { id, problem: job.request.problem, loaner_id: loan.on_loan()?.id },
   }
 }

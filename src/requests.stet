@@ -1,5 +1,6 @@
 // What a customer does with their own repair. A mechanic can also change or cancel it for them.
 import calls { Edit }
+import time
 import server/backend { Tx, User }
 import ./access
 import ./account
@@ -20,6 +21,7 @@ pub data OwnJob {
   hold_ran_out: Bool,
   may_cancel: Bool,
   is_started: Bool,
+  promised: time.Date?,
 }
 
 // `earlier` has the newest first.
@@ -38,6 +40,7 @@ fn describe(db: State, user: User, id: Str, job: Job) -> OwnJob {
     hold_ran_out: job.hold_ran_out,
     may_cancel: job.stage is :unfinished and loan is not :lent(_) and access.may_cancel(user, job),
     is_started: db.stands.has(id),
+    promised: db.promises.get(id),
   }
 }
 
@@ -76,6 +79,7 @@ spec fn is_their_own(db: State, user: User, shown: OwnJob) -> Bool {
     hold_ran_out,
     may_cancel,
     is_started,
+    promised,
   } = shown
 
   job = terms.saved_job(db, id) else return false
@@ -90,6 +94,7 @@ spec fn is_their_own(db: State, user: User, shown: OwnJob) -> Bool {
     and hold_ran_out == job.hold_ran_out
     and may_cancel == (job.stage is :unfinished and loan is not :lent(_) and is_theirs_to_cancel)
     and is_started == (db.stands.row(id) is not none)
+    and promised == db.promises.row(id)
 }
 
 export mutation add(user: User, edit db: State, edit tx: Tx, request: Request) -> Text {

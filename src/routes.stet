@@ -10,6 +10,7 @@ import ./lending
 import ./loaners
 import ./news
 import ./people
+import ./promises
 import ./repairs
 import ./requests
 import ./reset
@@ -31,6 +32,7 @@ pub fn add(edit router: backend.Router) {
   lending.add_routes(edit router)
   loaners.add_routes(edit router)
   people.add_routes(edit router)
+  promises.add_routes(edit router)
   repairs.add_routes(edit router)
   requests.add_routes(edit router)
   reset.add_routes(edit router)

@@ -3,6 +3,7 @@ import server/members { Members }
 import ./deadline
 import ./fairness
 import ./loaner { Loaner }
+import ./promised_day
 import ./roles { Role }
 import ./stand { Stand }
 import ./state { State, max_requests_a_day, opened, walk_in }
@@ -105,6 +106,14 @@ pub fn stands_are_filled_by_starts(before: State, after: State, user_id: Str, no
   after.stands.all_changes(before.stands, (_, old_row, new_row) => {
     stand = new_row else return true
     old_row is none and stand.mechanic_id == user_id and stand.since == now
+  })
+}
+
+pub fn promises_are_allowed(before: State, after: State, is_mechanic: Bool, now: Moment) -> Bool {
+  after.promises.all_changes(before.promises, (job_id, _, new_row) => {
+    job = opened(before.jobs.get(job_id) else return false)
+    is_allowed_day = if new_row is some(day) { promised_day.may_promise(day, now) } else { true }
+    is_mechanic and job.stage is :unfinished and job.estimate is not none and is_allowed_day
   })
 }
 

@@ -88,9 +88,14 @@ pub type State {
 
   // It's by the job's id, so a repair can't be on two stands.
   pub stands: store.Table<Text, Stand, store.InMemory, StandIndexes> = store.Table(),
+
+  // The day that each job was promised for. Only `put_promise` edits it.
+  pub readonly promises: store.Table<Text, time.Date> = store.Table(),
 }
 
 pub State is store.Tables
+
+pub fn State.new() -> State { State {} }
 
 // The oldest request comes first.
 pub fn State.open_job_ids(self) -> List<Text> {
@@ -193,6 +198,11 @@ pub fn State.put_job(edit self, id: Str, take job: Job) {
   @jobs.put(id, Private(stored.owner, job))
 }
 
+// main.stet lists who may call this.
+pub fn State.put_promise(edit self, job_id: Str, day: time.Date?) {
+  if day is some(promised) { @promises.put(job_id, promised) } else { @promises.remove(job_id) }
+}
+
 pub const database = saved_state.Database<State>.new()
 
 // Users sign in with an email address that they've shown is theirs. Their session is in a cookie.
@@ -240,7 +250,17 @@ pub State is saved_state.Stored {
   // This runs after every change, whichever mutation, job or sign-up made it. If a rule is broken,
   // nothing is saved.
   fn rules(before: State, after: State, edit tx: saved_state.Tx) {
-    State { names, loaners: _, jobs: _, returns: _, deadlines: _, is_upgraded, stands: _ } = after
+    State {
+      names,
+      loaners: _,
+      jobs: _,
+      returns: _,
+      deadlines: _,
+      is_upgraded,
+      stands: _,
+      promises: _,
+    } = after
+
     is_mechanic = tx.role >= Role.mechanic.rank()
 
     // The upgrade has no caller, and finishes what the mechanics began by disabling accounts.
@@ -257,6 +277,12 @@ pub State is saved_state.Stored {
       rules.stands_are_filled_by_starts(before, after, tx.user_id, tx.now),
     )
     proved require kept_starts
+
+    kept_promises = tx.keeps_rule(
+      "only a mechanic can change a promise, and only as the repair and the calendar allow",
+      rules.promises_are_allowed(before, after, is_mechanic, tx.now),
+    )
+    proved require kept_promises
 
     only_own_name = names.all_changes(before.names, (member_id, _, _) => member_id == tx.user_id)
     tx.guard_rule("only a mechanic can set someone else's name", is_mechanic or only_own_name)

@@ -307,3 +307,25 @@ test "no mechanic has two repairs" {
   expect db.stands.has_conflict("bo", on_stand_of("mads"))
   expect not db.stands.has_conflict("bo", on_stand_of("nina"))
 }
+
+// ## Promises
+
+test "only a mechanic can change a promise, and only as the repair and the calendar allow" {
+  rule = "only a mechanic can change a promise, and only as the repair and the calendar allow"
+  var before = State {}
+  before.add_job("ann", "ann", queued(awaits_parts: true))
+  before.add_job("bo", "bo", Job { ..queued(), stage: :finished })
+  before.add_job("cy", "cy", school_run)
+  for id in ["ann", "bo", "cy"] { before.put_promise(id, time.Date.from_day_number(1)) }
+
+  // Day 0 is today, which is a Thursday.
+  day = each(some(0), some(90), none).map(it => time.Date.from_day_number(it))
+  expect broken_rule_from(before, "mads", db => db.put_promise("ann", day)) is none
+  expect broken_rule_from(before, "ann", db => db.put_promise("ann", day)) == rule
+  for id in ["bo", "cy"] {
+    expect broken_rule_from(before, "mads", db => db.put_promise(id, day)) == rule
+  }
+
+  bad_day = time.Date.from_day_number(each(-1, 2, 3, 91))
+  expect broken_rule_from(before, "mads", db => db.put_promise("ann", bad_day)) == rule
+}

@@ -81,7 +81,8 @@ pub spec fn has_loan(db: State, job_id: Text, loan: Loan) -> Bool {
   }
 }
 
-// The desk takes the finished repairs first, then the started ones by their turn, and then the rest.
+// The desk takes the finished repairs first, then the started ones by their turn, and then the
+// rest.
 pub spec fn tier(db: State, job_id: Text) -> (Int, Int) {
   if saved_job(db, job_id)?.stage == :finished { return (0, 0) }
   if db.stands.row(job_id) is some(stand) { return (1, stand.turn) }

@@ -19,6 +19,7 @@ pub spec fn is_true(db: State, repair: Repair) -> Bool {
     and repair.status == job.status()
     and has_loan(db, repair.id, repair.loan)
     and repair.held_until == db.deadlines.row(repair.id)
+    and repair.promised == db.promises.row(repair.id)
     and repair.stand.map(it => (it.mechanic_id, it.since, it.turn))
       == db.stands.row(repair.id).map(it => (it.mechanic_id, it.since, it.turn))
 }
@@ -122,7 +123,12 @@ pub spec fn is_stranded(db: State, job_id: Text) -> Bool {
 }
 
 // What a stranded person's row says agrees with the steps. Ranks start at 1.
-pub spec fn agrees_with_steps(person: Stranded, ready: [Step], started: [Step], ranked: [Step]) -> Bool {
+pub spec fn agrees_with_steps(
+  person: Stranded,
+  ready: [Step],
+  started: [Step],
+  ranked: [Step],
+) -> Bool {
   id = person.repair.id
   is_true_prospect(person.prospect, id, ready, started, ranked) and match person.rank {
     some(rank) => 1 <= rank <= ranked.size and ranked[rank - 1].repair.id == id
@@ -130,7 +136,13 @@ pub spec fn agrees_with_steps(person: Stranded, ready: [Step], started: [Step], 
   }
 }
 
-pub spec fn is_true_prospect(found: Prospect?, id: Text, ready: [Step], started: [Step], ranked: [Step]) -> Bool {
+pub spec fn is_true_prospect(
+  found: Prospect?,
+  id: Text,
+  ready: [Step],
+  started: [Step],
+  ranked: [Step],
+) -> Bool {
   prospect = found else return (ready + started + ranked).all(it => it.helps?.id != id)
   match prospect.place {
     :ready => ready.any(it => brings(it, prospect, id))

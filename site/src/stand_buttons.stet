@@ -8,7 +8,11 @@ import ./layout { Field }
 import ./wording { stand_in_words }
 
 pub view StartButton(repair: Repair, ...button) {
-  <button aria-label="Start: {repair.customer_name}" on.click={await Server.stands.start(repair.id)} ...>
+  <button
+    aria-label="Start: {repair.customer_name}"
+    on.click={await Server.stands.start(repair.id)}
+    ...
+  >
     <Icon name={icons.wrench}/>
     "Start"
   </button>

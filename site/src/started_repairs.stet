@@ -18,10 +18,13 @@ pub view StartedRepairs(steps: List<Step>, own_id: Text?) {
 
 view StartedRepair(step: Step, is_own: Bool) {
   stand = step.repair.stand else return
+
   <li>
     <div class="about">
       <RepairLink repair={step.repair}/>
-      <small><span class="stand">{stand_in_words(stand)}</span>" · {work_time(step.minutes)}"</small>
+      <small>
+        <span class="stand">{stand_in_words(stand)}</span>" · {work_time(step.minutes)}"
+      </small>
       if loaner_outlook(step) is some(outlook) {
         <small class="outlook" class.success={step.helps is not none}>{outlook}</small>
       }
