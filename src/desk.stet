@@ -1,9 +1,11 @@
 // The mechanics' overview: which repair to start next, and who is stranded meanwhile.
 part proofs/desk
 
-import server/backend { Staff, User }
+import time { Date }
+import server/backend { Now, Staff, User }
 import ./access
 import ./loaner { Bike }
+import ./promised_day
 import ./ranking { Ranked, Tier, Waiting, Work }
 import ./repairs { Repair }
 import ./roles { Role }
@@ -33,27 +35,32 @@ pub data Desk {
   ready: List<Step>,
   unranked: List<Repair>,
   stranded: List<Stranded>,
+  late: Int,
   free_loaners: Int,
   all_loaners: Int,
 }
 
-export query overview(staff: Staff, db: State) -> Desk {
+export query overview(staff: Staff, db: State, now: Now) -> Desk {
+  spec today = promised_day.today(now)
   claim if User.of_staff(staff).role > Role.customer.rank() { succeeds }
   claim if succeeds {
-    true_desk.has_each_repair_once(db, true_desk.all_steps(result))
+    true_desk.has_each_repair_once(db, today, true_desk.all_steps(result))
       and result.ready.all(it => it.minutes == 0)
       and result.started.all(it => it.minutes > 0 and db.stands.row(it.repair.id) is not none)
       and result.ranked.all(it => it.minutes > 0 and db.stands.row(it.repair.id) is none)
   }
 
-  claim if succeeds { true_desk.has_best_first(db, true_desk.all_steps(result)) }
+  claim if succeeds {
+    true_desk.has_best_first(db, today, true_desk.all_steps(result))
+  }
+
   claim if succeeds {
     true_desk.counts_the_right_people(db, true_desk.all_steps(result))
   }
 
   claim if succeeds { true_desk.counts_nobody_twice(true_desk.all_steps(result)) }
-  claim if succeeds { true_desk.lists_the_unranked(db, result.unranked) }
-  claim if succeeds { true_desk.lists_the_stranded(db, result.stranded) }
+  claim if succeeds { true_desk.lists_the_unranked(db, today, result.unranked) }
+  claim if succeeds { true_desk.lists_the_stranded(db, today, result.stranded) }
   claim if succeeds {
     result.stranded.all(
       it => true_desk.agrees_with_steps(it, result.ready, result.started, result.ranked)
@@ -61,62 +68,68 @@ export query overview(staff: Staff, db: State) -> Desk {
   }
 
   user = User.of_staff(staff)
-  open = open_repairs(db, user)
-  steps = plan(proof_only(db), open)
+  day = promised_day.today(now)
+  open = open_repairs(db, day, user)
+  steps = plan(proof_only(db), proof_only(day), open)
   ready = steps.filter(it => it.minutes == 0)
   started = steps.filter(it => it.minutes > 0 and it.repair.stand is not none)
   ranked = steps.filter(it => it.minutes > 0 and it.repair.stand is none)
-  proof finished_come_first(db, steps)
+  proof finished_come_first(db, day, steps)
   Desk {
     ranked,
     started,
     own_id: db.stands.find(it => it.mechanic, user.id).map(((id, _)) => id),
     ready,
     unranked: open.filter(it => it.status is :requested | :awaiting_parts),
-    stranded: list_stranded(proof_only(db), open, ready, started, ranked),
+    stranded: list_stranded(proof_only(db), proof_only(day), open, ready, started, ranked),
+    late: open.count(it => it.timing is :late),
     free_loaners: db.loaners.all().values().count(it => it.whereabouts is :free),
     all_loaners: db.loaners.size(),
   }
 }
 
-fn open_repairs(db: State, user: User) -> List<Repair> {
+fn open_repairs(db: State, today: Date, user: User) -> List<Repair> {
   claim if user.role > Role.customer.rank() { succeeds }
-  claim if succeeds { true_desk.are_the_open_repairs(db, result) }
+  claim if succeeds { true_desk.are_the_open_repairs(db, today, result) }
 
   ids = db.open_job_ids()
   var open = List<Repair>()
   for done, id in ids {
     invariant open.size == done
-    invariant every i in 0..done { open[i].id == ids[i] and true_desk.is_true(db, open[i]) }
+    invariant every i in 0..done {
+      open[i].id == ids[i] and true_desk.is_true(db, today, open[i])
+    }
 
-    open.push(repairs.describe(db, id, access.job(db, user, id)))
+    open.push(repairs.describe(db, id, access.job(db, user, id), today))
   }
 
   open
 }
 
-fn plan(db: ProofOnly<State>, open: [Repair]) -> List<Step> {
-  proved require true_desk.are_the_open_repairs(db, open)
-  claim true_desk.has_each_repair_once(db, result)
+fn plan(db: ProofOnly<State>, today: ProofOnly<Date>, open: [Repair]) -> List<Step> {
+  proved require true_desk.are_the_open_repairs(db, today, open)
+  claim true_desk.has_each_repair_once(db, today, result)
   claim true_desk.counts_nobody_twice(result)
   claim true_desk.counts_the_right_people(db, result)
-  claim true_desk.has_best_first(db, result)
+  claim true_desk.has_best_first(db, today, result)
 
-  (work, line) = (all_work(db, open), waiting_line(db, open))
+  (work, line) = (all_work(db, today, open), waiting_line(db, today, open))
   order = ranking.rank(work, line)
   steps = to_steps(order, open)
 
   proof place_is_age(db, work)
   proof permutation_distinct(order.map(it => it.work), work, it => it.job_id)
   prove every i in 0..steps.size { work.has(order[i].work) and mirrors(steps[i], order[i]) }
-  prove every i in 0..steps.size { true_desk.is_true_step(db, steps[i]) }
+  prove every i in 0..steps.size { true_desk.is_true_step(db, today, steps[i]) }
   prove is_made_from(db, line, order, steps)
   prove every i in 0..steps.size { true_desk.helps_first_in_line(db, steps[i], steps[..i]) } by {
     same_helped(db, line, order, steps, i)
   }
 
   prove every i in 0..steps.size {
-    every later in i..steps.size { true_desk.outranks(db, steps[i], steps[later], steps[..i]) }
+    every later in i..steps.size {
+      true_desk.outranks(db, today, steps[i], steps[later], steps[..i])
+    }
   } by {
     same_lead(db, line, order, steps, i, later)
     prove ranking.is_no_better(order[later].work, order[i], order[..i], line)
@@ -125,8 +138,8 @@ fn plan(db: ProofOnly<State>, open: [Repair]) -> List<Step> {
   steps
 }
 
-fn waiting_line(db: ProofOnly<State>, open: [Repair]) -> List<Waiting> {
-  proved require true_desk.are_the_open_repairs(db, open)
+fn waiting_line(db: ProofOnly<State>, today: ProofOnly<Date>, open: [Repair]) -> List<Waiting> {
+  proved require true_desk.are_the_open_repairs(db, today, open)
   claim is_the_line(db, result)
 
   open.filter(it => it.loan is :waiting).map(it => Waiting { job_id: it.id, need: it.request.need })
@@ -142,10 +155,10 @@ spec fn is_the_line(db: State, line: [Waiting]) -> Bool {
     }
 }
 
-fn all_work(db: ProofOnly<State>, open: [Repair]) -> List<Work> {
-  proved require true_desk.are_the_open_repairs(db, open)
+fn all_work(db: ProofOnly<State>, today: ProofOnly<Date>, open: [Repair]) -> List<Work> {
+  proved require true_desk.are_the_open_repairs(db, today, open)
   claim every work in result { terms.minutes_left(db, work.job_id) == Int(work.minutes) }
-  claim every work in result { terms.tier(db, work.job_id) == work.tier }
+  claim every work in result { terms.tier(db, work.job_id, today) == work.tier }
   claim every work in result {
     every it in open {
       if it.id == work.job_id { work.frees == it.loan.bike()?.capacity }
@@ -178,7 +191,9 @@ fn work_left(repair: Repair) -> Work? {
 
 fn tier_of(repair: Repair) -> Tier {
   if repair.status is :finished { return (0, 0) }
-  if repair.stand is some(stand) { (1, stand.turn) } else { (2, 0) }
+  if repair.stand is some(stand) { return (1, stand.turn) }
+  if repair.promised is some(day) and repair.timing is :due | :late { return (2, day.day_number()) }
+  (3, 0)
 }
 
 fn to_steps(order: [Ranked], open: [Repair]) -> List<Step> {
@@ -219,14 +234,15 @@ fn find_repair(open: [Repair], id: Str) -> Repair {
 
 fn list_stranded(
   db: ProofOnly<State>,
+  today: ProofOnly<Date>,
   open: [Repair],
   ready: [Step],
   started: [Step],
   ranked: [Step],
 ) -> List<Stranded> {
-  proved require true_desk.are_the_open_repairs(db, open)
+  proved require true_desk.are_the_open_repairs(db, today, open)
   proved require (ready + started + ranked).all(it => it.helps is none or it.frees is not none)
-  claim true_desk.lists_the_stranded(db, result)
+  claim true_desk.lists_the_stranded(db, today, result)
   claim result.all(it => true_desk.agrees_with_steps(it, ready, started, ranked))
 
   prove every it in open {

@@ -1,10 +1,12 @@
 import test_tabs { css }
 import server/scenarios { TestClient, move_clock, wait }
 import ./account { signed_in }
+import ./holds { january, wait_until }
 import ./job { Estimate, Minutes, Request }
 import ./lending
 import ./loaners { add_loaner }
 import ./main { play }
+import ./promises { on, promise }
 import ./repairs { book_in, mark_collected, mark_finished, set_estimate }
 import ./requests { carrying }
 import ./stands { Monday, monday_morning, set_down, start_on }
@@ -142,6 +144,37 @@ test "nobody is counted against a loaner that comes after their own started repa
     start_on(mads, bo.id)
     start_on(nina, cy.id)
     expect plan_of(mads) == "bo:cy cy: | di: ann:"
+  })
+}
+
+test "a promised repair heads the ranking once it's due, and a longer one is due sooner"
+    with scenarios {
+  play(() => {
+    Monday { mads, cy, .. } = monday_morning()
+    (minutes, eve, first_day) = each((240, 14, 15), (479, 14, 15), (480, 13, 14))
+    set_estimate(mads, cy.id, Estimate { minutes })
+    promise(mads, cy.id, on("01-18"))
+    wait_until(january("{eve}T23:59"))
+    expect plan_of(mads) == " | bo:cy di: ann: cy:"
+    wait_until(january("{first_day}T00:00"))
+    expect plan_of(mads) == " | cy: di: bo: ann:"
+  })
+}
+
+test "due repairs go by their day, and within a day by their rate" with scenarios {
+  play(() => {
+    Monday { mads, nina, ann, bo, cy, di, .. } = monday_morning()
+    promise(mads, cy.id, on("01-11"))
+    for id in [ann.id, bo.id] { promise(mads, id, on("01-12")) }
+    expect plan_of(mads) == " | cy: bo: ann: di:"
+    promise(nina, cy.id, none)
+    expect plan_of(mads) == " | bo:cy ann: di: cy:"
+
+    // A late one stays ahead of those that are only due, and a started one of them all.
+    promise(mads, ann.id, on("01-11"))
+    wait_until(january("12T10:00"))
+    start_on(mads, di.id)
+    expect plan_of(mads) == "di: | ann:cy bo: cy:"
   })
 }
 

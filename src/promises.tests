@@ -1,8 +1,10 @@
 import tasks
-import server/scenarios { TestClient, kill, start }
+import server/scenarios { TestClient, checkpoint, kill, start }
+import ./desk
 import ./holds { january, wait_until }
 import ./job { Estimate }
 import ./main { play }
+import ./news { news_since }
 import ./repairs { book_in, mark_finished, repair, set_estimate }
 import ./requests { carrying, change_request, open_job }
 import ./stands { Monday, monday_morning, set_down, start_on }
@@ -128,5 +130,31 @@ test "the work that's promised by a day is that of the other unfinished repairs"
     expect mads.send(Server.promises.work_by(di.id, on("01-13"))) == 360
     mads.send(Server.requests.cancel(cy.id))
     expect mads.send(Server.promises.work_by(di.id, on("01-13"))) == 120
+  })
+}
+
+fn late_count(mechanic: TestClient) -> Int { mechanic.send(Server.desk.overview()).late }
+
+test "a repair is late while it's unfinished after its day, even if it waits for parts"
+    with scenarios {
+  play(() => {
+    Monday { mads, cy, .. } = monday_morning()
+    promise(mads, cy.id, on("01-12"))
+    set_estimate(mads, cy.id, Estimate { minutes: 240, awaits_parts: true })
+    wait_until(january("12T23:59"))
+    since = checkpoint()
+    expect mads.send(Server.desk.overview()).unranked.map(it => it.timing) == [:due]
+    expect late_count(mads) == 0 and not open_job(cy.client).is_late
+
+    wait_until(january("13T00:01"))
+    expect mads.send(Server.desk.overview()).unranked.map(it => it.timing) == [:late]
+    expect late_count(mads) == 1 and open_job(cy.client).is_late
+    expect news_since(since, "cy") is none
+
+    mark_finished(mads, cy.id)
+    expect late_count(mads) == 0 and repair(mads, cy.id).timing is :on_time
+    expect not open_job(cy.client).is_late
+    mads.send(Server.repairs.reopen(cy.id))
+    expect late_count(mads) == 1 and repair(mads, cy.id).promised == on("01-12")
   })
 }

@@ -1,12 +1,13 @@
 // What mechanics do with a repair, from booking it to handing the bike back.
 import calls { Edit, Seen }
 import time
-import server/backend { Staff, Tx, User }
+import server/backend { Now, Staff, Tx, User }
 import ./access
 import ./account
 import ./job { Estimate, Job, Request, Status }
 import ./loaner { Loaner }
 import ./loans { Loan, loan_of }
+import ./promised_day { Timing }
 import ./requests { check_need, check_unfinished }
 import ./state { State, UserName, walk_in }
 import ./terms
@@ -30,11 +31,12 @@ pub data Repair {
   is_walk_in: Bool,
   stand: OnStand?,
   promised: time.Date?,
+  timing: Timing,
   ticket: Ticket,
 }
 
-pub fn describe(db: State, id: Str, job: Job) -> Repair {
-  loan = loan_of(db, id, job)
+pub fn describe(db: State, id: Str, job: Job, today: time.Date) -> Repair {
+  (loan, promised) = (loan_of(db, id, job), db.promises.get(id))
   Repair {
     id,
     customer_name: job.customer_name,
@@ -52,13 +54,18 @@ pub fn describe(db: State, id: Str, job: Job) -> Repair {
       since: it.since,
       turn: it.turn,
     }),
-    promised: db.promises.get(id),
-    ticket: Ticket { id, problem: job.request.problem, loaner_id: loan.on_loan()?.id },
+    promised,
+    timing: promised_day.timing(job, promised, today),
+    ticket: ticket_for(id, job, loan),
   }
 }
 
-export query one(staff: Staff, db: State, id: Text) -> Repair {
-  describe(db, id, access.job(db, User.of_staff(staff), id))
+fn ticket_for(id: Str, job: Job, loan: Loan) -> Ticket {
+  Ticket { id, problem: job.request.problem, loaner_id: loan.on_loan()?.id }
+}
+
+export query one(staff: Staff, db: State, now: Now, id: Text) -> Repair {
+  describe(db, id, access.job(db, User.of_staff(staff), id), promised_day.today(now))
 }
 
 // This is for someone at the desk, who needs no account.
@@ -92,7 +99,7 @@ export mutation finish(staff: Staff, edit db: State, seen: Seen<Ticket>) {
   id = seen.value.id
   job = access.job(db, User.of_staff(staff), id)
   check_unfinished(job)
-  seen.check_unchanged(describe(db, id, job).ticket)
+  seen.check_unchanged(ticket_for(id, job, loan_of(db, id, job)))
   db.put_job(id, Job { ..job, stage: :finished })
 }
 
@@ -123,7 +130,7 @@ export mutation hand_back(staff: Staff, edit db: State, seen: Seen<Ticket>) {
   id = seen.value.id
   job = access.job(db, User.of_staff(staff), id)
   check_finished(job)
-  seen.check_unchanged(describe(db, id, job).ticket)
+  seen.check_unchanged(ticket_for(id, job, loan_of(db, id, job)))
   db.put_job(id, Job { ..job, stage: :collected })
   if db.loaner_of(id) is some((loaner_id, loaner)) {
     if loaner.whereabouts is :lent(_) { db.returns.record(loaner_id) }

@@ -1,11 +1,12 @@
 // What a customer does with their own repair. A mechanic can also change or cancel it for them.
 import calls { Edit }
 import time
-import server/backend { Tx, User }
+import server/backend { Now, Tx, User }
 import ./access
 import ./account
 import ./job { Estimate, Job, Request, Status }
 import ./loans { Assigned, Loan, loan_of }
+import ./promised_day
 import ./roles { Role }
 import ./state { State, max_requests_a_day }
 import ./terms
@@ -22,13 +23,14 @@ pub data OwnJob {
   may_cancel: Bool,
   is_started: Bool,
   promised: time.Date?,
+  is_late: Bool,
 }
 
 // `earlier` has the newest first.
 pub data OwnJobs { open: OwnJob? = none, earlier: List<OwnJob> = [] }
 
-fn describe(db: State, user: User, id: Str, job: Job) -> OwnJob {
-  loan = loan_of(db, id, job)
+fn describe(db: State, user: User, id: Str, job: Job, today: time.Date) -> OwnJob {
+  (loan, promised) = (loan_of(db, id, job), db.promises.get(id))
   OwnJob {
     id,
     request: job.request,
@@ -40,16 +42,17 @@ fn describe(db: State, user: User, id: Str, job: Job) -> OwnJob {
     hold_ran_out: job.hold_ran_out,
     may_cancel: job.stage is :unfinished and loan is not :lent(_) and access.may_cancel(user, job),
     is_started: db.stands.has(id),
-    promised: db.promises.get(id),
+    promised,
+    is_late: promised_day.timing(job, promised, today) is :late,
   }
 }
 
-export query mine(user: User, db: State) -> OwnJobs {
+export query mine(user: User, db: State, now: Now) -> OwnJobs {
   claim succeeds
-    and result.earlier.all(it => is_their_own(db, user, it) and not terms.is_open(db, it.id))
+    and result.earlier.all(it => is_their_own(db, user, now, it) and not terms.is_open(db, it.id))
   claim succeeds
     and if result.open is some(shown) {
-      is_their_own(db, user, shown) and terms.is_open(db, shown.id)
+      is_their_own(db, user, now, shown) and terms.is_open(db, shown.id)
     } else {
       every id: Text {
         db.jobs.row(id)?.owner != user.id or not terms.is_open(db, id)
@@ -58,7 +61,7 @@ export query mine(user: User, db: State) -> OwnJobs {
 
   var own = OwnJobs {}
   for (id, job) in reverse access.own_jobs(db, user) {
-    shown = describe(db, user, id, job)
+    shown = describe(db, user, id, job, promised_day.today(now))
     if job.is_open() { own.open = shown } else { own.earlier.push(shown) }
   }
 
@@ -67,7 +70,7 @@ export query mine(user: User, db: State) -> OwnJobs {
 
 // Every field comes from the user's own job, or from the loaner that's with it. The pattern names
 // them all, so a field that's added has to be accounted for here.
-spec fn is_their_own(db: State, user: User, shown: OwnJob) -> Bool {
+spec fn is_their_own(db: State, user: User, now: Moment, shown: OwnJob) -> Bool {
   OwnJob {
     id,
     request,
@@ -80,6 +83,7 @@ spec fn is_their_own(db: State, user: User, shown: OwnJob) -> Bool {
     may_cancel,
     is_started,
     promised,
+    is_late,
   } = shown
 
   job = terms.saved_job(db, id) else return false
@@ -95,6 +99,7 @@ spec fn is_their_own(db: State, user: User, shown: OwnJob) -> Bool {
     and may_cancel == (job.stage is :unfinished and loan is not :lent(_) and is_theirs_to_cancel)
     and is_started == (db.stands.row(id) is not none)
     and promised == db.promises.row(id)
+    and is_late == terms.is_late(db, id, promised_day.today(now))
 }
 
 export mutation add(user: User, edit db: State, edit tx: Tx, request: Request) -> Text {

@@ -1,9 +1,11 @@
 // The words that the claims use. They read the saved rows, and not the indexes or the helpers that
 // the code goes by, so a slip in those can't change the claims too.
+import time { Date }
 import ../share/load { Load }
 import ./job { Job }
 import ./loaner { Loaner, Whereabouts }
 import ./loans { Loan }
+import ./promised_day
 import ./state { State, opened }
 
 pub spec fn saved_job(db: State, job_id: Text) -> Job? { opened(try db.jobs.row(job_id)) }
@@ -81,12 +83,31 @@ pub spec fn has_loan(db: State, job_id: Text, loan: Loan) -> Bool {
   }
 }
 
-// The desk takes the finished repairs first, then the started ones by their turn, and then the
-// rest.
-pub spec fn tier(db: State, job_id: Text) -> (Int, Int) {
+pub spec fn is_late(db: State, job_id: Text, today: Date) -> Bool {
+  saved_job(db, job_id)?.stage == :unfinished
+    and db.promises.row(job_id) is some(day)
+    and day.day_number() < today.day_number()
+}
+
+// A repair that's late is due too.
+pub spec fn is_due(db: State, job_id: Text, today: Date) -> Bool {
+  (some(job), some(day)) = (saved_job(db, job_id), db.promises.row(job_id)) else return false
+  is_late(db, job_id, today)
+    or (job.stage is :unfinished
+      and job.estimate is some(estimate)
+      and promised_day.is_due(day, estimate.minutes, today))
+}
+
+// The desk takes the finished repairs first, then the started ones by their turn, then the due ones
+// by their day, and then the rest.
+pub spec fn tier(db: State, job_id: Text, today: Date) -> (Int, Int) {
   if saved_job(db, job_id)?.stage == :finished { return (0, 0) }
   if db.stands.row(job_id) is some(stand) { return (1, stand.turn) }
-  (2, 0)
+  if db.promises.row(job_id) is some(day) and is_due(db, job_id, today) {
+    return (2, day.day_number())
+  }
+
+  (3, 0)
 }
 
 // This is none for a repair that's closed, has no estimate or is waiting for parts.

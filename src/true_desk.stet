@@ -1,4 +1,5 @@
 // What it means for the desk to be true to the saved rows. desk.stet claims this of its reply.
+import time { Date }
 import ./desk { Desk, Prospect, Step, Stranded }
 import ./repairs { Repair }
 import ./state { State }
@@ -10,7 +11,7 @@ import ./terms {
 pub spec fn all_steps(shown: Desk) -> [Step] { shown.ready + shown.started + shown.ranked }
 
 // The repair is open, and is shown as it's saved.
-pub spec fn is_true(db: State, repair: Repair) -> Bool {
+pub spec fn is_true(db: State, today: Date, repair: Repair) -> Bool {
   job = saved_job(db, repair.id) else return false
   is_open(db, repair.id)
     and repair.customer_name == job.customer_name
@@ -20,12 +21,14 @@ pub spec fn is_true(db: State, repair: Repair) -> Bool {
     and has_loan(db, repair.id, repair.loan)
     and repair.held_until == db.deadlines.row(repair.id)
     and repair.promised == db.promises.row(repair.id)
+    and (repair.timing is :late) == terms.is_late(db, repair.id, today)
+    and (repair.timing is not :on_time) == terms.is_due(db, repair.id, today)
     and repair.stand.map(it => (it.mechanic_id, it.since, it.turn))
       == db.stands.row(repair.id).map(it => (it.mechanic_id, it.since, it.turn))
 }
 
-pub spec fn are_the_open_repairs(db: State, open: [Repair]) -> Bool {
-  open.all(it => is_true(db, it))
+pub spec fn are_the_open_repairs(db: State, today: Date, open: [Repair]) -> Bool {
+  open.all(it => is_true(db, today, it))
     and (every id: Text {
       if is_open(db, id) { open.any(it => it.id == id) }
     })
@@ -35,19 +38,19 @@ pub spec fn are_the_open_repairs(db: State, open: [Repair]) -> Bool {
 }
 
 // Each repair that can be planned has one step, and no other has any.
-pub spec fn has_each_repair_once(db: State, steps: [Step]) -> Bool {
-  steps.all(it => is_true_step(db, it))
+pub spec fn has_each_repair_once(db: State, today: Date, steps: [Step]) -> Bool {
+  steps.all(it => is_true_step(db, today, it))
     and steps.all_distinct(it => it.repair.id)
     and every id: Text {
       if minutes_left(db, id) is not none { steps.any(it => it.repair.id == id) }
     }
 }
 
-pub spec fn is_true_step(db: State, step: Step) -> Bool {
-  is_true(db, step.repair)
+pub spec fn is_true_step(db: State, today: Date, step: Step) -> Bool {
+  is_true(db, today, step.repair)
     and minutes_left(db, step.repair.id) == step.minutes
     and (if step.helps is some(helped) {
-      step.people == 2 and step.frees is not none and is_true(db, helped)
+      step.people == 2 and step.frees is not none and is_true(db, today, helped)
     } else {
       step.people == 1
     })
@@ -92,14 +95,14 @@ pub spec fn could_use(db: State, job_id: Text, step: Step, done: [Step]) -> Bool
 
 // The tiers are in order. Within one, no later repair would put more people on the road per hour in
 // a step's place, and no older one would put as many.
-pub spec fn has_best_first(db: State, steps: [Step]) -> Bool {
+pub spec fn has_best_first(db: State, today: Date, steps: [Step]) -> Bool {
   every i in 0..steps.size {
-    every later in i..steps.size { outranks(db, steps[i], steps[later], steps[..i]) }
+    every later in i..steps.size { outranks(db, today, steps[i], steps[later], steps[..i]) }
   }
 }
 
-pub spec fn outranks(db: State, step: Step, rival: Step, done: [Step]) -> Bool {
-  (own, rivals) = (tier(db, step.repair.id), tier(db, rival.repair.id))
+pub spec fn outranks(db: State, today: Date, step: Step, rival: Step, done: [Step]) -> Bool {
+  (own, rivals) = (tier(db, step.repair.id, today), tier(db, rival.repair.id, today))
   if own != rivals { return own < rivals }
   lead = step.people * rival.minutes - people_helped(db, rival, done) * step.minutes
   lead > 0 or (lead == 0 and not asked_before(db, rival.repair.id, step.repair.id))
@@ -112,10 +115,11 @@ pub spec fn people_helped(db: State, step: Step, done: [Step]) -> Int {
 }
 
 // Everyone who is waiting for a loaner, or has one held, is listed, and nobody else.
-pub spec fn lists_the_stranded(db: State, stranded: [Stranded]) -> Bool {
-  stranded.all(it => is_true(db, it.repair) and is_stranded(db, it.repair.id)) and every id: Text {
-    if is_open(db, id) and is_stranded(db, id) { stranded.any(it => it.repair.id == id) }
-  }
+pub spec fn lists_the_stranded(db: State, today: Date, stranded: [Stranded]) -> Bool {
+  stranded.all(it => is_true(db, today, it.repair) and is_stranded(db, it.repair.id))
+    and every id: Text {
+      if is_open(db, id) and is_stranded(db, id) { stranded.any(it => it.repair.id == id) }
+    }
 }
 
 pub spec fn is_stranded(db: State, job_id: Text) -> Bool {
@@ -158,8 +162,9 @@ spec fn brings(step: Step, prospect: Prospect, job_id: Text) -> Bool {
 }
 
 // So no open repair is missing from the desk.
-pub spec fn lists_the_unranked(db: State, unranked: [Repair]) -> Bool {
-  unranked.all(it => is_true(db, it) and minutes_left(db, it.id) is none) and every id: Text {
-    if is_open(db, id) and minutes_left(db, id) is none { unranked.any(it => it.id == id) }
-  }
+pub spec fn lists_the_unranked(db: State, today: Date, unranked: [Repair]) -> Bool {
+  unranked.all(it => is_true(db, today, it) and minutes_left(db, it.id) is none)
+    and every id: Text {
+      if is_open(db, id) and minutes_left(db, id) is none { unranked.any(it => it.id == id) }
+    }
 }

@@ -76,8 +76,9 @@ proof fn place_is_age(db: State, work: [Work]) {
   }
 }
 
-proof fn finished_come_first(db: State, steps: [Step]) {
-  require true_desk.has_each_repair_once(db, steps) and true_desk.has_best_first(db, steps)
+proof fn finished_come_first(db: State, today: Date, steps: [Step]) {
+  require true_desk.has_each_repair_once(db, today, steps)
+    and true_desk.has_best_first(db, today, steps)
   claim steps.filter(it => it.minutes == 0) + steps.filter(it => it.minutes > 0) == steps
 
   // No repair that takes time can outrank one that takes none.
