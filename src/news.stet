@@ -1,7 +1,9 @@
-// Mails a customer when there's a reason to come to the workshop, or no longer is one.
+// Mails a customer when there's a reason to come to the workshop, or no longer is one, and
+// when the day that they were promised changes.
 import error
 import json { Json }
 import smtp
+import time { Date }
 import server/jobs
 import server/mail
 import server/saved_state { Tx }
@@ -9,9 +11,11 @@ import ./deadline
 import ./job { Job }
 import ./loans { loan_of }
 import ./mail_settings
+import ./promised_day
 import ./state { State, database, opened, walk_in }
 
-data News { customer_id: Text, sentence: Text }
+// If a mail that `has_promise_news` hasn't gone out, whatever replaces it has to tell that too.
+data News { customer_id: Text, sentence: Text, has_promise_news: Bool = false }
 
 News is Json { is_saved = true }
 
@@ -26,6 +30,8 @@ Outbox is jobs.Queue {
 // As much of a job as its customer is mailed about.
 type Standing = on_foot | offered(Hold) | riding | ready | collected | canceled
 
+fn Standing.is_unfinished(self) -> Bool { self is :on_foot | :offered(_) | :riding }
+
 // A hold that an earlier release saved has no deadline until the first change.
 data Hold { loaner: Text, until: Moment? }
 
@@ -34,15 +40,35 @@ pub fn queue_mail(before: State, after: State, edit tx: Tx) {
   for id in before.open_job_ids() {
     (some(old_row), some(row)) = (before.jobs.get(id), after.jobs.get(id)) else continue
     (was, now) = (standing(before, id, opened(old_row)), standing(after, id, opened(row)))
-    if was == now or row.owner == walk_in { continue }
+    promised = after.promises.get(id)
+    is_new_promise = promised != before.promises.get(id)
+    if (was == now and not is_new_promise) or row.owner == walk_in { continue }
+
+    // The mail is by customer, so this mustn't pass from a canceled repair to their next.
+    has_promise_news = is_new_promise or (now is not :canceled and owes_promise_news(tx, row.owner))
 
     // Any news that hasn't gone out yet is out of date.
     Outbox {}.remove_for(edit tx, row.owner)
-    has_run_out = opened(row).hold_ran_out and not opened(old_row).hold_ran_out
-    if (row.owner != tx.user_id or has_run_out) and sentences(was, now, has_run_out) is some(said) {
-      Outbox {}.add(edit tx, row.owner, News { customer_id: row.owner, sentence: said.join(".\n") })
+    hold_ran_out = opened(row).hold_ran_out
+    has_run_out = hold_ran_out and not opened(old_row).hold_ran_out
+    is_news = was != now and (row.owner != tx.user_id or has_run_out) and is_worth_a_mail(was, now)
+    if not is_news and not (has_promise_news and now.is_unfinished()) { continue }
+
+    var said = sentences(was, now, hold_ran_out)
+    if now.is_unfinished() and promise_sentence(promised, has_promise_news) is some(sentence) {
+      if is_news { said.push(sentence) } else { said.insert(0, sentence) }
     }
+
+    news = News { customer_id: row.owner, sentence: said.join(".\n"), has_promise_news }
+    Outbox {}.add(edit tx, row.owner, news)
   }
+}
+
+// A customer has at most one mail waiting.
+fn owes_promise_news(tx: Tx, customer_id: Str) -> Bool {
+  // Only a later release's mail can't be read. It's better to repeat the news than to lose it.
+  unsent = Outbox {}.first_for(tx, customer_id) catch _ { return true }
+  unsent?.value.has_promise_news == true
 }
 
 fn standing(db: State, id: Str, job: Job) -> Standing {
@@ -57,26 +83,46 @@ fn standing(db: State, id: Str, job: Job) -> Standing {
   }
 }
 
+// There's no mail for what happens at the desk.
+table is_worth_a_mail(was: Standing, now: Standing) -> Bool {
+  _           | :collected                         => false
+  _           | :canceled or :ready or :offered(_) => true
+  :ready      | _                                  => true
+  :offered(_) | :on_foot                           => true
+  _           | _                                  => false
+}
+
 // A mail may replace one that they never got, so it says where both the repair and the loaner
-// stand. There's none for what happens at the desk.
-fn sentences(was: Standing, now: Standing, has_run_out: Bool) -> List<Text>? {
+// stand.
+fn sentences(was: Standing, now: Standing, hold_ran_out: Bool) -> List<Text> {
   more_work = "Sorry, your bike needs more work before you can collect it"
   not_ready = "Your own bike isn't ready yet"
+  not_held = "We aren't holding a loaner for you"
+  riding = "You're riding one of our loaners"
   match (was, now) {
-    (_, :collected) => none
+    (_, :collected) => panic("there's no mail once a bike is collected")
     (_, :canceled) => ["Your repair has been canceled"]
     (_, :ready) => ["Your bike is ready to collect"]
     (:ready, :offered(hold)) => [more_work, holding(hold)]
-    (:ready, :on_foot) => [more_work, "We aren't holding a loaner for you"]
-    (:ready, :riding) => [more_work]
+    (:ready, :on_foot) => [more_work, not_held]
+    (:ready, :riding) => [more_work, riding]
     (_, :offered(hold)) => [holding(hold), not_ready]
-    (_, :on_foot) if has_run_out => [
+    (_, :riding) => [riding, not_ready]
+    (_, :on_foot) if hold_ran_out => [
       "Your hold ran out, so we're no longer holding a loaner for you",
       "If you still need one, ask again and you'll get your place in line back",
       not_ready,
     ]
     (:offered(_), :on_foot) => ["We're no longer holding a loaner for you", not_ready]
-    else => none
+    (_, :on_foot) => [not_held, not_ready]
+  }
+}
+
+fn promise_sentence(promised: Date?, has_promise_news: Bool) -> Text? {
+  match promised {
+    some(day) => "We've promised your bike for {promised_day.in_words(day)}"
+    none if has_promise_news => "Sorry, we can no longer promise a day for your bike"
+    none => none
   }
 }
 
@@ -95,7 +141,12 @@ pub fn send_all() {
 // If this fails, it's called again later.
 fn send(queued: jobs.Job<News>) {
   customer = database.members().get(queued.value.customer_id) else return
-  if customer.disabled { return }
+  if customer.disabled {
+    // They may be enabled again while the promise still matters.
+    if queued.value.has_promise_news { fail jobs.again_in(10m) }
+    return
+  }
+
   address = smtp.Address.parse_international(customer.name)
     else fail jobs.give_up(error.other("bad address"))
 

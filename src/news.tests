@@ -1,14 +1,18 @@
 import server/scenarios {
-  Checkpoint, TestClient, checkpoint, last_as_reply, move_clock, set_peer, wait,
+  Checkpoint, TestClient, checkpoint, kill, last_as_reply, move_clock, set_peer, start, wait,
 }
 import ./account { signed_in }
 import ./holds { begin_at, january, wait_until }
+import ./job { Estimate }
 import ./lending
 import ./loaners { add_loaner }
 import ./main { play }
 import ./offers { offer_to }
-import ./repairs { mark_collected, mark_finished, repair }
+import ./people { set_disabled_by_name }
+import ./promises { on, promise }
+import ./repairs { mark_collected, mark_finished, repair, set_estimate }
 import ./requests { carrying, change_request, customer, open_job }
+import ./stands { Monday, monday_morning }
 
 // A scene starts on Monday 1 March.
 const until_tuesday = "It's held until Tuesday 2 March at 18:00."
@@ -43,7 +47,7 @@ test "a customer is mailed when their loaner or their bike is waiting" with scen
     expect mail_to("ann", () => mads.send(Server.lending.lend(trike, id))) is none
     expect mail_to("ann", () => mark_finished(mads, id)) == "Your bike is ready to collect."
     expect mail_to("ann", () => mads.send(Server.repairs.reopen(id)))
-      == "Sorry, your bike needs more work before you can collect it."
+      == "Sorry, your bike needs more work before you can collect it. You're riding one of our loaners."
     expect mail_to("bo", () => mark_finished(mads, id)) is none
     expect mail_to("bo", () => mark_collected(mads, id))
       == "We're holding a loaner for you: Trike. {until_tuesday} Your own bike isn't ready yet."
@@ -146,13 +150,162 @@ test "a mail doesn't set off while an earlier one to that customer is on its way
   })
 }
 
+// ## Promises
+
+const for_thursday = "We've promised your bike for Thursday 14 January."
+const withdrawn = "Sorry, we can no longer promise a day for your bike."
+
+const bus_is_held =
+  "We're holding a loaner for you: Bus. It's held until Tuesday 12 January at 18:00."
+
+const not_held = "We aren't holding a loaner for you."
+const not_ready = "Your own bike isn't ready yet."
+const is_riding = "You're riding one of our loaners."
+
+fn mail_once_relay_is_back(name: Str) -> Text? {
+  wait(1m)
+  mail_to(name, () => {
+    set_peer("smtp", :ok)
+    wait(20m)
+  })
+}
+
+test "a customer is mailed when a day is given, changed or withdrawn" with scenarios {
+  play(() => {
+    Monday { mads, nina, ann, cy, .. } = monday_morning()
+    wait(1m)
+    expect mail_to("cy", () => promise(mads, cy.id, none)) is none
+    expect mail_to("cy", () => promise(mads, cy.id, on("01-11")))
+      == "We've promised your bike for Monday 11 January. {not_held} {not_ready}"
+    expect mail_to("cy", () => promise(mads, cy.id, on("01-14")))
+      == "{for_thursday} {not_held} {not_ready}"
+    expect mail_to("cy", () => promise(mads, cy.id, on("01-14"))) is none
+    expect mail_to("cy", () => promise(nina, cy.id, none)) == "{withdrawn} {not_held} {not_ready}"
+
+    // That's only told once.
+    expect mail_to("cy", () => { _ = add_loaner(mads, "Bus", seats: 2) })
+      == "{bus_is_held} {not_ready}"
+    expect mail_to("ann", () => promise(mads, ann.id, on("01-14")))
+      == "{for_thursday} {is_riding} {not_ready}"
+  })
+}
+
+test "each mail about an unfinished repair gives its promised day" with scenarios {
+  play(() => {
+    Monday { mads, cy, .. } = monday_morning()
+    _ = mail_to("cy", () => promise(mads, cy.id, on("01-14")))
+    expect mail_to("cy", () => { _ = add_loaner(mads, "Bus", seats: 2) })
+      == "{bus_is_held} {not_ready} {for_thursday}"
+    expect mail_to("cy", () => mark_finished(mads, cy.id)) == "Your bike is ready to collect."
+    expect mail_to("cy", () => mads.send(Server.repairs.reopen(cy.id)))
+      == "Sorry, your bike needs more work before you can collect it. {bus_is_held} {for_thursday}"
+    ran_out = mail_to("cy", () => wait_until(january("12T18:00"))) else ""
+    expect ran_out.starts_with("Your hold ran out") and ran_out.ends_with(for_thursday)
+    expect mail_to("cy", () => promise(mads, cy.id, none))
+      == "{withdrawn} {ran_out.replace(" {for_thursday}", "")}"
+
+    // Once the news is out, what they do themselves causes no mail.
+    expect mail_to("cy", () => cy.client.send(Server.requests.set_wants_loaner(cy.id, true)))
+      is none
+  })
+}
+
+test "while the relay is down, a promise and an offer end up in one mail" with scenarios {
+  play(() => {
+    Monday { mads, cy, .. } = monday_morning()
+    set_peer("smtp", :down)
+    is_promised_first = each(false, true)
+    if is_promised_first { promise(mads, cy.id, on("01-14")) }
+    _ = add_loaner(mads, "Bus", seats: 2)
+    promise(mads, cy.id, on("01-14"))
+    expect mail_once_relay_is_back("cy")
+      == if is_promised_first {
+        "{bus_is_held} {not_ready} {for_thursday}"
+      } else {
+        "{for_thursday} {bus_is_held} {not_ready}"
+      }
+  })
+}
+
+type Sequel = turns_it_down | is_lent_it | is_disabled_and_enabled | is_finished_and_reopened
+
+test "no later change loses the news of a promise" with scenarios {
+  play(() => {
+    Monday { mads, cy, .. } = monday_morning()
+    _ = mail_to("cy", () => promise(mads, cy.id, on("01-13")))
+    set_peer("smtp", :down)
+    (day, news) = each<(Date?, Str)>((some(on("01-14")), for_thursday), (none, withdrawn))
+    promise(mads, cy.id, day)
+    bus = add_loaner(mads, "Bus", seats: 2)
+    wait(1m)
+    expected = match Sequel.all[each(0..4)] {
+      :turns_it_down => {
+        cy.client.send(Server.requests.set_wants_loaner(cy.id, false))
+        "{news} We're no longer holding a loaner for you. {not_ready}"
+      }
+      :is_lent_it => {
+        mads.send(Server.lending.lend(bus, cy.id))
+        "{news} {is_riding} {not_ready}"
+      }
+      :is_disabled_and_enabled => {
+        set_disabled_by_name(mads, "cy", true)
+        wait(1h)
+        set_disabled_by_name(mads, "cy", false)
+        "We're no longer holding a loaner for you. {not_ready} {news}"
+      }
+      :is_finished_and_reopened => {
+        mark_finished(mads, cy.id)
+        mads.send(Server.repairs.reopen(cy.id))
+        "Sorry, your bike needs more work before you can collect it. {bus_is_held} {news}"
+      }
+    }
+
+    if each(false, true) {
+      kill()
+      start([])
+    }
+
+    expect mail_once_relay_is_back("cy") == expected
+  })
+}
+
+test "a disabled customer hears of a promise once they're enabled, and not before" with scenarios {
+  play(() => {
+    Monday { mads, cy, .. } = monday_morning()
+    set_disabled_by_name(mads, "cy", true)
+    expect mail_to("cy", () => {
+      promise(mads, cy.id, on("01-21"))
+      wait(100h)
+    }) is none
+
+    expect mail_to("cy", () => {
+      set_disabled_by_name(mads, "cy", false)
+      wait(11m)
+    }) == "We've promised your bike for Thursday 21 January. {not_held} {not_ready}"
+  })
+}
+
+test "the news of a canceled repair's promise doesn't pass to the next repair" with scenarios {
+  play(() => {
+    Monday { mads, cy, .. } = monday_morning()
+    set_peer("smtp", :down)
+    promise(mads, cy.id, on("01-14"))
+    mads.send(Server.requests.cancel(cy.id))
+    _ = cy.client.send(Server.requests.add(carrying(seats: 2)))
+    _ = add_loaner(mads, "Bus", seats: 2)
+    expect mail_once_relay_is_back("cy") == "{bus_is_held} {not_ready}"
+  })
+}
+
 // ## Whatever happens
 
-// What decides whether a customer comes to the workshop. An offer is moot once their bike is ready.
-data Belief { is_ready: Bool = false, held: Text? = none, until: Text? = none }
+// What decides whether a customer comes to the workshop. An offer or a promise is moot once their
+// bike is ready.
+data Belief { is_ready: Bool = false, held: Text? = none, until: Text? = none, day: Text? = none }
 
 fn Belief.acted_on(self) -> Belief {
-  if @is_ready or @held is none { Belief { is_ready: @is_ready } } else { self }
+  if @is_ready { return Belief { is_ready: true } }
+  if @held is none { Belief { day: @day } } else { self }
 }
 
 // They go on believing whatever a mail doesn't speak of.
@@ -160,11 +313,17 @@ fn Belief.hear(edit self, news: Str) {
   for sentence in news.split('.') {
     said = sentence.trim()
     match said {
-      "Your bike is ready to collect" => @is_ready = true
+      "Your bike is ready to collect" => {
+        @is_ready = true
+        @day = none
+      }
       "Sorry, your bike needs more work before you can collect it"
         | "Your own bike isn't ready yet" => @is_ready = false
       "We're no longer holding a loaner for you" | "We aren't holding a loaner for you"
         | "Your hold ran out, so we're no longer holding a loaner for you" => @held = none
+      "You're riding one of our loaners" => @held = none
+      "Sorry, we can no longer promise a day for your bike" => @day = none
+      _ if said.strip_prefix("We've promised your bike for ") is some(day) => @day = day
       "" | "If you still need one, ask again and you'll get your place in line back" => {}
       _ if said.strip_prefix("It's held until ") is some(until) => @until = until
       else => @held = said.strip_prefix("We're holding a loaner for you: ") else panic("odd news")
@@ -175,8 +334,11 @@ fn Belief.hear(edit self, news: Str) {
 fn truth_for(client: TestClient) -> Belief {
   job = open_job(client)
   until = job.held_until.map(deadline.in_words)
-  Belief { is_ready: job.status is :finished, held: offer_to(client), until }
+  day = job.promised.map(promised_day.in_words)
+  Belief { is_ready: job.status is :finished, held: offer_to(client), until, day }
 }
+
+type Weeks = Int where 4 <= it <= 5  // from the scene's start, so it's never in the past
 
 type Happening =
   | finish_or_reopen
@@ -186,9 +348,11 @@ type Happening =
   | bo_changes_his_mind
   | relay_fails_or_recovers
   | half_a_day_passes
+  | promise_or_withdraw(in_weeks: Weeks?)
 
-// Ann knows how things stand when she uses her page or is at the desk. Otherwise she has her mail.
-test "once the mail is through, a customer knows if their bike or a loaner is waiting" (
+// Ann knows how things stand when she uses her page or is at the desk. Otherwise she has her mail,
+// and that's all that she has for the promised day.
+test "once the mail is through, a customer knows their day, and if a bike is waiting" (
   happenings: [Happening; 40],
 ) with scenarios {
   set_time_limit(5m)
@@ -196,15 +360,27 @@ test "once the mail is through, a customer knows if their bike or a loaner is wa
     mads = signed_in("admin")
     (trike, bus) = (add_loaner(mads, "Trike", seats: 2), add_loaner(mads, "Bus", seats: 4))
     ((ann, id), (bo, _)) = (customer("ann", carrying(seats: 2)), customer("bo", carrying(seats: 2)))
+    set_estimate(mads, id, Estimate { minutes: 30 })
     var belief = truth_for(ann), is_relay_down = false, half_days_down = 0
     for happening in happenings {
       since = checkpoint()
       match happening {
         :finish_or_reopen => finish_or_reopen(mads, id)
         :park_or_unpark(is_trike) => park_or_unpark(mads, if is_trike { trike } else { bus })
-        :lend_or_take_back => if lend_or_take_back(mads, id) { belief = truth_for(ann) }
-        :ann_changes_her_mind => if change_mind(ann) { belief = truth_for(ann) }
+        :lend_or_take_back => if lend_or_take_back(mads, id) {
+          belief = Belief { ..truth_for(ann), day: belief.day }
+        }
+        :ann_changes_her_mind => if change_mind(ann) {
+          belief = Belief { ..truth_for(ann), day: belief.day }
+        }
         :bo_changes_his_mind => _ = change_mind(bo)
+        :promise_or_withdraw(weeks) => if repair(mads, id).status is not :finished {
+          promise(
+            mads,
+            id,
+            weeks.map(it => on("03-01").plus_days(7 * it) else panic("it's in 2027")),
+          )
+        }
         // The queue gives a mail up after three days, so an outage stays shorter than that.
         :half_a_day_passes => if half_days_down < 4 {
           if is_relay_down { half_days_down += 1 }

@@ -1,6 +1,7 @@
 // Which days a repair may be promised for, and when it's then due or late. Days go by the
 // workshop's calendar, and holidays aren't known.
 import time { Date }
+import zone
 import ./deadline { copenhagen }
 import ./job { Job, Minutes }
 
@@ -8,6 +9,8 @@ pub const max_days_ahead = 90
 const minutes_a_day = 8 * 60
 
 pub fn today(now: Moment) -> Date { copenhagen.to_local(now).date }
+
+pub fn in_words(day: Date) -> Text { zone.format("%A %-d %B", day.start_of_day()) }
 
 pub fn may_promise(day: Date, now: Moment) -> Bool {
   days_ahead = day.day_number() - today(now).day_number()
