@@ -183,7 +183,8 @@ test "due repairs go by their day, and within a day by their rate" with scenario
 test "the desk shows each figure, and the reason for each place" with scenarios, test_tabs {
   play(() => {
     tab = busy_workshop().open_tab("/")
-    expect tab.texts(css(".stats dd")) == ["5 people", "1 of 7", "12 h 20 min", "2 bikes"]
+    expect tab.texts(css(".stats dd"))
+      == ["5 people", "1 of 7", "12 h 20 min", "2 bikes", "0 repairs"]
     expect tab.texts(css(".first h2")) == ["Bo's Bullitt"]
     expect tab.texts(css(".rider p"))
       == ["Bo gets their own bike back", "Gus gets Van, for 2 child seats"]
@@ -262,7 +263,7 @@ test "the desk lists the stands above the ranking, with the reader's own first"
 test "a new workshop's desk says what to do" with scenarios, test_tabs {
   play(() => {
     tab = signed_in("admin").open_tab("/")
-    expect tab.texts(css(".stats dd")) == ["0 people", "0 of 0", "0 min", "0 bikes"]
+    expect tab.texts(css(".stats dd")) == ["0 people", "0 of 0", "0 min", "0 bikes", "0 repairs"]
     expect tab.is_visible("Add your spare bikes.") and tab.is_visible("Nobody is stranded.")
   })
 }

@@ -1,8 +1,9 @@
 import tasks
-import server/scenarios { TestClient, checkpoint, kill, start }
+import test_tabs { css }
+import server/scenarios { TestClient, checkpoint, kill, start, wait }
 import ./desk
 import ./holds { january, wait_until }
-import ./job { Estimate }
+import ./job { Estimate, Request }
 import ./main { play }
 import ./news { news_since }
 import ./repairs { book_in, mark_finished, repair, set_estimate }
@@ -156,5 +157,129 @@ test "a repair is late while it's unfinished after its day, even if it waits for
     expect not open_job(cy.client).is_late
     mads.send(Server.repairs.reopen(cy.id))
     expect late_count(mads) == 1 and repair(mads, cy.id).promised == on("01-12")
+  })
+}
+
+// ## Through the page
+
+test "a mechanic chooses a day, seeing what's promised by then, and withdraws it"
+    with scenarios, test_tabs {
+  play(() => {
+    Monday { mads, ann, bo, cy, di, .. } = monday_morning()
+    promise(mads, cy.id, on("01-11"))
+    for id in [ann.id, bo.id] { promise(mads, id, on("01-12")) }
+    (tab, phone) = (mads.open_tab("/repairs/{di.id}"), di.client.open_tab("/"))
+    tab.click("Promise a day")
+    tab.type("Ready on", "2027-01-11")
+    expect tab.texts(css(".work-by"))
+      == ["4 h of other work is already promised by Monday 11 January."]
+    tab.type("Ready on", "2027-01-16")
+    tab.click("Promise it")
+    expect tab.is_visible(bad_day)
+    tab.type("Ready on", "2027-01-12")
+    expect tab.texts(css(".work-by"))
+      == ["7 h 30 min of other work is already promised by Tuesday 12 January."]
+    tab.click("Promise it")
+    wait(5s)
+    expect tab.texts(css(".promise-card :is(h2, .timing)"))
+      == ["Promised for Tuesday 12 January", "Due"]
+    expect phone.texts(css(".promise")) == ["We've promised your bike for Tuesday 12 January."]
+    expect tab.count(css(".phone, dialog")) == 0
+
+    tab.click("Change or withdraw")
+    tab.type("Ready on", "")
+    tab.click("Promise it")
+    expect repair(mads, di.id).promised == on("01-12")
+    tab.click("Withdraw")
+    wait(5s)
+    expect tab.is_visible("No day is promised") and phone.count(css(".promise")) == 0
+  })
+}
+
+test "a day isn't changed from a dialog that was opened before it was withdrawn"
+    with scenarios, test_tabs {
+  play(() => {
+    Monday { mads, nina, cy, .. } = monday_morning()
+    promise(mads, cy.id, on("01-11"))
+    tab = mads.open_tab("/repairs/{cy.id}")
+    tab.click("Change or withdraw")
+    tab.type("Ready on", "2027-01-14")
+    promise(nina, cy.id, none)
+    wait(each(0s, 5s))
+    tab.click("Promise it")
+    expect repair(mads, cy.id).promised is none
+      and tab.has_text(css("dialog"), "No day is promised")
+
+    // Now he has seen it.
+    wait(1s)
+    tab.click("Promise it")
+    expect repair(mads, cy.id).promised == on("01-14")
+  })
+}
+
+test "a walk-in's number is shown when their day is given or withdrawn" with scenarios, test_tabs {
+  play(() => {
+    mads = monday_morning().mads
+    id = book_in(mads, "Oskar", Request { ..carrying(seats: 8), phone: "20 12 34 56" }, minutes: 30)
+    tab = mads.open_tab("/repairs/{id}")
+    call = "They get no mail, so call 20 12 34 56"
+    tab.click("Promise a day")
+    tab.type("Ready on", "2027-01-14")
+    expect tab.texts(css("dialog .phone")) == [call]
+    tab.click("Promise it")
+    expect tab.texts(css(".phone")) == [call]
+    tab.click("Change or withdraw")
+    tab.click("Withdraw")
+    expect tab.is_visible("No day is promised") and tab.texts(css(".phone")) == [call]
+  })
+}
+
+// Nothing is saved at midnight, so these also show that the pages don't wait for a change.
+test "a desk that's left open moves a repair up when it falls due" with scenarios, test_tabs {
+  play(() => {
+    Monday { mads, cy, .. } = monday_morning()
+    promise(mads, cy.id, on("01-18"))
+    wait_until(january("14T23:58"))
+    tab = mads.open_tab("/")
+    wait(1m)
+    ranking = css(".first a, .later a")
+    expect tab.texts(ranking) == ["bo", "di", "ann", "cy"].map(it => "{it}'s Bullitt")
+    expect tab.texts(css(".later .promise")) == ["Promised for Monday 18 January"]
+
+    wait_until(january("15T00:01"))
+    expect tab.texts(ranking) == ["cy", "di", "bo", "ann"].map(it => "{it}'s Bullitt")
+    expect tab.texts(css(".first .promise")) == ["Promised for Monday 18 January Due"]
+    expect tab.texts(css(".stranded .outlook")) == ["Waits for their own bike, which is repair 1"]
+    expect tab.attribute(css(".later li:first-child .bar"), "style")?.contains(" 100%") == true
+  })
+}
+
+test "pages that are left open show that a repair is late" with scenarios, test_tabs {
+  play(() => {
+    Monday { mads, ann, cy, .. } = monday_morning()
+    promise(mads, cy.id, on("01-12"))
+    set_estimate(mads, cy.id, Estimate { minutes: 240, awaits_parts: true })
+    promise(mads, ann.id, on("01-14"))
+    start_on(mads, ann.id)
+    wait_until(january("12T23:58"))
+    (desk, page) = (mads.open_tab("/"), mads.open_tab("/repairs/{cy.id}"))
+    phone = cy.client.open_tab("/")
+    wait(1m)
+    expect desk.texts(css("#unranked .timing")) == ["Due"] and desk.count(css(".timing")) == 1
+    expect desk.texts(css(".stats dd"))[4] == "0 repairs"
+    expect phone.texts(css(".promise")) == ["We've promised your bike for Tuesday 12 January."]
+
+    wait_until(january("13T00:01"))
+    expect desk.texts(css("#unranked .promise")) == ["Promised for Tuesday 12 January Late"]
+    expect desk.texts(css(".started .promise")) == ["Promised for Thursday 14 January Due"]
+    expect desk.texts(css(".stats dd"))[4] == "1 repair" and page.texts(css(".timing")) == ["Late"]
+    expect phone.texts(css(".promise"))
+      == ["We're sorry. We promised your bike for Tuesday 12 January, and it isn't ready yet."]
+
+    mark_finished(mads, cy.id)
+    wait(5s)
+    expect desk.texts(css(".ready .promise")) == ["Promised for Tuesday 12 January"]
+    expect desk.texts(css(".stats dd"))[4] == "0 repairs" and page.count(css(".timing")) == 0
+    expect phone.texts(css(".promise")) == ["We promised your bike for Tuesday 12 January."]
   })
 }

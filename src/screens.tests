@@ -11,7 +11,10 @@ import ./repairs { book_in, mark_finished, set_estimate }
 import ./requests
 import ./loaners
 import ./people
+import ./promises { on, promise }
 import ./reset
+import ./roles { Role }
+import ./stands { start_on }
 
 const heaviest = Load { seats: 8, kilos: 500 }
 
@@ -29,11 +32,11 @@ fn add_longest_loaner(mads: TestClient, number: Int) -> Text {
   mads.send(Server.loaners.add(bike))
 }
 
-fn longest_named_account(mads: TestClient) -> TestClient {
+fn longest_named_account(mads: TestClient, login: Str, role: Role) -> TestClient {
   since = checkpoint()
-  mads.send(Server.people.invite(widest(100), "ann@example.com", :customer))
-  anonymous().send(Server.reset.set_password(mailed_code("ann", since), "a-password"))
-  signed_in("ann")
+  mads.send(Server.people.invite(widest(100), "{login}@example.com", role))
+  anonymous().send(Server.reset.set_password(mailed_code(login, since), "a-password"))
+  signed_in(login)
 }
 
 // Nothing spills out of its box, is cut off, or has to be scrolled to sideways.
@@ -50,7 +53,7 @@ test "with each text at its longest, the screens fit a phone and a laptop"
   set_time_limit(3m)
   play(() => {
     mads = signed_in("admin")
-    riders = List.filled_by(4, _ => book_longest(mads))
+    riders = List.filled_by(5, _ => book_longest(mads))
     for number, id in riders {
       mads.send(Server.lending.lend(add_longest_loaner(mads, number), id))
     }
@@ -61,16 +64,34 @@ test "with each text at its longest, the screens fit a phone and a laptop"
     }
 
     // A loaner is held for each of these two, and the rest wait.
-    ann = longest_named_account(mads)
-    (_, holder) = (ann.send(Server.requests.add(longest_request())), book_longest(mads))
-    for number in 4..6 { _ = add_longest_loaner(mads, number) }
-    waiting = List.filled_by(4, _ => book_longest(mads))
+    ann = longest_named_account(mads, "ann", :customer)
+    (anns_job, holder) = (ann.send(Server.requests.add(longest_request())), book_longest(mads))
+    for number in 5..7 { _ = add_longest_loaner(mads, number) }
+    waiting = List.filled_by(6, _ => book_longest(mads))
+
+    for id in [anns_job, riders[4], waiting[1], waiting[2]] {
+      set_estimate(mads, id, Estimate { minutes: 5_995, awaits_parts: id == waiting[2] })
+    }
+
+    for id in [anns_job, riders[1], riders[2], waiting[1], waiting[2]] {
+      promise(mads, id, on("03-10"))
+    }
+
+    start_on(longest_named_account(mads, "nina", :mechanic), riders[4])
+    start_on(mads, waiting[1])
 
     expect_to_fit(ann.open_tab("/"))
     tab = mads.open_tab("/")
     expect_to_fit(tab)
-    for address in ["/loaners"] + [riders[1], holder, waiting[0]].map(id => "/repairs/{id}") {
+    for address in ["/loaners"]
+        + [riders[1], riders[4], holder, waiting[0]].map(id => "/repairs/{id}") {
       tab.visit(address)
+      expect_to_fit(tab)
+    }
+
+    for button in ["Change or withdraw", "Put down: {widest(100)}"] {
+      tab.visit("/repairs/{waiting[1]}")
+      tab.click(button)
       expect_to_fit(tab)
     }
   })

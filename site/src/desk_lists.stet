@@ -4,7 +4,9 @@ import ../../src/desk { Prospect, Step, Stranded }
 import ../../src/repairs { Repair }
 import ./loan_panel { LendButton }
 import ./repair_buttons { EstimateButton, HandBackButton }
-import ./wording { PhoneLink, RepairLink, StatusBadge, time_in_words, loaner_outlook }
+import ./wording {
+  PromisedDay, RepairLink, StatusBadge, WalkInPhone, time_in_words, loaner_outlook,
+}
 
 pub view StrandedList(stranded: List<Stranded>) {
   <div class="stranded">
@@ -51,18 +53,6 @@ view StrandedRow(person: Stranded) {
   </li>
 }
 
-// A walk-in isn't mailed about their hold, so a mechanic has to call them.
-view WalkInPhone(phone: Str) {
-  <small class="phone">
-    if phone.is_blank() {
-      "They get no mail, and gave no number"
-    } else {
-      "They get no mail, so call "
-      <PhoneLink phone={phone}/>
-    }
-  </small>
-}
-
 fn describe(prospect: Prospect) -> Text {
   match prospect.place {
     :ranked(rank) => "Gets {prospect.loaner} after repair {rank}"
@@ -80,6 +70,7 @@ pub view ReadyList(steps: List<Step>) {
         <li>
           <div>
             <RepairLink repair={step.repair}/>
+            <PromisedDay repair={step.repair}/>
             if not step.repair.request.phone.is_blank() {
               <small>{step.repair.request.phone}</small>
             }
@@ -108,6 +99,7 @@ pub view UnrankedList(unranked: List<Repair>) {
               <RelativeTime at={repair.requested_at} is_past={true}/>
               if repair.loan is :lent(loaner) { " · riding {loaner.bike.name}" }
             </small>
+            <PromisedDay repair={repair}/>
           </div>
           <StatusBadge status={repair.status}/>
           <EstimateButton repair={repair} class="small"/>

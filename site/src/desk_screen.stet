@@ -37,6 +37,10 @@ view Overview(overview: Desk) {
       </dt>
       <dd>{@to_estimate.with_noun("bike", "bikes")}</dd>
     </div>
+    <div>
+      <dt>"Late"</dt>
+      <dd class.danger={overview.late > 0}>{overview.late.with_noun("repair", "repairs")}</dd>
+    </div>
   </dl>
   if overview.all_loaners == 0 {
     <p class="alert">

@@ -4,7 +4,7 @@ import ../../src/requests { OwnJob, OwnJobs }
 import ./my_loaner { MyLoaner }
 import ./request_card { RequestCard }
 import ./request_forms { NewRequestForm }
-import ./wording { StatusBadge, work_time }
+import ./wording { StatusBadge, day_in_words, work_time }
 
 pub view MyRepair(own: OwnJobs) {
   <title>"Your repair"</title>
@@ -29,6 +29,17 @@ view OpenRepair(job: OwnJob) {
     <li class.reached={job.status is not :requested}>"Estimated"</li>
     <li class.reached={job.status is :finished}>"Ready"</li>
   </ol>
+  if job.promised is some(day) {
+    <p class="alert promise" class.warning={job.is_late}>
+      if job.is_late {
+        "We're sorry. We promised your bike for {day_in_words(day)}, and it isn't ready yet."
+      } else if job.status is :finished {
+        "We promised your bike for {day_in_words(day)}."
+      } else {
+        "We've promised your bike for {day_in_words(day)}."
+      }
+    </p>
+  }
   <MyLoaner job={job}/>
   if job.estimate is some(estimate) and not estimate.note.is_blank() {
     <div class="card stack"><h2>"From the mechanic"</h2><p class="written">{estimate.note}</p></div>

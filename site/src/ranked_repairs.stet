@@ -5,19 +5,22 @@ import ../../src/desk { Step }
 import ./bike_picture { BikePicture }
 import ./repair_buttons { FinishButton }
 import ./stand_buttons { StartButton }
-import ./wording { RepairLink, loaner_outlook, work_time }
+import ./wording { PromisedDay, RepairLink, loaner_outlook, work_time }
 
 pub view RankedRepairs(steps: List<Step>) {
   if steps.first() is some(first) {
     <FirstRepair key={first.repair.id} step={first}/>
     if steps.size == 1 { return }
+
+    // A due repair may be first without having the best rate.
+    best = steps.map(per_hour).max() else per_hour(first)
     <div>
       <div class="row">
         <h2>"Then"</h2><small class="muted end">"People back on the road per hour of work"</small>
       </div>
       <ol class="list later">
         for at, step in steps[1..] key step.repair.id {
-          <LaterRepair step={step} rank={at + 2} best={per_hour(first)}/>
+          <LaterRepair step={step} rank={at + 2} best={best}/>
         }
       </ol>
     </div>
@@ -42,6 +45,7 @@ view FirstRepair(step: Step) {
       <div>
         <p class="eyebrow">"Start this next"</p>
         <h2><RepairLink repair={@repair}/></h2>
+        <PromisedDay repair={@repair}/>
         <p class="muted written problem">{@repair.request.problem}</p>
       </div>
       <p class="score">
@@ -87,6 +91,7 @@ view LaterRepair(step: Step, rank: Int, best: F64) {
         " · asked "
         <RelativeTime at={step.repair.requested_at} is_past={true}/>
       </small>
+      <PromisedDay repair={step.repair}/>
       if loaner_outlook(step) is some(outlook) {
         <small class="outlook" class.success={step.helps is not none}>{outlook}</small>
       }

@@ -6,6 +6,7 @@ import ../../src/loaners
 import ../../src/repairs { Repair }
 import ./layout { Field, Shell }
 import ./loan_panel { LoanPanel }
+import ./promise_card { PromiseCard }
 import ./repair_buttons { EstimateButton, FinishButton, HandBackButton }
 import ./request_card { RequestCard }
 import ./request_forms { RequestFields }
@@ -30,7 +31,10 @@ view RepairScreen(id: Text) at "/repairs/{id}" in Shell {
       />
       <WorkCard repair={@repair}/>
     </div>
-    <div class="stack"><LoanPanel repair={@repair} fleet={@fleet}/></div>
+    <div class="stack">
+      <PromiseCard key={id} repair={@repair}/>
+      <LoanPanel repair={@repair} fleet={@fleet}/>
+    </div>
   </div>
 }
 

@@ -2,7 +2,7 @@
 import ../../src/desk { Step }
 import ./repair_buttons { FinishButton }
 import ./stand_buttons { PutDownButton }
-import ./wording { RepairLink, loaner_outlook, stand_in_words, work_time }
+import ./wording { PromisedDay, RepairLink, loaner_outlook, stand_in_words, work_time }
 
 pub view StartedRepairs(steps: List<Step>, own_id: Text?) {
   if steps.is_empty() { return }
@@ -25,6 +25,7 @@ view StartedRepair(step: Step, is_own: Bool) {
       <small>
         <span class="stand">{stand_in_words(stand)}</span>" · {work_time(step.minutes)}"
       </small>
+      <PromisedDay repair={step.repair}/>
       if loaner_outlook(step) is some(outlook) {
         <small class="outlook" class.success={step.helps is not none}>{outlook}</small>
       }
