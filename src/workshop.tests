@@ -1,23 +1,30 @@
 // Plays whatever may happen at the workshop on both the server and a plain model of NOTES.md, and
-// compares who has which loaner, and until when. The model shares no code with the server.
-import calls { Edit }
-import server/scenarios { TestClient, kill, start, wait }
+// compares the loaners, the stands, the promises and the desk. The model shares no code with the
+// server.
+import calls { Edit, Seen }
+import time
+import server/scenarios { Reply, TestClient, kill, start, wait }
 import ../share/load { Load }
 import ./account { signed_in }
+import ./desk { plan_of }
 import ./holds { begin_at, january }
-import ./job { Request }
+import ./job { Estimate, Minutes, Request }
 import ./lending
 import ./loaner { Bike }
 import ./loaners { add_loaner }
 import ./main { play }
-import ./people { set_disabled_by_name }
+import ./people { invited, set_disabled_by_name }
+import ./promises { on, shown_promise }
 import ./repairs { mark_finished, repair }
 import ./requests { carrying, customer }
+import ./stands { Placement }
 
 // Customers are numbered in the order that they asked, and bikes in the order that they were added.
 type Who = Int where 0 <= it <= 4
 type Which = Int where 0 <= it <= 2
 type Hours = Int where 0 <= it <= 17  // Forty of these end before a sign-in's 30 days do.
+
+const everyone: List<Who> = [0, 1, 2, 3, 4]
 
 // A hold only moves between unlike bikes, so several of these don't carry one another.
 table Cargo | seats: Int | kilos: Int {
@@ -42,6 +49,27 @@ type Event =
   | wait(Hours)
   | crash(down_for: Hours)
 
+type Mechanic = Int where 0 <= it <= 1
+type DaysAhead = Int where -1 <= it <= 7
+
+table Length   | minutes: Minutes {
+  short        | 30
+  twice        | 60
+  nearly_a_day | 479
+  a_day        | 480
+  two_days     | 960
+}
+
+// Unlike an Event, these are sent even if they should be refused.
+type Planning =
+  | estimate(Who, Length)
+  | order_or_get_parts(Who)
+  | start(Who, Mechanic)
+  | put_down(Who, Length)
+  | promise(Who, DaysAhead)
+  | withdraw(Who)
+  | leave_and_return(Mechanic, is_disabled: Bool)
+
 // ## The model
 
 data Person {
@@ -51,12 +79,20 @@ data Person {
   is_disabled: Bool = false,
   held_until: Int? = none,
   ran_out: Bool = false,
+  minutes: Minutes? = none,
+  awaits_parts: Bool = false,
+  promised_day: Int? = none,
 }
 
 data Spare { capacity: Cargo, holder: Who? = none, is_out: Bool = false, is_parked: Bool = false }
 
 // Hours count from the start of Monday 11 January, and everything happens at half past.
-data Model { people: List<Person>, spares: List<Spare>, hour: Int = 3 * 24 + 10 }
+data Model {
+  people: List<Person>,
+  spares: List<Spare>,
+  hour: Int = 3 * 24 + 10,
+  stands: List<(Who, Mechanic)> = [],  // The first started is first.
+}
 
 fn Model.spare_of(self, who: Who) -> Size? { @spares.find_where(it => it.holder == who) }
 
@@ -175,12 +211,115 @@ fn Model.settle(edit self) {
     until = @people[who].held_until else @next_closing_time()
     @people[who].held_until = if has_hold { until } else { none }
   }
+
+  @stands = @stands.filter(it => @can_be_worked_on(it.0))
+}
+
+fn Model.can_be_worked_on(self, who: Who) -> Bool {
+  person = @people[who]
+  person.minutes is not none and not person.awaits_parts and not person.is_finished
+}
+
+fn Model.mechanic_of(self, who: Who) -> Mechanic? { @stands.first_where(it => it.0 == who)?.1 }
+
+// Returns false if it's refused.
+fn Model.plan(edit self, planning: Planning) -> Bool {
+  match planning {
+    :estimate(who, length) => {
+      if @people[who].is_finished { return false }
+      @people[who].minutes = length.minutes
+    }
+    :order_or_get_parts(who) => {
+      if @people[who].is_finished { return false }
+      @people[who].minutes = @people[who].minutes else 30
+      @people[who].awaits_parts = not @people[who].awaits_parts
+    }
+    :start(who, mechanic) => {
+      if not @can_be_worked_on(who) { return false }
+      if @stands.any(it => it.0 == who or it.1 == mechanic) { return false }
+      @stands.push((who, mechanic))
+    }
+    :put_down(who, length) => {
+      if @mechanic_of(who) is none { return false }
+      @stands.retain(it => it.0 != who)
+      @people[who].minutes = length.minutes
+    }
+    :promise(who, days_ahead) => {
+      day = @hour / 24 + days_ahead
+      if @people[who].is_finished or @people[who].minutes is none { return false }
+      if days_ahead < 0 or day % 7 >= 5 { return false }
+      @people[who].promised_day = day
+    }
+    :withdraw(who) => {
+      if @people[who].is_finished or @people[who].minutes is none { return false }
+      @people[who].promised_day = none
+    }
+    :leave_and_return(mechanic, _) => @stands.retain(it => it.1 != mechanic)
+  }
+
+  @settle()
+  true
+}
+
+fn Model.is_late(self, who: Who) -> Bool {
+  not @people[who].is_finished
+    and @people[who].promised_day is some(day)
+    and @hour >= (day + 1) * 24
+}
+
+fn Model.is_due(self, who: Who) -> Bool {
+  person = @people[who]
+  var day = person.promised_day else return false
+  for _ in 0..=(person.minutes else 0) / 480 {
+    day -= 1
+    while day.floor_mod(7) >= 5 { day -= 1 }
+  }
+
+  not person.is_finished and @hour >= day * 24
+}
+
+fn Model.next_rider(self, who: Who, on_road: [Who]) -> Who? {
+  which = try @spare_of(who)
+  everyone.first_where(it => @is_waiting(it) and not on_road.has(it) and @fits(which, it))
+}
+
+// Puts the owner and the loaner's next rider on the road, and writes them as `plan_of` does.
+fn Model.count(self, who: Who, edit on_road: List<Who>) -> Text {
+  rider = @next_rider(who, on_road)
+  on_road.push(who)
+  if rider is some(helped) { on_road.push(helped) }
+  "{name_of(who)}:{rider.map(name_of) else ""}"
+}
+
+fn Model.desk(self) -> Text {
+  var on_road = List<Who>(), started = List<Text>(), ranked = List<Text>()
+  for who in everyone.filter(it => @people[it].is_finished) { _ = @count(who, edit on_road) }
+  for (who, _) in @stands { started.push(@count(who, edit on_road)) }
+  var left = everyone.filter(it => @can_be_worked_on(it) and @mechanic_of(it) is none)
+  while not left.is_empty() {
+    left.sort_by(who => {
+      day = if @is_due(who) { @people[who].promised_day } else { none }
+      minutes = Int(@people[who].minutes else panic("it has an estimate"))
+      minutes_for_two = if @next_rider(who, on_road) is none { 2 * minutes } else { minutes }
+      (day else 1_000, minutes_for_two, Int(who))
+    })
+
+    ranked.push(@count(left.remove(0), edit on_road))
+  }
+
+  "{started.join(" ")} | {ranked.join(" ")}"
 }
 
 // ## The server
 
 // `clients` has whoever speaks for each customer, which is the mechanic while they're disabled.
-data Workshop { mads: TestClient, clients: List<TestClient>, jobs: List<Text>, loaners: List<Text> }
+data Workshop {
+  mads: TestClient,
+  mechanics: List<(TestClient, Text)>,
+  clients: List<TestClient>,
+  jobs: List<Text>,
+  loaners: List<Text>,
+}
 
 fn name_of(who: Who) -> Text { "customer{who}" }
 
@@ -235,7 +374,50 @@ fn Workshop.apply(edit self, event: Event, model: Model) {
   }
 }
 
+fn date_of(day: Int) -> time.Date { on("01-11").plus_days(day) else panic("it's in 2027") }
+
+// Returns false if it's refused.
+fn Workshop.plan(edit self, planning: Planning, model: Model) -> Bool {
+  reply = match planning {
+    :estimate(who, length) => @estimate(who, length.minutes, model.people[who].awaits_parts)
+    :order_or_get_parts(who) =>
+      @estimate(who, model.people[who].minutes else 30, not model.people[who].awaits_parts)
+    :start(who, mechanic) => @mechanics[mechanic].0.post_call(Server.stands.start(@jobs[who]))
+    :put_down(who, length) => {
+      shown = Placement { id: @jobs[who], mechanic_id: @mechanics[model.mechanic_of(who) else 0].1 }
+      @mads.post_call(Server.stands.put_down(Seen.of(shown), length.minutes))
+    }
+    :promise(who, days_ahead) => @promise(who, date_of(model.hour / 24 + days_ahead))
+    :withdraw(who) => @promise(who, none)
+    :leave_and_return(mechanic, is_disabled) => {
+      id = copy @mechanics[mechanic].1
+      if is_disabled {
+        for is_away in [true, false] { @mads.send(Server.people.set_disabled(id, is_away)) }
+        @mechanics[mechanic].0 = signed_in("mechanic{mechanic}")
+      } else {
+        @mads.send(Server.people.set_role(id, :customer))
+        @mads.send(Server.people.set_role(id, :mechanic))
+      }
+
+      return true
+    }
+  }
+
+  expect reply.status() is 200 | 400
+  reply.status() == 200
+}
+
+fn Workshop.estimate(self, who: Who, minutes: Minutes, awaits_parts: Bool) -> Reply {
+  change = Edit.of(repair(@mads, @jobs[who]).estimate, some(Estimate { minutes, awaits_parts }))
+  @mads.post_call(Server.repairs.estimate(@jobs[who], change))
+}
+
+fn Workshop.promise(self, who: Who, day: time.Date?) -> Reply {
+  @mads.post_call(Server.promises.set(shown_promise(@mads, @jobs[who]), day))
+}
+
 fn Workshop.expect_to_match(self, model: Model) {
+  expect plan_of(@mads) == model.desk()
   for who, id in @jobs {
     shown = repair(@mads, id)
     expect shown.loan.bike()?.name == model.spare_of(who).map(which => "{which}")
@@ -244,19 +426,26 @@ fn Workshop.expect_to_match(self, model: Model) {
     person = model.people[who]
     expect shown.held_until == person.held_until.map(hour => january("11T00:00") + 1h * hour)
     expect shown.hold_ran_out == person.ran_out
+    expect shown.estimate?.minutes == person.minutes
+    expect shown.stand?.mechanic_name == model.mechanic_of(who).map(it => "mechanic{it}")
+    expect shown.promised == person.promised_day.map(date_of)
+    expect (shown.timing is :late) == model.is_late(who)
+    expect (shown.timing is not :on_time) == model.is_due(who)
   }
 }
 
-test "whatever happens, each customer has the loaner that a plain model gives them" (
+test "whatever happens, the loaners, stands, promises and desk are a plain model's" (
   capacities: [Cargo; 3],
   needs: [Cargo; 5],
   events: [Event; 40],
+  plans: [Planning; 60],
 ) with scenarios {
   set_time_limit(5m)
   play(() => {
     begin_at(january("14T10:30"))
     mads = signed_in("admin")
-    var workshop = Workshop { mads, clients: [], jobs: [], loaners: [] }
+    mechanics = List.filled_by(2, it => invited("mechanic{it}", :mechanic))
+    var workshop = Workshop { mads, mechanics, clients: [], jobs: [], loaners: [] }
     var model = Model { people: [], spares: capacities.map(capacity => Spare { capacity }) }
     for which, it in capacities {
       workshop.loaners.push(add_loaner(mads, "{which}", seats: it.seats, kilos: it.kilos))
@@ -271,7 +460,13 @@ test "whatever happens, each customer has the loaner that a plain model gives th
     }
 
     workshop.expect_to_match(model)
-    for event in events {
+    for at, planning in plans {
+      was_accepted = workshop.plan(planning, model)
+      expect model.plan(planning) == was_accepted
+      workshop.expect_to_match(model)
+
+      // The events begin once there's some work planned.
+      event = events.get(at - (plans.size - events.size)) else continue
       if not model.allows(event) { continue }
       workshop.apply(event, model)
       model.apply(event)
