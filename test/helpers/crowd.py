@@ -1,5 +1,5 @@
 """Fills the built server with 500 open repairs and 30 loaners, and checks the desk."""
-import random, time
+import datetime, random, time
 from server import running_server
 
 
@@ -32,6 +32,27 @@ def check(mechanic):
         assert need["seats"] <= capacity["seats"] and need["kilos"] <= capacity["kilos"]
 
 
+def plan_and_check(mechanic):
+    """Promises every repair, and starts the last. Only the longest is due, since it takes 12 days."""
+    soon = datetime.date.today() + datetime.timedelta(days=7)
+    day = str(soon + datetime.timedelta(days=-soon.weekday() % 7))
+    repairs = [step["repair"] for step in mechanic.call("desk/overview")["ranked"]]
+    for repair in repairs:
+        mechanic.call("promises/set", seen={"id": repair["id"]}, day=day)
+    longest, last = repairs[-2:]
+    mechanic.call("stands/start", id=longest["id"])
+    stand = mechanic.call("repairs/one", id=longest["id"])["stand"]
+    mechanic.call("stands/put_down", seen={"id": longest["id"], "mechanic_id": stand["mechanic_id"]}, minutes=6000)
+    mechanic.call("stands/start", id=last["id"])
+
+    desk = mechanic.call("desk/overview")
+    assert [step["repair"]["id"] for step in desk["started"]] == [last["id"]]
+    assert len(desk["ranked"]) == 499 and desk["ranked"][0]["repair"]["id"] == longest["id"]
+    others = sum(repair["estimate"]["minutes"] for repair in repairs if repair is not longest)
+    assert mechanic.call("promises/work_by", id=longest["id"], day=day) == others
+
+
 with running_server() as admin:
     fill(admin)
     check(admin)
+    plan_and_check(admin)

@@ -20,6 +20,10 @@ with running_server() as admin:
         hours_left = (datetime.datetime.fromisoformat(repair["held_until"]) - started).total_seconds() / 3600
         assert 18 <= hours_left <= 92, hours_left
 
+    desk = admin.call("desk/overview")
+    assert desk["started"] == [] and desk["late"] == 0 and len(desk["unranked"]) == 3, desk
+    assert not any(repair.get("stand") or repair.get("promised") for repair in desk["unranked"])
+
     ann = next(it for it in admin.call("desk/overview")["unranked"] if it["customer_name"] == "Ann")
     admin.call("requests/set_wants_loaner", id=ann["id"], wants_loaner=True)
 
