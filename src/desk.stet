@@ -71,10 +71,10 @@ export query overview(staff: Staff, db: State, now: Now) -> Desk {
   day = promised_day.today(now)
   open = open_repairs(db, day, user)
   steps = plan(proof_only(db), proof_only(day), open)
-  ready = steps.filter(it => it.minutes == 0)
-  started = steps.filter(it => it.minutes > 0 and it.repair.stand is not none)
-  ranked = steps.filter(it => it.minutes > 0 and it.repair.stand is none)
-  proof finished_come_first(db, day, steps)
+  ready = steps.filter(it => section_of(it) is :ready)
+  started = steps.filter(it => section_of(it) is :started)
+  ranked = steps.filter(it => section_of(it) is :ranked)
+  proof sections_are_in_order(db, day, steps)
   Desk {
     ranked,
     started,
@@ -86,6 +86,13 @@ export query overview(staff: Staff, db: State, now: Now) -> Desk {
     free_loaners: db.loaners.all().values().count(it => it.whereabouts is :free),
     all_loaners: db.loaners.size(),
   }
+}
+
+type Section = ready | started | ranked
+
+fn section_of(step: Step) -> Section {
+  if step.minutes == 0 { return :ready }
+  if step.repair.stand is none { :ranked } else { :started }
 }
 
 fn open_repairs(db: State, today: Date, user: User) -> List<Repair> {

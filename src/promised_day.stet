@@ -13,6 +13,8 @@ pub fn today(now: Moment) -> Date { copenhagen.to_local(now).date }
 pub fn in_words(day: Date) -> Text { zone.format("%A %-d %B", day.start_of_day()) }
 
 pub fn may_promise(day: Date, now: Moment) -> Bool {
+  claim result == (day.weekday() is 1..=5 and 0 <= day.day_number() - today(now).day_number() <= 90)
+
   days_ahead = day.day_number() - today(now).day_number()
   day.weekday() <= 5 and 0 <= days_ahead <= max_days_ahead
 }

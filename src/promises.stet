@@ -6,12 +6,21 @@ import ./access
 import ./promised_day { max_days_ahead }
 import ./requests { check_unfinished }
 import ./state { State }
+import ./terms
 
 // A repair, and the day that a mechanic's screen showed for it.
 pub data Promise { id: Text, day: Date? }
 
 // Gives or changes the promise, or withdraws it if `day` is none.
 export mutation set(staff: Staff, edit db: State, edit tx: Tx, seen: Seen<Promise>, day: Date?) {
+  // Only the promise that their screen showed is changed, and to the day that they chose.
+  spec job_id = seen.value.id
+  claim if succeeds {
+    (old db).promises.row(job_id) == seen.value.day and db.promises.row(job_id) == day
+  }
+
+  claim db.promises.differs_only_at(old db.promises, job_id) and terms.has_same_line(old db, db)
+
   id = seen.value.id
   job = access.job(db, User.of_staff(staff), id)
   check_unfinished(job)

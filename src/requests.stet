@@ -60,7 +60,10 @@ export query mine(user: User, db: State, now: Now) -> OwnJobs {
     }
 
   var own = OwnJobs {}
-  for (id, job) in reverse access.own_jobs(db, user) {
+  jobs = access.own_jobs(db, user)
+  for at, (id, job) in reverse jobs {
+    invariant own.open is not none or jobs[at..].all(it => not it.1.is_open())
+
     shown = describe(db, user, id, job, promised_day.today(now))
     if job.is_open() { own.open = shown } else { own.earlier.push(shown) }
   }

@@ -7,6 +7,7 @@ import ./promised_day
 import ./roles { Role }
 import ./stand { Stand }
 import ./state { State, max_requests_a_day, opened, walk_in }
+import ./terms
 
 // The fleet is small, so this looks at all of it. That way it also notices a change to a job.
 pub fn every_loaner_fits(db: State) -> Bool {
@@ -92,10 +93,17 @@ pub fn holds_keep_their_deadlines(before: State, after: State, now: Moment) -> B
 // There are no more stands than mechanics, so this looks at them all. That way it also notices a
 // change to a job or an account.
 pub fn stands_are_usable(db: State, people: Members) -> Bool {
+  claim result == every job_id: Text {
+    if db.stands.row(job_id) is some(stand) { may_be_on_stand(db, people, job_id, stand) }
+  }
+
   db.stands.all().to_list().all(((job_id, stand)) => may_be_on_stand(db, people, job_id, stand))
 }
 
 pub fn may_be_on_stand(db: State, people: Members, job_id: Str, stand: Stand) -> Bool {
+  claim result
+    == (terms.can_be_worked_on(db, job_id) and terms.is_active_mechanic(people, stand.mechanic_id))
+
   mechanic = people.get(stand.mechanic_id) else return false
   job = opened(db.jobs.get(job_id) else return false)
   job.status() is :queued and mechanic.role >= Role.mechanic.rank() and not mechanic.disabled

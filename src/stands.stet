@@ -6,11 +6,31 @@ import ./access
 import ./account
 import ./job { Estimate, Job, Minutes }
 import ./requests { check_unfinished }
+import ./roles { Role }
 import ./rules
 import ./stand { Stand }
 import ./state { State }
+import ./terms
 
 export mutation start(staff: Staff, edit db: State, edit tx: Tx, id: Text) {
+  // So of two mechanics who start one repair, the second is refused.
+  spec is_free = (old db).stands.row(id) is none
+    and every other: Text { (old db).stands.row(other)?.mechanic_id != (old tx).user_id }
+  claim if User.of_staff(staff).role > Role.customer.rank() {
+    succeeds == (is_free and terms.can_be_worked_on(old db, id))
+  }
+
+  // It's now on their stand, and its turn comes after those that were started before.
+  claim if succeeds {
+    db.stands.row(id) is some(stand)
+      and stand.mechanic_id == (old tx).user_id
+      and every other: Text {
+        if (old db).stands.row(other) is some(earlier) { earlier.turn < stand.turn }
+      }
+  }
+
+  claim db.stands.differs_only_at(old db.stands, id) and terms.has_same_line(old db, db)
+
   user = User.of_staff(staff)
   job = access.job(db, user, id)
   check_unfinished(job)
@@ -39,6 +59,16 @@ export mutation start(staff: Staff, edit db: State, edit tx: Tx, id: Text) {
 pub data Placement { id: Text, mechanic_id: Text }
 
 export mutation put_down(staff: Staff, edit db: State, seen: Seen<Placement>, minutes: Minutes) {
+  spec job_id = seen.value.id
+  spec is_as_shown = (old db).stands.row(job_id)?.mechanic_id == seen.value.mechanic_id
+  claim if succeeds {
+    is_as_shown
+      and db.stands.row(job_id) is none
+      and terms.saved_job(db, job_id)?.estimate?.minutes == minutes
+  }
+
+  claim db.stands.differs_only_at(old db.stands, job_id) and terms.has_same_line(old db, db)
+
   id = seen.value.id
   job = access.job(db, User.of_staff(staff), id)
   check_unfinished(job)
@@ -56,9 +86,27 @@ export mutation put_down(staff: Staff, edit db: State, seen: Seen<Placement>, mi
 // Empties each stand whose repair can't be worked on, or whose mechanic no longer is one. The store
 // runs this at the end of every change, so no mutation has to remember it.
 pub fn clear_unusable(edit db: State, people: Members) {
-  for id in db.stands.all().keys() {
+  claim every id: Text { db.stands.row(id) == usable_stand(old db, people, id) }
+
+  ids = db.stands.all().keys()
+  for done, id in ids {
+    invariant every other: Text {
+      db.stands.row(other)
+        == if ids[..done].has(other) {
+          usable_stand(old db, people, other)
+        } else {
+          (old db).stands.row(other)
+        }
+    }
+
     if db.stands.get(id) is some(stand) and not rules.may_be_on_stand(db, people, id, stand) {
       db.stands.remove(id)
     }
   }
+}
+
+spec fn usable_stand(db: State, people: Members, id: Text) -> Stand? {
+  stand = try db.stands.row(id)
+  is_usable = terms.can_be_worked_on(db, id) and terms.is_active_mechanic(people, stand.mechanic_id)
+  if is_usable { stand } else { none }
 }

@@ -1,11 +1,13 @@
 // The words that the claims use. They read the saved rows, and not the indexes or the helpers that
 // the code goes by, so a slip in those can't change the claims too.
 import time { Date }
+import server/members { Members }
 import ../share/load { Load }
 import ./job { Job }
 import ./loaner { Loaner, Whereabouts }
 import ./loans { Loan }
 import ./promised_day
+import ./roles { Role }
 import ./state { State, opened }
 
 pub spec fn saved_job(db: State, job_id: Text) -> Job? { opened(try db.jobs.row(job_id)) }
@@ -116,4 +118,23 @@ pub spec fn minutes_left(db: State, job_id: Text) -> Int? {
   if job.stage is :finished { return 0 }
   estimate = try job.estimate
   if job.stage is :unfinished and not estimate.awaits_parts { Int(estimate.minutes) } else { none }
+}
+
+pub spec fn can_be_worked_on(db: State, job_id: Text) -> Bool {
+  job = saved_job(db, job_id) else return false
+  job.stage is :unfinished and job.estimate?.awaits_parts == false
+}
+
+pub spec fn is_active_mechanic(people: Members, user_id: Text) -> Bool {
+  people.get(user_id) is some(member) and member.role > Role.customer.rank() and not member.disabled
+}
+
+// Nobody's need, place in line, hold or loan has changed.
+pub spec fn has_same_line(before: State, after: State) -> Bool {
+  identical(after.loaners, before.loaners)
+    and identical(after.deadlines, before.deadlines)
+    and every id: Text {
+      need(after, id) == need(before, id)
+        and saved_job(after, id)?.requested_at == saved_job(before, id)?.requested_at
+    }
 }

@@ -76,27 +76,37 @@ proof fn place_is_age(db: State, work: [Work]) {
   }
 }
 
-proof fn finished_come_first(db: State, today: Date, steps: [Step]) {
+spec fn is_in_sections(steps: [Step]) -> Bool {
+  steps.filter(it => section_of(it) is :ready)
+      + steps.filter(it => section_of(it) is :started)
+      + steps.filter(it => section_of(it) is :ranked)
+    == steps
+}
+
+spec fn is_sorted_by_section(steps: [Step]) -> Bool {
+  every i in 0..steps.size {
+    every ahead in 0..i { Int(section_of(steps[ahead])) <= Int(section_of(steps[i])) }
+  }
+}
+
+proof fn sections_are_in_order(db: State, today: Date, steps: [Step]) {
   require true_desk.has_each_repair_once(db, today, steps)
     and true_desk.has_best_first(db, today, steps)
-  claim steps.filter(it => it.minutes == 0) + steps.filter(it => it.minutes > 0) == steps
+  claim is_in_sections(steps)
 
-  // No repair that takes time can outrank one that takes none.
-  prove every i in 0..steps.size {
-    every ahead in 0..i { steps[i].minutes > 0 or steps[ahead].minutes == 0 }
+  // The finished and the started repairs have the lowest tiers.
+  prove every it in steps {
+    Int(section_of(it)) == min(terms.tier(db, it.repair.id, today).0, 2)
   }
+
+  prove is_sorted_by_section(steps)
 
   splits(steps)
 }
 
 proof fn splits(steps: [Step]) {
-  require every i in 0..steps.size { steps[i].minutes >= 0 }
-  require every i in 0..steps.size {
-    every ahead in 0..i { steps[i].minutes > 0 or steps[ahead].minutes == 0 }
-  }
+  require is_sorted_by_section(steps)
+  claim is_in_sections(steps)
 
-  claim steps.filter(it => it.minutes == 0) + steps.filter(it => it.minutes > 0) == steps
-
-  last = steps.last() else return
-  if last.minutes > 0 { splits(steps[..steps.size - 1]) }
+  if not steps.is_empty() { splits(steps[..steps.size - 1]) }
 }
