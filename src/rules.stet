@@ -117,6 +117,13 @@ pub fn stands_are_filled_by_starts(before: State, after: State, user_id: Str, no
   })
 }
 
+pub fn only_unusable_stands_are_emptied(before: State, after: State, people: Members) -> Bool {
+  after.stands.all_changes(before.stands, (job_id, old_row, _) => {
+    stand = old_row else return true
+    not may_be_on_stand(after, people, job_id, stand)
+  })
+}
+
 pub fn promises_are_allowed(before: State, after: State, is_mechanic: Bool, now: Moment) -> Bool {
   after.promises.all_changes(before.promises, (job_id, _, new_row) => {
     job = opened(before.jobs.get(job_id) else return false)

@@ -278,6 +278,12 @@ pub State is saved_state.Stored {
     )
     proved require kept_starts
 
+    kept_work = tx.keeps_rule(
+      "only a mechanic can put a repair down",
+      is_mechanic or rules.only_unusable_stands_are_emptied(before, after, tx.members),
+    )
+    proved require kept_work
+
     kept_promises = tx.keeps_rule(
       "only a mechanic can change a promise, and only as the repair and the calendar allow",
       rules.promises_are_allowed(before, after, is_mechanic, tx.now),

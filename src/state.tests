@@ -301,6 +301,18 @@ test "a repair only comes onto a stand when that stand's mechanic starts it" {
     == if is_his_own and is_now and not was_taken { none } else { some(rule) }
 }
 
+test "only a mechanic can put a repair down" {
+  role = each(Role.customer, Role.mechanic)
+  var before = State {}, tx = saved_state.fake_tx("ann", Moment.epoch(), role.rank())
+  before.add_job("ann", "ann", queued())
+  before.stands.put("ann", on_stand_of(hire(edit tx, "mads", :mechanic)))
+  var after = copy before
+  after.stands.remove("ann")
+  saved_state.run_rules(before, after, edit tx)
+  expect tx.broken_rule.map(it => "{it.text()}")
+    == if role is :customer { some("only a mechanic can put a repair down") } else { none }
+}
+
 test "no mechanic has two repairs" {
   var db = State {}
   db.stands.put("ann", on_stand_of("mads"))
