@@ -68,17 +68,17 @@ None.
 - A mechanic can start any unfinished repair that has an estimate and isn't waiting for parts. If someone has it, or their own stand is taken, they're told which.
 - Any mechanic can put a started repair down, unless their screen showed it on another stand than the one that it's on. The minutes left become its estimate, and the note stays.
 - A repair also leaves its stand when it's finished, canceled or set to wait for parts, or when its mechanic is disabled or made a customer. Any mechanic can finish any repair, started or not.
-- The desk lists the started repairs above the ranking, with who has them and since when: the reader's own, and then the first started first. They count as work in the queue, and the list of all repairs shows them as in the queue.
+- The desk lists the started repairs above the ranking, with who has them and since when: the reader's own, and then the first started first. They count as work in the queue, and their status is still "In the queue".
 - The customer's page says that we're working on their bike. There's no mail for that.
 
 ### Promises
 
-- A day can be promised, changed or withdrawn while the repair is unfinished and has an estimate. It's a weekday from today to 90 days on, by Copenhagen's calendar. Holidays aren't known.
+- A day can be promised, changed or withdrawn on the mechanics' page of the repair, while the repair is unfinished and has an estimate. It's a weekday from today to 90 days on, by Copenhagen's calendar. Holidays aren't known.
 - While choosing, the mechanic sees the sum of the estimates of the other unfinished repairs that are promised for that day or earlier, even those that are started or wait for parts.
 - The desk and both pages of the repair show the day. It stays when the repair is finished, so it applies again if that's reopened.
 - An unfinished repair is due from the start of the weekday before its day, and one weekday sooner for each full 8 hours of its estimate. It's late once its day has ended, and then still ranks as due.
 - The desk counts the late repairs, and marks the due and the late, ranked or not. A late repair's customer reads that we're sorry, and gets no mail for that. An open page shows all this within a minute.
-- The customer is mailed when a day is given, changed or withdrawn, but not when the same day is promised again. For a walk-in, the mechanic is shown the number to call. A disabled account gets no mail.
+- The customer is mailed when a day is given, changed or withdrawn, but not when the same day is promised again. For a walk-in, the mechanic is shown the number to call. A disabled account gets that mail once it's enabled again.
 
 ### The rest
 

@@ -1,6 +1,6 @@
 # Who Needs the Loaner
 
-A repair desk for a cargo bike workshop. Customers ask for a repair and say what they carry, and the smallest free loaner that fits is held for them until 18:00, Copenhagen time, on the next weekday. Holidays aren't known, so a hold can run out on one. Mechanics see which repair to finish first: the one that puts the most people back on the road per hour, counting its owner and whoever gets their loaner next. NOTES.md has the rules.
+A repair desk for a cargo bike workshop. Customers ask for a repair and say what they carry, and the smallest free loaner that fits is held for them until 18:00, Copenhagen time, on the next weekday. Holidays aren't known, so a hold can run out on one. Mechanics start a repair on their stand, and can promise the day when it will be ready. The desk says which to start next: one that's due, or else the one that puts the most people back on the road per hour, counting its owner and whoever gets their loaner next. NOTES.md has the rules.
 
     ADMIN_EMAIL=you@example.com ADMIN_PASSWORD=… stet run --watch
 
@@ -24,37 +24,43 @@ For every change that the server can make (src/state.stet):
 - A loaner that's out stays with its rider until a mechanic takes it back, or hands them their own bike from a screen that shows the loan. Nothing else can free it, hold it, lend it or remove it.
 - A job keeps its owner, and the time that it was really asked for. It's never deleted, and a canceled or collected one stays so.
 - No account asks for more than ten repairs in a day. Counting them is only tested.
-- A customer can only change their own job, and can't estimate or finish it. They can set off offers and moves, and end a hold that's overdue, but can't add, edit, lend or take back a loaner.
+- Only a repair that can be worked on is on a stand, and only an active mechanic's. It comes there in a change by that mechanic, with the true time, and never passes straight to another stand. A repair has room for only one stand.
+- Only a mechanic can give, change or withdraw a promised day, and only for an unfinished repair that has an estimate. It's then a weekday from today to 90 days on. Which day it is in Copenhagen is only tested.
+- A customer can only change their own job, and can't estimate, start, put down or finish it. They can set off offers and moves, and end a hold that's overdue, but can't add, edit, lend or take back a loaner.
 
 For these calls, whatever rows are saved:
 
-- **The desk** (src/true_desk.stet). Every open repair is on it, and each that's finished or can be worked on has one place. None would put more people on the road per hour than one above it, in that one's place, and a tie goes to the older request. Each loaner is counted for the first in line who fits it and isn't already on the road by then, if there's anyone. Nobody is counted against two loaners, or as the second person of their own repair. The stranded are just those who are waiting or have a bike held, their deadlines are the saved ones, and their ranks and prospects agree with the ranking.
+- **The desk** (src/true_desk.stet). Every open repair is on it, and each that's finished or can be worked on has one place. The finished come first, then the started in their turn, then the due by their promised day, and then the rest. Within one day, and among the rest, none would put more people on the road per hour than one above it, in that one's place, and a tie goes to the older request. Each is shown with its saved stand and day, and is late just when it's unfinished after that day. It's due from the day before at the latest, and never over three weeks ahead, but the exact weekday is only tested. Each loaner is counted for the first in line who fits it and isn't already on the road by then, if there's anyone. Nobody is counted against two loaners, or as the second person of their own repair. The stranded are just those who are waiting or have a bike held, their deadlines are the saved ones, and their ranks and prospects agree with the ranking.
 - **Lending** (src/lending.stet). It succeeds just when the bike is in, isn't held for someone whom the mechanic didn't name, and fits a customer who needs one, isn't riding another and isn't past their deadline. So the second mechanic to lend a bike is refused.
+- **Starting** (src/stands.stet). It succeeds just when the repair can be worked on, nobody has it and the mechanic's stand is empty, so the second mechanic to start one is refused. Its turn comes after those that are already started.
+- **Putting down** only succeeds if the mechanic's screen showed the right stand. It empties that one and no other, and the minutes left become the estimate.
+- **Promising** (src/promises.stet) only succeeds if the mechanic's screen showed the saved day, and changes no other promise. The compiler checks that no other call can use the one function that edits them. Like starting and putting down, it edits no need, place in line, hold or loan.
 - **Disabling** (src/people.stet) leaves the account with no need for a loaner.
-- **A customer's own page** (src/requests.stet). Each repair that it's sent is their own, and shows nothing but that job, its loaner and its deadline. If they have an open repair, it's there. A job can be read by its own customer and by mechanics, and by nobody else (src/access.stet). The compiler checks that no query or mutation opens a job in another way.
+- **A customer's own page** (src/requests.stet). Each repair that it's sent is their own, and shows nothing but that job, its loaner, its deadline, its promised day, and whether it's started or late. If they have an open repair, it's there. A job can be read by its own customer and by mechanics, and by nobody else (src/access.stet). The compiler checks that no query or mutation opens a job in another way.
 
 ## What's checked on every change, and not proved
 
-- Nobody has two loaners, and no account has two open repairs.
+- Nobody has two loaners, no account has two open repairs, and no mechanic has two on their stand.
 - Only a mechanic can set someone else's name.
 
 ## What's only tested
 
 - Which comes first of two requests that were made in the same instant, or of two bikes of one size.
-- Who has which loaner and until when, against a plain model, as needs, bikes and accounts change, time passes and the server stops (src/workshop.tests).
+- Who has which loaner and until when, the stands, the promises, what's due and the desk's order, against a plain model, as needs, bikes, estimates and accounts change, time passes and the server stops (src/workshop.tests).
 - The upgrade from before there were deadlines, on data that the old release wrote (test/upgrade.sh). It may change anyone's job, once.
 - That the first loaner on the desk goes to the customer whom the desk named, if it's the next to come back. One that's back sooner than the desk expects may go to someone who asked earlier, and that includes the top repair's while a finished bike hasn't been collected.
-- The desk's counts of loaners, the order of its stranded and unranked lists, which status a repair is shown with, and that its buttons act on the repair that they're beside.
+- The desk's counts of loaners and of late repairs, the work that's promised by a day, the mechanics' names, that the reader's own stand is first, the order of its stranded and unranked lists, which status a repair is shown with, and that its buttons act on the repair that they're beside.
 - The other queries, and that the other mutations accept a valid request and save what it asked for.
-- That customers are refused the mechanics' queries. No reply or refusal tells one what's in another's request, their estimate or the mechanic's note, who else is waiting, or who has a loaner (src/access.tests). Those tests don't compare mail or timing.
-- The mail. Once it's through, a customer knows whether their bike or a loaner is waiting, and until when, even after the relay has been down. A mail is given up after three days.
-- The accounts, and everything on the page. The desk, the loaners and both views of a repair fit 390 and 1280 px with every text at its longest.
+- That customers are refused the mechanics' queries. No reply or refusal tells one what's in another's request, their estimate, their promised day or the mechanic's note, who else is waiting, who has a loaner, or which mechanic has a bike (src/access.tests). Those tests don't compare mail or timing.
+- The mail. Once it's through, a customer knows whether their bike or a loaner is waiting, until when, and what day they're promised, even after the relay has been down. A mail is given up after three days.
+- The accounts, and everything on the page, including that one that's left open shows a repair as due or late. For that, the server runs an open desk's or repair's query again every two seconds. The desk, the loaners and both views of a repair fit 390 and 1280 px with every text at its longest.
 
 ## Finding your way
 
-- src/state.stet has the tables and names the rules, which src/rules.stet spells out. src/holds.stet, src/offers.stet, src/moves.stet and src/news.stet run at the end of every change, and src/startup.stet makes one at each start.
+- src/state.stet has the tables and names the rules, which src/rules.stet spells out. src/holds.stet, src/offers.stet, src/moves.stet, src/news.stet and the clearing of the stands run at the end of every change, and src/startup.stet makes one at each start.
 - src/terms.stet has the words that the claims use, and src/fairness.stet says what a fair offer is. The longer proofs are in src/proofs/.
-- src/requests, repairs, lending, loaners, desk and history are what the page calls. Each has its scenes in a .tests file.
+- src/promised_day.stet says when a repair is due or late.
+- src/requests, repairs, stands, promises, lending, loaners, desk and history are what the page calls. Each has its scenes in a .tests file.
 - site/src/ has the screens, starting from app.stet.
 
 The page uses Stet's look, data table, dialogs, toasts, avatars, icons and relative times. The ranking is a plain list and not a data table, since its one order is the point, and sorting it would hide that. The people's buttons aren't in a menu, since there's room for them.
@@ -66,6 +72,6 @@ For a hosting service, run `stet release --verify --target x86_64-linux-gnu` and
 - HOST=0.0.0.0 serves other machines, and PORT is 8080 by default. HOSTS lists the names that people call it by, separated by commas, such as notes.example.com or a router's nas.lan or nas.fritz.box. The server refuses any other, apart from an address or a local name such as localhost.
 - STET_BEHIND_PROXY=https says that a proxy in front of it handles TLS. With no proxy, as on a local network, set it to `none`. Passwords and cookies then travel unencrypted.
 - DATA is the folder that it saves in, which has to be on a disk that lasts. After the first start, set DATA_THERE=1, so that it won't start empty if that disk is missing. Back it up with `out/backup --from FOLDER --to NEW_FOLDER`, and never with cp.
-- A release from before holds had deadlines won't start on data that a later one has opened, so back it up before that upgrade.
+- A release from before holds had deadlines, or before there were stands and promises, won't start on data that a later one has opened. So back it up before each of those upgrades.
 - ADMIN_EMAIL and ADMIN_PASSWORD add an admin. Use an address that's yours, since its mail can reset the password. If no admin can sign in, a new address adds another.
 - SMTP is the mail relay's HOST:PORT, and SMTP_LOGIN is user:password@HOST if it needs a login. MAIL_FROM is the sender's address, and SITE_URL is where a mail's links lead.
