@@ -41,7 +41,11 @@ pub fn queue_mail(before: State, after: State, edit tx: Tx) {
     (some(old_row), some(row)) = (before.jobs.get(id), after.jobs.get(id)) else continue
     (was, now) = (standing(before, id, opened(old_row)), standing(after, id, opened(row)))
     promised = after.promises.get(id)
-    is_new_promise = promised != before.promises.get(id)
+
+    // The news that a bike is ready may have replaced that of its day, so reopening tells it
+    // afresh.
+    is_reopened = was is :ready and now.is_unfinished()
+    is_new_promise = promised != before.promises.get(id) or (is_reopened and promised is not none)
     if (was == now and not is_new_promise) or row.owner == walk_in { continue }
 
     // The mail is by customer, so this mustn't pass from a canceled repair to their next.

@@ -269,6 +269,21 @@ test "no later change loses the news of a promise" with scenarios {
   })
 }
 
+test "a day that a finished repair's mail replaced is told once it's reopened" with scenarios {
+  play(() => {
+    Monday { mads, cy, .. } = monday_morning()
+    set_peer("smtp", :down)
+    promise(mads, cy.id, on("01-14"))
+    mark_finished(mads, cy.id)
+    expect mail_once_relay_is_back("cy") == "Your bike is ready to collect."
+
+    set_peer("smtp", :down)
+    mads.send(Server.repairs.reopen(cy.id))
+    mads.send(Server.lending.lend(add_loaner(mads, "Bus", seats: 2), cy.id))
+    expect mail_once_relay_is_back("cy") == "{for_thursday} {is_riding} {not_ready}"
+  })
+}
+
 test "a disabled customer hears of a promise once they're enabled, and not before" with scenarios {
   play(() => {
     Monday { mads, cy, .. } = monday_morning()
