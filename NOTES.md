@@ -16,6 +16,7 @@ None.
 ### Privacy
 
 - Customers see only their own job. They aren't told who else is waiting, who has a loaner, or which mechanic has their bike.
+- Only a mechanic can move a day, or see whose repairs are promised for one.
 - Only a mechanic can change someone else's job, estimate, promise, start, put down or finish a repair, or add, change, lend or take back a loaner.
 - A job keeps its owner, and the time that it was asked for.
 - A repair is never deleted, and a canceled or collected one stays so.
@@ -37,6 +38,8 @@ None.
 - No repair is on two stands, and no mechanic has two.
 - Only a repair that can be worked on is on a stand, and only an active mechanic's. Nothing puts one there but that mechanic's starting it.
 - A promised day changes only when a mechanic changes or withdraws it, from a screen that shows it.
+- When a day is moved, either all of its unfinished repairs get the new day, or none does. A finished repair keeps its day.
+- Moving a day changes no estimate, stand, place in line, hold or loan.
 - No later change loses the news of a promise while the repair is unfinished.
 - Stands and promises never change the line for loaners, a hold or a loan.
 
@@ -68,7 +71,7 @@ None.
 - A mechanic can start any unfinished repair that has an estimate and isn't waiting for parts. If someone has it, or their own stand is taken, they're told which.
 - Any mechanic can put a started repair down, unless their screen showed it on another stand than the one that it's on. The minutes left become its estimate, and the note stays.
 - A repair also leaves its stand when it's finished, canceled or set to wait for parts, or when its mechanic is disabled or made a customer. Any mechanic can finish any repair, started or not.
-- The desk lists the started repairs above the ranking, with who has them and since when: the reader's own, and then the first started first. They count as work in the queue, and their status is still "In the queue".
+- The desk lists the started repairs above the ranking, with who has them and since when: the reader's own, and then the first started first. They count as work in the queue. The mechanics' page of one says "On a stand", and the list of repairs says "In the queue".
 - The customer's page says that we're working on their bike. There's no mail for that.
 
 ### Promises
@@ -79,6 +82,14 @@ None.
 - An unfinished repair is due from the start of the weekday before its day, and one weekday sooner for each full 8 hours of its estimate. It's late once its day has ended, and then still ranks as due.
 - The desk counts the late repairs, and marks the due and the late, ranked or not. A late repair's customer reads that we're sorry, and gets no mail for that. An open page shows all this within a minute.
 - The customer is mailed when a day is given, changed or withdrawn, but not when the same day is promised again. For a walk-in, the mechanic is shown the number to call. A disabled account gets that mail once it's enabled again.
+
+### Moving a day
+
+- From the desk, a mechanic can move any day for which an unfinished repair is promised, even a past one. The earliest is listed first. Its repairs move whether they're ranked, started or waiting for parts.
+- The new day is any other that a single repair could be promised for, earlier or later.
+- While choosing, they see whose repairs are promised for the old day, the sum of their estimates, and the other work that's promised for the new day or earlier. That leaves out the repairs that are moving.
+- If a repair has joined or left that day since their screen showed it, nothing moves, and they can look and press again. A changed estimate doesn't stop it.
+- Each customer is mailed as for any change of day. The walk-ins are listed on that mechanic's desk, each with their number and the day that they're now promised, until the mechanic closes the list or signs out. It's kept in their browser, so it outlasts a reload. A second move adds to it, and a repair that's canceled or collected leaves it.
 
 ### The rest
 
