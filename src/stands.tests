@@ -208,6 +208,21 @@ test "a mechanic starts a repair from the desk, and its customer's page says so"
   })
 }
 
+test "a started repair's page says that it's on a stand, and the list of repairs doesn't"
+    with scenarios, test_tabs {
+  play(() => {
+    Monday { mads, di, .. } = monday_morning()
+    (page, heading) = (mads.open_tab("/repairs/{di.id}"), css("h1 + .badge"))
+    page.click("Start: di")
+    expect page.texts(heading) == ["On a stand"]
+    expect mads.open_tab("/repairs").texts(css("td .badge")) == List.filled(4, "In the queue")
+    page.click("Put down: di")
+    page.type("Minutes of work left", "20")
+    page.click("Put it down")
+    expect page.texts(heading) == ["In the queue"]
+  })
+}
+
 test "a repair is put down with the minutes that are left" with scenarios, test_tabs {
   play(() => {
     Monday { mads, nina, cy, .. } = monday_morning()

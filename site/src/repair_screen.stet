@@ -19,7 +19,14 @@ view RepairScreen(id: Text) at "/repairs/{id}" in Shell {
   live is_unfinished = @repair.status is :requested | :queued | :awaiting_parts
 
   <title>"{@repair.customer_name}'s repair"</title>
-  <div class="row"><h1>{@repair.customer_name}</h1><StatusBadge status={@repair.status}/></div>
+  <div class="row">
+    <h1>{@repair.customer_name}</h1>
+    if @repair.stand is none {
+      <StatusBadge status={@repair.status}/>
+    } else {
+      <span class="badge primary">"On a stand"</span>
+    }
+  </div>
   <div class="columns">
     <div class="stack">
       <RequestCard
