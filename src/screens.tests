@@ -96,3 +96,20 @@ test "with each text at its longest, the screens fit a phone and a laptop"
     }
   })
 }
+
+test "a started repair's time stays on one line, however wide the phone is"
+    with scenarios, test_tabs {
+  set_time_limit(3m)
+  play(() => {
+    mads = signed_in("admin")
+    start_on(mads, book_in(mads, "Di", longest_request(), minutes: 110))
+    (tab, time) = (mads.open_tab("/"), css(".started .work-time"))
+    expect tab.texts(time) == ["1 h 50 min"]
+    tab.resize(1280, 800)
+    one_line = tab.bounding_box(time).height
+    for width in 320..=480 by 10 {
+      tab.resize(width, 800)
+      expect tab.bounding_box(time).height < 1.5 * one_line
+    }
+  })
+}

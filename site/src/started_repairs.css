@@ -1,3 +1,5 @@
+.started .work-time { white-space: nowrap }
+
 /* A phone has no room for a name beside the buttons. */
 @media (max-width: 40rem) {
   .started li { flex-wrap: wrap }

@@ -23,7 +23,9 @@ view StartedRepair(step: Step, is_own: Bool) {
     <div class="about">
       <RepairLink repair={step.repair}/>
       <small>
-        <span class="stand">{stand_in_words(stand)}</span>" · {work_time(step.minutes)}"
+        <span class="stand">{stand_in_words(stand)}</span>
+        " · "
+        <span class="work-time">{work_time(step.minutes)}</span>
       </small>
       <PromisedDay repair={step.repair}/>
       if loaner_outlook(step) is some(outlook) {
