@@ -15,6 +15,7 @@ import ./people { invited }
 import ./promises { Promise, on, promise }
 import ./repairs { Ticket, book_in, mark_collected, mark_finished, set_estimate }
 import ./requests { carrying, change_request, customer, open_job }
+import ./rescheduling { Batch, reschedule }
 import ./reset
 import ./stands { Placement, set_down, start_on }
 
@@ -227,6 +228,8 @@ fn pry(bo: TestClient, job_id: Str, loaner_id: Str) {
     _ = outsider.post_call(
       Server.promises.set(Seen.of(Promise { id: job_id, day: on("03-01") }), none)
     )
+    batch = Batch { day: on("03-01"), ids: [copy job_id] }
+    _ = outsider.post_call(Server.rescheduling.move_day(Seen.of(batch), on("03-03")))
     _ = outsider.post_call(Server.lending.lend(loaner_id, job_id))
     _ = outsider.post_call(Server.lending.take_back(loaner_id, job_id, :broken))
 
@@ -257,7 +260,8 @@ fn set_up_users(name: Str) -> Customer {
     staff: [copy admin, copy clerk],  // They may see every user's data.
     staff_only: [
       "/_calls/people/*", "/_calls/desk/*", "/_calls/history/*", "/_calls/lending/*",
-      "/_calls/loaners/*", "/_calls/promises/*", "/_calls/repairs/*", "/_calls/stands/*",
+      "/_calls/loaners/*", "/_calls/promises/*", "/_calls/repairs/*", "/_calls/rescheduling/*",
+      "/_calls/stands/*",
     ],
     refused: [(signed_out, "/_calls/account/me"), (clerk, only_for_admins)],
     leavers: [(leaver, admin.new_call(Server.people.set_disabled(leaver_id, true)))],
@@ -273,6 +277,7 @@ fn visit_twice(name: Str, user: TestClient, mechanic: TestClient) {
   set_estimate(mechanic, first, Estimate { minutes: 30, note: "For {name}" })
   _ = mechanic.send(Server.promises.work_by(first, on("03-05")))
   promise(mechanic, first, on("03-05"))
+  reschedule(mechanic, on("03-05"), on("03-08"))
   start_on(mechanic, first)
   set_down(mechanic, first, 20)
   mechanic.send(Server.lending.lend(loaner, first))

@@ -17,6 +17,7 @@ import ./lending
 import ./people
 import ./promises
 import ./repairs
+import ./rescheduling
 import ./returns
 import ./routes
 import ./startup
@@ -35,7 +36,7 @@ claim never uses private_rows.read_as except [
 claim never uses returns.Returns.record except [lending.take_back, repairs.hand_back]
 
 // So no other change can give, move or withdraw a promised day.
-claim never uses state.State.put_promise except [promises.set]
+claim never uses state.State.put_promise except [promises.set, rescheduling.move_day]
 
 fn main() {
   system.private_file_modes()  // so that this machine's other users can't read what it saves

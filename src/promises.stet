@@ -26,11 +26,14 @@ export mutation set(staff: Staff, edit db: State, edit tx: Tx, seen: Seen<Promis
   check_unfinished(job)
   if job.estimate is none { fail calls.invalid("That repair needs an estimate first.") }
   seen.check_unchanged(Promise { id, day: db.promises.get(id) })
-  if day is some(chosen) and not promised_day.may_promise(chosen, tx.now) {
+  if day is some(chosen) { check_day(chosen, tx.now) }
+  db.put_promise(id, day)
+}
+
+pub fn check_day(day: Date, now: Moment) {
+  if not promised_day.may_promise(day, now) {
     fail calls.invalid("Choose a weekday, from today to {max_days_ahead} days on.", field: "day")
   }
-
-  db.put_promise(id, day)
 }
 
 // Adds up the minutes of the unfinished repairs that are promised for `day` or earlier, apart from

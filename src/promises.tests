@@ -23,7 +23,7 @@ pub fn promise(mechanic: TestClient, id: Str, day: Date?) {
   mechanic.send(Server.promises.set(shown_promise(mechanic, id), day))
 }
 
-const bad_day = "Choose a weekday, from today to 90 days on."
+pub const bad_day = "Choose a weekday, from today to 90 days on."
 
 test "a promise is for a weekday from today to 90 days on, in Copenhagen" with scenarios {
   play(() => {

@@ -13,6 +13,7 @@ import ./people
 import ./promises
 import ./repairs
 import ./requests
+import ./rescheduling
 import ./reset
 import ./stands
 import ./state { database }
@@ -35,6 +36,7 @@ pub fn add(edit router: backend.Router) {
   promises.add_routes(edit router)
   repairs.add_routes(edit router)
   requests.add_routes(edit router)
+  rescheduling.add_routes(edit router)
   reset.add_routes(edit router)
   stands.add_routes(edit router)
   backend.add_sign_out(edit router, database)

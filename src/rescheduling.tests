@@ -1,0 +1,167 @@
+import tasks
+import server/scenarios { TestClient, checkpoint, kill, start, wait }
+import ./desk { plan_of }
+import ./job { Estimate, Request }
+import ./main { play }
+import ./news { news_since }
+import ./promises { bad_day, on, promise, shown_promise }
+import ./repairs { book_in, mark_finished, repair, set_estimate }
+import ./requests { carrying, open_job }
+import ./stands { Monday, monday_morning, start_on }
+
+const monday = on("01-11")
+const tuesday = on("01-12")
+const wednesday = on("01-13")
+const thursday = on("01-14")
+const friday = on("01-15")
+
+// Ann and Cy are promised Tuesday, and Bo Thursday, and that mail has gone out.
+fn promised_week() -> Monday {
+  week = monday_morning()
+  for id in [week.ann.id, week.cy.id] { promise(week.mads, id, tuesday) }
+  promise(week.mads, week.bo.id, thursday)
+  wait(30s)
+  week
+}
+
+pub fn shown_batch(mechanic: TestClient, day: Date) -> Seen<Batch> {
+  shown = mechanic.send(Server.rescheduling.list()).filter(it => it.day == day)
+  Seen.of(Batch { day, ids: shown.map(it => it.id) })
+}
+
+pub fn reschedule(mechanic: TestClient, day: Date, new_day: Date) {
+  _ = mechanic.send(Server.rescheduling.move_day(shown_batch(mechanic, day), new_day))
+}
+
+// Gives Ann's, Bo's, Cy's and Di's.
+fn days_of(week: Monday) -> List<Date?> {
+  [week.ann.id, week.bo.id, week.cy.id, week.di.id].map(id => repair(week.mads, id).promised)
+}
+
+const as_promised: List<Date?> = [tuesday, thursday, tuesday, none]
+
+test "a day's repairs all get the new day, and each of their customers one mail" with scenarios {
+  play(() => {
+    week = promised_week()
+    expect plan_of(week.mads) == " | ann:cy cy: di: bo:"
+    since = checkpoint()
+    reschedule(week.mads, tuesday, thursday)
+    wait(1m)
+    if each(false, true) {
+      kill()
+      start([])
+      wait(1m)
+    }
+
+    expect days_of(week) == [some(thursday), some(thursday), some(thursday), none]
+    expect plan_of(week.mads) == " | bo:cy di: ann: cy:"
+    news = "We've promised your bike for Thursday 14 January."
+    not_ready = "Your own bike isn't ready yet."
+    expect news_since(since, "ann") == "{news} You're riding one of our loaners. {not_ready}"
+    expect news_since(since, "cy") == "{news} We aren't holding a loaner for you. {not_ready}"
+    expect news_since(since, "bo") is none and news_since(since, "di") is none
+  })
+}
+
+test "a day can be moved earlier" with scenarios {
+  play(() => {
+    week = promised_week()
+    reschedule(week.mads, thursday, monday)
+    expect days_of(week) == [some(tuesday), some(monday), some(tuesday), none]
+    expect plan_of(week.mads) == " | bo:cy ann: cy: di:"
+  })
+}
+
+test "a repair moves if it's started or waits for parts, and not if it's finished" with scenarios {
+  play(() => {
+    week = promised_week()
+    Monday { mads, ann, cy, di, .. } = week
+    start_on(mads, ann.id)
+    set_estimate(mads, cy.id, Estimate { minutes: 240, awaits_parts: true })
+    promise(mads, di.id, tuesday)
+    mark_finished(mads, di.id)
+    wait(1m)
+    since = checkpoint()
+    reschedule(mads, tuesday, wednesday)
+    wait(1m)
+    expect days_of(week) == [wednesday, thursday, wednesday, tuesday].map(it => some(it))
+    expect repair(mads, ann.id).stand?.mechanic_name == "mads"
+    expect repair(mads, cy.id).status is :awaiting_parts
+    expect news_since(since, "di") is none
+    expect mads.send(Server.rescheduling.list()).map(it => it.day)
+      == [wednesday, thursday, wednesday]
+    expect reschedule(mads, tuesday, friday) fails e
+      and e.message == "No unfinished repair is promised for that day."
+  })
+}
+
+test "the new day is another that one repair could be promised for" with scenarios {
+  play(() => {
+    week = promised_week()
+    since = checkpoint()
+    expect reschedule(week.mads, tuesday, tuesday) fails e
+      and e.message == "That's the day that they have now."
+    for day in ["01-08", "01-16", "04-12"] {
+      expect reschedule(week.mads, tuesday, on(day)) fails e and e.message == bad_day
+    }
+
+    wait(1m)
+    expect days_of(week) == as_promised and since.outgoing_calls("MAIL").is_empty()
+    reschedule(week.mads, tuesday, on("04-09"))
+    expect days_of(week) == [some(on("04-09")), some(thursday), some(on("04-09")), none]
+  })
+}
+
+test "a customer can't move a day, or see whose repairs are promised for one" with scenarios {
+  play(() => {
+    week = promised_week()
+
+    // Bo's is the only repair on his day.
+    seen = shown_batch(week.mads, thursday)
+    expect week.bo.client.send(Server.rescheduling.move_day(seen, friday)) fails e
+      and e.kind is :forbidden
+    expect week.bo.client.send(Server.rescheduling.list()) fails e and e.kind is :forbidden
+    expect days_of(week) == as_promised
+  })
+}
+
+test "nothing moves if a repair has joined or left the day since it was shown" with scenarios {
+  play(() => {
+    week = promised_week()
+    Monday { mads, nina, cy, di, .. } = week
+    seen = shown_batch(mads, tuesday)
+    match each("joins", "leaves", "is swapped", "is finished") {
+      "joins" => promise(nina, di.id, tuesday)
+      "leaves" => promise(nina, cy.id, friday)
+      "is swapped" => {
+        promise(nina, di.id, tuesday)
+        promise(nina, cy.id, none)
+      }
+      else => mark_finished(nina, cy.id)
+    }
+
+    before = days_of(week)
+    expect mads.send(Server.rescheduling.move_day(seen, wednesday)) fails e
+      and e.code == "changed_elsewhere"
+    expect days_of(week) == before
+  })
+}
+
+test "of two moves and a promise that are made at once, just one is saved" with scenarios {
+  play(() => {
+    week = promised_week()
+    Monday { mads, nina, cy, .. } = week
+    (batch, single) = (shown_batch(mads, tuesday), shown_promise(mads, cy.id))
+    calls = [
+      mads.new_call(Server.rescheduling.move_day(batch, wednesday)),
+      nina.new_call(Server.rescheduling.move_day(batch, friday)),
+      nina.new_call(Server.promises.set(single, monday)),
+    ]
+
+    replies = simulate(only: [], () => tasks.map_index(3, i => calls[i].send()))
+    expect replies.count(it => it.contains("changed_elsewhere")) == 2
+    winner = replies.find_where(it => it.status() == 200) else panic("none was saved")
+    (anns, cys) = [(wednesday, wednesday), (friday, friday), (tuesday, monday)][winner]
+    expect days_of(week) == [some(anns), some(thursday), some(cys), none]
+  })
+}
