@@ -1,12 +1,13 @@
 import tasks
+import test_tabs { BrowserTab, css }
 import server/scenarios { TestClient, checkpoint, kill, start, wait }
 import ./desk { plan_of }
+import ./holds { january, wait_until }
 import ./job { Estimate, Request }
 import ./main { play }
 import ./news { news_since }
 import ./promises { bad_day, on, promise, shown_promise }
 import ./repairs { book_in, mark_finished, repair, set_estimate }
-import ./requests { carrying, open_job }
 import ./stands { Monday, monday_morning, start_on }
 
 const monday = on("01-11")
@@ -163,5 +164,128 @@ test "of two moves and a promise that are made at once, just one is saved" with 
     winner = replies.find_where(it => it.status() == 200) else panic("none was saved")
     (anns, cys) = [(wednesday, wednesday), (friday, friday), (tuesday, monday)][winner]
     expect days_of(week) == [some(anns), some(thursday), some(cys), none]
+  })
+}
+
+// ## Through the page
+
+fn choose(tab: BrowserTab, day: Date, new_day: Date) {
+  tab.type("Old day", "{day}")
+  tab.type("New day", "{new_day}")
+}
+
+// Gives whose repairs would move, their sum, and the other work.
+fn preview(tab: BrowserTab) -> List<Text> {
+  tab.texts(css(".moving span")) + tab.texts(css(".moving p, .work-by"))
+}
+
+test "a mechanic chooses the two days, seeing what moves and what's there already"
+    with scenarios, test_tabs {
+  play(() => {
+    week = promised_week()
+    tab = week.mads.open_tab("/")
+    tab.click("Move a day")
+    expect tab.texts(css("option")) == ["Tuesday 12 January", "Thursday 14 January"]
+    choose(tab, thursday, monday)
+    expect preview(tab) == [
+      "bo's Bullitt",
+      "1 repair, 1 h 30 min in all",
+      "No other work is already promised by Monday 11 January.",
+    ]
+    choose(tab, thursday, wednesday)
+    expect preview(tab).last() == "6 h of other work is already promised by Wednesday 13 January."
+
+    choose(tab, tuesday, tuesday)
+    tab.click("Move them")
+    expect tab.is_visible("That's the day that they have now.")
+    choose(tab, tuesday, on("01-16"))
+    tab.click("Move them")
+    expect tab.is_visible(bad_day) and days_of(week) == as_promised
+
+    choose(tab, tuesday, thursday)
+    expect preview(tab) == [
+      "ann's Bullitt",
+      "cy's Bullitt",
+      "2 repairs, 6 h in all",
+      "1 h 30 min of other work is already promised by Thursday 14 January.",
+    ]
+    tab.click("Move them")
+    expect tab.is_visible("Moved 2 repairs to Thursday 14 January.")
+      and tab.count(css("dialog")) == 0
+    expect tab.texts(css(".first a, .later a"))
+      == ["bo", "di", "ann", "cy"].map(it => "{it}'s Bullitt")
+  })
+}
+
+test "the old days are those of the unfinished repairs, earliest first" with scenarios, test_tabs {
+  play(() => {
+    Monday { mads, ann, bo, cy, di, .. } = monday_morning()
+    tab = mads.open_tab("/")
+    tab.click("Move a day")
+    expect tab.is_visible("No unfinished repair has a promised day.")
+    tab.click("Cancel")
+    for (id, day) in [(ann.id, "02-01"), (bo.id, "01-29"), (cy.id, "01-11"), (di.id, "01-12")] {
+      promise(mads, id, on(day))
+    }
+
+    mark_finished(mads, di.id)
+    tab.click("Move a day")
+    expect tab.texts(css("option"))
+      == ["Monday 11 January", "Friday 29 January", "Monday 1 February"]
+    tab.type("New day", "{friday}")
+    expect preview(tab) == [
+      "cy's Bullitt",
+      "1 repair, 4 h in all",
+      "No other work is already promised by Friday 15 January.",
+    ]
+  })
+}
+
+test "once a past day is moved, its repairs are no longer late" with scenarios, test_tabs {
+  play(() => {
+    Monday { mads, cy, .. } = promised_week()
+    wait_until(january("13T09:00"))
+    (tab, phone) = (mads.open_tab("/"), cy.client.open_tab("/"))
+    expect tab.texts(css(".stats dd"))[4] == "2 repairs"
+    tab.click("Move a day")
+    choose(tab, tuesday, wednesday)
+    tab.click("Move them")
+    wait(5s)
+    expect tab.texts(css(".stats dd"))[4] == "0 repairs"
+    expect tab.texts(css(".timing")) == ["Due", "Due", "Due"]
+    expect phone.texts(css(".promise")) == ["We've promised your bike for Wednesday 13 January."]
+  })
+}
+
+test "a repair that joins the day while the dialog is open doesn't move unseen"
+    with scenarios, test_tabs {
+  play(() => {
+    week = promised_week()
+    tab = week.mads.open_tab("/")
+    tab.click("Move a day")
+    choose(tab, tuesday, friday)
+    promise(week.nina, week.di.id, tuesday)
+    wait(each(0s, 5s))
+    tab.click("Move them")
+    expect days_of(week) == [tuesday, thursday, tuesday, tuesday].map(it => some(it))
+
+    // Now he has seen it.
+    wait(1s)
+    expect preview(tab).has("di's Bullitt")
+    tab.click("Move them")
+    expect days_of(week) == [friday, thursday, friday, friday].map(it => some(it))
+  })
+}
+
+test "if someone else moves the chosen day, no other takes its place" with scenarios, test_tabs {
+  play(() => {
+    week = promised_week()
+    tab = week.mads.open_tab("/")
+    tab.click("Move a day")
+    tab.type("New day", "{friday}")
+    reschedule(week.nina, tuesday, wednesday)
+    wait(5s)
+    expect tab.value("Old day") == "{tuesday}" and tab.is_disabled("Move them")
+    expect tab.is_visible("No unfinished repair is promised for that day any more.")
   })
 }

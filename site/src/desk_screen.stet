@@ -2,6 +2,7 @@
 import icons { Icon }
 import ../../src/desk { Desk }
 import ./desk_lists { ReadyList, StrandedList, UnrankedList }
+import ./move_day { MoveDayButton }
 import ./ranked_repairs { RankedRepairs }
 import ./started_repairs { StartedRepairs }
 import ./wording { work_time }
@@ -12,7 +13,10 @@ pub view DeskScreen() {
   <title>"The desk"</title>
   <header>
     <h1>"The desk"</h1>
-    <a class="button" href="/book"><Icon name={icons.plus}/>"Book a repair"</a>
+    <div class="row">
+      <MoveDayButton/>
+      <a class="button" href="/book"><Icon name={icons.plus}/>"Book a repair"</a>
+    </div>
   </header>
   if @overview is some(loaded) {
     <Overview overview={loaded}/>
