@@ -296,3 +296,16 @@ test "on a phone, an unranked repair shows what its owner is riding" with scenar
     expect not tab.overflows_horizontally(css("#unranked small"))
   })
 }
+
+test "each link in the navigation leads to its screen, and back to the desk"
+    with scenarios, test_tabs {
+  play(() => {
+    tab = signed_in("admin").open_tab("/")
+    for section in ["Repairs", "Loaners", "People"] {
+      tab.click(section)
+      expect tab.address() == "/{section.lower_ascii()}"
+      tab.click("Desk")
+      expect tab.texts(css("h1")) == ["The desk"]
+    }
+  })
+}
