@@ -8,6 +8,7 @@ import ./main { play }
 import ./news { news_since }
 import ./promises { bad_day, on, promise, shown_promise }
 import ./repairs { book_in, mark_finished, repair, set_estimate }
+import ./requests { carrying }
 import ./stands { Monday, monday_morning, start_on }
 
 const monday = on("01-11")
@@ -212,6 +213,7 @@ test "a mechanic chooses the two days, seeing what moves and what's there alread
     tab.click("Move them")
     expect tab.is_visible("Moved 2 repairs to Thursday 14 January.")
       and tab.count(css("dialog")) == 0
+    expect tab.count(css(".to-call")) == 0
     expect tab.texts(css(".first a, .later a"))
       == ["bo", "di", "ann", "cy"].map(it => "{it}'s Bullitt")
   })
@@ -287,5 +289,108 @@ test "if someone else moves the chosen day, no other takes its place" with scena
     wait(5s)
     expect tab.value("Old day") == "{tuesday}" and tab.is_disabled("Move them")
     expect tab.is_visible("No unfinished repair is promised for that day any more.")
+  })
+}
+
+// ## The walk-ins
+
+fn walk_in_for(mechanic: TestClient, day: Date, name: Str, minutes: Minutes, phone: Str) -> Text {
+  id = book_in(
+    mechanic,
+    name,
+    Request { ..carrying(), wants_loaner: false, phone },
+    minutes: minutes,
+  )
+  promise(mechanic, id, day)
+  id
+}
+
+fn move_from_desk(tab: BrowserTab, day: Date, new_day: Date) {
+  tab.click("Move a day")
+  choose(tab, day, new_day)
+  tab.click("Move them")
+}
+
+fn to_call(tab: BrowserTab) -> List<Text> { tab.texts(css(".to-call :is(.repair-link, small)")) }
+
+const call_ed = "They get no mail, so call 20 12 34 56"
+const no_number = "They get no mail, and gave no number"
+const for_friday = "Promised for Friday 15 January"
+
+test "the walk-ins who were moved are listed with their numbers, until the list is closed"
+    with scenarios, test_tabs {
+  play(() => {
+    mads = promised_week().mads
+    _ = walk_in_for(mads, tuesday, "Ed", 30, "20 12 34 56")
+    _ = walk_in_for(mads, tuesday, "Fi", 45, "")
+    tab = mads.open_tab("/")
+    tab.click("Move a day")
+    choose(tab, tuesday, friday)
+    expect preview(tab).has("4 repairs, 7 h 15 min in all")
+    tab.set_network(each(:ok, :lost_reply(1)))
+    tab.click("Move them")
+    wait(1m)
+    listed: List<Text> = [
+      "Ed's Bullitt",
+      for_friday,
+      call_ed,
+      "Fi's Bullitt",
+      for_friday,
+      no_number,
+    ]
+    expect to_call(tab) == listed
+
+    tab.click(css(".to-call a", text: "Ed's Bullitt"))
+    tab.back()
+    expect to_call(tab) == listed
+    tab.reload()
+    expect to_call(tab) == listed
+
+    tab.click("Close this list")
+    expect tab.count(css(".to-call")) == 0
+    tab.reload()
+    expect tab.is_visible("Move a day") and tab.count(css(".to-call")) == 0
+  })
+}
+
+test "a second move adds to the walk-ins, and each is listed once with their latest day"
+    with scenarios, test_tabs {
+  play(() => {
+    Monday { mads, nina, .. } = promised_week()
+    ed = walk_in_for(mads, tuesday, "Ed", 30, "20 12 34 56")
+    fi = walk_in_for(mads, thursday, "Fi", 45, "")
+    gus = walk_in_for(mads, monday, "Gus", 20, "")
+    mark_finished(mads, walk_in_for(mads, tuesday, "Hal", 20, ""))
+    start_on(mads, ed)
+    set_estimate(mads, fi, Estimate { minutes: 45, awaits_parts: true })
+    tab = mads.open_tab("/")
+    move_from_desk(tab, monday, on("01-18"))
+    move_from_desk(tab, tuesday, thursday)
+    move_from_desk(tab, thursday, friday)
+    later: List<Text> = ["Ed's Bullitt", for_friday, call_ed, "Fi's Bullitt", for_friday, no_number]
+    expect to_call(tab) == ["Gus's Bullitt", "Promised for Monday 18 January", no_number] + later
+    expect to_call(nina.open_tab("/")).is_empty()
+
+    nina.send(Server.requests.cancel(gus))
+    wait(5s)
+    expect to_call(tab) == later
+  })
+}
+
+test "the walk-ins are listed even if the dialog is closed while the move is on its way"
+    with scenarios, test_tabs {
+  play(() => {
+    mads = promised_week().mads
+    _ = walk_in_for(mads, tuesday, "Ed", 30, "20 12 34 56")
+    tab = mads.open_tab("/")
+    tab.set_network(:late_request(5s))
+    move_from_desk(tab, tuesday, friday)
+    tab.press("escape")
+    leaves_desk = each(false, true)
+    if leaves_desk { tab.click("Loaners") }
+    tab.set_network(:ok)
+    wait(1m)
+    if leaves_desk { tab.click("Desk") }
+    expect to_call(tab) == ["Ed's Bullitt", for_friday, call_ed]
   })
 }

@@ -39,12 +39,13 @@ fn longest_named_account(mads: TestClient, login: Str, role: Role) -> TestClient
   signed_in(login)
 }
 
-// Nothing spills out of its box, is cut off, or has to be scrolled to sideways.
+// Nothing spills out of its box, is cut off, or has to be scrolled to sideways. A closed select's
+// options have no box to measure.
 fn expect_to_fit(tab: BrowserTab) {
   for width in [390, 1280] {
     tab.resize(width, 800)
     expect not tab.overflows_horizontally(css("html"))
-    expect not tab.overflows_horizontally(css("main :not(svg, svg *, .sr-only)"))
+    expect not tab.overflows_horizontally(css("main :not(svg, svg *, option, .sr-only)"))
   }
 }
 
@@ -94,6 +95,14 @@ test "with each text at its longest, the screens fit a phone and a laptop"
       tab.click(button)
       expect_to_fit(tab)
     }
+
+    tab.visit("/")
+    tab.click("Move a day")
+    tab.type("New day", "2027-03-17")
+    expect_to_fit(tab)
+    tab.click("Move them")
+    expect tab.count(css(".to-call li")) == 4
+    expect_to_fit(tab)
   })
 }
 
