@@ -168,6 +168,23 @@ test "of two moves and a promise that are made at once, just one is saved" with 
   })
 }
 
+test "whatever fails, the whole day moves and is mailed, or none of it is" with scenarios {
+  set_time_limit(5m)
+  play(() => {
+    week = promised_week()
+    call = week.mads.new_call(Server.rescheduling.move_day(shown_batch(week.mads, tuesday), friday))
+    since = checkpoint()
+    reply = simulate(() => call.send())
+    wait(1h)
+    has_moved = days_of(week) == [some(friday), some(thursday), some(friday), none]
+    expect has_moved or (days_of(week) == as_promised and reply.end is not :status(200))
+    for name in ["ann", "cy"] {
+      mails = since.outgoing_calls("MAIL {name}@example.com")
+      expect mails.is_empty() != has_moved and mails.all(it => it.contains("Friday 15 January"))
+    }
+  })
+}
+
 // ## Through the page
 
 fn choose(tab: BrowserTab, day: Date, new_day: Date) {

@@ -17,6 +17,7 @@ import ./people { invited, set_disabled_by_name }
 import ./promises { on, shown_promise }
 import ./repairs { mark_finished, repair }
 import ./requests { carrying, customer }
+import ./rescheduling { shown_batch }
 import ./stands { Placement }
 
 // Customers are numbered in the order that they asked, and bikes in the order that they were added.
@@ -68,6 +69,7 @@ type Planning =
   | put_down(Who, Length)
   | promise(Who, DaysAhead)
   | withdraw(Who)
+  | move_day_of(Who, DaysAhead)  // It's today's that are moved, if they have no promise.
   | leave_and_return(Mechanic, is_disabled: Bool)
 
 // ## The model
@@ -222,6 +224,8 @@ fn Model.can_be_worked_on(self, who: Who) -> Bool {
 
 fn Model.mechanic_of(self, who: Who) -> Mechanic? { @stands.first_where(it => it.0 == who)?.1 }
 
+fn Model.day_of(self, who: Who) -> Int { @people[who].promised_day else @hour / 24 }
+
 // Returns false if it's refused.
 fn Model.plan(edit self, planning: Planning) -> Bool {
   match planning {
@@ -253,6 +257,14 @@ fn Model.plan(edit self, planning: Planning) -> Bool {
     :withdraw(who) => {
       if @people[who].is_finished or @people[who].minutes is none { return false }
       @people[who].promised_day = none
+    }
+    :move_day_of(who, days_ahead) => {
+      (old_day, new_day) = (@day_of(who), @hour / 24 + days_ahead)
+      moving =
+        everyone.filter(it => @people[it].promised_day == old_day and not @people[it].is_finished)
+      if moving.is_empty() or new_day == old_day { return false }
+      if days_ahead < 0 or new_day % 7 >= 5 { return false }
+      for it in moving { @people[it].promised_day = new_day }
     }
     :leave_and_return(mechanic, _) => @stands.retain(it => it.1 != mechanic)
   }
@@ -389,6 +401,10 @@ fn Workshop.plan(edit self, planning: Planning, model: Model) -> Bool {
     }
     :promise(who, days_ahead) => @promise(who, date_of(model.hour / 24 + days_ahead))
     :withdraw(who) => @promise(who, none)
+    :move_day_of(who, days_ahead) => {
+      shown = shown_batch(@mads, date_of(model.day_of(who)))
+      @mads.post_call(Server.rescheduling.move_day(shown, date_of(model.hour / 24 + days_ahead)))
+    }
     :leave_and_return(mechanic, is_disabled) => {
       id = copy @mechanics[mechanic].1
       if is_disabled {
