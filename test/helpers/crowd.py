@@ -52,7 +52,21 @@ def plan_and_check(mechanic):
     assert mechanic.call("promises/work_by", id=longest["id"], day=day) == others
 
 
+def move_and_check(mechanic):
+    """Moves all 500 promises on by a week."""
+    promised = mechanic.call("rescheduling/list")
+    day, ids = promised[0]["day"], [repair["id"] for repair in promised]
+    new_day = str(datetime.date.fromisoformat(day) + datetime.timedelta(days=7))
+    started = time.monotonic()
+    walk_ins = mechanic.call("rescheduling/move_day", seen={"day": day, "ids": ids}, new_day=new_day)
+    print(f"The move took {time.monotonic() - started:.3f} s.")
+
+    assert len(ids) == 500 and walk_ins == ids
+    assert mechanic.call("rescheduling/list") == [repair | {"day": new_day} for repair in promised]
+
+
 with running_server() as admin:
     fill(admin)
     check(admin)
     plan_and_check(admin)
+    move_and_check(admin)
