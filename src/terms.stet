@@ -85,6 +85,11 @@ pub spec fn has_loan(db: State, job_id: Text, loan: Loan) -> Bool {
   }
 }
 
+// A finished repair keeps its day, but isn't work for that day any more.
+pub spec fn is_planned_for(db: State, job_id: Text, day: Date) -> Bool {
+  saved_job(db, job_id)?.stage == :unfinished and db.promises.row(job_id) == day
+}
+
 pub spec fn is_late(db: State, job_id: Text, today: Date) -> Bool {
   saved_job(db, job_id)?.stage == :unfinished
     and db.promises.row(job_id) is some(day)
