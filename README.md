@@ -1,6 +1,6 @@
 # Who Needs the Loaner
 
-A repair desk for a cargo bike workshop. Customers ask for a repair and say what they carry, and the smallest free loaner that fits is held for them until 18:00, Copenhagen time, on the next weekday. Holidays aren't known, so a hold can run out on one. Mechanics start a repair on their stand, and can promise the day when it will be ready. The desk says which to start next: one that's due, or else the one that puts the most people back on the road per hour, counting its owner and whoever gets their loaner next. NOTES.md has the rules.
+A repair desk for a cargo bike workshop. Customers ask for a repair and say what they carry, and the smallest free loaner that fits is held for them until 18:00, Copenhagen time, on the next weekday. Holidays aren't known, so a hold can run out on one. Mechanics start a repair on their stand, can promise the day when it will be ready, and can move a whole day's promises at once. The desk says which to start next: one that's due, or else the one that puts the most people back on the road per hour, counting its owner and whoever gets their loaner next. NOTES.md has the rules.
 
     ADMIN_EMAIL=you@example.com ADMIN_PASSWORD=… stet run --watch
 
@@ -34,7 +34,8 @@ For these calls, whatever rows are saved:
 - **Lending** (src/lending.stet). It succeeds just when the bike is in, isn't held for someone whom the mechanic didn't name, and fits a customer who needs one, isn't riding another and isn't past their deadline. So the second mechanic to lend a bike is refused.
 - **Starting** (src/stands.stet). It succeeds just when the repair can be worked on, nobody has it and the mechanic's stand is empty, so the second mechanic to start one is refused. Its turn comes after those that are already started.
 - **Putting down** only succeeds if the mechanic's screen showed the right stand. It empties that one and no other, and the minutes left become the estimate.
-- **Promising** (src/promises.stet) only succeeds if the mechanic's screen showed the saved day, and changes no other promise. The compiler checks that no other call can use the one function that edits them. Like starting and putting down, it edits no need, place in line, hold or loan.
+- **Promising** (src/promises.stet) only succeeds if the mechanic's screen showed the saved day, and changes no other promise. Like starting and putting down, it edits no need, place in line, hold or loan.
+- **Moving a day** (src/rescheduling.stet) gives the new day to every unfinished repair that's promised for the old one, and to no other. If it's refused, none moves. It only succeeds if the new day is a different one that could be promised, and the mechanic's screen showed just those repairs. Its reply names just the walk-ins among them. It edits no estimate, stand, place in line, hold or loan. The list that a day is chosen from has just the unfinished repairs that are promised, with their saved names, estimates and days. That a valid move is accepted is only tested. The compiler checks that only moving and promising can use the one function that edits a promise.
 - **Disabling** (src/people.stet) leaves the account with no need for a loaner.
 - **A customer's own page** (src/requests.stet). Each repair that it's sent is their own, and shows nothing but that job, its loaner, its deadline, its promised day, and whether it's started or late. If they have an open repair, it's there. A job can be read by its own customer and by mechanics, and by nobody else (src/access.stet). The compiler checks that no query or mutation opens a job in another way.
 
@@ -50,20 +51,21 @@ For these calls, whatever rows are saved:
 - The upgrade from before there were deadlines, on data that the old release wrote (test/upgrade.sh). It may change anyone's job, once.
 - That the first loaner on the desk goes to the customer whom the desk named, if it's the next to come back. One that's back sooner than the desk expects may go to someone who asked earlier, and that includes the top repair's while a finished bike hasn't been collected.
 - The desk's counts of loaners and of late repairs, the work that's promised by a day, the mechanics' names, that the reader's own stand is first, the order of its stranded and unranked lists, which status a repair is shown with, and that its buttons act on the repair that they're beside.
+- The order of the days to move, the two sums that are shown while choosing, and the desk's list of walk-ins to call. That a crash or a bad disk leaves a day either moved and mailed, or as it was.
 - The other queries, and that the other mutations accept a valid request and save what it asked for.
 - That customers are refused the mechanics' queries. No reply or refusal tells one what's in another's request, their estimate, their promised day or the mechanic's note, who else is waiting, who has a loaner, or which mechanic has a bike (src/access.tests). Those tests don't compare mail or timing.
 - The mail. Once it's through, a customer knows whether their bike or a loaner is waiting, until when, and what day they're promised, even after the relay has been down. A mail is given up after three days.
-- The accounts, and everything on the page, including that one that's left open shows a repair as due or late. For that, the server runs an open desk's or repair's query again every two seconds. The desk, the loaners and both views of a repair fit 390 and 1280 px with every text at its longest.
+- The accounts, and everything on the page, including that one that's left open shows a repair as due or late. For that, the server runs an open desk's or repair's query again every two seconds. The desk, with a day being moved and its walk-ins, the loaners and both views of a repair fit 390 and 1280 px with every text at its longest.
 
 ## Finding your way
 
 - src/state.stet has the tables and names the rules, which src/rules.stet spells out. src/holds.stet, src/offers.stet, src/moves.stet, src/news.stet and the clearing of the stands run at the end of every change, and src/startup.stet makes one at each start.
 - src/terms.stet has the words that the claims use, and src/fairness.stet says what a fair offer is. The longer proofs are in src/proofs/.
 - src/promised_day.stet says when a repair is due or late.
-- src/requests, repairs, stands, promises, lending, loaners, desk and history are what the page calls. Each has its scenes in a .tests file.
+- src/requests, repairs, stands, promises, rescheduling, lending, loaners, desk and history are what the page calls. Each has its scenes in a .tests file.
 - site/src/ has the screens, starting from app.stet.
 
-The page uses Stet's look, data table, dialogs, toasts, avatars, icons and relative times. The ranking is a plain list and not a data table, since its one order is the point, and sorting it would hide that. The people's buttons aren't in a menu, since there's room for them.
+The page uses Stet's look, data table, dialogs, toasts, avatars, icons and relative times. The ranking is a plain list and not a data table, since its one order is the point, and sorting it would hide that. The repairs of a day that's being moved and the walk-ins to call are plain lists too, since they're short and all of each is acted on, so there's nothing to sort or select. The people's buttons aren't in a menu, since there's room for them.
 
 ## Putting it online
 Stet's pages are experimental, and `stet doc KNOWN.pages` lists their known bugs.
