@@ -11,33 +11,50 @@ Open http://127.0.0.1:8081 and sign in as that admin. Add your spare bikes under
 
 ## What's proved
 
-The proofs take Stet's store at its word, and say nothing of a call that panics.
+A loaner is *held* for the customer whom it's offered to, until it's *lent*. A repair *can be worked on* if it's unfinished, has an estimate and isn't waiting for parts.
+
+These limits apply throughout:
+
+- The proofs are about the server. They take Stet's store at its word, and say nothing of a call that panics. What the page shows and the mail are only tested.
+- Where a rule says what a mechanic's screen showed, that's what the page sent with the call. That it sends what was on the screen is only tested.
+- Which day it is in Copenhagen is only tested.
 
 For every change that the server can make (src/state.stet):
 
 - A loaner is never held for or lent to someone whose seats or load it can't carry, and no job is closed while its loaner is out.
-- An offer only goes to someone who has no other loaner. No smaller bike that fits them is left free, or offered just then to someone who asked later, and nobody who asked earlier and fits that bike is left waiting. This is about each change's offers, before any hold moves. A mechanic may still lend a larger bike, or out of turn.
+- An offer only goes to someone who has no other loaner. No smaller bike that fits them is left free, or offered just then to someone who asked later. Nobody who asked earlier and fits that bike is left waiting. The hold may then move to another bike, as below, and a mechanic may lend a larger bike, or out of turn.
 - Nobody is left waiting while a loaner that fits them is free, or is held for someone who fits a free one.
-- A hold only moves to a free bike that carries its customer's load, and only so that someone who was waiting, and doesn't fit that one, gets the first (src/moves.stet). Nobody who asked earlier and fits it is left waiting. No smaller bike that fits either of them is left free, and no smaller hold that could have been released is left in place.
-- A hold gets its deadline when it begins, and keeps it until there's a break. No change at or after that time leaves the hold standing, and a loan has no deadline. That it's the right day and hour, and that the server makes a change when it's due, are only tested.
-- An offer stands until it runs out or moves, its holder's need or the bike's capacity changes, or a mechanic lends the bike, takes it out of service or lends its holder another. Nothing that one customer does leaves another without their loan, or without a hold that has time left.
+- A hold only moves to a free bike that carries its customer's load (src/moves.stet). It only does so to release the first bike to someone who was waiting, and whom the free one doesn't fit. Nobody who asked earlier and fits the released bike is left waiting. No smaller bike that fits either customer is left free, and no smaller one could have been released instead.
+- A hold gets its deadline when it begins, and keeps it for as long as any bike is held for that customer. No change at or after that time leaves the hold standing, and a loan has no deadline. That it's the right day and hour, and that the server makes a change when it's due, are only tested.
+- A hold only ends if it runs out, its customer no longer needs a loaner, their load or the bike's capacity changes, or a mechanic lends the bike, takes it out of service or lends them another. Nothing that one customer does leaves another without their loan, or without a hold that has time left.
 - A loaner that's out stays with its rider until a mechanic takes it back, or hands them their own bike from a screen that shows the loan. Nothing else can free it, hold it, lend it or remove it.
 - A job keeps its owner, and the time that it was really asked for. It's never deleted, and a canceled or collected one stays so.
-- No account asks for more than ten repairs in a day. Counting them is only tested.
-- Only a repair that can be worked on is on a stand, and only an active mechanic's. It comes there in a change by that mechanic, with the true time, and never passes straight to another stand. A repair has room for only one stand.
-- Only a mechanic can give, change or withdraw a promised day, and only for an unfinished repair that has an estimate. It's then a weekday from today to 90 days on. Which day it is in Copenhagen is only tested.
-- A customer can only change their own job, and can't estimate, start, put down or finish it. They can set off offers and moves, and end a hold that's overdue, but can't add, edit, lend or take back a loaner.
+- No account asks for more than its daily limit of repairs. That the limit is ten, and counting them, are only tested.
+- Only a repair that can be worked on is on a stand, and only an active mechanic's. Only that mechanic can put it there, and the time when they did is the true one. A repair is never on two stands, and never passes straight from one to another.
+- Only a mechanic can give, change or withdraw a promised day, and only for an unfinished repair that has an estimate. The day that they give is a weekday from today to 90 days on.
+- A customer can only change their own job, and can't estimate, start, put down or finish it. They can't add, edit, lend or take back a loaner. Their change may still lead to an offer, move a hold to another bike, or end one that's overdue.
 
-For these calls, whatever rows are saved:
+For these calls, whatever rows are saved. Each rule is about what the call itself does, and an overdue hold may run out in the same change.
 
-- **The desk** (src/true_desk.stet). Every open repair is on it, and each that's finished or can be worked on has one place. The finished come first, then the started in their turn, then the due by their promised day, and then the rest. Within one day, and among the rest, none would put more people on the road per hour than one above it, in that one's place, and a tie goes to the older request. Each is shown with its saved stand and day, and is late just when it's unfinished after that day. It's due from the day before at the latest, and never over three weeks ahead, but the exact weekday is only tested. Each loaner is counted for the first in line who fits it and isn't already on the road by then, if there's anyone. Nobody is counted against two loaners, or as the second person of their own repair. The stranded are just those who are waiting or have a bike held, their deadlines are the saved ones, and their ranks and prospects agree with the ranking.
-- **Lending** (src/lending.stet). It succeeds just when the bike is in, isn't held for someone whom the mechanic didn't name, and fits a customer who needs one, isn't riding another and isn't past their deadline. So the second mechanic to lend a bike is refused.
-- **Starting** (src/stands.stet). It succeeds just when the repair can be worked on, nobody has it and the mechanic's stand is empty, so the second mechanic to start one is refused. Its turn comes after those that are already started.
+- **The desk** (src/true_desk.stet)
+  - Every open repair is on it, with its saved stand and day. Each that's finished or can be worked on has one place in the order.
+  - That order is the finished, then the started (first started first), then the due by their promised day, and then the rest. Within one day, and among the rest, each repair puts at least as many people on the road per hour as any below it would in its place. A tie goes to the older request.
+  - A repair is late just when it's unfinished after its day. It's due from the day before at the latest, and never over three weeks ahead. The exact weekday is only tested.
+  - The loaner of each repair in that order is counted for the first waiting customer whom it fits, and who isn't on the road by then. A loaner is counted for nobody while its rider's repair needs an estimate or parts. Nobody is counted against two loaners, or against their own. This is a forecast, and who really gets the bike is only tested.
+  - The stranded are just those who are waiting or have a bike held. Their deadlines are the saved ones, and what they're said to be waiting for agrees with the order.
+- **Lending** (src/lending.stet) succeeds just when the bike is free or held, and fits a customer who needs one, isn't riding another and isn't past their deadline. If it's held for someone else, the mechanic's screen has to have shown for whom. So the second mechanic to lend a bike is refused.
+- **Starting** (src/stands.stet) succeeds just when the repair can be worked on, nobody has it and the mechanic's stand is empty. So the second mechanic to start one is refused. It's counted after those that are already started.
 - **Putting down** only succeeds if the mechanic's screen showed the right stand. It empties that one and no other, and the minutes left become the estimate.
-- **Promising** (src/promises.stet) only succeeds if the mechanic's screen showed the saved day, and changes no other promise. Like starting and putting down, it edits no need, place in line, hold or loan.
-- **Moving a day** (src/rescheduling.stet) gives the new day to every unfinished repair that's promised for the old one, and to no other. If it's refused, none moves. It only succeeds if the new day is a different one that could be promised, and the mechanic's screen showed just those repairs. Its reply names just the walk-ins among them. It edits no estimate, stand, place in line, hold or loan. The list that a day is chosen from has just the unfinished repairs that are promised, with their saved names, estimates and days. That a valid move is accepted is only tested. The compiler checks that only moving and promising can use the one function that edits a promise.
+- **Promising** (src/promises.stet) only succeeds if the mechanic's screen showed the saved day. It saves the day that they chose, and changes no other promise.
+- **Moving a day** (src/rescheduling.stet)
+  - Every unfinished repair that's promised for the old day gets the new one, and no other repair does. If the move is refused, none moves. It edits no estimate or stand.
+  - It only succeeds if the new day is a different one that could be promised, and the mechanic's screen showed just those repairs. That a valid move is accepted is only tested.
+  - Its reply names just the walk-ins among them. That doesn't prove that the mechanic sees them: if the reply never reaches the page, the day moves and there's no list to call (see REVIEWS.md).
+  - The list that the old day is chosen from has just the unfinished repairs that are promised, with their saved customers, estimates and days.
+- **Starting, putting down, promising and moving a day** edit nobody's need, place in line, hold or loan. The compiler checks that only the last two can use the one function that edits a promise.
 - **Disabling** (src/people.stet) leaves the account with no need for a loaner.
-- **A customer's own page** (src/requests.stet). Each repair that it's sent is their own, and shows nothing but that job, its loaner, its deadline, its promised day, and whether it's started or late. If they have an open repair, it's there. A job can be read by its own customer and by mechanics, and by nobody else (src/access.stet). The compiler checks that no query or mutation opens a job in another way.
+- **A customer's own page** (src/requests.stet) is sent only their own repairs, including their open one if they have one. Each has nothing but that job, its loaner, its deadline, its promised day, and whether it's started or late.
+- **Reading a job** (src/access.stet). Only its own customer and the mechanics can read a job's request and estimate, and the compiler checks that no query or mutation opens a job in another way. Its promised day, stand, loaner and deadline are saved apart from it. That no other call shows those to another customer is only tested.
 
 ## What's checked on every change, and not proved
 
@@ -54,7 +71,7 @@ For these calls, whatever rows are saved:
 - The order of the days to move, the two sums that are shown while choosing, and the desk's list of walk-ins to call. That a crash or a bad disk leaves a day either moved and mailed, or as it was.
 - The other queries, and that the other mutations accept a valid request and save what it asked for.
 - That customers are refused the mechanics' queries. No reply or refusal tells one what's in another's request, their estimate, their promised day or the mechanic's note, who else is waiting, who has a loaner, or which mechanic has a bike (src/access.tests). Those tests don't compare mail or timing.
-- The mail. Once it's through, a customer knows whether their bike or a loaner is waiting, until when, and what day they're promised, even after the relay has been down. A mail is given up after three days.
+- The mail. Once it's through, a customer knows whether their bike or a loaner is waiting, until when, and what day they're promised, even after the relay has been down. A mail is given up after three days, or at once if the relay refuses the address, as it may for a full mailbox. Only the server's log says so.
 - The accounts, and everything on the page, including that one that's left open shows a repair as due or late. For that, the server runs an open desk's or repair's query again every two seconds. The desk, with a day being moved and its walk-ins, the loaners and both views of a repair fit 390 and 1280 px with every text at its longest.
 
 ## Finding your way
