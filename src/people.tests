@@ -1,5 +1,5 @@
 import test_tabs { open_tab }
-import server/scenarios { TestClient, anonymous, checkpoint }
+import server/scenarios { TestClient, anonymous, checkpoint, wait }
 import ./account { mailed_code, signed_in }
 import ./desk
 import ./lending
@@ -14,10 +14,20 @@ import ./roles { Role }
 
 // Returns someone whom the admin has invited, and their account's id.
 pub fn invited(name: Str, role: Role = :customer) -> (TestClient, Text) {
-  (admin, since) = (signed_in("admin"), checkpoint())
-  admin.send(Server.people.invite(name, "{name}@example.com", role))
-  anonymous().send(Server.reset.set_password(mailed_code(name, since), "a-password"))
+  admin = signed_in("admin")
+  accept(send_invitation(admin, name, role))
   (signed_in(name), id_of(admin, name))
+}
+
+// Returns the code in their link.
+fn send_invitation(staff: TestClient, name: Str, role: Role) -> Text {
+  since = checkpoint()
+  staff.send(Server.people.invite(name, "{name}@example.com", role))
+  mailed_code(name, since)
+}
+
+fn accept(code: Str) {
+  anonymous().send(Server.reset.set_password(code, "a-password"))
 }
 
 fn id_of(staff: TestClient, name: Str) -> Text {
@@ -66,6 +76,55 @@ test "an admin can disable another, even the first, but not themselves" with sce
     ann.send(Server.people.set_disabled(id_of(ann, "admin"), true))
     expect first.send(Server.people.list()) fails e and e.kind is :signed_out
     expect ann.send(Server.people.set_disabled(ann_id, true)) fails e and e.kind is :forbidden
+  })
+}
+
+// ## Admins who leave
+
+fn listed_names(staff: TestClient) -> List<Text> {
+  staff.send(Server.people.list()).map(it => copy it.name)
+}
+
+test "disabling or demoting an admin ends the unused invitations to the staff" with scenarios {
+  play(() => {
+    (ole, (eva, eva_id), _) =
+      (signed_in("admin"), invited("eva", :admin), invited("mads", :mechanic))
+    is_promoted_later = each(false, true)
+    eva2 = send_invitation(eva, "eva2", if is_promoted_later { :customer } else { :admin })
+    if is_promoted_later { eva.send(Server.people.set_role(id_of(eva, "eva2"), :admin)) }
+    (gus, hal) = (send_invitation(eva, "gus", :customer), send_invitation(ole, "hal", :mechanic))
+    if each(false, true) {
+      ole.send(Server.people.set_disabled(eva_id, true))
+    } else {
+      ole.send(Server.people.set_role(eva_id, :mechanic))
+    }
+
+    for code in [eva2, hal] { expect accept(code) fails _ }
+    expect listed_names(ole) == ["Admin", "eva", "mads", "gus"]
+    wait(1h)
+    since = checkpoint()
+    for name in ["eva2", "hal"] {
+      anonymous().send(Server.reset.send_link("{name}@example.com"))
+    }
+
+    wait(1m)
+    expect since.outgoing_calls("MAIL").is_empty()
+
+    accept(gus)
+    expect not signed_in("gus").send(Server.account.me()).is_mechanic
+    accept(send_invitation(ole, "hal", :mechanic))
+    for name in ["mads", "hal"] { expect signed_in(name).send(Server.account.me()).is_mechanic }
+  })
+}
+
+test "disabling or demoting a mechanic ends no invitation" with scenarios {
+  play(() => {
+    (ole, (_, nina_id)) = (signed_in("admin"), invited("nina", :mechanic))
+    codes = [send_invitation(ole, "eva2", :admin), send_invitation(ole, "hal", :mechanic)]
+    ole.send(Server.people.set_disabled(nina_id, true))
+    ole.send(Server.people.set_role(nina_id, :customer))
+    for code in codes { accept(code) }
+    expect signed_in("eva2").send(Server.account.me()).is_admin
   })
 }
 
