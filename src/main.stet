@@ -10,6 +10,7 @@ import server/compression
 import server/config
 import server/earlier_pages
 import server/http
+import server/members
 import server/private_rows
 import server/saved_state
 import ./access
@@ -37,6 +38,10 @@ claim never uses returns.Returns.record except [lending.take_back, repairs.hand_
 
 // So no other change can give, move or withdraw a promised day.
 claim never uses state.State.put_promise except [promises.set, rescheduling.move_day]
+
+// So there's no other way to disable or demote an admin. `invite` only sets an invitee's role.
+claim never uses members.disable except [people.set_disabled]
+claim never uses members.set_role except [people.set_role, people.Invitation.save]
 
 fn main() {
   system.private_file_modes()  // so that this machine's other users can't read what it saves

@@ -1,3 +1,4 @@
+import tasks
 import test_tabs { open_tab }
 import server/scenarios { TestClient, anonymous, checkpoint, wait }
 import ./account { mailed_code, signed_in }
@@ -125,6 +126,109 @@ test "disabling or demoting a mechanic ends no invitation" with scenarios {
     ole.send(Server.people.set_role(nina_id, :customer))
     for code in codes { accept(code) }
     expect signed_in("eva2").send(Server.account.me()).is_admin
+  })
+}
+
+type Seat = Int where 0 <= it <= 3
+
+type Staffing =
+  | invite(Seat, Role, sender: Seat)
+  | use_link(Seat)
+  | give_role(Seat, Role)
+  | disable_or_enable(Seat)
+
+// Someone as People should list them. They have a link until they've accepted.
+data Account { role: Role, link: Text? = none, is_disabled: Bool = false }
+
+fn Account.is_admin(self) -> Bool { @role is :admin and @link is none }
+
+// Two of the four begin as admins, and one is invited to be one.
+test "whatever is done to the accounts, no invitation to the staff outlasts an admin" (
+  steps: [Staffing; 20],
+) with scenarios {
+  set_time_limit(5m)
+  play(() => {
+    ole = signed_in("admin")
+    for name in ["p0", "p1"] { _ = invited(name, :admin) }
+    var accounts: List<Account?> = [
+      Account { role: :admin },
+      Account { role: :admin },
+      Account { role: :admin, link: send_invitation(signed_in("p0"), "p2", :admin) },
+      none,
+    ]
+
+    for step in steps {
+      if take_step(ole, edit accounts, step) {
+        for edit account in accounts {
+          some(Account { role: :mechanic | :admin, link: some(code), .. }) = account else continue
+          expect accept(code) fails _
+          account = none
+        }
+      }
+
+      everyone = ole.send(Server.people.list())
+      for seat, account in accounts {
+        person = everyone.first_where(it => it.name == "p{seat}")
+        expect person.map(it => (it.role, it.is_invited, it.is_disabled))
+          == account.map(it => (it.role, it.link is not none, it.is_disabled))
+      }
+    }
+  })
+}
+
+// Returns true if it disables or demotes an admin. A step that makes no sense just now is left out.
+fn take_step(ole: TestClient, edit accounts: List<Account?>, step: Staffing) -> Bool {
+  match step {
+    :invite(seat, role, sender) => {
+      if accounts[seat] is some(it) and (it.link is none or it.is_disabled) { return false }
+      may_send = accounts[sender] is some(it) and it.is_admin() and not it.is_disabled
+      staff = if may_send { signed_in("p{sender}") } else { copy ole }
+      accounts[seat] = Account { role, link: send_invitation(staff, "p{seat}", role) }
+      false
+    }
+    :use_link(seat) => {
+      some(Account { role, link: some(code), is_disabled: false }) =
+        accounts[seat] else return false
+      accept(code)
+      accounts[seat] = Account { role }
+      false
+    }
+    :give_role(seat, role) => {
+      was = copy (accounts[seat] else return false)
+      ole.send(Server.people.set_role(id_of(ole, "p{seat}"), role))
+      accounts[seat] = Account { ..was, role }
+      was.is_admin() and role is not :admin
+    }
+    :disable_or_enable(seat) => {
+      was = copy (accounts[seat] else return false)
+      set_disabled_by_name(ole, "p{seat}", not was.is_disabled)
+      accounts[seat] = Account { ..was, is_disabled: not was.is_disabled }
+
+      // Disabling ends someone's own link, so they need a new one.
+      if was.is_disabled and was.link is not none {
+        accounts[seat] = Account { role: was.role, link: send_invitation(ole, "p{seat}", was.role) }
+      }
+
+      was.is_admin() and not was.is_disabled
+    }
+  }
+}
+
+test "an invitation that's sent or accepted just as an admin is disabled doesn't slip through"
+    with scenarios {
+  play(() => {
+    (ole, (eva, eva_id)) = (signed_in("admin"), invited("eva", :admin))
+    hal = send_invitation(ole, "hal", :mechanic)
+    calls = [
+      ole.new_call(Server.people.set_disabled(eva_id, true)),
+      eva.new_call(Server.people.invite("eva2", "eva2@example.com", :admin)),
+      anonymous().new_call(Server.reset.set_password(hal, "a-password")),
+    ]
+
+    replies = simulate(only: [], () => tasks.map_index(3, i => calls[i].send()))
+    expect replies[0].status() == 200
+    expect not ole.send(Server.people.list()).any(it => it.is_invited)
+    expect listed_names(ole).has("hal") == (replies[2].status() == 200)
   })
 }
 
