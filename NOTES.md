@@ -2,7 +2,8 @@
 
 ## Open questions about the spec
 
-None.
+- Is someone who is only invited to be an admin an admin, when they're disabled or given a lower role? We take it that they aren't, since they can't have invited anyone. So that ends no other invitation.
+- Should the upgrade end the unused invitations to be a mechanic or an admin, in case an admin left before it? Earlier releases didn't record demotions, or when anyone was disabled. It ends none, and README.md tells whoever upgrades to look under People.
 
 ## Rules that must always hold
 
@@ -12,6 +13,7 @@ None.
 - A **customer** asks for a repair, follows it, and changes what they asked for until it's finished. They can cancel it until it has an estimate, unless they have a loaner out.
 - A **mechanic** sees every job and loaner. They book repairs for people who walk in, estimate, promise, start, put down, finish, hand back and cancel repairs, and look after and lend the loaners. They can invite and disable customers.
 - An **admin** is a mechanic who also gives out roles.
+- Once an admin is disabled or demoted, no earlier unused invitation makes anyone a mechanic or an admin.
 
 ### Privacy
 
@@ -116,4 +118,5 @@ None.
 - A phone number is only a link if it can be dialed.
 - To want a loaner, a customer has to give at least one seat or one kilo.
 - An estimate stands if the customer then changes what's wrong, but the repair can't be finished from a screen that doesn't show the change.
+- Disabling or demoting an admin ends every unused invitation to be a mechanic or an admin, whoever sent it, and People tells the admins so. Those addresses leave People, and can be invited again. Customers' invitations stay.
 - Disabling an account counts as saying that they need no loaner. Their repair stays open, and a loaner that's out stays out. Enabling doesn't undo it, though they or a mechanic may ask again.

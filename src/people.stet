@@ -75,13 +75,34 @@ Invitation is backend.Change {
 
 // Removes someone who hasn't accepted, which ends their link and frees their address.
 export mutation withdraw(staff: Staff, edit db: State, edit tx: Tx, id: Text) {
+  end_invitation(staff, edit db, edit tx, id)
+}
+
+fn end_invitation(staff: Staff, edit db: State, edit tx: Tx, id: Str) {
   members.withdraw_invitation(edit tx, id, members.as_staff(staff), database)
   db.names.remove(id)
 }
 
-export mutation set_role(staff: Staff, edit _db: State, edit tx: Tx, id: Text, role: Role) {
+// An admin who leaves may have invited an address of their own, or given someone's invitation a
+// role. So this doesn't go by who sent each.
+fn end_staff_invitations(staff: Staff, edit db: State, edit tx: Tx) {
+  for member in tx.members.list().items {
+    if member.invited and member.role >= Role.mechanic.rank() {
+      end_invitation(staff, edit db, edit tx, member.id)
+    }
+  }
+}
+
+// Someone who is only invited to be one has never been able to invite anyone.
+fn is_admin(tx: Tx, id: Str) -> Bool {
+  tx.members.get(id) is some(member) and member.role >= Role.admin.rank() and not member.invited
+}
+
+export mutation set_role(staff: Staff, edit db: State, edit tx: Tx, id: Text, role: Role) {
   roles.check_at_least(staff.role, :admin)
+  demotes_admin = is_admin(tx, id) and role is not :admin
   members.set_role(edit tx, id, role.rank(), members.as_staff(staff), database)
+  if demotes_admin { end_staff_invitations(staff, edit db, edit tx) }
 }
 
 // For someone who has left. They're signed out and can't sign in, and their rows stay. It counts as
@@ -101,6 +122,7 @@ export mutation set_disabled(
 
   if is_disabled {
     members.disable(edit tx, id, members.as_staff(staff), database)
+    if is_admin(tx, id) { end_staff_invitations(staff, edit db, edit tx) }
     if db.jobs.find(it => it.open_for, id) is some((job_id, _)) {
       db.put_job(job_id, access.job(db, User.of_staff(staff), job_id).without_loaner())
     }

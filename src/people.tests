@@ -1,5 +1,5 @@
 import tasks
-import test_tabs { open_tab }
+import test_tabs { css, open_tab }
 import server/scenarios { TestClient, anonymous, checkpoint, wait }
 import ./account { mailed_code, signed_in }
 import ./desk
@@ -115,6 +115,19 @@ test "disabling or demoting an admin ends the unused invitations to the staff" w
     expect not signed_in("gus").send(Server.account.me()).is_mechanic
     accept(send_invitation(ole, "hal", :mechanic))
     for name in ["mads", "hal"] { expect signed_in(name).send(Server.account.me()).is_mechanic }
+  })
+}
+
+test "People says that an admin's leaving ends invitations, and drops them"
+    with scenarios, test_tabs {
+  play(() => {
+    (ole, (eva, _)) = (signed_in("admin"), invited("eva", :admin))
+    _ = send_invitation(eva, "eva2", :admin)
+    tab = ole.open_tab("/people")
+    expect tab.has_text(css("main"), "Disabling or demoting an admin ends every unused invitation")
+    expect tab.is_visible("eva2@example.com")
+    tab.click(each("Disable eva@example.com", "Make eva@example.com customer"))
+    expect tab.is_visible("eva@example.com") and not tab.is_visible("eva2@example.com")
   })
 }
 

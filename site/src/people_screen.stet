@@ -18,6 +18,12 @@ view PeopleScreen() at "/people" in Shell {
 
   <title>"People"</title>
   <h1>"People"</h1>
+  if @me.is_admin {
+    <p class="muted">
+      "Disabling or demoting an admin ends every unused invitation to be a mechanic or an admin, "
+      "whoever sent it. Those addresses leave this list, and can be invited again."
+    </p>
+  }
   <DataTable table={@table} label="People">
     view cell(person, field) {
       match field {
