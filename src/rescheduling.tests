@@ -1,6 +1,7 @@
 import tasks
-import test_tabs { BrowserTab, css }
+import test_tabs { BrowserTab, css, open_tab }
 import server/scenarios { TestClient, checkpoint, kill, start, wait }
+import ./account { sign_in_by_form }
 import ./desk { plan_of }
 import ./holds { january, wait_until }
 import ./job { Estimate, Request }
@@ -409,5 +410,61 @@ test "the walk-ins are listed even if the dialog is closed while the move is on 
     wait(1m)
     if leaves_desk { tab.click("Desk") }
     expect to_call(tab) == ["Ed's Bullitt", for_friday, call_ed]
+  })
+}
+
+const only_ed: List<Text> = ["Ed's Bullitt", for_friday, call_ed]
+
+test "a move whose reply is lost still lists its walk-ins, on each of that mechanic's devices"
+    with scenarios, test_tabs {
+  play(() => {
+    Monday { mads, nina, .. } = monday_morning()
+    _ = walk_in_for(mads, tuesday, "Ed", 30, "20 12 34 56")
+    _ = walk_in_for(mads, friday, "Gus", 20, "")
+    (tab, reloads) = (mads.open_tab("/"), each(true, false))
+    tab.click("Move a day")
+    choose(tab, tuesday, friday)
+    tab.set_network(:lost_reply(if reloads { 1 } else { 100 }))
+    tab.click("Move them")
+    if reloads { tab.reload() } else { wait(45s) }
+    tab.set_network(:ok)
+    wait(1m)
+    expect to_call(tab) == only_ed
+
+    kill()
+    start([])
+    phone = open_tab("/", browser: "phone")
+    sign_in_by_form(phone, "mads", "a-password")
+    expect to_call(phone) == only_ed
+    phone.click("Sign out")
+    sign_in_by_form(phone, "mads", "a-password")
+    expect to_call(phone) == only_ed and to_call(nina.open_tab("/")).is_empty()
+
+    phone.click("Close this list")
+    wait(1m)
+    expect to_call(phone).is_empty() and to_call(tab).is_empty()
+  })
+}
+
+test "closing the list only removes the walk-ins, and the days, that its screen showed"
+    with scenarios, test_tabs {
+  play(() => {
+    mads = monday_morning().mads
+    _ = walk_in_for(mads, tuesday, "Ed", 30, "20 12 34 56")
+    _ = walk_in_for(mads, wednesday, "Fi", 45, "")
+    phone = mads.open_tab("/")
+    move_from_desk(phone, tuesday, friday)
+    expect to_call(phone) == only_ed
+
+    // His computer moves Fi, or moves Ed again.
+    (day, new_day, left) = each<(Date, Date, List<Text>)>(
+      (wednesday, friday, ["Fi's Bullitt", for_friday, no_number]),
+      (friday, thursday, ["Ed's Bullitt", "Promised for Thursday 14 January", call_ed]),
+    )
+    reschedule(mads, day, new_day)
+    expect to_call(phone) == only_ed
+    phone.click("Close this list")
+    wait(5s)
+    expect to_call(phone) == left
   })
 }
