@@ -1,7 +1,7 @@
 import tasks
 import test_tabs { BrowserTab, css, open_tab }
 import server/scenarios { TestClient, checkpoint, kill, start, wait }
-import ./account { sign_in_by_form }
+import ./account { sign_in_by_form, signed_in }
 import ./desk { plan_of }
 import ./holds { january, wait_until }
 import ./job { Estimate, Request }
@@ -466,5 +466,70 @@ test "closing the list only removes the walk-ins, and the days, that its screen 
     phone.click("Close this list")
     wait(5s)
     expect to_call(phone) == left
+  })
+}
+
+type Screen = Int where 0 <= it <= 2  // Mads's two devices, and then Nina's
+type WalkIn = Int where 0 <= it <= 2
+type Weekday = Int where 0 <= it <= 4
+type Mishap = nothing | reply_is_lost | replies_are_lost | server_restarts
+
+type Errand = move_day_of(WalkIn, to: Weekday, Screen, Mishap) | close_list(Screen)
+
+fn weekday(number: Weekday) -> Date { monday.plus_days(number) else panic("it's in 2027") }
+
+// The dialog may be left open.
+fn move_despite(mishap: Mishap, tab: BrowserTab, day: Date, new_day: Date) {
+  tab.click("Move a day")
+  choose(tab, day, new_day)
+  if mishap is not :nothing { tab.set_network(:lost_reply(100)) }
+  tab.click("Move them")
+  match mishap {
+    :nothing | :reply_is_lost => {}
+    :replies_are_lost => wait(45s)
+    :server_restarts => {
+      kill()
+      start([])
+    }
+  }
+
+  tab.set_network(:ok)
+  if mishap is :reply_is_lost { tab.reload() }
+}
+
+test "whatever is lost, each desk lists just whom its mechanic has moved since closing the list" (
+  errands: [Errand; 6],
+) with scenarios, test_tabs {
+  set_time_limit(5m)
+  play(() => {
+    Monday { mads, nina, .. } = monday_morning()
+    var days: List<Weekday> = [1, 1, 2], moved: List<List<Int>> = [[], []]
+    for who, day in days { _ = walk_in_for(mads, weekday(day), "W{who}", 30, "") }
+    tabs = [mads.open_tab("/"), signed_in("mads").open_tab("/"), nina.open_tab("/")]
+    for errand in errands {
+      match errand {
+        :move_day_of(who, new_day, screen, mishap) => {
+          // A move to the same day is refused.
+          day = days[who]
+          move_despite(mishap, tabs[screen], weekday(day), weekday(new_day))
+          for other in 0..days.size {
+            if days[other] != day or new_day == day { continue }
+            days[other] = new_day
+            if not moved[screen / 2].has(other) { moved[screen / 2].push(other) }
+          }
+        }
+        :close_list(screen) => if not moved[screen / 2].is_empty() {
+          tabs[screen].click("Close this list")
+          moved[screen / 2].clear()
+        }
+      }
+
+      wait(1m)
+      for screen, tab in tabs {
+        if tab.count(css("dialog")) > 0 { tab.click("Cancel") }
+        expect tab.texts(css(".to-call .repair-link"))
+          == moved[screen / 2].map(who => "W{who}'s Bullitt")
+      }
+    }
   })
 }
