@@ -41,6 +41,7 @@
 - Only a repair that can be worked on is on a stand, and only an active mechanic's. Nothing puts one there but that mechanic's starting it.
 - A promised day changes only when a mechanic changes or withdraws it, from a screen that shows it.
 - When a day is moved, either all of its unfinished repairs get the new day, or none does. A finished repair keeps its day.
+- No day moves without its walk-ins being listed for the mechanic who moved it. No other mechanic sees that list.
 - Moving a day changes no estimate, stand, place in line, hold or loan.
 - No later change loses the news of a promise while the repair is unfinished.
 - Stands and promises never change the line for loaners, a hold or a loan.
@@ -91,7 +92,8 @@
 - The new day is any other that a single repair could be promised for, earlier or later.
 - While choosing, they see whose repairs are promised for the old day, the sum of their estimates, and the other work that's promised for the new day or earlier. That leaves out the repairs that are moving.
 - If a repair has joined or left that day since their screen showed it, nothing moves, and they can look and press again. A changed estimate doesn't stop it.
-- Each customer is mailed as for any change of day. The walk-ins are listed on that mechanic's desk, each with their number and the day that they're now promised, until the mechanic closes the list or signs out. It's kept in their browser, so it outlasts a reload. A second move adds to it, and a repair that's canceled or collected leaves it.
+- Each customer is mailed as for any change of day. The walk-ins are listed on that mechanic's desk, each with their number and the day that they're now promised, until the mechanic closes the list. It's saved with the move, so it's on all their devices, even after they sign out. A second move adds to it, a refused one adds nobody, and a repair that's canceled or collected leaves it.
+- Closing the list removes only those that the screen showed. Someone whom that mechanic has moved again since then stays on it.
 
 ### The rest
 

@@ -6,6 +6,7 @@ import server/scenarios { TestClient, anonymous, checkpoint }
 import server/two_worlds
 import ../share/load { Load }
 import ./account { joined, mailed_code, signed_in }
+import ./call_list { Shown }
 import ./job { Estimate, Request }
 import ./lending
 import ./loaner { Bike }
@@ -261,7 +262,7 @@ fn set_up_users(name: Str) -> Customer {
     staff_only: [
       "/_calls/people/*", "/_calls/desk/*", "/_calls/history/*", "/_calls/lending/*",
       "/_calls/loaners/*", "/_calls/promises/*", "/_calls/repairs/*", "/_calls/rescheduling/*",
-      "/_calls/stands/*",
+      "/_calls/stands/*", "/_calls/call_list/*",
     ],
     refused: [(signed_out, "/_calls/account/me"), (clerk, only_for_admins)],
     leavers: [(leaver, admin.new_call(Server.people.set_disabled(leaver_id, true)))],
@@ -289,7 +290,13 @@ fn visit_twice(name: Str, user: TestClient, mechanic: TestClient) {
 
   _ = user.send(Server.requests.add(request))
   change_request(user, Request { ..request, problem: "{name} has a puncture." })
-  _ = book_in(mechanic, "Oskar", carrying(seats: 3), minutes: 60)
+  oskar = book_in(mechanic, "Oskar", carrying(seats: 3), minutes: 60)
+  mechanic.send(Server.call_list.take_over([oskar]))
+  to_call = mechanic.send(Server.call_list.mine())
+  mechanic.send(Server.call_list.close(to_call.map(it => Shown {
+    id: it.repair.id,
+    last_move: it.last_move,
+  })))
 
   worn_out = add_loaner(mechanic, "Wreck", kilos: 50)
   mechanic.send(Server.loaners.take_out_of_service(worn_out))

@@ -14,6 +14,7 @@ import server/members
 import server/private_rows
 import server/saved_state
 import ./access
+import ./call_list
 import ./lending
 import ./people
 import ./promises
@@ -38,6 +39,10 @@ claim never uses returns.Returns.record except [lending.take_back, repairs.hand_
 
 // So no other change can give, move or withdraw a promised day.
 claim never uses state.State.put_promise except [promises.set, rescheduling.move_day]
+
+// So nothing else puts someone on a mechanic's list to call, and only closing it takes them off.
+claim never uses state.State.add_call except [call_list.take_over, rescheduling.move_day]
+claim never uses state.State.remove_call except [call_list.close]
 
 // So there's no other way to disable or demote an admin. `invite` only sets an invitee's role.
 claim never uses members.disable except [people.set_disabled]

@@ -60,14 +60,14 @@ fn all_promised(db: State, user: User) -> List<Promised> {
 // A day, and the repairs that a mechanic's screen showed for it, in the order of `list`.
 pub data Batch { day: Date, ids: List<Text> }
 
-// Returns the ids of the walk-ins that it moved, since they get no mail.
+// The walk-ins get no mail, so they go on the mechanic's list to call.
 export mutation move_day(
   staff: Staff,
   edit db: State,
   edit tx: Tx,
   seen: Seen<Batch>,
   new_day: Date,
-) -> List<Text> {
+) {
   // All of that day's unfinished repairs get the new day and no others do, or else nothing moves.
   spec old_day = seen.value.day
   claim every id: Text {
@@ -83,14 +83,23 @@ export mutation move_day(
     new_day != old_day and promised_day.may_promise(new_day, (old tx).now)
   }
 
-  // Nobody's day changes unseen, and nobody who has to be called is left out.
+  // Nobody's day changes unseen.
   claim if succeeds {
     every id: Text {
-      if db.promises.row(id) != (old db).promises.row(id) {
-        seen.value.ids.has(id) and result.has(id) == (db.jobs.row(id)?.owner == walk_in)
-      } else {
-        not seen.value.ids.has(id) and not result.has(id)
-      }
+      seen.value.ids.has(id) == (db.promises.row(id) != (old db).promises.row(id))
+    }
+  }
+
+  // Each walk-in whose day changes is on this mechanic's list, and the lists change in no other
+  // way.
+  claim every key: (Text, Text) {
+    spec (mechanic_id, id) = key
+    if mechanic_id == staff.id
+        and db.jobs.row(id)?.owner == walk_in
+        and db.promises.row(id) != (old db).promises.row(id) {
+      db.to_call.row(key) is not none
+    } else {
+      db.to_call.row(key) == (old db).to_call.row(key)
     }
   }
 
@@ -109,6 +118,7 @@ export mutation move_day(
     fail calls.invalid("No unfinished repair is promised for that day.")
   }
 
+  move_id = tx.new_id()
   for done, id in ids {
     invariant every other: Text {
       db.promises.row(other)
@@ -116,7 +126,6 @@ export mutation move_day(
     }
 
     db.put_promise(id, new_day)
+    if db.jobs.get(id)?.owner == walk_in { db.add_call(staff.id, id, move_id) }
   }
-
-  ids.filter(id => db.jobs.get(id)?.owner == walk_in)
 }

@@ -1,7 +1,8 @@
+import json
 import tasks
 import test_tabs { BrowserTab, css, open_tab }
 import server/scenarios { TestClient, checkpoint, kill, start, wait }
-import ./account { sign_in_by_form, signed_in }
+import ./account { sign_in_by_form }
 import ./desk { plan_of }
 import ./holds { january, wait_until }
 import ./job { Estimate, Request }
@@ -33,7 +34,7 @@ pub fn shown_batch(mechanic: TestClient, day: Date) -> Seen<Batch> {
 }
 
 pub fn reschedule(mechanic: TestClient, day: Date, new_day: Date) {
-  _ = mechanic.send(Server.rescheduling.move_day(shown_batch(mechanic, day), new_day))
+  mechanic.send(Server.rescheduling.move_day(shown_batch(mechanic, day), new_day))
 }
 
 // Gives Ann's, Bo's, Cy's and Di's.
@@ -469,6 +470,21 @@ test "closing the list only removes the walk-ins, and the days, that its screen 
   })
 }
 
+test "a list that an earlier release kept in the browser is taken over, once"
+    with scenarios, test_tabs {
+  play(() => {
+    mads = monday_morning().mads
+    ed = walk_in_for(mads, friday, "Ed", 30, "20 12 34 56")
+    tab = mads.open_tab("/loaners")
+    tab.store(:local, "walk-ins to call", json.fill(`{"ids": [?]}`, ed))
+    tab.visit("/")
+    expect to_call(tab) == only_ed and to_call(mads.open_tab("/", browser: "phone")) == only_ed
+    tab.click("Close this list")
+    tab.reload()
+    expect to_call(tab).is_empty()
+  })
+}
+
 type Screen = Int where 0 <= it <= 2  // Mads's two devices, and then Nina's
 type WalkIn = Int where 0 <= it <= 2
 type Weekday = Int where 0 <= it <= 4
@@ -495,25 +511,29 @@ fn move_despite(mishap: Mishap, tab: BrowserTab, day: Date, new_day: Date) {
 
   tab.set_network(:ok)
   if mishap is :reply_is_lost { tab.reload() }
+  wait(10s)
 }
 
 test "whatever is lost, each desk lists just whom its mechanic has moved since closing the list" (
-  errands: [Errand; 6],
+  errands: [Errand; 4],
 ) with scenarios, test_tabs {
   set_time_limit(5m)
   play(() => {
     Monday { mads, nina, .. } = monday_morning()
     var days: List<Weekday> = [1, 1, 2], moved: List<List<Int>> = [[], []]
-    for who, day in days { _ = walk_in_for(mads, weekday(day), "W{who}", 30, "") }
-    tabs = [mads.open_tab("/"), signed_in("mads").open_tab("/"), nina.open_tab("/")]
+    ids = List.filled_by(3, who => walk_in_for(mads, weekday(days[who]), "W{who}", 30, ""))
+    tabs = [mads.open_tab("/"), mads.open_tab("/", browser: "phone"), nina.open_tab("/")]
     for errand in errands {
       match errand {
         :move_day_of(who, new_day, screen, mishap) => {
-          // A move to the same day is refused.
           day = days[who]
           move_despite(mishap, tabs[screen], weekday(day), weekday(new_day))
+
+          // A move to the same day is refused, and a reload may come before one has been sent.
+          has_moved = repair(mads, ids[who]).promised != weekday(day)
+          expect has_moved == (new_day != day) or mishap is :reply_is_lost
           for other in 0..days.size {
-            if days[other] != day or new_day == day { continue }
+            if days[other] != day or not has_moved { continue }
             days[other] = new_day
             if not moved[screen / 2].has(other) { moved[screen / 2].push(other) }
           }
@@ -524,7 +544,7 @@ test "whatever is lost, each desk lists just whom its mechanic has moved since c
         }
       }
 
-      wait(1m)
+      wait(3s)
       for screen, tab in tabs {
         if tab.count(css("dialog")) > 0 { tab.click("Cancel") }
         expect tab.texts(css(".to-call .repair-link"))

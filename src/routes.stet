@@ -3,6 +3,7 @@ import server/backend
 import server/http
 import ./account
 import ./account_mail
+import ./call_list
 import ./desk
 import ./history
 import ./holds
@@ -28,6 +29,7 @@ pub fn config() -> http.Config {
 // A file's add_routes serves its queries and mutations.
 pub fn add(edit router: backend.Router) {
   account.add_routes(edit router)
+  call_list.add_routes(edit router)
   desk.add_routes(edit router)
   history.add_routes(edit router)
   lending.add_routes(edit router)

@@ -74,6 +74,9 @@ pub StandIndexes is store.Indexes<Text, Stand> {
   fn add_keys(edit self, _job_id: Text, stand: Stand) { @mechanic.add_unique(stand.mechanic_id) }
 }
 
+// The ids of the first and the latest move that put a walk-in on a mechanic's list to call.
+pub data Listing { first_move: Text, last_move: Text }
+
 pub type State {
   // By user id. Show these to others, and not email addresses.
   pub names: store.Table<Text, UserName> = store.Table(),
@@ -91,6 +94,9 @@ pub type State {
 
   // The day that each job was promised for. Only `put_promise` edits it.
   pub readonly promises: store.Table<Text, time.Date> = store.Table(),
+
+  // By the mechanic's id and the job's. See call_list.stet.
+  pub readonly to_call: store.Table<(Text, Text), Listing> = store.Table(),
 }
 
 pub State is store.Tables
@@ -203,6 +209,16 @@ pub fn State.put_promise(edit self, job_id: Str, day: time.Date?) {
   if day is some(promised) { @promises.put(job_id, promised) } else { @promises.remove(job_id) }
 }
 
+// main.stet lists who may call these two.
+pub fn State.add_call(edit self, mechanic_id: Str, job_id: Str, move_id: Str) {
+  first_move = @to_call.get((mechanic_id, job_id))?.first_move else Text(move_id)
+  @to_call.put((mechanic_id, job_id), Listing { first_move, last_move: move_id })
+}
+
+pub fn State.remove_call(edit self, mechanic_id: Str, job_id: Str) {
+  @to_call.remove((mechanic_id, job_id))
+}
+
 pub const database = saved_state.Database<State>.new()
 
 // Users sign in with an email address that they've shown is theirs. Their session is in a cookie.
@@ -259,6 +275,7 @@ pub State is saved_state.Stored {
       is_upgraded,
       stands: _,
       promises: _,
+      to_call: _,
     } = after
 
     is_mechanic = tx.role >= Role.mechanic.rank()

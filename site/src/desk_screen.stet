@@ -32,7 +32,7 @@ view Overview(overview: Desk) {
   live to_estimate = overview.unranked.count(it => it.status is :requested)
   live minutes = overview.started.sum(it => it.minutes) + overview.ranked.sum(it => it.minutes)
 
-  <WalkInsToCall overview={overview}/>
+  <WalkInsToCall/>
   <dl class="stats">
     <div><dt>"Stranded"</dt><dd>{overview.stranded.size.with_noun("person", "people")}</dd></div>
     <div><dt>"Loaners free"</dt><dd>"{overview.free_loaners} of {overview.all_loaners}"</dd></div>

@@ -6,7 +6,6 @@ import widgets/dialog { Dialog }
 import widgets/toasts
 import ../../src/rescheduling { Batch, Promised }
 import ./layout { Field }
-import ./walk_ins_to_call { add_walk_ins }
 import ./wording { day_in_words, work_time }
 
 data Move { seen: Seen<Batch>, new_day: Date }
@@ -15,8 +14,7 @@ pub view MoveDayButton() {
   var is_open = false
 
   fn save(move: Move) {
-    walk_ins = await Server.rescheduling.move_day(move.seen, move.new_day)
-    add_walk_ins(walk_ins)
+    await Server.rescheduling.move_day(move.seen, move.new_day)
     @is_open = false
     moved = move.seen.value.ids.size.with_noun("repair", "repairs")
     toasts.show("Moved {moved} to {day_in_words(move.new_day)}.", kind: :success)

@@ -1,42 +1,50 @@
 // The walk-ins whose day this mechanic has moved. They get no mail, so they have to be called.
 import json { Json }
 import storage
-import ../../src/desk { Desk }
+import ../../src/call_list { Listed, Shown }
 import ./wording { PromisedDay, RepairLink, WalkInPhone }
 
 data ToCall { ids: List<Text> = [] }
 
 ToCall is Json
 
-// A phone may reload the page after a call, so the list is stored. It only has the repairs' ids,
-// and their numbers and days come from the desk, so those can't go out of date.
-live to_call = storage.slot("walk-ins to call", ToCall {})
+// An earlier release kept the list here, and a mechanic may not have closed it yet.
+live in_browser = storage.slot("walk-ins to call", ToCall {})
 
-pub fn add_walk_ins(ids: List<Text>) {
-  @to_call.change(listed => listed.ids.append(ids.filter(id => not listed.ids.has(id))))
+pub view WalkInsToCall() {
+  live listed = Server.call_list.mine()
+
+  task hand_over {
+    run while not @in_browser.value.ids.is_empty()
+
+    await Server.call_list.take_over(@in_browser.value.ids)
+    @in_browser.set(ToCall {})
+  }
+
+  if @listed is some(walk_ins) {
+    if not walk_ins.is_empty() { <CallList walk_ins={walk_ins}/> }
+  } else if @listed.failure is some(error) {
+    <p class="alert danger">{error.message}</p>
+  }
 }
 
-pub view WalkInsToCall(overview: Desk) {
-  if @to_call.value.ids.is_empty() { return }
-
-  steps = overview.started + overview.ranked + overview.ready
-  open = steps.map(it => it.repair) + overview.unranked
-  walk_ins = @to_call.value.ids.filter_map(id => open.first_where(it => it.id == id))
-
-  if walk_ins.is_empty() { return }
+view CallList(walk_ins: List<Listed>) {
+  live shown = walk_ins.map(it => Shown { id: it.repair.id, last_move: it.last_move })
 
   <div class="card stack to-call">
     <div class="row">
       <h2>"Tell them their new day"</h2>
-      <button class="small end" on.click={@to_call.set(ToCall {})}>"Close this list"</button>
+      <button class="small end" on.click={await Server.call_list.close(@shown)}>
+        "Close this list"
+      </button>
     </div>
     <ul class="list">
-      for repair in walk_ins {
+      for walk_in in walk_ins key walk_in.repair.id {
         <li>
           <div>
-            <RepairLink repair={repair}/>
-            <PromisedDay repair={repair}/>
-            <WalkInPhone phone={repair.request.phone}/>
+            <RepairLink repair={walk_in.repair}/>
+            <PromisedDay repair={walk_in.repair}/>
+            <WalkInPhone phone={walk_in.repair.request.phone}/>
           </div>
         </li>
       }

@@ -53,15 +53,19 @@ def plan_and_check(mechanic):
 
 
 def move_and_check(mechanic):
-    """Moves all 500 promises on by a week."""
+    """Moves all 500 promises on by a week, and closes the list of walk-ins to call."""
     promised = mechanic.call("rescheduling/list")
     day, ids = promised[0]["day"], [repair["id"] for repair in promised]
     new_day = str(datetime.date.fromisoformat(day) + datetime.timedelta(days=7))
     started = time.monotonic()
-    walk_ins = mechanic.call("rescheduling/move_day", seen={"day": day, "ids": ids}, new_day=new_day)
+    mechanic.call("rescheduling/move_day", seen={"day": day, "ids": ids}, new_day=new_day)
     print(f"The move took {time.monotonic() - started:.3f} s.")
 
-    assert len(ids) == 500 and walk_ins == ids
+    to_call = mechanic.call("call_list/mine")
+    shown = [{"id": it["repair"]["id"], "last_move": it["last_move"]} for it in to_call]
+    assert len(ids) == 500 and [it["id"] for it in shown] == ids
+    mechanic.call("call_list/close", shown=shown)
+    assert mechanic.call("call_list/mine") == []
     assert mechanic.call("rescheduling/list") == [repair | {"day": new_day} for repair in promised]
 
 
