@@ -2,6 +2,7 @@ import server/scenarios {
   Checkpoint, TestClient, checkpoint, kill, last_as_reply, move_clock, set_peer, start, wait,
 }
 import ./account { signed_in }
+import ./desk
 import ./holds { begin_at, january, wait_until }
 import ./job { Estimate }
 import ./lending
@@ -309,6 +310,120 @@ test "the news of a canceled repair's promise doesn't pass to the next repair" w
     _ = cy.client.send(Server.requests.add(carrying(seats: 2)))
     _ = add_loaner(mads, "Bus", seats: 2)
     expect mail_once_relay_is_back("cy") == "{bus_is_held} {not_ready}"
+  })
+}
+
+// ## Disabled customers
+
+const is_ready = "Your bike is ready to collect."
+const more_work = "Sorry, your bike needs more work before you can collect it."
+
+// Disables them while `act` runs, and gives the news that they get once they're enabled.
+fn mail_after_absence<E>(mads: TestClient, name: Str, act: fn() fails E) -> Text? {
+  wait(1m)
+  expect mail_to(name, () => {
+    set_disabled_by_name(mads, name, true)
+    act()
+  }) is none
+
+  since = checkpoint()
+  set_disabled_by_name(mads, name, false)
+  wait(15m)
+  news = news_since(since, name)
+  expect mail_to(name, () => wait(1h)) is none
+  news
+}
+
+test "a customer who's enabled again hears how their repair stands, however long it's been"
+    with scenarios {
+  set_time_limit(2m)
+  play(() => {
+    Monday { mads, cy, .. } = monday_morning()
+    (absence, is_reopened) = (each(1h, 96h), each(false, true))
+    expect mail_after_absence(mads, "cy", () => {
+      mark_finished(mads, cy.id)
+      wait(absence)
+      if is_reopened { mads.send(Server.repairs.reopen(cy.id)) }
+    }) == if is_reopened { "{more_work} {not_held}" } else { Text(is_ready) }
+  })
+}
+
+test "a customer whose hold ended when they were disabled hears so" with scenarios {
+  play(() => {
+    Monday { mads, cy, .. } = monday_morning()
+    _ = add_loaner(mads, "Bus", seats: 2)
+    expect mail_after_absence(mads, "cy", () => wait(2m))
+      == "We're no longer holding a loaner for you. {not_ready}"
+    expect mads.send(Server.desk.overview()).free_loaners == 1
+    expect repair(mads, cy.id).loan is :not_needed
+  })
+}
+
+test "a customer who was told to collect their bike hears that it was reopened" with scenarios {
+  play(() => {
+    Monday { mads, di, .. } = monday_morning()
+    expect mail_to("di", () => mark_finished(mads, di.id)) == is_ready
+    expect mail_after_absence(mads, "di", () => mads.send(Server.repairs.reopen(di.id)))
+      == "{more_work} {not_held}"
+  })
+}
+
+test "a customer who missed nothing, or has collected their bike, gets no mail" with scenarios {
+  play(() => {
+    Monday { mads, di, .. } = monday_morning()
+    expect mail_after_absence(mads, each("ann", "cy", "di"), () => wait(1h)) is none
+    expect mail_after_absence(mads, "di", () => {
+      mark_finished(mads, di.id)
+      wait(1h)
+      mark_collected(mads, di.id)
+    }) is none
+  })
+}
+
+test "a later change doesn't lose the mail that was kept, or leave it out of date" with scenarios {
+  play(() => {
+    Monday { mads, cy, .. } = monday_morning()
+    (bus, sequel) = (add_loaner(mads, "Bus", seats: 2), each("lent", "canceled", "asks again"))
+    news = mail_after_absence(mads, "cy", () => {
+      mads.send(Server.requests.set_wants_loaner(cy.id, true))
+      match sequel {
+        "lent" => mads.send(Server.lending.lend(bus, cy.id))
+        "canceled" => mads.send(Server.requests.cancel(cy.id))
+        else => {
+          wait_until(january("12T18:01"))
+          mads.send(Server.loaners.take_out_of_service(bus))
+          mads.send(Server.requests.set_wants_loaner(cy.id, true))
+        }
+      }
+    })
+
+    expect news == match sequel {
+      "lent" => "{is_riding} {not_ready}"
+      "canceled" => "Your repair has been canceled."
+      else => "{not_held} {not_ready}"
+    }
+  })
+}
+
+test "a kept mail outlasts a relay or a server that's down for days" with scenarios {
+  set_time_limit(2m)
+  play(() => {
+    Monday { mads, ann, di, .. } = monday_morning()
+    wait(1m)
+    set_peer("smtp", :down)
+    for id in [ann.id, di.id] { mark_finished(mads, id) }
+    mads.send(Server.repairs.reopen(ann.id))
+    set_disabled_by_name(mads, "ann", true)
+    is_server_down = each(false, true)
+    if is_server_down { kill() }
+    wait(100h)
+    if is_server_down { start([]) }
+    set_disabled_by_name(mads, "ann", false)
+
+    // This causes no mail of its own.
+    trike = repair(mads, ann.id).loan.on_loan() else panic("she's riding it")
+    mads.send(Server.lending.take_back(trike.id, ann.id, :not_needed))
+    expect mail_once_relay_is_back("ann") == "{not_held} {not_ready}"
   })
 }
 
