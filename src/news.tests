@@ -11,7 +11,7 @@ import ./main { play }
 import ./offers { offer_to }
 import ./people { set_disabled_by_name }
 import ./promises { on, promise }
-import ./repairs { mark_collected, mark_finished, repair, set_estimate }
+import ./repairs { Repair, mark_collected, mark_finished, repair, set_estimate }
 import ./requests { carrying, change_request, customer, open_job }
 import ./stands { Monday, monday_morning }
 
@@ -479,9 +479,11 @@ type Happening =
   | relay_fails_or_recovers
   | half_a_day_passes
   | promise_or_withdraw(in_weeks: Weeks?)
+  | ann_is_disabled_or_enabled
 
 // Ann knows how things stand when she uses her page or is at the desk. Otherwise she has her mail,
-// and that's all that she has for the promised day.
+// and that's all that she has for the promised day. While she's disabled, Mads speaks for her, and
+// she learns nothing.
 test "once the mail is through, a customer knows their day, and if a bike is waiting" (
   happenings: [Happening; 40],
 ) with scenarios {
@@ -489,21 +491,31 @@ test "once the mail is through, a customer knows their day, and if a bike is wai
   play(() => {
     mads = signed_in("admin")
     (trike, bus) = (add_loaner(mads, "Trike", seats: 2), add_loaner(mads, "Bus", seats: 4))
-    ((ann, id), (bo, _)) = (customer("ann", carrying(seats: 2)), customer("bo", carrying(seats: 2)))
+    ((_, id), (bo, bos)) = (customer("ann", carrying(seats: 2)), customer("bo", carrying(seats: 2)))
     set_estimate(mads, id, Estimate { minutes: 30 })
+    var ann = signed_in("ann"), is_disabled = false
     var belief = truth_for(ann), is_relay_down = false, half_days_down = 0
     for happening in happenings {
       since = checkpoint()
       match happening {
         :finish_or_reopen => finish_or_reopen(mads, id)
         :park_or_unpark(is_trike) => park_or_unpark(mads, if is_trike { trike } else { bus })
-        :lend_or_take_back => if lend_or_take_back(mads, id) {
+        :lend_or_take_back => if lend_or_take_back(mads, id) and not is_disabled {
           belief = Belief { ..truth_for(ann), day: belief.day }
         }
-        :ann_changes_her_mind => if change_mind(ann) {
+        :ann_changes_her_mind if is_disabled => _ = change_mind(mads, repair(mads, id))
+        :ann_changes_her_mind => if change_mind(ann, repair(mads, id)) {
           belief = Belief { ..truth_for(ann), day: belief.day }
         }
-        :bo_changes_his_mind => _ = change_mind(bo)
+        :bo_changes_his_mind => _ = change_mind(bo, repair(mads, bos))
+        :ann_is_disabled_or_enabled => {
+          is_disabled = not is_disabled
+          set_disabled_by_name(mads, "ann", is_disabled)
+          if not is_disabled {
+            ann = signed_in("ann")
+            wait(14m)
+          }
+        }
         :promise_or_withdraw(weeks) => if repair(mads, id).status is not :finished {
           promise(
             mads,
@@ -525,8 +537,14 @@ test "once the mail is through, a customer knows their day, and if a bike is wai
       }
 
       wait(5s)
-      for mail in since.outgoing_calls("MAIL ann@example.com") { belief.hear(news_in(mail.body)) }
-      if not is_relay_down { expect belief.acted_on() == truth_for(ann).acted_on() }
+      for mail in since.outgoing_calls("MAIL ann@example.com") {
+        expect not is_disabled
+        belief.hear(news_in(mail.body))
+      }
+
+      if not is_relay_down and not is_disabled {
+        expect belief.acted_on() == truth_for(ann).acted_on()
+      }
     }
   })
 }
@@ -559,8 +577,7 @@ fn lend_or_take_back(mads: TestClient, id: Str) -> Bool {
 }
 
 // Returns false if it's too late to.
-fn change_mind(client: TestClient) -> Bool {
-  job = open_job(client)
+fn change_mind(client: TestClient, job: Repair) -> Bool {
   if job.status is :finished { return false }
   client.send(Server.requests.set_wants_loaner(job.id, not job.request.wants_loaner))
   true
