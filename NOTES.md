@@ -22,6 +22,7 @@
 - Only a mechanic can change someone else's job, estimate, promise, start, put down or finish a repair, or add, change, lend or take back a loaner.
 - A job keeps its owner, and the time that it was asked for.
 - A repair is never deleted, and a canceled or collected one stays so.
+- A disabled account gets no mail about its repair.
 
 ### Loaners
 
@@ -84,7 +85,7 @@
 - The desk and both pages of the repair show the day. It stays when the repair is finished, so it applies again if that's reopened.
 - An unfinished repair is due from the start of the weekday before its day, and one weekday sooner for each full 8 hours of its estimate. It's late once its day has ended, and then still ranks as due.
 - The desk counts the late repairs, and marks the due and the late, ranked or not. A late repair's customer reads that we're sorry, and gets no mail for that. An open page shows all this within a minute.
-- The customer is mailed when a day is given, changed or withdrawn, but not when the same day is promised again. For a walk-in, the mechanic is shown the number to call. A disabled account gets that mail once it's enabled again.
+- The customer is mailed when a day is given, changed or withdrawn, but not when the same day is promised again. For a walk-in, the mechanic is shown the number to call.
 
 ### Moving a day
 
@@ -122,3 +123,4 @@
 - An estimate stands if the customer then changes what's wrong, but the repair can't be finished from a screen that doesn't show the change.
 - Disabling or demoting an admin ends every unused invitation to be a mechanic or an admin, whoever sent it, and People tells the admins so. Those addresses leave People, and can be invited again. Customers' invitations stay.
 - Disabling an account counts as saying that they need no loaner. Their repair stays open, and a loaner that's out stays out. Enabling doesn't undo it, though they or a mechanic may ask again.
+- If any mail was kept from a disabled customer, counting one about the hold that disabling ended, they get one mail within 15 minutes of being enabled, however long it's been. It says how things stand by then, even if that's that the repair was canceled. If they missed nothing, or have collected their bike, there's none.

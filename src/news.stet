@@ -14,8 +14,14 @@ import ./mail_settings
 import ./promised_day
 import ./state { State, database, opened, walk_in }
 
-// If a mail that `has_promise_news` hasn't gone out, whatever replaces it has to tell that too.
-data News { customer_id: Text, sentence: Text, has_promise_news: Bool = false }
+// If a mail that `has_promise_news` hasn't gone out, whatever replaces it has to tell that too. One
+// that `was_kept` waited for its account to be enabled.
+data News {
+  customer_id: Text,
+  sentence: Text,
+  has_promise_news: Bool = false,
+  was_kept: Bool = false,
+}
 
 News is Json { is_saved = true }
 
@@ -46,24 +52,29 @@ pub fn queue_mail(before: State, after: State, edit tx: Tx) {
     // afresh.
     is_reopened = was is :ready and now.is_unfinished()
     is_new_promise = promised != before.promises.get(id) or (is_reopened and promised is not none)
-    if (was == now and not is_new_promise) or row.owner == walk_in { continue }
+    is_same = was == now and not is_new_promise
+    (had_run_out, hold_ran_out) = (opened(old_row).hold_ran_out, opened(row).hold_ran_out)
+    if (is_same and hold_ran_out == had_run_out) or row.owner == walk_in { continue }
+
+    // A kept mail is written afresh by any change to what it says, until the bike is collected.
+    was_kept = now is not :collected and owes_kept_news(tx, row.owner)
+    if is_same and not was_kept { continue }
 
     // The mail is by customer, so this mustn't pass from a canceled repair to their next.
     has_promise_news = is_new_promise or (now is not :canceled and owes_promise_news(tx, row.owner))
 
     // Any news that hasn't gone out yet is out of date.
     Outbox {}.remove_for(edit tx, row.owner)
-    hold_ran_out = opened(row).hold_ran_out
-    has_run_out = hold_ran_out and not opened(old_row).hold_ran_out
+    has_run_out = hold_ran_out and not had_run_out
     is_news = was != now and (row.owner != tx.user_id or has_run_out) and is_worth_a_mail(was, now)
-    if not is_news and not (has_promise_news and now.is_unfinished()) { continue }
+    if not is_news and not was_kept and not (has_promise_news and now.is_unfinished()) { continue }
 
     var said = sentences(was, now, hold_ran_out)
     if now.is_unfinished() and promise_sentence(promised, has_promise_news) is some(sentence) {
       if is_news { said.push(sentence) } else { said.insert(0, sentence) }
     }
 
-    news = News { customer_id: row.owner, sentence: said.join(".\n"), has_promise_news }
+    news = News { customer_id: row.owner, sentence: said.join(".\n"), has_promise_news, was_kept }
     Outbox {}.add(edit tx, row.owner, news)
   }
 }
@@ -73,6 +84,20 @@ fn owes_promise_news(tx: Tx, customer_id: Str) -> Bool {
   // Only a later release's mail can't be read. It's better to repeat the news than to lose it.
   unsent = Outbox {}.first_for(tx, customer_id) catch _ { return true }
   unsent?.value.has_promise_news == true
+}
+
+fn owes_kept_news(tx: Tx, customer_id: Str) -> Bool {
+  unsent = Outbox {}.first_for(tx, customer_id) catch _ { return true }
+  unsent is some(job) and (job.value.was_kept or tx.members.get(customer_id)?.disabled == true)
+}
+
+// Call this as an account is enabled. Any mail that was kept from it then goes at once.
+pub fn release_kept_mail(edit tx: Tx, customer_id: Str) {
+  // A later release's mail has to wait for that release.
+  unsent = Outbox {}.first_for(tx, customer_id) catch _ { return }
+  kept = unsent else return
+  Outbox {}.remove_for(edit tx, customer_id)
+  Outbox {}.add(edit tx, customer_id, News { ..kept.value, was_kept: true })
 }
 
 fn standing(db: State, id: Str, job: Job) -> Standing {
@@ -145,11 +170,9 @@ pub fn send_all() {
 // If this fails, it's called again later.
 fn send(queued: jobs.Job<News>) {
   customer = database.members().get(queued.value.customer_id) else return
-  if customer.disabled {
-    // They may be enabled again while the promise still matters.
-    if queued.value.has_promise_news { fail jobs.again_in(10m) }
-    return
-  }
+
+  // This isn't counted as a failure, so the mail is kept for however long they're disabled.
+  if customer.disabled { fail jobs.again_in(10m) }
 
   address = smtp.Address.parse_international(customer.name)
     else fail jobs.give_up(error.other("bad address"))

@@ -12,6 +12,7 @@ import ./access
 import ./account
 import ./account { UserName }
 import ./account_mail
+import ./news
 import ./roles
 import ./roles { Role }
 import ./state { database, State, walk_in }
@@ -127,6 +128,8 @@ export mutation set_disabled(
       db.put_job(job_id, access.job(db, User.of_staff(staff), job_id).without_loaner())
     }
   } else {
+    was_disabled = tx.members.get(id)?.disabled == true
     members.enable(edit tx, id, members.as_staff(staff), database)
+    if was_disabled { news.release_kept_mail(edit tx, id) }
   }
 }
