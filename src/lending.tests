@@ -1,13 +1,17 @@
 import tasks
 import test_tabs { css }
-import server/scenarios { TestClient, becomes_true }
+import server/scenarios { TestClient, becomes_true, checkpoint, wait }
 import ./account { signed_in }
+import ./holds { january }
+import ./job { Request }
 import ./loaners { add_loaner }
 import ./main { play }
+import ./news { news_since }
 import ./offers { offer_to }
-import ./people { invited }
+import ./people { invited, set_disabled_by_name }
 import ./repairs { book_in, mark_collected, mark_finished, repair, ticket }
 import ./requests { carrying, change_request, customer }
+import ./stands { Monday, monday_morning }
 
 fn loaner_with(mechanic: TestClient, job_id: Str) -> Text? {
   repair(mechanic, job_id).loan.on_loan()?.bike.name
@@ -137,6 +141,38 @@ test "a customer waits, is offered a loaner, turns it down, asks again and rides
     )
     desk.click(reason)
     expect desk.is_visible(outcome)
+  })
+}
+
+test "a broken loaner puts its rider back in line, and the dialog only promises it if so"
+    with scenarios, test_tabs {
+  play(() => {
+    Monday { mads, ann, cy, .. } = monday_morning()
+    change_request(ann.client, Request { ..carrying(seats: 2), wants_loaner: false })
+    bar = each("none", "disabled", "finished", "carries nothing")
+    match bar {
+      "disabled" => set_disabled_by_name(mads, "ann", true)
+      "finished" => mark_finished(mads, ann.id)
+      "carries nothing" => change_request(ann.client, Request { ..carrying(), wants_loaner: false })
+      else => {}
+    }
+
+    tab = mads.open_tab("/repairs/{ann.id}")
+    tab.click("Take it back")
+    promise = if bar == "none" { ", and ann can be offered another" } else { "" }
+    expect tab.texts(css("dialog p")) == ["If it's broken, it goes out of service{promise}."]
+    tab.click("It's broken")
+    wait(1m)
+    since = checkpoint()
+    _ = add_loaner(mads, "Bus", seats: 2)
+    wait(1m)
+    (served, other) = if bar == "none" { (ann, cy) } else { (cy, ann) }
+    expect offer_to(served.client) == "Bus"
+    expect repair(mads, served.id).held_until == january("12T18:00")
+    expect repair(mads, other.id).loan == if bar == "none" { :waiting } else { :not_needed }
+    expect news_since(since, "ann")
+        .map(it => it.starts_with("We're holding a loaner for you: Bus."))
+      == if bar == "none" { some(true) } else { none }
   })
 }
 
