@@ -85,9 +85,23 @@ pub type Reason = not_needed | broken
 
 // This is for a loaner that comes back before its rider's own bike is handed over. `job_id` keeps a
 // screen that's out of date from taking it back from its next rider.
-export mutation take_back(staff: Staff, edit db: State, id: Text, job_id: Text, reason: Reason) {
+export mutation take_back(
+  staff: Staff,
+  edit db: State,
+  edit tx: Tx,
+  id: Text,
+  job_id: Text,
+  reason: Reason,
+) {
   claim db.loaners.differs_only_at(old db.loaners, id)
   claim if succeeds { (old db).loaners.row(id)?.whereabouts == :lent(job_id) }
+
+  // Its rider is then in line, for the same load, just when it broke and they're owed another.
+  spec is_owed = reason is :broken and terms.is_owed_another(old db, (old tx).members, job_id)
+  claim if succeeds {
+    terms.need(db, job_id)
+      == if is_owed { terms.saved_job(old db, job_id)?.request.need } else { none }
+  }
 
   loaner = find_loaner(db, id)
   var job = access.job(db, User.of_staff(staff), job_id)

@@ -22,6 +22,15 @@ pub spec fn need(db: State, job_id: Text) -> Load? {
   if job.stage is :unfinished and job.request.wants_loaner { job.request.need } else { none }
 }
 
+// Whether a rider should be in line once their loaner has come back broken. A mechanic may have
+// asked for one whose account is disabled, and that stands.
+pub spec fn is_owed_another(db: State, people: Members, job_id: Text) -> Bool {
+  (some(row), some(job)) = (db.jobs.row(job_id), saved_job(db, job_id)) else return false
+  has_load = job.request.need.seats > 0 or job.request.need.kilos > 0
+  need(db, job_id) is not none
+    or (job.stage is :unfinished and has_load and people.get(row.owner)?.disabled != true)
+}
+
 pub spec fn asked_before(db: State, first: Text, second: Text) -> Bool {
   (some(a), some(b)) = (saved_job(db, first), saved_job(db, second)) else return false
   a.requested_at < b.requested_at

@@ -151,7 +151,8 @@ fn Model.apply(edit self, event: Event) {
       spare = copy @spares[which]
       if spare.is_out and spare.holder is some(who) {
         @spares[which] = Spare { capacity: spare.capacity, is_parked: is_broken }
-        if not is_broken { @people[who].wants_loaner = false }
+        may_ask = not @people[who].is_finished and not @people[who].is_disabled
+        if may_ask or not is_broken { @people[who].wants_loaner = is_broken }
       } else {
         @spares[which].is_out = true
       }
