@@ -112,7 +112,8 @@
 - A repair isn't ranked until it has an estimate, or while it's waiting for parts.
 - Handing a bike back takes back its owner's loaner too. That can't be undone, and nor can canceling. Finishing can, though a bike that was held for them may have gone to the next in line.
 - A repair that's booked at the desk belongs to no account, and each one counts as a person. Only mechanics see it.
-- A loaner that comes back early is either no longer needed, which takes its rider out of the line, or broken, which puts it out of service and its rider back in line.
+- A loaner that comes back early is either no longer needed, which takes its rider out of the line, or broken, which puts it out of service.
+- Bringing a loaner back broken counts as asking again, unless the repair is finished, the account is disabled, or the request has neither seats nor kilos. A need that's still ticked stays so. The dialog only promises another to someone who will be in line.
 - A place in line goes by when the repair was asked for, so someone who turns a loaner down and asks again gets their place back, though not a bike that's now held for someone else.
 - No two loaners have the same name, and one can only be removed while it's out of service.
 - A loaner that's only being held counts as returning too, since finishing that repair frees it.

@@ -282,6 +282,7 @@ fn visit_twice(name: Str, user: TestClient, mechanic: TestClient) {
   start_on(mechanic, first)
   set_down(mechanic, first, 20)
   mechanic.send(Server.lending.lend(loaner, first))
+  _ = mechanic.send(Server.lending.would_be_in_line(first))
   mechanic.send(Server.lending.take_back(loaner, first, :not_needed))
   mark_finished(mechanic, first)
   mechanic.send(Server.repairs.reopen(first))

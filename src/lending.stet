@@ -1,14 +1,15 @@
 // Mechanics lend the loaners, and take them back.
 import calls
 import server/backend { Staff, Tx, User }
+import server/members { Members }
 import ./access
-import ./job { Job }
+import ./job { Job, Request }
 import ./loaner { Loaner }
 import ./loaners { find_loaner }
 import ./loans { loan_of }
 import ./requests { check_unfinished }
 import ./roles { Role }
-import ./state { State }
+import ./state { State, database }
 import ./terms
 
 // The loaner needn't be the one that was offered. To lend one that's held for someone else, pass
@@ -111,11 +112,34 @@ export mutation take_back(
 
   db.returns.record(id)
   match reason {
-    :broken => db.loaners.put(id, Loaner { ..loaner, whereabouts: :out_of_service })
+    :broken => {
+      db.loaners.put(id, Loaner { ..loaner, whereabouts: :out_of_service })
+      if needs_another(db, tx.members, job_id, job) {
+        db.put_job(job_id, job.with_request(Request { ..job.request, wants_loaner: true }))
+      }
+    }
     :not_needed => {
       db.loaners.put(id, Loaner { ..loaner, whereabouts: :free })
       job.request.wants_loaner = false
       db.put_job(job_id, job)
     }
   }
+}
+
+// Whether this job's rider would be in line if their loaner came back broken.
+export query would_be_in_line(staff: Staff, job_id: Text) -> Bool {
+  db = database.state()
+  needs_another(db, database.members(), job_id, access.job(db, User.of_staff(staff), job_id))
+}
+
+// A rider may have unticked their need just because they had a loaner, so bringing it back broken
+// counts as asking again.
+fn needs_another(db: State, people: Members, job_id: Str, job: Job) -> Bool {
+  claim if terms.saved_job(db, job_id) == job {
+    result == terms.is_owed_another(db, people, job_id)
+  }
+
+  is_disabled = db.jobs.get(job_id) is some(row) and people.get(row.owner)?.disabled == true
+  may_ask = job.stage is :unfinished and not is_disabled and not job.request.need.is_empty()
+  job.needs_loaner() or may_ask
 }

@@ -176,6 +176,23 @@ test "a broken loaner puts its rider back in line, and the dialog only promises 
   })
 }
 
+test "an open dialog follows whether the rider would be in line" with scenarios, test_tabs {
+  play(() => {
+    Monday { mads, ann, .. } = monday_morning()
+    (tab, promise) = (mads.open_tab("/repairs/{ann.id}"), "ann can be offered another")
+    tab.click("Take it back")
+    expect tab.has_text(css("dialog"), promise)
+    set_disabled_by_name(mads, "ann", true)
+    expect becomes_true(5s, () => not tab.has_text(css("dialog"), promise))
+
+    // A mechanic may ask for someone who is disabled.
+    mads.send(Server.requests.set_wants_loaner(ann.id, true))
+    expect becomes_true(5s, () => tab.has_text(css("dialog"), promise))
+    tab.click("It's broken")
+    expect repair(mads, ann.id).loan is :waiting
+  })
+}
+
 test "a mechanic can choose among the other loaners that are in and fit" with scenarios, test_tabs {
   play(() => {
     mads = signed_in("admin")

@@ -102,6 +102,7 @@ pub view LendButton(repair: Repair, loaner: Assigned, held_for: Rider? = none, .
 
 view TakeBackButton(repair: Repair, loaner: Assigned) {
   var is_asking = false
+  live would_be_in_line = Server.lending.would_be_in_line(repair.id)
 
   fn take_back(reason: Reason) { await Server.lending.take_back(loaner.id, repair.id, reason) }
 
@@ -111,7 +112,9 @@ view TakeBackButton(repair: Repair, loaner: Assigned) {
       <div class="stack">
         <h2>"Why is {loaner.bike.name} back early?"</h2>
         <p>
-          "If it's broken, it goes out of service, and {repair.customer_name} can be offered another."
+          "If it's broken, it goes out of service"
+          if @would_be_in_line == true { ", and {repair.customer_name} can be offered another" }
+          "."
         </p>
         <div class="row">
           <button on.click={await take_back(:not_needed)}>"It isn't needed"</button>
