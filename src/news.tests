@@ -162,6 +162,8 @@ const bus_is_held =
 const not_held = "We aren't holding a loaner for you."
 const not_ready = "Your own bike isn't ready yet."
 const is_riding = "You're riding one of our loaners."
+const is_ready = "Your bike is ready to collect."
+const more_work = "Sorry, your bike needs more work before you can collect it."
 
 fn mail_once_relay_is_back(name: Str) -> Text? {
   wait(1m)
@@ -285,6 +287,25 @@ test "a day that a finished repair's mail replaced is told once it's reopened" w
   })
 }
 
+test "a withdrawn day that a finished repair's mail replaced is told once it's reopened"
+    with scenarios {
+  play(() => {
+    Monday { mads, cy, di, .. } = monday_morning()
+    _ = mail_to("cy", () => promise(mads, cy.id, on("01-12")))
+    set_peer("smtp", :down)
+    promise(mads, cy.id, none)
+    promise(mads, di.id, none)  // She never had one.
+    for id in [cy.id, di.id] { mark_finished(mads, id) }
+    since = checkpoint()
+    expect mail_once_relay_is_back("cy") == is_ready and news_since(since, "di") == is_ready
+    kill()
+    start([])
+    expect mail_to("cy", () => mads.send(Server.repairs.reopen(cy.id)))
+      == "{more_work} {not_held} {withdrawn}"
+    expect mail_to("di", () => mads.send(Server.repairs.reopen(di.id))) == "{more_work} {not_held}"
+  })
+}
+
 test "a disabled customer hears of a promise once they're enabled, and not before" with scenarios {
   play(() => {
     Monday { mads, cy, .. } = monday_morning()
@@ -314,9 +335,6 @@ test "the news of a canceled repair's promise doesn't pass to the next repair" w
 }
 
 // ## Disabled customers
-
-const is_ready = "Your bike is ready to collect."
-const more_work = "Sorry, your bike needs more work before you can collect it."
 
 // Disables them while `act` runs, and gives the news that they get once they're enabled.
 fn mail_after_absence<E>(mads: TestClient, name: Str, act: fn() fails E) -> Text? {
