@@ -461,10 +461,7 @@ fn Belief.hear(edit self, news: Str) {
   for sentence in news.split('.') {
     said = sentence.trim()
     match said {
-      "Your bike is ready to collect" => {
-        @is_ready = true
-        @day = none
-      }
+      "Your bike is ready to collect" => @is_ready = true
       "Sorry, your bike needs more work before you can collect it"
         | "Your own bike isn't ready yet" => @is_ready = false
       "We're no longer holding a loaner for you" | "We aren't holding a loaner for you"
@@ -499,13 +496,33 @@ type Happening =
   | promise_or_withdraw(in_weeks: Weeks?)
   | ann_is_disabled_or_enabled
 
-// Ann knows how things stand when she uses her page or is at the desk. Otherwise she has her mail,
-// and that's all that she has for the promised day. While she's disabled, Mads speaks for her, and
-// she learns nothing.
 test "once the mail is through, a customer knows their day, and if a bike is waiting" (
   happenings: [Happening; 40],
 ) with scenarios {
   set_time_limit(5m)
+  follow_anns_belief(happenings)
+}
+
+// It takes several of these in a row to lose a day, which the test above seldom draws.
+const about_a_day: List<Happening> = [
+  :finish_or_reopen,
+  :relay_fails_or_recovers,
+  :promise_or_withdraw(4),
+  :promise_or_withdraw(none),
+]
+
+type Pick = Int where 0 <= it <= 3
+
+test "a customer knows their day, whichever mail the relay has held up" (picks: [Pick; 80])
+    with scenarios {
+  set_time_limit(5m)
+  follow_anns_belief(picks.map(it => about_a_day[it]))
+}
+
+// Ann knows how things stand when she uses her page or is at the desk. Otherwise she has her mail,
+// and that's all that she has for the promised day. While she's disabled, Mads speaks for her, and
+// she learns nothing.
+fn follow_anns_belief(happenings: [Happening]) {
   play(() => {
     mads = signed_in("admin")
     (trike, bus) = (add_loaner(mads, "Trike", seats: 2), add_loaner(mads, "Bus", seats: 4))
