@@ -118,7 +118,7 @@
 - No two loaners have the same name, and one can only be removed while it's out of service.
 - A loaner that's only being held counts as returning too, since finishing that repair frees it.
 - The ranking looks one rider ahead for each loaner, and is worked out again after every change. So a forecast may change as loaners are passed on.
-- A customer with an account is mailed when someone else's change brings or ends an offer, or finishes, reopens or cancels their repair, and when their hold runs out. A mail replaces any that hasn't gone out yet. So each one about an unfinished repair says that the bike isn't ready, gives any promised day, and says whether a loaner is held and until when, or is out with them. If the news of a promise hasn't gone out, even a change that causes no mail sends it afresh. Reopening a promised repair counts as such news.
+- A customer with an account is mailed when someone else's change brings or ends an offer, or finishes, reopens or cancels their repair, and when their hold runs out. A mail replaces any that hasn't gone out yet. So each one about an unfinished repair says that the bike isn't ready, gives any promised day, and says whether a loaner is held and until when, or is out with them. If the news of a promise hasn't gone out, even a change that causes no mail sends it afresh. Reopening a repair that has ever had a day counts as such news. So if that day was withdrawn, the mail says that we can no longer promise one, even to someone who has heard so. It says nothing of a day if that repair never had one.
 - A phone number is only a link if it can be dialed.
 - To want a loaner, a customer has to give at least one seat or one kilo.
 - An estimate stands if the customer then changes what's wrong, but the repair can't be finished from a screen that doesn't show the change.

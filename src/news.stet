@@ -48,10 +48,11 @@ pub fn queue_mail(before: State, after: State, edit tx: Tx) {
     (was, now) = (standing(before, id, opened(old_row)), standing(after, id, opened(row)))
     promised = after.promises.get(id)
 
-    // The news that a bike is ready may have replaced that of its day, so reopening tells it
-    // afresh.
+    // The news that a bike is ready may have replaced that of its day, or of its withdrawal, so
+    // reopening tells it afresh.
     is_reopened = was is :ready and now.is_unfinished()
-    is_new_promise = promised != before.promises.get(id) or (is_reopened and promised is not none)
+    has_had_a_day = promised is not none or after.withdrawn_days.has(id)
+    is_new_promise = promised != before.promises.get(id) or (is_reopened and has_had_a_day)
     is_same = was == now and not is_new_promise
     (had_run_out, hold_ran_out) = (opened(old_row).hold_ran_out, opened(row).hold_ran_out)
     if (is_same and hold_ran_out == had_run_out) or row.owner == walk_in { continue }

@@ -95,6 +95,9 @@ pub type State {
   // The day that each job was promised for. Only `put_promise` edits it.
   pub readonly promises: store.Table<Text, time.Date> = store.Table(),
 
+  // The last day that was withdrawn from each job, which its customer may still believe in.
+  pub readonly withdrawn_days: store.Table<Text, time.Date> = store.Table(),
+
   // By the mechanic's id and the job's. See call_list.stet.
   pub readonly to_call: store.Table<(Text, Text), Listing> = store.Table(),
 }
@@ -206,7 +209,12 @@ pub fn State.put_job(edit self, id: Str, take job: Job) {
 
 // main.stet lists who may call this.
 pub fn State.put_promise(edit self, job_id: Str, day: time.Date?) {
-  if day is some(promised) { @promises.put(job_id, promised) } else { @promises.remove(job_id) }
+  if day is some(promised) {
+    @promises.put(job_id, promised)
+  } else if @promises.get(job_id) is some(withdrawn) {
+    @withdrawn_days.put(job_id, withdrawn)
+    @promises.remove(job_id)
+  }
 }
 
 // main.stet lists who may call these two.
@@ -275,6 +283,7 @@ pub State is saved_state.Stored {
       is_upgraded,
       stands: _,
       promises: _,
+      withdrawn_days: _,
       to_call: _,
     } = after
 
