@@ -4,12 +4,23 @@ import server/backend { Now, Staff, Tx, User }
 import ./access
 import ./promised_day
 import ./repairs { Repair }
-import ./state { State, walk_in }
+import ./state { Listing, State, walk_in }
+import ./terms
 
 pub data Listed { repair: Repair, first_move: Text, last_move: Text }
 
 // Whoever was listed first comes first. A repair that's canceled or collected is left out.
 export query mine(staff: Staff, db: State, now: Now) -> List<Listed> {
+  // It has just the open repairs that are on their own list, with their saved numbers and days.
+  claim if succeeds { result.all(it => is_as_saved(db, staff.id, it)) }
+  claim if succeeds {
+    every id: Text {
+      if terms.is_open(db, id) and db.to_call.row((staff.id, id)) is not none {
+        result.any(it => it.repair.id == id)
+      }
+    }
+  }
+
   (user, today) = (User.of_staff(staff), promised_day.today(now))
   var listed = List<Listed>()
   for id in db.open_job_ids() {
@@ -21,17 +32,34 @@ export query mine(staff: Staff, db: State, now: Now) -> List<Listed> {
   listed.sorted_by(it => it.first_move[..])
 }
 
+spec fn is_as_saved(db: State, mechanic_id: Text, listed: Listed) -> Bool {
+  id = listed.repair.id
+  terms.is_open(db, id)
+    and db.to_call.row((mechanic_id, id))?.last_move == listed.last_move
+    and terms.saved_job(db, id)?.request == listed.repair.request
+    and db.promises.row(id) == listed.repair.promised
+}
+
 // A repair that a mechanic's screen listed, and the move that it was listed for.
 pub data Shown { id: Text, last_move: Text }
 
 // Someone who has been moved again since they were shown stays, since they have another day to
 // hear of.
 export mutation close(staff: Staff, edit db: State, shown: List<Shown>) {
+  claim every key: (Text, Text) { db.to_call.row(key) == left_by(old db, staff.id, shown, key) }
+
   for it in shown {
     if db.to_call.get((staff.id, it.id))?.last_move == it.last_move {
       db.remove_call(staff.id, it.id)
     }
   }
+}
+
+// Closing takes away just what their own screen showed.
+spec fn left_by(db: State, mechanic_id: Text, shown: [Shown], key: (Text, Text)) -> Listing? {
+  listing = try db.to_call.row(key)
+  was_shown = shown.any(it => it.id == key.1 and it.last_move == listing.last_move)
+  if key.0 == mechanic_id and was_shown { none } else { listing }
 }
 
 // An earlier release kept the list in the mechanic's browser, so the page hands that over.

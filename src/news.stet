@@ -6,6 +6,7 @@ import smtp
 import time { Date }
 import server/jobs
 import server/mail
+import server/members { Members }
 import server/saved_state { Tx }
 import ./deadline
 import ./job { Job }
@@ -170,6 +171,12 @@ pub fn send_all() {
 
 // If this fails, it's called again later.
 fn send(queued: jobs.Job<News>) {
+  claim before mail.try_send_smtp(_, _, _) {
+    last Members.get(_, id) returned some(member)
+      and id == queued.value.customer_id
+      and not member.disabled
+  }
+
   customer = database.members().get(queued.value.customer_id) else return
 
   // This isn't counted as a failure, so the mail is kept for however long they're disabled.
