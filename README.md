@@ -108,6 +108,7 @@ For a hosting service, run `stet release --verify --target x86_64-linux-gnu` and
 - STET_BEHIND_PROXY=https says that a proxy in front of it handles TLS. With no proxy, as on a local network, set it to `none`. Passwords and cookies then travel unencrypted.
 - DATA is the folder that it saves in, which has to be on a disk that lasts. After the first start, set DATA_THERE=1, so that it won't start empty if that disk is missing. Back it up with `out/backup --from FOLDER --to NEW_FOLDER`, and never with cp.
 - A release from before holds had deadlines, before there were stands and promises, or before the lists to call were saved, won't start on data that a later one has opened. So back it up before each of those upgrades.
-- The last of those can't make up for what earlier releases didn't record. If an admin was disabled or demoted before it, delete the invited mechanics and admins under People. Mail that was dropped for a disabled customer isn't sent, and reopening doesn't repeat a withdrawal that was made before it.
+- Holds that were saved before there were deadlines begin at the upgrade, and their customers are mailed the deadline. Accounts that were already disabled leave the line then.
+- The last of those upgrades can't make up for what earlier releases didn't record. If an admin was disabled or demoted before it, delete the invited mechanics and admins under People. Mail that was dropped for a disabled customer isn't sent, and reopening doesn't repeat a withdrawal that was made before it.
 - ADMIN_EMAIL and ADMIN_PASSWORD add an admin. Use an address that's yours, since its mail can reset the password. If no admin can sign in, a new address adds another.
 - SMTP is the mail relay's HOST:PORT, and SMTP_LOGIN is user:password@HOST if it needs a login. MAIL_FROM is the sender's address, and SITE_URL is where a mail's links lead.
