@@ -1,10 +1,11 @@
 import test_tabs { css }
 import server/scenarios { becomes_true, wait }
 import ./account { joined, signed_in }
-import ./job { Request }
+import ./job { Estimate, Request }
 import ./main { play }
-import ./repairs { book_in, mark_collected, mark_finished }
+import ./repairs { book_in, mark_collected, mark_finished, set_estimate }
 import ./requests { carrying }
+import ./stands { Monday, monday_morning }
 
 test "a mechanic sorts, searches and filters all the repairs" with scenarios, test_tabs {
   play(() => {
@@ -26,6 +27,22 @@ test "a mechanic sorts, searches and filters all the repairs" with scenarios, te
     tab.click(css("button:not(th button)", text: "Status"))
     tab.click("Collected")
     expect tab.texts(names) == ["Bo"]
+  })
+}
+
+test "sorting by status goes by how far each repair has come" with scenarios, test_tabs {
+  play(() => {
+    Monday { mads, ann, bo, di, .. } = monday_morning()
+    _ = book_in(mads, "Ed", carrying(seats: 1))
+    mark_finished(mads, ann.id)
+    set_estimate(mads, bo.id, Estimate { minutes: 90, awaits_parts: true })
+    mads.send(Server.requests.cancel(di.id))
+
+    (tab, heading) = (mads.open_tab("/repairs"), css("th button", text: "Status"))
+    tab.click(heading)
+    expect tab.texts(css(".row-link")) == ["Ed", "cy", "bo", "ann", "di"]
+    tab.click(heading)
+    expect tab.texts(css(".row-link")) == ["di", "ann", "bo", "cy", "Ed"]
   })
 }
 

@@ -176,6 +176,22 @@ test "a broken loaner puts its rider back in line, and the dialog only promises 
   })
 }
 
+test "a need that's still ticked outlasts a broken loaner, and applies once the repair is reopened"
+    with scenarios, test_tabs {
+  play(() => {
+    Monday { mads, ann, cy, .. } = monday_morning()
+    mark_finished(mads, ann.id)
+    tab = mads.open_tab("/repairs/{ann.id}")
+    tab.click("Take it back")
+    expect tab.texts(css("dialog p")) == ["If it's broken, it goes out of service."]
+    tab.click("It's broken")
+    _ = add_loaner(mads, "Bus", seats: 2)
+    expect offer_to(cy.client) == "Bus"
+    mads.send(Server.repairs.reopen(ann.id))
+    expect repair(mads, ann.id).loan is :waiting and offer_to(cy.client) == "Bus"
+  })
+}
+
 test "an open dialog follows whether the rider would be in line" with scenarios, test_tabs {
   play(() => {
     Monday { mads, ann, .. } = monday_morning()

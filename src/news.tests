@@ -1,11 +1,14 @@
+import calls { Edit }
 import server/scenarios {
   Checkpoint, TestClient, checkpoint, kill, last_as_reply, move_clock, set_peer, start, wait,
 }
+import ../share/load { Load }
 import ./account { signed_in }
-import ./desk
+import ./desk { plan_of }
 import ./holds { begin_at, january, wait_until }
 import ./job { Estimate }
 import ./lending
+import ./loaner { Bike }
 import ./loaners { add_loaner }
 import ./main { play }
 import ./offers { offer_to }
@@ -170,6 +173,56 @@ fn mail_once_relay_is_back(name: Str) -> Text? {
   mail_to(name, () => {
     set_peer("smtp", :ok)
     wait(20m)
+  })
+}
+
+test "a held loaner's new name is mailed, and its new model isn't" with scenarios {
+  play(() => {
+    mads = monday_morning().mads
+    id = add_loaner(mads, "Bus", seats: 2)
+    wait_until(january("12T09:00"))
+    bus = Bike { name: "Bus", model: "", capacity: Load { seats: 2 } }
+    nihola = Bike { ..bus, model: "Nihola" }
+    expect mail_to("cy", () => {
+      _ = mads.send(Server.loaners.change(id, Edit.of(bus, nihola)))
+    }) is none
+
+    renaming = Edit.of(nihola, Bike { ..nihola, name: "Buggy" })
+    expect mail_to("cy", () => { _ = mads.send(Server.loaners.change(id, renaming)) })
+      == "We're holding a loaner for you: Buggy. It's held until Tuesday 12 January at 18:00. {not_ready}"
+  })
+}
+
+test "a bike that's collected before its mail has gone out causes none" with scenarios {
+  play(() => {
+    Monday { mads, ann, .. } = monday_morning()
+    wait(1m)
+    set_peer("smtp", :down)
+    mark_finished(mads, ann.id)
+    mark_collected(mads, ann.id)
+    wait(1m)
+    since = checkpoint()
+    expect mail_once_relay_is_back("cy")
+      == "We're holding a loaner for you: Trike. It's held until Tuesday 12 January at 18:00. {not_ready}"
+    expect news_since(since, "ann") is none
+  })
+}
+
+test "someone who gave their loaner back stays out of line when their repair is reopened"
+    with scenarios {
+  play(() => {
+    Monday { mads, ann, cy, .. } = monday_morning()
+    wait(1m)
+    expect mail_to("ann", () => mark_finished(mads, ann.id)) == is_ready
+    trike = repair(mads, ann.id).loan.on_loan() else panic("she's riding it")
+    expect mail_to("ann", () => mads.send(Server.lending.take_back(trike.id, ann.id, :not_needed)))
+      is none
+    expect offer_to(cy.client) == "Trike"
+    expect mail_to("ann", () => mads.send(Server.repairs.reopen(ann.id)))
+      == "{more_work} {not_held}"
+    expect repair(mads, ann.id).loan is :not_needed
+    expect plan_of(mads) == " | di: bo: ann: cy:"
+    expect mads.send(Server.desk.overview()).ranked.all(it => it.people == 1)
   })
 }
 

@@ -142,6 +142,22 @@ test "disabling or demoting a mechanic ends no invitation" with scenarios {
   })
 }
 
+test "disabling someone who is only invited to be an admin ends just their own link"
+    with scenarios, test_tabs {
+  play(() => {
+    ole = signed_in("admin")
+    (eva, hal) = (send_invitation(ole, "eva", :admin), send_invitation(ole, "hal", :mechanic))
+    tab = ole.open_tab("/people")
+    tab.click("Disable eva@example.com")
+    expect accept(eva) fails _
+    expect tab.texts(css("tbody td:has(.badge)"))
+      == ["admin", "admin invited disabled", "mechanic invited"]
+    expect listed_names(ole) == ["Admin", "eva", "hal"]
+    accept(hal)
+    expect signed_in("hal").send(Server.account.me()).is_mechanic
+  })
+}
+
 type Seat = Int where 0 <= it <= 3
 
 type Staffing =

@@ -9,7 +9,7 @@ import ./job { Estimate, Request }
 import ./main { play }
 import ./news { news_since }
 import ./promises { bad_day, on, promise, shown_promise }
-import ./repairs { book_in, mark_finished, repair, set_estimate }
+import ./repairs { book_in, mark_collected, mark_finished, repair, set_estimate }
 import ./requests { carrying }
 import ./stands { Monday, monday_morning, start_on }
 
@@ -238,6 +238,23 @@ test "a mechanic chooses the two days, seeing what moves and what's there alread
   })
 }
 
+test "promising and moving each have their own words for a day with no other work"
+    with scenarios, test_tabs {
+  play(() => {
+    Monday { mads, di, .. } = monday_morning()
+    tab = mads.open_tab("/repairs/{di.id}")
+    tab.click("Promise a day")
+    tab.type("Ready on", "{tuesday}")
+    expect tab.texts(css(".work-by"))
+      == ["0 min of other work is already promised by Tuesday 12 January."]
+    tab.click("Promise it")
+    tab.click("Desk")
+    tab.click("Move a day")
+    tab.type("New day", "{friday}")
+    expect tab.texts(css(".work-by")) == ["No other work is already promised by Friday 15 January."]
+  })
+}
+
 test "the old days are those of the unfinished repairs, earliest first" with scenarios, test_tabs {
   play(() => {
     Monday { mads, ann, bo, cy, di, .. } = monday_morning()
@@ -415,6 +432,28 @@ test "the walk-ins are listed even if the dialog is closed while the move is on 
 }
 
 const only_ed: List<Text> = ["Ed's Bullitt", for_friday, call_ed]
+
+test "a walk-in is listed with whatever day they have now, until their bike is handed back"
+    with scenarios, test_tabs {
+  play(() => {
+    Monday { mads, nina, .. } = monday_morning()
+    ed = walk_in_for(mads, tuesday, "Ed", 30, "20 12 34 56")
+    tab = mads.open_tab("/")
+    move_from_desk(tab, tuesday, friday)
+    promise(nina, ed, thursday)
+    wait(5s)
+    expect to_call(tab) == ["Ed's Bullitt", "Promised for Thursday 14 January", call_ed]
+    promise(nina, ed, none)
+    wait(5s)
+    expect to_call(tab) == ["Ed's Bullitt", call_ed]
+    mark_finished(nina, ed)
+    wait(5s)
+    expect to_call(tab) == ["Ed's Bullitt", call_ed]
+    mark_collected(nina, ed)
+    wait(5s)
+    expect tab.count(css(".to-call")) == 0
+  })
+}
 
 test "a move whose reply is lost still lists its walk-ins, on each of that mechanic's devices"
     with scenarios, test_tabs {
