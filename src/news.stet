@@ -1,5 +1,5 @@
-// Mails a customer when there's a reason to come to the workshop, or no longer is one, and
-// when the day that they were promised changes.
+// Mails a customer when there's a reason to come to the workshop, or no longer is one, and when the
+// day that they were promised changes. `verdict` says when a mail is sent, left or dropped.
 import error
 import json { Json }
 import smtp
@@ -34,7 +34,9 @@ Outbox is jobs.Queue {
   Value = News
 }
 
-// As much of a job as its customer is mailed about.
+// ## What has changed
+
+// Where a customer stands with their bike and the loaners.
 type Standing = on_foot | offered(Hold) | riding | ready | collected | canceled
 
 fn Standing.is_unfinished(self) -> Bool { self is :on_foot | :offered(_) | :riding }
@@ -42,68 +44,23 @@ fn Standing.is_unfinished(self) -> Bool { self is :on_foot | :offered(_) | :ridi
 // A hold that an earlier release saved has no deadline until the first change.
 data Hold { loaner: Text, until: Moment? }
 
-// The store runs this at the end of every change, so a mail is saved along with its cause.
-pub fn queue_mail(before: State, after: State, edit tx: Tx) {
-  for id in before.open_job_ids() {
-    (some(old_row), some(row)) = (before.jobs.get(id), after.jobs.get(id)) else continue
-    (was, now) = (standing(before, id, opened(old_row)), standing(after, id, opened(row)))
-    promised = after.promises.get(id)
+// All that a mail says of a job.
+data Facts { standing: Standing, promised: Date?, hold_ran_out: Bool }
 
-    // The news that a bike is ready may have replaced that of its day, or of its withdrawal, so
-    // reopening tells it afresh.
-    is_reopened = was is :ready and now.is_unfinished()
-    has_had_a_day = promised is not none or after.withdrawn_days.has(id)
-    is_new_promise = promised != before.promises.get(id) or (is_reopened and has_had_a_day)
-    is_same = was == now and not is_new_promise
-    (had_run_out, hold_ran_out) = (opened(old_row).hold_ran_out, opened(row).hold_ran_out)
-    if (is_same and hold_ran_out == had_run_out) or row.owner == walk_in { continue }
+// `was` and `now` differ.
+data Change { customer_id: Text, was: Facts, now: Facts, has_had_a_day: Bool }
 
-    // A kept mail is written afresh by any change to what it says, until the bike is collected.
-    was_kept = now is not :collected and owes_kept_news(tx, row.owner)
-    if is_same and not was_kept { continue }
-
-    // The mail is by customer, so this mustn't pass from a canceled repair to their next.
-    has_promise_news = is_new_promise or (now is not :canceled and owes_promise_news(tx, row.owner))
-
-    // Any news that hasn't gone out yet is out of date.
-    Outbox {}.remove_for(edit tx, row.owner)
-    has_run_out = hold_ran_out and not had_run_out
-    is_news = was != now and (row.owner != tx.user_id or has_run_out) and is_worth_a_mail(was, now)
-    if not is_news and not was_kept and not (has_promise_news and now.is_unfinished()) { continue }
-
-    var said = sentences(was, now, hold_ran_out)
-    if now.is_unfinished() and promise_sentence(promised, has_promise_news) is some(sentence) {
-      if is_news { said.push(sentence) } else { said.insert(0, sentence) }
-    }
-
-    news = News { customer_id: row.owner, sentence: said.join(".\n"), has_promise_news, was_kept }
-    Outbox {}.add(edit tx, row.owner, news)
-  }
+fn find_change(before: State, after: State, id: Str) -> Change? {
+  (old_row, row) = (try before.jobs.get(id), try after.jobs.get(id))
+  if row.owner == walk_in { return none }
+  (was, now) = (facts_of(before, id, opened(old_row)), facts_of(after, id, opened(row)))
+  if was == now { return none }
+  has_had_a_day = now.promised is not none or after.withdrawn_days.has(id)
+  Change { customer_id: row.owner, was, now, has_had_a_day }
 }
 
-// A customer has at most one mail waiting.
-fn owes_promise_news(tx: Tx, customer_id: Str) -> Bool {
-  // Only a later release's mail can't be read. It's better to repeat the news than to lose it.
-  unsent = Outbox {}.first_for(tx, customer_id) catch _ { return true }
-  unsent?.value.has_promise_news == true
-}
-
-fn owes_kept_news(tx: Tx, customer_id: Str) -> Bool {
-  unsent = Outbox {}.first_for(tx, customer_id) catch _ { return true }
-  unsent is some(job) and (job.value.was_kept or tx.members.get(customer_id)?.disabled == true)
-}
-
-// Call this as an account is enabled. Any mail that was kept from it then goes at once.
-pub fn release_kept_mail(edit tx: Tx, customer_id: Str) {
-  // A later release's mail has to wait for that release.
-  unsent = Outbox {}.first_for(tx, customer_id) catch _ { return }
-  kept = unsent else return
-  Outbox {}.remove_for(edit tx, customer_id)
-  Outbox {}.add(edit tx, customer_id, News { ..kept.value, was_kept: true })
-}
-
-fn standing(db: State, id: Str, job: Job) -> Standing {
-  match (job.stage, loan_of(db, id, job)) {
+fn facts_of(db: State, id: Str, job: Job) -> Facts {
+  standing: Standing = match (job.stage, loan_of(db, id, job)) {
     (:finished, _) => :ready
     (:collected, _) => :collected
     (:canceled, _) => :canceled
@@ -112,6 +69,30 @@ fn standing(db: State, id: Str, job: Job) -> Standing {
     (:unfinished, :lent(_)) => :riding
     (:unfinished, _) => :on_foot
   }
+
+  Facts { standing, promised: db.promises.get(id), hold_ran_out: job.hold_ran_out }
+}
+
+// The news that a bike is ready may have replaced that of its day, or of its withdrawal, so
+// reopening tells it afresh.
+fn Change.has_promise_news(self) -> Bool {
+  is_reopened = @was.standing is :ready and @now.standing.is_unfinished()
+  @now.promised != @was.promised or (is_reopened and @has_had_a_day)
+}
+
+// A `notable` change of standing is mailed for its own sake. A `slight` one only changes whether
+// they're said to have let a hold run out, as when they ask again and have to wait.
+type Weight = notable | quiet | slight
+
+fn Change.weight(self, user_id: Str) -> Weight {
+  if @was.standing == @now.standing {
+    return if @was.promised == @now.promised { :slight } else { :quiet }
+  }
+
+  // A hold may happen to run out in its own customer's change.
+  has_run_out = @now.hold_ran_out and not @was.hold_ran_out
+  is_own_doing = @customer_id == user_id and not has_run_out
+  if not is_own_doing and is_worth_a_mail(@was.standing, @now.standing) { :notable } else { :quiet }
 }
 
 // There's no mail for what happens at the desk.
@@ -121,6 +102,96 @@ table is_worth_a_mail(was: Standing, now: Standing) -> Bool {
   :ready      | _                                  => true
   :offered(_) | :on_foot                           => true
   _           | _                                  => false
+}
+
+// ## What's still owed
+
+// A customer has at most one mail waiting. Only a later release's can't be read.
+type Unsent = nothing | mail(News) | unreadable
+
+fn find_unsent(tx: Tx, customer_id: Str) -> Unsent {
+  queued = Outbox {}.first_for(tx, customer_id) catch _ { return :unreadable }
+  if queued is some(job) { :mail(job.value) } else { :nothing }
+}
+
+// What a customer has yet to hear of, even if no change is notable.
+data Owed { promise: Bool = false, kept_mail: Bool = false }
+
+fn owed_after(change: Change, tx: Tx) -> Owed {
+  earlier = match find_unsent(tx, change.customer_id) {
+    :nothing => Owed {}
+    :mail(news) => Owed {
+      promise: news.has_promise_news,
+      kept_mail: news.was_kept or tx.members.get(change.customer_id)?.disabled == true,
+    }
+    // It's better to repeat the news than to lose it.
+    :unreadable => Owed { promise: true, kept_mail: true }
+  }
+
+  Owed {
+    // The mail is by customer, so this mustn't pass from a canceled repair to their next.
+    promise: change.has_promise_news()
+      or (earlier.promise and change.now.standing is not :canceled),
+    kept_mail: earlier.kept_mail and change.now.standing is not :collected,
+  }
+}
+
+// ## What becomes of their mail
+
+// Sending takes the place of any mail that's waiting. `leave` and `drop` are about that mail too.
+type Verdict = send | leave | drop
+
+table verdict(weight: Weight, owed: Owed, is_unfinished: Bool) -> Verdict {
+  :notable | _                            | _    => :send
+  _        | Owed { kept_mail: true, .. } | _    => :send
+  :slight  | _                            | _    => :leave  // It's still true enough.
+  :quiet   | Owed { promise: true, .. }   | true => :send
+  :quiet   | _                            | _    => :drop  // It's out of date.
+}
+
+// The store runs this at the end of every change, so a mail is saved along with its cause.
+pub fn queue_mail(before: State, after: State, edit tx: Tx) {
+  for id in before.open_job_ids() {
+    change = find_change(before, after, id) else continue
+    (weight, owed) = (change.weight(tx.user_id), owed_after(change, tx))
+    match verdict(weight, owed, change.now.standing.is_unfinished()) {
+      :send => replace_unsent(edit tx, write_news(change, weight, owed))
+      :leave => {}
+      :drop => Outbox {}.remove_for(edit tx, change.customer_id)
+    }
+  }
+}
+
+// Call this as an account is enabled. Any mail that was kept from it then goes at once, but a later
+// release's has to wait for that release.
+pub fn release_kept_mail(edit tx: Tx, customer_id: Str) {
+  if find_unsent(tx, customer_id) is :mail(news) {
+    replace_unsent(edit tx, News { ..news, was_kept: true })
+  }
+}
+
+fn replace_unsent(edit tx: Tx, news: News) {
+  Outbox {}.remove_for(edit tx, news.customer_id)
+  Outbox {}.add(edit tx, news.customer_id, news)
+}
+
+// ## What it says
+
+// A notable change comes first in its mail, and otherwise the promise does.
+fn write_news(change: Change, weight: Weight, owed: Owed) -> News {
+  now = change.now
+  var said = sentences(change.was.standing, now.standing, now.hold_ran_out)
+  if now.standing.is_unfinished()
+      and promise_sentence(now.promised, owed.promise) is some(sentence) {
+    if weight is :notable { said.push(sentence) } else { said.insert(0, sentence) }
+  }
+
+  News {
+    customer_id: change.customer_id,
+    sentence: said.join(".\n"),
+    has_promise_news: owed.promise,
+    was_kept: owed.kept_mail,
+  }
 }
 
 // A mail may replace one that they never got, so it says where both the repair and the loaner
@@ -161,6 +232,8 @@ fn holding(hold: Hold) -> Text {
   until = deadline.in_words(hold.until else panic("a change leaves each hold with a deadline"))
   "We're holding a loaner for you: {hold.loaner}.\nIt's held until {until}"
 }
+
+// ## Sending
 
 // Sends the queued mail until the server stops. A customer's mails go one at a time, so that old
 // news can't arrive last.
