@@ -5,19 +5,19 @@ import server/request_search
 import server/scenarios { TestClient, anonymous, checkpoint }
 import server/two_worlds
 import ../share/load { Load }
-import ./account { joined, mailed_code, signed_in }
 import ./call_list { Shown }
+import ./helpers/accounts { accept_invitation, id_of, invited, joined, send_invitation, signed_in }
+import ./helpers/calendar { on }
 import ./job { Estimate, Request }
 import ./lending
 import ./loaner { Bike }
 import ./loaners { add_loaner }
 import ./main { play }
-import ./people { invited }
-import ./promises { Promise, on, promise }
+import ./people
+import ./promises { Promise, promise }
 import ./repairs { Ticket, book_in, mark_collected, mark_finished, set_estimate }
 import ./requests { carrying, change_request, customer, open_job }
 import ./rescheduling { Batch, reschedule }
-import ./reset
 import ./stands { Placement, set_down, start_on }
 
 // This fails if a customer can see or change what's another's, or use what's only for mechanics. It
@@ -235,9 +235,7 @@ fn pry(bo: TestClient, job_id: Str, loaner_id: Str) {
     _ = outsider.post_call(Server.lending.take_back(loaner_id, job_id, :broken))
 
     // They use a friend's link, since Bo's own would sign him out.
-    since = checkpoint()
-    signed_in("admin").send(Server.people.invite(friend, "{friend}@example.com", :customer))
-    outsider.send(Server.reset.set_password(mailed_code(friend, since), "a-password"))
+    accept_invitation(send_invitation(signed_in("admin"), friend, :customer), client: outsider)
   }
 }
 
@@ -306,8 +304,7 @@ fn visit_twice(name: Str, user: TestClient, mechanic: TestClient) {
 
 fn hire_and_withdraw(name: Str, admin: TestClient) {
   admin.send(Server.people.invite(name, "{name}@example.com", :customer))
-  everyone = admin.send(Server.people.list())
-  person = everyone.first_where(it => it.name == name) else panic("they were just invited")
-  admin.send(Server.people.set_role(person.id, :mechanic))
-  admin.send(Server.people.withdraw(person.id))
+  id = id_of(admin, name)
+  admin.send(Server.people.set_role(id, :mechanic))
+  admin.send(Server.people.withdraw(id))
 }

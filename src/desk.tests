@@ -1,12 +1,12 @@
 import test_tabs { css }
 import server/scenarios { TestClient, move_clock, wait }
-import ./account { signed_in }
-import ./holds { january, wait_until }
+import ./helpers/accounts { signed_in }
+import ./helpers/calendar { january, on, wait_until }
 import ./job { Estimate, Minutes, Request }
 import ./lending
 import ./loaners { add_loaner }
 import ./main { play }
-import ./promises { on, promise }
+import ./promises { promise }
 import ./repairs { book_in, mark_collected, mark_finished, set_estimate }
 import ./requests { carrying }
 import ./stands { Monday, monday_morning, set_down, start_on }

@@ -1,6 +1,6 @@
 import test_tabs { css }
 import server/scenarios { becomes_true, wait }
-import ./account { joined, signed_in }
+import ./helpers/accounts { joined, signed_in }
 import ./job { Estimate, Request }
 import ./main { play }
 import ./repairs { book_in, mark_collected, mark_finished, set_estimate }

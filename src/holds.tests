@@ -1,8 +1,8 @@
 import tasks
 import test_tabs { css, open_blank_tab }
-import time
 import server/scenarios { checkpoint, kill, move_clock, start, wait }
-import ./account { joined, sign_in_by_form, signed_in }
+import ./helpers/accounts { joined, sign_in_by_form, signed_in }
+import ./helpers/calendar { begin_at, january, moment, server_time, wait_until }
 import ./lending
 import ./loaners { add_loaner }
 import ./main { play }
@@ -10,18 +10,6 @@ import ./offers { offer_to }
 import ./job { Request }
 import ./repairs { book_in }
 import ./requests { carrying, change_request, customer, open_job }
-
-// Reads a time in January 2027, such as "11T10:00", by Copenhagen's clocks.
-pub fn january(day_and_time: Str) -> Moment { moment("2027-01-{day_and_time}:00+01:00") }
-
-fn moment(written: Str) -> Moment { time.parse(written) else panic("that isn't a time") }
-
-fn server_time() -> Moment { Moment.from_ms(checkpoint().at) }
-
-// Call this before anyone signs in.
-pub fn begin_at(when: Moment) { move_clock(when - server_time()) }
-
-pub fn wait_until(when: Moment) { wait(when - server_time()) }
 
 test "a hold runs out at 18:00 on the next weekday, and the bike is offered on" with scenarios {
   play(() => {

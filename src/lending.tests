@@ -1,14 +1,13 @@
 import tasks
 import test_tabs { css }
 import server/scenarios { TestClient, becomes_true, checkpoint, wait }
-import ./account { signed_in }
-import ./holds { january }
+import ./helpers/accounts { invited, set_disabled_by_name, signed_in }
+import ./helpers/calendar { january }
 import ./job { Request }
 import ./loaners { add_loaner }
 import ./main { play }
 import ./news { news_since }
 import ./offers { offer_to }
-import ./people { invited, set_disabled_by_name }
 import ./repairs { book_in, mark_collected, mark_finished, repair, ticket }
 import ./requests { carrying, change_request, customer }
 import ./stands { Monday, monday_morning }

@@ -3,17 +3,16 @@ import server/scenarios {
   Checkpoint, TestClient, checkpoint, kill, last_as_reply, move_clock, set_peer, start, wait,
 }
 import ../share/load { Load }
-import ./account { signed_in }
 import ./desk { plan_of }
-import ./holds { begin_at, january, wait_until }
+import ./helpers/accounts { set_disabled_by_name, signed_in }
+import ./helpers/calendar { begin_at, january, on, wait_until }
 import ./job { Estimate }
 import ./lending
 import ./loaner { Bike }
 import ./loaners { add_loaner }
 import ./main { play }
 import ./offers { offer_to }
-import ./people { set_disabled_by_name }
-import ./promises { on, promise }
+import ./promises { promise }
 import ./repairs { Repair, mark_collected, mark_finished, repair, set_estimate }
 import ./requests { carrying, change_request, customer, open_job }
 import ./stands { Monday, monday_morning }

@@ -1,7 +1,7 @@
 import tasks
 import server/scenarios { TestClient, checkpoint, kill, start, wait }
-import ./account { joined, signed_in }
-import ./holds { begin_at, january, wait_until }
+import ./helpers/accounts { joined, signed_in }
+import ./helpers/calendar { begin_at, january, wait_until }
 import ./job { Job }
 import ./lending
 import ./loaner { Bike }

@@ -1,8 +1,11 @@
 import tasks
 import test_tabs { css, open_tab }
 import server/scenarios { TestClient, anonymous, checkpoint, wait }
-import ./account { mailed_code, signed_in }
+import ./account
 import ./desk
+import ./helpers/accounts {
+  accept_invitation, id_of, invited, mailed_code, send_invitation, set_disabled_by_name, signed_in,
+}
 import ./lending
 import ./loaners { add_loaner }
 import ./main { play }
@@ -13,33 +16,6 @@ import ./requests { carrying, customer }
 import ./reset
 import ./roles { Role }
 
-// Returns someone whom the admin has invited, and their account's id.
-pub fn invited(name: Str, role: Role = :customer) -> (TestClient, Text) {
-  admin = signed_in("admin")
-  accept(send_invitation(admin, name, role))
-  (signed_in(name), id_of(admin, name))
-}
-
-// Returns the code in their link.
-fn send_invitation(staff: TestClient, name: Str, role: Role) -> Text {
-  since = checkpoint()
-  staff.send(Server.people.invite(name, "{name}@example.com", role))
-  mailed_code(name, since)
-}
-
-fn accept(code: Str) {
-  anonymous().send(Server.reset.set_password(code, "a-password"))
-}
-
-fn id_of(staff: TestClient, name: Str) -> Text {
-  everyone = staff.send(Server.people.list())
-  copy (everyone.first_where(it => it.email == "{name}@example.com") else panic("not listed")).id
-}
-
-pub fn set_disabled_by_name(staff: TestClient, name: Str, is_disabled: Bool) {
-  staff.send(Server.people.set_disabled(id_of(staff, name), is_disabled))
-}
-
 test "an admin invites someone as a mechanic, demotes them, and disables them"
     with scenarios, test_tabs {
   play(() => {
@@ -49,7 +25,7 @@ test "an admin invites someone as a mechanic, demotes them, and disables them"
     office.type("Their email", "ann@example.com")
     office.type("Their role", "mechanic")
     office.click("Invite")
-    anonymous().send(Server.reset.set_password(mailed_code("ann", since), "a-password"))
+    accept_invitation(mailed_code("ann", since))
 
     ann = signed_in("ann")
     expect ann.send(Server.people.list()).size == 2
@@ -100,7 +76,7 @@ test "disabling or demoting an admin ends the unused invitations to the staff" w
       ole.send(Server.people.set_role(eva_id, :mechanic))
     }
 
-    for code in [eva2, hal] { expect accept(code) fails _ }
+    for code in [eva2, hal] { expect accept_invitation(code) fails _ }
     expect listed_names(ole) == ["Admin", "eva", "mads", "gus"]
     wait(1h)
     since = checkpoint()
@@ -111,9 +87,9 @@ test "disabling or demoting an admin ends the unused invitations to the staff" w
     wait(1m)
     expect since.outgoing_calls("MAIL").is_empty()
 
-    accept(gus)
+    accept_invitation(gus)
     expect not signed_in("gus").send(Server.account.me()).is_mechanic
-    accept(send_invitation(ole, "hal", :mechanic))
+    accept_invitation(send_invitation(ole, "hal", :mechanic))
     for name in ["mads", "hal"] { expect signed_in(name).send(Server.account.me()).is_mechanic }
   })
 }
@@ -137,7 +113,7 @@ test "disabling or demoting a mechanic ends no invitation" with scenarios {
     codes = [send_invitation(ole, "eva2", :admin), send_invitation(ole, "hal", :mechanic)]
     ole.send(Server.people.set_disabled(nina_id, true))
     ole.send(Server.people.set_role(nina_id, :customer))
-    for code in codes { accept(code) }
+    for code in codes { accept_invitation(code) }
     expect signed_in("eva2").send(Server.account.me()).is_admin
   })
 }
@@ -149,11 +125,11 @@ test "disabling someone who is only invited to be an admin ends just their own l
     (eva, hal) = (send_invitation(ole, "eva", :admin), send_invitation(ole, "hal", :mechanic))
     tab = ole.open_tab("/people")
     tab.click("Disable eva@example.com")
-    expect accept(eva) fails _
+    expect accept_invitation(eva) fails _
     expect tab.texts(css("tbody td:has(.badge)"))
       == ["admin", "admin invited disabled", "mechanic invited"]
     expect listed_names(ole) == ["Admin", "eva", "hal"]
-    accept(hal)
+    accept_invitation(hal)
     expect signed_in("hal").send(Server.account.me()).is_mechanic
   })
 }
@@ -190,7 +166,7 @@ test "whatever is done to the accounts, no invitation to the staff outlasts an a
       if take_step(ole, edit accounts, step) {
         for edit account in accounts {
           some(Account { role: :mechanic | :admin, link: some(code), .. }) = account else continue
-          expect accept(code) fails _
+          expect accept_invitation(code) fails _
           account = none
         }
       }
@@ -218,7 +194,7 @@ fn take_step(ole: TestClient, edit accounts: List<Account?>, step: Staffing) -> 
     :use_link(seat) => {
       some(Account { role, link: some(code), is_disabled: false }) =
         accounts[seat] else return false
-      accept(code)
+      accept_invitation(code)
       accounts[seat] = Account { role }
       false
     }

@@ -1,4 +1,4 @@
-import ./promises { on }
+import ./helpers/calendar { on }
 
 fn first_due(day: Str, minutes: Minutes) -> Text {
   "{on("01-01").through(on(day)).first_where(it => is_due(on(day), minutes, it)) else panic("never")}"

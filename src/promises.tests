@@ -2,18 +2,13 @@ import tasks
 import test_tabs { css }
 import server/scenarios { TestClient, checkpoint, kill, start, wait }
 import ./desk
-import ./holds { january, wait_until }
+import ./helpers/calendar { january, on, wait_until }
 import ./job { Estimate, Request }
 import ./main { play }
 import ./news { news_since }
 import ./repairs { book_in, mark_finished, repair, set_estimate }
 import ./requests { carrying, change_request, open_job }
 import ./stands { Monday, monday_morning, set_down, start_on }
-
-// Reads a day in 2027, such as "01-11".
-pub fn on(month_and_day: Str) -> Date {
-  Date.parse("2027-{month_and_day}") else panic("no such day")
-}
 
 pub fn shown_promise(mechanic: TestClient, id: Str) -> Seen<Promise> {
   Seen.of(Promise { id, day: repair(mechanic, id).promised })

@@ -1,6 +1,6 @@
 import test_tabs { css }
 import server/scenarios { TestClient, becomes_true }
-import ./account { signed_in }
+import ./helpers/accounts { signed_in }
 import ./job { Minutes }
 import ./main { play }
 import ./requests { carrying, change_request, customer, open_job }

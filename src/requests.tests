@@ -1,7 +1,7 @@
 import test_tabs { css, open_tab }
 import server/scenarios { TestClient, anonymous, kill, start, wait }
 import ../share/load { Kilos, Load, Seats }
-import ./account { join_by_form, joined, signed_in }
+import ./helpers/accounts { join_by_form, joined, signed_in }
 import ./main { play }
 import ./repairs { book_in }
 

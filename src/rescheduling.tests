@@ -2,22 +2,16 @@ import json
 import tasks
 import test_tabs { BrowserTab, css, open_tab }
 import server/scenarios { TestClient, checkpoint, kill, start, wait }
-import ./account { sign_in_by_form }
 import ./desk { plan_of }
-import ./holds { january, wait_until }
+import ./helpers/accounts { sign_in_by_form }
+import ./helpers/calendar { friday, january, monday, on, thursday, tuesday, wait_until, wednesday }
 import ./job { Estimate, Request }
 import ./main { play }
 import ./news { news_since }
-import ./promises { bad_day, on, promise, shown_promise }
+import ./promises { bad_day, promise, shown_promise }
 import ./repairs { book_in, mark_collected, mark_finished, repair, set_estimate }
 import ./requests { carrying }
 import ./stands { Monday, monday_morning, start_on }
-
-const monday = on("01-11")
-const tuesday = on("01-12")
-const wednesday = on("01-13")
-const thursday = on("01-14")
-const friday = on("01-15")
 
 // Ann and Cy are promised Tuesday, and Bo Thursday, and that mail has gone out.
 fn promised_week() -> Monday {

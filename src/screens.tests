@@ -2,7 +2,8 @@
 import test_tabs { BrowserTab, css }
 import server/scenarios { TestClient, anonymous, checkpoint }
 import ../share/load { Load }
-import ./account { mailed_code, signed_in }
+import ./helpers/accounts { accept_invitation, send_invitation, signed_in }
+import ./helpers/calendar { on }
 import ./job { Estimate, Request }
 import ./lending
 import ./loaner { Bike }
@@ -10,9 +11,7 @@ import ./main { play }
 import ./repairs { book_in, mark_finished, set_estimate }
 import ./requests
 import ./loaners
-import ./people
-import ./promises { on, promise }
-import ./reset
+import ./promises { promise }
 import ./roles { Role }
 import ./stands { start_on }
 
@@ -33,9 +32,7 @@ fn add_longest_loaner(mads: TestClient, number: Int) -> Text {
 }
 
 fn longest_named_account(mads: TestClient, login: Str, role: Role) -> TestClient {
-  since = checkpoint()
-  mads.send(Server.people.invite(widest(100), "{login}@example.com", role))
-  anonymous().send(Server.reset.set_password(mailed_code(login, since), "a-password"))
+  accept_invitation(send_invitation(mads, login, role, full_name: widest(100)))
   signed_in(login)
 }
 

@@ -1,14 +1,14 @@
 import tasks
 import test_tabs { css }
 import server/scenarios { TestClient, checkpoint, kill, wait }
-import ./account { signed_in }
-import ./holds { begin_at, january }
+import ./helpers/accounts { invited, signed_in }
+import ./helpers/calendar { begin_at, january }
 import ./job { Request }
 import ./lending
 import ./loaners { add_loaner }
 import ./main { play }
 import ./news { news_since }
-import ./people { invited }
+import ./people
 import ./repairs { book_in, mark_finished, repair, set_estimate }
 import ./requests { carrying, customer, open_job }
 import ./desk

@@ -5,16 +5,16 @@ import calls { Edit, Seen }
 import time
 import server/scenarios { Reply, TestClient, kill, start, wait }
 import ../share/load { Load }
-import ./account { signed_in }
 import ./desk { plan_of }
-import ./holds { begin_at, january }
+import ./helpers/accounts { invited, set_disabled_by_name, signed_in }
+import ./helpers/calendar { begin_at, january, on }
 import ./job { Estimate, Minutes, Request }
 import ./lending
 import ./loaner { Bike }
 import ./loaners { add_loaner }
 import ./main { play }
-import ./people { invited, set_disabled_by_name }
-import ./promises { on, shown_promise }
+import ./people
+import ./promises { shown_promise }
 import ./repairs { mark_finished, repair }
 import ./requests { carrying, customer }
 import ./rescheduling { shown_batch }
