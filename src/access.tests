@@ -2,23 +2,28 @@ import calls { Edit, Seen }
 import json
 import server/access_test { Customer }
 import server/request_search
-import server/scenarios { TestClient, anonymous, checkpoint }
+import server/scenarios { TestClient, anonymous }
 import server/two_worlds
 import ../share/load { Load }
 import ./call_list { Shown }
 import ./helpers/accounts { accept_invitation, id_of, invited, joined, send_invitation, signed_in }
 import ./helpers/calendar { on }
+import ./helpers/customers { carrying, change_request, customer, open_job }
+import ./helpers/mechanics {
+  add_loaner, book_in, mark_collected, mark_finished, promise, reschedule, set_down, set_estimate,
+  start_on,
+}
 import ./job { Estimate, Request }
 import ./lending
 import ./loaner { Bike }
-import ./loaners { add_loaner }
+import ./loaners
 import ./main { play }
 import ./people
-import ./promises { Promise, promise }
-import ./repairs { Ticket, book_in, mark_collected, mark_finished, set_estimate }
-import ./requests { carrying, change_request, customer, open_job }
-import ./rescheduling { Batch, reschedule }
-import ./stands { Placement, set_down, start_on }
+import ./promises { Promise }
+import ./repairs { Ticket }
+import ./requests
+import ./rescheduling { Batch }
+import ./stands { Placement }
 
 // This fails if a customer can see or change what's another's, or use what's only for mechanics. It
 // finds each export by itself.

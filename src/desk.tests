@@ -1,46 +1,16 @@
 import test_tabs { css }
-import server/scenarios { TestClient, move_clock, wait }
+import server/scenarios { move_clock, wait }
 import ./helpers/accounts { signed_in }
 import ./helpers/calendar { january, on, wait_until }
-import ./job { Estimate, Minutes, Request }
+import ./helpers/customers { carrying }
+import ./helpers/mechanics {
+  add_loaner, book_in, mark_collected, mark_finished, plan_of, promise, repair, set_down,
+  set_estimate, start_on, summary,
+}
+import ./helpers/workshops { Monday, add_rider, busy_workshop, monday_morning }
+import ./job { Estimate }
 import ./lending
-import ./loaners { add_loaner }
 import ./main { play }
-import ./promises { promise }
-import ./repairs { book_in, mark_collected, mark_finished, set_estimate }
-import ./requests { carrying }
-import ./stands { Monday, monday_morning, set_down, start_on }
-
-// Books a repair, and lends its owner a new loaner that's just large enough.
-fn add_rider(mads: TestClient, name: Str, loaner: Str, request: Request, minutes: Minutes) -> Text {
-  id = book_in(mads, name, request, minutes: minutes)
-  loaner_id = add_loaner(mads, loaner, seats: request.need.seats, kilos: request.need.kilos)
-  mads.send(Server.lending.lend(loaner_id, id))
-  id
-}
-
-// Five people are on loaners. Of the five who are stranded, only Jo fits the one that's in.
-pub fn busy_workshop() -> TestClient {
-  mads = signed_in("admin")
-  _ = add_rider(mads, "Ann", "Trike", carrying(seats: 2), 120)
-  _ = add_rider(mads, "Bo", "Van", carrying(seats: 3), 90)
-  mark_finished(mads, add_rider(mads, "Cy", "Mule", carrying(kilos: 100), 30))
-  _ = add_rider(mads, "Di", "Ox", carrying(kilos: 120), 60)
-  blocked = add_rider(mads, "Ed", "Bus", carrying(seats: 4), 15)
-  set_estimate(mads, blocked, Estimate { minutes: 15, awaits_parts: true })
-
-  _ = book_in(mads, "Flo", carrying(seats: 4), minutes: 240)
-  _ = book_in(mads, "Gus", carrying(seats: 2))
-  _ = book_in(mads, "Hal", carrying(kilos: 80), minutes: 180)
-  _ = book_in(mads, "Ida", carrying(seats: 1, kilos: 30))
-  _ = book_in(mads, "Jo", carrying(kilos: 10), minutes: 50)
-  _ = (add_loaner(mads, "Pony", kilos: 20), add_loaner(mads, "Mini", seats: 1))
-  mads
-}
-
-fn summary(step: Step) -> Text {
-  "{step.repair.customer_name}:{step.helps?.customer_name else ""}"
-}
 
 test "the desk ranks what can be worked on, and counts each waiting customer once" with scenarios {
   play(() => {
@@ -70,7 +40,7 @@ test "going down the desk gives each loaner to the customer that it named" (
 
     for i, (seats, crates, length) in jobs {
       id = book_in(mads, "{i}", carrying(seats: seats, kilos: crates * 20), minutes: length * 30)
-      if fetches_loaner[i] and repairs.repair(mads, id).loan is :offered(loaner) {
+      if fetches_loaner[i] and repair(mads, id).loan is :offered(loaner) {
         mads.send(Server.lending.lend(loaner.id, id))
       }
 
@@ -84,7 +54,7 @@ test "going down the desk gives each loaner to the customer that it named" (
       if desk.ready.is_empty() { mark_finished(mads, step.repair.id) }
       mark_collected(mads, step.repair.id)
       helped = step.helps else continue
-      expect repairs.repair(mads, helped.id).loan.bike() == step.repair.loan.bike()
+      expect repair(mads, helped.id).loan.bike() == step.repair.loan.bike()
     }
   })
 }
@@ -102,15 +72,9 @@ test "a loaner that's back early goes by the line, and not by the desk's forecas
 
     mark_finished(mads, dis_job)
     mark_collected(mads, dis_job)
-    expect repairs.repair(mads, hals_job).loan.bike()?.name == "Ox"
+    expect repair(mads, hals_job).loan.bike()?.name == "Ox"
     expect mads.send(Server.desk.overview()).ready.map(summary) == ["Cy:"]
   })
-}
-
-// Gives the started repairs and then the ranking, as in "ann:cy | di: bo:".
-pub fn plan_of(mechanic: TestClient) -> Text {
-  desk = mechanic.send(Server.desk.overview())
-  "{desk.started.map(summary).join(" ")} | {desk.ranked.map(summary).join(" ")}"
 }
 
 test "a started repair leaves the ranking, and its loaner is counted first" with scenarios {

@@ -1,11 +1,12 @@
 import test_tabs { css }
 import server/scenarios { becomes_true, wait }
 import ./helpers/accounts { joined, signed_in }
+import ./helpers/customers { carrying }
+import ./helpers/mechanics { book_in, mark_collected, mark_finished, set_estimate }
+import ./helpers/workshops { Monday, monday_morning }
 import ./job { Estimate, Request }
 import ./main { play }
-import ./repairs { book_in, mark_collected, mark_finished, set_estimate }
-import ./requests { carrying }
-import ./stands { Monday, monday_morning }
+import ./requests
 
 test "a mechanic sorts, searches and filters all the repairs" with scenarios, test_tabs {
   play(() => {

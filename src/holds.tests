@@ -1,15 +1,14 @@
 import tasks
 import test_tabs { css, open_blank_tab }
-import server/scenarios { checkpoint, kill, move_clock, start, wait }
+import server/scenarios { kill, move_clock, start, wait }
 import ./helpers/accounts { joined, sign_in_by_form, signed_in }
 import ./helpers/calendar { begin_at, january, moment, server_time, wait_until }
+import ./helpers/customers { carrying, change_request, customer, offer_to, open_job }
+import ./helpers/mechanics { add_loaner, book_in }
 import ./lending
-import ./loaners { add_loaner }
 import ./main { play }
-import ./offers { offer_to }
 import ./job { Request }
-import ./repairs { book_in }
-import ./requests { carrying, change_request, customer, open_job }
+import ./requests
 
 test "a hold runs out at 18:00 on the next weekday, and the bike is offered on" with scenarios {
   play(() => {

@@ -3,14 +3,14 @@ import test_tabs { css }
 import server/scenarios { TestClient, becomes_true, checkpoint, wait }
 import ./helpers/accounts { invited, set_disabled_by_name, signed_in }
 import ./helpers/calendar { january }
+import ./helpers/customers { carrying, change_request, customer, offer_to }
+import ./helpers/mechanics { add_loaner, book_in, mark_collected, mark_finished, repair, ticket }
+import ./helpers/workshops { Monday, monday_morning }
 import ./job { Request }
-import ./loaners { add_loaner }
 import ./main { play }
 import ./news { news_since }
-import ./offers { offer_to }
-import ./repairs { book_in, mark_collected, mark_finished, repair, ticket }
-import ./requests { carrying, change_request, customer }
-import ./stands { Monday, monday_morning }
+import ./repairs
+import ./requests
 
 fn loaner_with(mechanic: TestClient, job_id: Str) -> Text? {
   repair(mechanic, job_id).loan.on_loan()?.bike.name

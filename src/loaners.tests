@@ -1,16 +1,11 @@
 import test_tabs { css }
-import server/scenarios { TestClient }
-import ../share/load { Kilos, Load, Seats }
+import server/scenarios
+import ../share/load { Load }
 import ./helpers/accounts { joined, signed_in }
+import ./helpers/customers { carrying }
+import ./helpers/mechanics { add_loaner, book_in }
 import ./main { play }
-import ./repairs { book_in }
-import ./requests { carrying }
 import ./lending
-
-// Returns the new loaner's id.
-pub fn add_loaner(mechanic: TestClient, name: Str, seats: Seats = 0, kilos: Kilos = 0) -> Text {
-  mechanic.send(Server.loaners.add(Bike { name, model: "", capacity: Load { seats, kilos } }))
-}
 
 test "a mechanic adds a loaner, and the smallest is listed first" with scenarios, test_tabs {
   play(() => {

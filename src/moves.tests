@@ -1,6 +1,6 @@
 import ../share/load { Kilos, Load }
+import ./helpers/customers { carrying }
 import ./job { Job }
-import ./requests { carrying }
 
 // `needs` is in the order of the line. Each bike comes with the name that it's held for, or "", and
 // this gives those names after the moves.

@@ -3,19 +3,21 @@ import server/scenarios {
   Checkpoint, TestClient, checkpoint, kill, last_as_reply, move_clock, set_peer, start, wait,
 }
 import ../share/load { Load }
-import ./desk { plan_of }
+import ./desk
 import ./helpers/accounts { set_disabled_by_name, signed_in }
 import ./helpers/calendar { begin_at, january, on, wait_until }
+import ./helpers/customers { carrying, change_request, customer, offer_to, open_job }
+import ./helpers/mechanics {
+  add_loaner, mark_collected, mark_finished, plan_of, promise, repair, set_estimate,
+}
+import ./helpers/workshops { Monday, monday_morning }
 import ./job { Estimate }
 import ./lending
 import ./loaner { Bike }
-import ./loaners { add_loaner }
+import ./loaners
 import ./main { play }
-import ./offers { offer_to }
-import ./promises { promise }
-import ./repairs { Repair, mark_collected, mark_finished, repair, set_estimate }
-import ./requests { carrying, change_request, customer, open_job }
-import ./stands { Monday, monday_morning }
+import ./repairs { Repair }
+import ./requests
 
 // A scene starts on Monday 1 March.
 const until_tuesday = "It's held until Tuesday 2 March at 18:00."

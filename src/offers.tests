@@ -1,20 +1,16 @@
 import tasks
-import server/scenarios { TestClient, checkpoint, kill, start, wait }
+import server/scenarios { checkpoint, kill, start, wait }
 import ./helpers/accounts { joined, signed_in }
 import ./helpers/calendar { begin_at, january, wait_until }
+import ./helpers/customers { carrying, change_request, customer, offer_to, open_job }
+import ./helpers/mechanics { add_loaner, mark_collected, mark_finished }
 import ./job { Job }
 import ./lending
 import ./loaner { Bike }
-import ./loaners { add_loaner }
+import ./loaners
 import ./main { play }
 import ./news { news_since }
-import ./repairs { mark_collected, mark_finished }
-import ./requests { carrying, change_request, customer, open_job }
-
-pub fn offer_to(client: TestClient) -> Text? {
-  job = try client.send(Server.requests.mine()).open
-  if job.loan is :offered(assigned) { assigned.bike.name } else { none }
-}
+import ./requests
 
 test "each customer is offered the smallest free loaner that fits" with scenarios {
   play(() => {

@@ -1,18 +1,18 @@
 import tasks
-import test_tabs { css, open_tab }
+import test_tabs { css }
 import server/scenarios { TestClient, anonymous, checkpoint, wait }
 import ./account
 import ./desk
 import ./helpers/accounts {
   accept_invitation, id_of, invited, mailed_code, send_invitation, set_disabled_by_name, signed_in,
 }
+import ./helpers/customers { carrying, customer, offer_to }
+import ./helpers/mechanics { add_loaner, mark_finished, repair }
 import ./lending
-import ./loaners { add_loaner }
 import ./main { play }
-import ./offers { offer_to }
 import ./people
-import ./repairs { mark_finished, repair }
-import ./requests { carrying, customer }
+import ./repairs
+import ./requests
 import ./reset
 import ./roles { Role }
 

@@ -3,22 +3,16 @@ import test_tabs { css }
 import server/scenarios { TestClient, checkpoint, kill, start, wait }
 import ./desk
 import ./helpers/calendar { january, on, wait_until }
+import ./helpers/customers { carrying, change_request, open_job }
+import ./helpers/mechanics {
+  bad_day, book_in, mark_finished, promise, repair, set_down, set_estimate, shown_promise, start_on,
+}
+import ./helpers/workshops { Monday, monday_morning }
 import ./job { Estimate, Request }
 import ./main { play }
 import ./news { news_since }
-import ./repairs { book_in, mark_finished, repair, set_estimate }
-import ./requests { carrying, change_request, open_job }
-import ./stands { Monday, monday_morning, set_down, start_on }
-
-pub fn shown_promise(mechanic: TestClient, id: Str) -> Seen<Promise> {
-  Seen.of(Promise { id, day: repair(mechanic, id).promised })
-}
-
-pub fn promise(mechanic: TestClient, id: Str, day: Date?) {
-  mechanic.send(Server.promises.set(shown_promise(mechanic, id), day))
-}
-
-pub const bad_day = "Choose a weekday, from today to 90 days on."
+import ./repairs
+import ./requests
 
 test "a promise is for a weekday from today to 90 days on, in Copenhagen" with scenarios {
   play(() => {

@@ -1,39 +1,10 @@
 import test_tabs { css }
-import server/scenarios { TestClient, becomes_true }
+import server/scenarios { becomes_true }
 import ./helpers/accounts { signed_in }
-import ./job { Minutes }
+import ./helpers/customers { carrying, change_request, customer, open_job }
+import ./helpers/mechanics { book_in, mark_collected, mark_finished, repair, set_estimate, ticket }
 import ./main { play }
-import ./requests { carrying, change_request, customer, open_job }
-
-// Books a repair for someone who has walked in, and returns its id.
-pub fn book_in(
-  mechanic: TestClient,
-  name: Str,
-  request: Request,
-  minutes: Minutes? = none,
-) -> Text {
-  id = mechanic.send(Server.repairs.book(name, request))
-  if minutes is some(length) { set_estimate(mechanic, id, Estimate { minutes: length }) }
-  id
-}
-
-pub fn repair(mechanic: TestClient, id: Str) -> Repair { mechanic.send(Server.repairs.one(id)) }
-
-pub fn ticket(mechanic: TestClient, id: Str) -> Seen<Ticket> {
-  Seen.of(repair(mechanic, id).ticket)
-}
-
-pub fn set_estimate(mechanic: TestClient, id: Str, new: Estimate) {
-  _ = mechanic.send(Server.repairs.estimate(id, Edit.of(repair(mechanic, id).estimate, some(new))))
-}
-
-pub fn mark_finished(mechanic: TestClient, id: Str) {
-  mechanic.send(Server.repairs.finish(ticket(mechanic, id)))
-}
-
-pub fn mark_collected(mechanic: TestClient, id: Str) {
-  mechanic.send(Server.repairs.hand_back(ticket(mechanic, id)))
-}
+import ./requests
 
 test "a repair is estimated, finished and handed back, and then it's closed" with scenarios {
   play(() => {

@@ -1,29 +1,9 @@
 import test_tabs { css, open_tab }
-import server/scenarios { TestClient, anonymous, kill, start, wait }
-import ../share/load { Kilos, Load, Seats }
+import server/scenarios { anonymous, kill, start, wait }
 import ./helpers/accounts { join_by_form, joined, signed_in }
+import ./helpers/customers { carrying, change_request, customer, open_job }
+import ./helpers/mechanics { book_in }
 import ./main { play }
-import ./repairs { book_in }
-
-pub fn carrying(seats: Seats = 0, kilos: Kilos = 0) -> Request {
-  Request { bike: "Bullitt", problem: "The brakes drag.", need: Load { seats, kilos } }
-}
-
-// Has someone join and ask for a repair. Returns them, and their job's id.
-pub fn customer(name: Str, request: Request) -> (TestClient, Text) {
-  client = joined(name)
-  id = client.send(Server.requests.add(request))
-  (client, id)
-}
-
-pub fn open_job(client: TestClient) -> OwnJob {
-  client.send(Server.requests.mine()).open else panic("they have no open repair")
-}
-
-pub fn change_request(client: TestClient, request: Request) {
-  own = open_job(client)
-  _ = client.send(Server.requests.change(own.id, Edit.of(own.request, request)))
-}
 
 test "a customer has one open repair at a time" with scenarios {
   play(() => {

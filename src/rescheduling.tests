@@ -2,34 +2,19 @@ import json
 import tasks
 import test_tabs { BrowserTab, css, open_tab }
 import server/scenarios { TestClient, checkpoint, kill, start, wait }
-import ./desk { plan_of }
 import ./helpers/accounts { sign_in_by_form }
 import ./helpers/calendar { friday, january, monday, on, thursday, tuesday, wait_until, wednesday }
+import ./helpers/customers { carrying }
+import ./helpers/mechanics {
+  bad_day, book_in, mark_collected, mark_finished, plan_of, promise, repair, reschedule,
+  set_estimate, shown_batch, shown_promise, start_on,
+}
+import ./helpers/workshops { Monday, monday_morning, promised_week }
 import ./job { Estimate, Request }
 import ./main { play }
 import ./news { news_since }
-import ./promises { bad_day, promise, shown_promise }
-import ./repairs { book_in, mark_collected, mark_finished, repair, set_estimate }
-import ./requests { carrying }
-import ./stands { Monday, monday_morning, start_on }
-
-// Ann and Cy are promised Tuesday, and Bo Thursday, and that mail has gone out.
-fn promised_week() -> Monday {
-  week = monday_morning()
-  for id in [week.ann.id, week.cy.id] { promise(week.mads, id, tuesday) }
-  promise(week.mads, week.bo.id, thursday)
-  wait(30s)
-  week
-}
-
-pub fn shown_batch(mechanic: TestClient, day: Date) -> Seen<Batch> {
-  shown = mechanic.send(Server.rescheduling.list()).filter(it => it.day == day)
-  Seen.of(Batch { day, ids: shown.map(it => it.id) })
-}
-
-pub fn reschedule(mechanic: TestClient, day: Date, new_day: Date) {
-  mechanic.send(Server.rescheduling.move_day(shown_batch(mechanic, day), new_day))
-}
+import ./promises
+import ./requests
 
 // Gives Ann's, Bo's, Cy's and Di's.
 fn days_of(week: Monday) -> List<Date?> {

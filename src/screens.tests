@@ -1,19 +1,17 @@
 // Whatever people type, the screens have room for it. These tests run in Chromium.
 import test_tabs { BrowserTab, css }
-import server/scenarios { TestClient, anonymous, checkpoint }
+import server/scenarios { TestClient }
 import ../share/load { Load }
 import ./helpers/accounts { accept_invitation, send_invitation, signed_in }
 import ./helpers/calendar { on }
+import ./helpers/mechanics { book_in, mark_finished, promise, set_estimate, start_on }
 import ./job { Estimate, Request }
 import ./lending
 import ./loaner { Bike }
 import ./main { play }
-import ./repairs { book_in, mark_finished, set_estimate }
 import ./requests
 import ./loaners
-import ./promises { promise }
 import ./roles { Role }
-import ./stands { start_on }
 
 const heaviest = Load { seats: 8, kilos: 500 }
 

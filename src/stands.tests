@@ -1,59 +1,18 @@
 import tasks
 import test_tabs { css }
 import server/scenarios { TestClient, checkpoint, kill, wait }
-import ./helpers/accounts { invited, signed_in }
-import ./helpers/calendar { begin_at, january }
-import ./job { Request }
-import ./lending
-import ./loaners { add_loaner }
+import ./helpers/accounts { signed_in }
+import ./helpers/customers { carrying, open_job }
+import ./helpers/mechanics {
+  book_in, mark_finished, placement, repair, set_down, set_estimate, start_on,
+}
+import ./helpers/workshops { Monday, monday_morning }
 import ./main { play }
 import ./news { news_since }
 import ./people
-import ./repairs { book_in, mark_finished, repair, set_estimate }
-import ./requests { carrying, customer, open_job }
+import ./repairs
+import ./requests
 import ./desk
-
-pub data Visitor { client: TestClient, id: Text }
-
-pub data Monday {
-  mads: TestClient,
-  mads_id: Text,
-  nina: TestClient,
-  ann: Visitor,
-  bo: Visitor,
-  cy: Visitor,
-  di: Visitor,
-}
-
-// It's Monday 11 January at 10:00. Ann rides Trike, Bo rides Van, Cy waits and Di wants no loaner.
-pub fn monday_morning() -> Monday {
-  begin_at(january("11T10:00"))
-  ((mads, mads_id), (nina, _)) = (invited("mads", :mechanic), invited("nina", :mechanic))
-  ann = estimated(mads, "ann", carrying(seats: 2), 120)
-  mads.send(Server.lending.lend(add_loaner(mads, "Trike", seats: 2), ann.id))
-  bo = estimated(mads, "bo", carrying(seats: 3), 90)
-  mads.send(Server.lending.lend(add_loaner(mads, "Van", seats: 3), bo.id))
-  cy = estimated(mads, "cy", carrying(seats: 2), 240)
-  di = estimated(mads, "di", Request { ..carrying(), wants_loaner: false }, 50)
-  Monday { mads, mads_id, nina, ann, bo, cy, di }
-}
-
-fn estimated(mechanic: TestClient, name: Str, request: Request, minutes: Minutes) -> Visitor {
-  (client, id) = customer(name, request)
-  set_estimate(mechanic, id, Estimate { minutes })
-  Visitor { client, id }
-}
-
-pub fn start_on(mechanic: TestClient, id: Str) { mechanic.send(Server.stands.start(id)) }
-
-pub fn placement(mechanic: TestClient, id: Str) -> Seen<Placement> {
-  stand = repair(mechanic, id).stand else panic("it isn't on a stand")
-  Seen.of(Placement { id, mechanic_id: stand.mechanic_id })
-}
-
-pub fn set_down(mechanic: TestClient, id: Str, minutes: Minutes) {
-  mechanic.send(Server.stands.put_down(placement(mechanic, id), minutes))
-}
 
 fn who_has(mechanic: TestClient, id: Str) -> Text? { repair(mechanic, id).stand?.mechanic_name }
 

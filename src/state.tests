@@ -1,8 +1,8 @@
 // These tests break each rule on purpose. The mutations never do, so nothing else would notice if a
 // rule were weakened or removed.
+import ./helpers/customers { carrying }
 import ./job { Estimate, Stage }
 import ./loaner { Bike, Whereabouts }
-import ./requests { carrying }
 
 const trike = Bike { name: "Trike", model: "", capacity: Load { seats: 2, kilos: 40 } }
 

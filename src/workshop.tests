@@ -5,19 +5,22 @@ import calls { Edit, Seen }
 import time
 import server/scenarios { Reply, TestClient, kill, start, wait }
 import ../share/load { Load }
-import ./desk { plan_of }
 import ./helpers/accounts { invited, set_disabled_by_name, signed_in }
 import ./helpers/calendar { begin_at, january, on }
+import ./helpers/customers { carrying, customer }
+import ./helpers/mechanics {
+  add_loaner, mark_finished, plan_of, promise, repair, shown_batch, shown_promise,
+}
 import ./job { Estimate, Minutes, Request }
 import ./lending
 import ./loaner { Bike }
-import ./loaners { add_loaner }
+import ./loaners
 import ./main { play }
 import ./people
-import ./promises { shown_promise }
-import ./repairs { mark_finished, repair }
-import ./requests { carrying, customer }
-import ./rescheduling { shown_batch }
+import ./promises
+import ./repairs
+import ./requests
+import ./rescheduling
 import ./stands { Placement }
 
 // Customers are numbered in the order that they asked, and bikes in the order that they were added.
