@@ -4,11 +4,11 @@ import server/scenarios { TestClient, becomes_true, checkpoint, wait }
 import ./helpers/accounts { invited, set_disabled_by_name, signed_in }
 import ./helpers/calendar { january }
 import ./helpers/customers { carrying, change_request, customer, offer_to }
+import ./helpers/mails { is_held, news_since, not_ready }
 import ./helpers/mechanics { add_loaner, book_in, mark_collected, mark_finished, repair, ticket }
 import ./helpers/workshops { Monday, monday_morning }
 import ./job { Request }
 import ./main { play }
-import ./news { news_since }
 import ./repairs
 import ./requests
 
@@ -169,9 +169,8 @@ test "a broken loaner puts its rider back in line, and the dialog only promises 
     expect offer_to(served.client) == "Bus"
     expect repair(mads, served.id).held_until == january("12T18:00")
     expect repair(mads, other.id).loan == if bar == "none" { :waiting } else { :not_needed }
-    expect news_since(since, "ann")
-        .map(it => it.starts_with("We're holding a loaner for you: Bus."))
-      == if bar == "none" { some(true) } else { none }
+    news = "{is_held("Bus", "Tuesday 12 January")} {not_ready}"
+    expect news_since(since, "ann") == if bar == "none" { some(news) } else { none }
   })
 }
 

@@ -1,12 +1,15 @@
 import calls { Edit }
-import server/scenarios {
-  Checkpoint, TestClient, checkpoint, kill, last_as_reply, move_clock, set_peer, start, wait,
-}
+import server/scenarios { TestClient, checkpoint, kill, move_clock, set_peer, start, wait }
 import ../share/load { Load }
 import ./desk
 import ./helpers/accounts { set_disabled_by_name, signed_in }
 import ./helpers/calendar { begin_at, january, on, wait_until }
 import ./helpers/customers { carrying, change_request, customer, offer_to, open_job }
+import ./helpers/mails {
+  ask_again, day_prefix, deadline_prefix, is_canceled, is_held, is_promised, is_ready, is_riding,
+  loaner_prefix, mail_once_relay_is_back, mail_to, more_work, news_in, news_since, no_longer_held,
+  not_held, not_ready, ran_out, withdrawn,
+}
 import ./helpers/mechanics {
   add_loaner, mark_collected, mark_finished, plan_of, promise, repair, set_estimate,
 }
@@ -19,28 +22,10 @@ import ./main { play }
 import ./repairs { Repair }
 import ./requests
 
-// A scene starts on Monday 1 March.
-const until_tuesday = "It's held until Tuesday 2 March at 18:00."
-
-// Gives the news in the mail that `act` causes to be sent to them, if there is one.
-fn mail_to<E>(name: Str, act: fn() fails E) -> Text? {
-  since = checkpoint()
-  act()
-  wait(30s)
-  news_since(since, name)
-}
-
-pub fn news_since(since: Checkpoint, name: Str) -> Text? {
-  sent = since.outgoing_calls("MAIL {name}@example.com")
-  expect sent.size <= 1
-  if sent.is_empty() { none } else { news_in(last_as_reply(sent).body) }
-}
-
-// Every mail ends with the same link, and has nothing else but its news.
-fn news_in(body: Str) -> Text {
-  news = body.strip_suffix("\n\nFollow your repair at https://app.example\n") else panic("no link")
-  news.replace("\n", " ")
-}
+// A scene starts on Monday 1 March, unless it calls `monday_morning` or `begin_at`.
+const trike_is_held = is_held("Trike", "Tuesday 2 March")
+const bus_is_held = is_held("Bus", "Tuesday 12 January")
+const for_thursday = is_promised("Thursday 14 January")
 
 test "a customer is mailed when their loaner or their bike is waiting" with scenarios {
   play(() => {
@@ -48,16 +33,14 @@ test "a customer is mailed when their loaner or their bike is waiting" with scen
     _ = customer("bo", carrying(seats: 2))
     var trike = ""
     expect mail_to("ann", () => { trike = add_loaner(mads, "Trike", seats: 2) })
-      == "We're holding a loaner for you: Trike. {until_tuesday} Your own bike isn't ready yet."
+      == "{trike_is_held} {not_ready}"
     expect mail_to("ann", () => mads.send(Server.lending.lend(trike, id))) is none
-    expect mail_to("ann", () => mark_finished(mads, id)) == "Your bike is ready to collect."
-    expect mail_to("ann", () => mads.send(Server.repairs.reopen(id)))
-      == "Sorry, your bike needs more work before you can collect it. You're riding one of our loaners."
+    expect mail_to("ann", () => mark_finished(mads, id)) == is_ready
+    expect mail_to("ann", () => mads.send(Server.repairs.reopen(id))) == "{more_work} {is_riding}"
     expect mail_to("bo", () => mark_finished(mads, id)) is none
-    expect mail_to("bo", () => mark_collected(mads, id))
-      == "We're holding a loaner for you: Trike. {until_tuesday} Your own bike isn't ready yet."
+    expect mail_to("bo", () => mark_collected(mads, id)) == "{trike_is_held} {not_ready}"
     expect mail_to("bo", () => mads.send(Server.loaners.take_out_of_service(trike)))
-      == "We're no longer holding a loaner for you. Your own bike isn't ready yet."
+      == "{no_longer_held} {not_ready}"
   })
 }
 
@@ -66,8 +49,7 @@ test "a customer isn't mailed about what they did themselves" with scenarios {
     ((ann, anns), (_, bos)) =
       (customer("ann", carrying(seats: 2)), customer("bo", carrying(seats: 2)))
     expect mail_to("ann", () => ann.send(Server.requests.cancel(anns))) is none
-    expect mail_to("bo", () => signed_in("admin").send(Server.requests.cancel(bos)))
-      == "Your repair has been canceled."
+    expect mail_to("bo", () => signed_in("admin").send(Server.requests.cancel(bos))) == is_canceled
   })
 }
 
@@ -86,10 +68,8 @@ test "when a hold runs out, its customer is mailed, and so is the next" with sce
     }
 
     wait(2m)
-    expect news_since(since, "ann")
-      == "Your hold ran out, so we're no longer holding a loaner for you. If you still need one, ask again and you'll get your place in line back. Your own bike isn't ready yet."
-    expect news_since(since, "bo")
-      == "We're holding a loaner for you: Trike. It's held until Wednesday 13 January at 18:00. Your own bike isn't ready yet."
+    expect news_since(since, "ann") == "{ran_out} {ask_again} {not_ready}"
+    expect news_since(since, "bo") == "{is_held("Trike", "Wednesday 13 January")} {not_ready}"
   })
 }
 
@@ -100,11 +80,7 @@ test "news that's out of date by the time the mail works again isn't sent" with 
     _ = add_loaner(mads, "Trike", seats: 2)
     wait(1m)
     mark_finished(mads, id)
-    wait(1m)
-    expect mail_to("ann", () => {
-      set_peer("smtp", :ok)
-      wait(20m)
-    }) == "Your bike is ready to collect."
+    expect mail_once_relay_is_back("ann") == is_ready
   })
 }
 
@@ -112,30 +88,23 @@ test "a customer whose repair is reopened is told whether a loaner is held" with
   play(() => {
     (mads, (_, id)) = (signed_in("admin"), customer("ann", carrying(seats: 2)))
     _ = add_loaner(mads, "Trike", seats: 2)
-    (is_anyone_next, loaner_news) = each(
-      (false, "We're holding a loaner for you: Trike. {until_tuesday}"),
-      (true, "We aren't holding a loaner for you."),
-    )
+    (is_anyone_next, loaner_news) = each((false, trike_is_held), (true, not_held))
     if is_anyone_next { _ = customer("bo", carrying(seats: 2)) }
     mark_finished(mads, id)
     wait(1m)
-    expect mail_to("ann", () => mads.send(Server.repairs.reopen(id)))
-      == "Sorry, your bike needs more work before you can collect it. {loaner_news}"
+    expect mail_to("ann", () => mads.send(Server.repairs.reopen(id))) == "{more_work} {loaner_news}"
   })
 }
 
 test "news of a loaner doesn't hide that a bike isn't ready after all" with scenarios {
   play(() => {
     (mads, (_, id)) = (signed_in("admin"), customer("ann", carrying(seats: 2)))
-    expect mail_to("ann", () => mark_finished(mads, id)) == "Your bike is ready to collect."
+    expect mail_to("ann", () => mark_finished(mads, id)) == is_ready
     set_peer("smtp", :down)
     mads.send(Server.repairs.reopen(id))
     wait(1m)
     _ = add_loaner(mads, "Trike", seats: 2)
-    expect mail_to("ann", () => {
-      set_peer("smtp", :ok)
-      wait(20m)
-    }) == "We're holding a loaner for you: Trike. {until_tuesday} Your own bike isn't ready yet."
+    expect mail_once_relay_is_back("ann") == "{trike_is_held} {not_ready}"
   })
 }
 
@@ -150,30 +119,7 @@ test "a mail doesn't set off while an earlier one to that customer is on its way
     mads.send(Server.loaners.take_out_of_service(trike))
     wait(10s)
     expect since.outgoing_calls("MAIL ann@example.com").size == 1
-    expect mail_to("ann", () => wait(1m))
-      == "We're no longer holding a loaner for you. Your own bike isn't ready yet."
-  })
-}
-
-// ## Promises
-
-const for_thursday = "We've promised your bike for Thursday 14 January."
-const withdrawn = "Sorry, we can no longer promise a day for your bike."
-
-const bus_is_held =
-  "We're holding a loaner for you: Bus. It's held until Tuesday 12 January at 18:00."
-
-const not_held = "We aren't holding a loaner for you."
-const not_ready = "Your own bike isn't ready yet."
-const is_riding = "You're riding one of our loaners."
-const is_ready = "Your bike is ready to collect."
-const more_work = "Sorry, your bike needs more work before you can collect it."
-
-fn mail_once_relay_is_back(name: Str) -> Text? {
-  wait(1m)
-  mail_to(name, () => {
-    set_peer("smtp", :ok)
-    wait(20m)
+    expect mail_to("ann", () => wait(1m)) == "{no_longer_held} {not_ready}"
   })
 }
 
@@ -190,7 +136,7 @@ test "a held loaner's new name is mailed, and its new model isn't" with scenario
 
     renaming = Edit.of(nihola, Bike { ..nihola, name: "Buggy" })
     expect mail_to("cy", () => { _ = mads.send(Server.loaners.change(id, renaming)) })
-      == "We're holding a loaner for you: Buggy. It's held until Tuesday 12 January at 18:00. {not_ready}"
+      == "{is_held("Buggy", "Tuesday 12 January")} {not_ready}"
   })
 }
 
@@ -203,8 +149,7 @@ test "a bike that's collected before its mail has gone out causes none" with sce
     mark_collected(mads, ann.id)
     wait(1m)
     since = checkpoint()
-    expect mail_once_relay_is_back("cy")
-      == "We're holding a loaner for you: Trike. It's held until Tuesday 12 January at 18:00. {not_ready}"
+    expect mail_once_relay_is_back("cy") == "{is_held("Trike", "Tuesday 12 January")} {not_ready}"
     expect news_since(since, "ann") is none
   })
 }
@@ -227,13 +172,15 @@ test "someone who gave their loaner back stays out of line when their repair is 
   })
 }
 
+// ## Promises
+
 test "a customer is mailed when a day is given, changed or withdrawn" with scenarios {
   play(() => {
     Monday { mads, nina, ann, cy, .. } = monday_morning()
     wait(1m)
     expect mail_to("cy", () => promise(mads, cy.id, none)) is none
     expect mail_to("cy", () => promise(mads, cy.id, on("01-11")))
-      == "We've promised your bike for Monday 11 January. {not_held} {not_ready}"
+      == "{is_promised("Monday 11 January")} {not_held} {not_ready}"
     expect mail_to("cy", () => promise(mads, cy.id, on("01-14")))
       == "{for_thursday} {not_held} {not_ready}"
     expect mail_to("cy", () => promise(mads, cy.id, on("01-14"))) is none
@@ -253,13 +200,13 @@ test "each mail about an unfinished repair gives its promised day" with scenario
     _ = mail_to("cy", () => promise(mads, cy.id, on("01-14")))
     expect mail_to("cy", () => { _ = add_loaner(mads, "Bus", seats: 2) })
       == "{bus_is_held} {not_ready} {for_thursday}"
-    expect mail_to("cy", () => mark_finished(mads, cy.id)) == "Your bike is ready to collect."
+    expect mail_to("cy", () => mark_finished(mads, cy.id)) == is_ready
     expect mail_to("cy", () => mads.send(Server.repairs.reopen(cy.id)))
-      == "Sorry, your bike needs more work before you can collect it. {bus_is_held} {for_thursday}"
-    ran_out = mail_to("cy", () => wait_until(january("12T18:00"))) else ""
-    expect ran_out.starts_with("Your hold ran out") and ran_out.ends_with(for_thursday)
+      == "{more_work} {bus_is_held} {for_thursday}"
+    expect mail_to("cy", () => wait_until(january("12T18:00")))
+      == "{ran_out} {ask_again} {not_ready} {for_thursday}"
     expect mail_to("cy", () => promise(mads, cy.id, none))
-      == "{withdrawn} {ran_out.replace(" {for_thursday}", "")}"
+      == "{withdrawn} {ran_out} {ask_again} {not_ready}"
 
     // Once the news is out, what they do themselves causes no mail.
     expect mail_to("cy", () => cy.client.send(Server.requests.set_wants_loaner(cy.id, true)))
@@ -298,7 +245,7 @@ test "no later change loses the news of a promise" with scenarios {
     expected = match Sequel.all[each(0..4)] {
       :turns_it_down => {
         cy.client.send(Server.requests.set_wants_loaner(cy.id, false))
-        "{news} We're no longer holding a loaner for you. {not_ready}"
+        "{news} {no_longer_held} {not_ready}"
       }
       :is_lent_it => {
         mads.send(Server.lending.lend(bus, cy.id))
@@ -308,12 +255,12 @@ test "no later change loses the news of a promise" with scenarios {
         set_disabled_by_name(mads, "cy", true)
         wait(1h)
         set_disabled_by_name(mads, "cy", false)
-        "We're no longer holding a loaner for you. {not_ready} {news}"
+        "{no_longer_held} {not_ready} {news}"
       }
       :is_finished_and_reopened => {
         mark_finished(mads, cy.id)
         mads.send(Server.repairs.reopen(cy.id))
-        "Sorry, your bike needs more work before you can collect it. {bus_is_held} {news}"
+        "{more_work} {bus_is_held} {news}"
       }
     }
 
@@ -332,7 +279,7 @@ test "a day that a finished repair's mail replaced is told once it's reopened" w
     set_peer("smtp", :down)
     promise(mads, cy.id, on("01-14"))
     mark_finished(mads, cy.id)
-    expect mail_once_relay_is_back("cy") == "Your bike is ready to collect."
+    expect mail_once_relay_is_back("cy") == is_ready
 
     set_peer("smtp", :down)
     mads.send(Server.repairs.reopen(cy.id))
@@ -372,7 +319,7 @@ test "a disabled customer hears of a promise once they're enabled, and not befor
     expect mail_to("cy", () => {
       set_disabled_by_name(mads, "cy", false)
       wait(11m)
-    }) == "We've promised your bike for Thursday 21 January. {not_held} {not_ready}"
+    }) == "{is_promised("Thursday 21 January")} {not_held} {not_ready}"
   })
 }
 
@@ -424,8 +371,7 @@ test "a customer whose hold ended when they were disabled hears so" with scenari
   play(() => {
     Monday { mads, cy, .. } = monday_morning()
     _ = add_loaner(mads, "Bus", seats: 2)
-    expect mail_after_absence(mads, "cy", () => wait(2m))
-      == "We're no longer holding a loaner for you. {not_ready}"
+    expect mail_after_absence(mads, "cy", () => wait(2m)) == "{no_longer_held} {not_ready}"
     expect mads.send(Server.desk.overview()).free_loaners == 1
     expect repair(mads, cy.id).loan is :not_needed
   })
@@ -471,7 +417,7 @@ test "a later change doesn't lose the mail that was kept, or leave it out of dat
 
     expect news == match sequel {
       "lent" => "{is_riding} {not_ready}"
-      "canceled" => "Your repair has been canceled."
+      "canceled" => is_canceled
       else => "{not_held} {not_ready}"
     }
   })
@@ -513,19 +459,23 @@ fn Belief.acted_on(self) -> Belief {
 // They go on believing whatever a mail doesn't speak of.
 fn Belief.hear(edit self, news: Str) {
   for sentence in news.split('.') {
-    said = sentence.trim()
-    match said {
-      "Your bike is ready to collect" => @is_ready = true
-      "Sorry, your bike needs more work before you can collect it"
-        | "Your own bike isn't ready yet" => @is_ready = false
-      "We're no longer holding a loaner for you" | "We aren't holding a loaner for you"
-        | "Your hold ran out, so we're no longer holding a loaner for you" => @held = none
-      "You're riding one of our loaners" => @held = none
-      "Sorry, we can no longer promise a day for your bike" => @day = none
-      _ if said.strip_prefix("We've promised your bike for ") is some(day) => @day = day
-      "" | "If you still need one, ask again and you'll get your place in line back" => {}
-      _ if said.strip_prefix("It's held until ") is some(until) => @until = until
-      else => @held = said.strip_prefix("We're holding a loaner for you: ") else panic("odd news")
+    if sentence.is_blank() { continue }
+    words = sentence.trim()
+    said = "{words}."
+    if said == mails.is_ready {
+      @is_ready = true
+    } else if said == more_work or said == not_ready {
+      @is_ready = false
+    } else if [no_longer_held, not_held, ran_out, is_riding].has(said) {
+      @held = none
+    } else if said == withdrawn {
+      @day = none
+    } else if words.strip_prefix(day_prefix) is some(day) {
+      @day = day
+    } else if words.strip_prefix(deadline_prefix) is some(until) {
+      @until = until
+    } else if said != ask_again {
+      @held = words.strip_prefix(loaner_prefix) else panic("odd news")
     }
   }
 }

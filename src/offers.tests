@@ -3,13 +3,13 @@ import server/scenarios { checkpoint, kill, start, wait }
 import ./helpers/accounts { joined, signed_in }
 import ./helpers/calendar { begin_at, january, wait_until }
 import ./helpers/customers { carrying, change_request, customer, offer_to, open_job }
+import ./helpers/mails { is_held, news_since, not_ready }
 import ./helpers/mechanics { add_loaner, mark_collected, mark_finished }
 import ./job { Job }
 import ./lending
 import ./loaner { Bike }
 import ./loaners
 import ./main { play }
-import ./news { news_since }
 import ./requests
 
 test "each customer is offered the smallest free loaner that fits" with scenarios {
@@ -109,10 +109,8 @@ test "a hold moves to a bike that comes back, so that someone stranded gets thei
     expect offer_to(hal) == "Mule" and open_job(hal).held_until == january("12T18:00")
     expect offer_to(ida) == "Ox" and open_job(ida).held_until == january("13T18:00")
     wait(30s)
-    expect news_since(since, "hal")
-      == "We're holding a loaner for you: Mule. It's held until Tuesday 12 January at 18:00. Your own bike isn't ready yet."
-    expect news_since(since, "ida")
-      == "We're holding a loaner for you: Ox. It's held until Wednesday 13 January at 18:00. Your own bike isn't ready yet."
+    expect news_since(since, "hal") == "{is_held("Mule", "Tuesday 12 January")} {not_ready}"
+    expect news_since(since, "ida") == "{is_held("Ox", "Wednesday 13 January")} {not_ready}"
     expect mads.send(Server.lending.lend(ox, hals)) fails e
       and e.message == "Ox is now being held for ida."
   })

@@ -4,13 +4,13 @@ import server/scenarios { TestClient, checkpoint, kill, start, wait }
 import ./desk
 import ./helpers/calendar { january, on, wait_until }
 import ./helpers/customers { carrying, change_request, open_job }
+import ./helpers/mails { news_since }
 import ./helpers/mechanics {
   bad_day, book_in, mark_finished, promise, repair, set_down, set_estimate, shown_promise, start_on,
 }
 import ./helpers/workshops { Monday, monday_morning }
 import ./job { Estimate, Request }
 import ./main { play }
-import ./news { news_since }
 import ./repairs
 import ./requests
 

@@ -5,6 +5,7 @@ import server/scenarios { TestClient, checkpoint, kill, start, wait }
 import ./helpers/accounts { sign_in_by_form }
 import ./helpers/calendar { friday, january, monday, on, thursday, tuesday, wait_until, wednesday }
 import ./helpers/customers { carrying }
+import ./helpers/mails { is_promised, is_riding, news_since, not_held, not_ready }
 import ./helpers/mechanics {
   bad_day, book_in, mark_collected, mark_finished, plan_of, promise, repair, reschedule,
   set_estimate, shown_batch, shown_promise, start_on,
@@ -12,7 +13,6 @@ import ./helpers/mechanics {
 import ./helpers/workshops { Monday, monday_morning, promised_week }
 import ./job { Estimate, Request }
 import ./main { play }
-import ./news { news_since }
 import ./promises
 import ./requests
 
@@ -38,10 +38,9 @@ test "a day's repairs all get the new day, and each of their customers one mail"
 
     expect days_of(week) == [some(thursday), some(thursday), some(thursday), none]
     expect plan_of(week.mads) == " | bo:cy di: ann: cy:"
-    news = "We've promised your bike for Thursday 14 January."
-    not_ready = "Your own bike isn't ready yet."
-    expect news_since(since, "ann") == "{news} You're riding one of our loaners. {not_ready}"
-    expect news_since(since, "cy") == "{news} We aren't holding a loaner for you. {not_ready}"
+    news = is_promised("Thursday 14 January")
+    expect news_since(since, "ann") == "{news} {is_riding} {not_ready}"
+    expect news_since(since, "cy") == "{news} {not_held} {not_ready}"
     expect news_since(since, "bo") is none and news_since(since, "di") is none
   })
 }

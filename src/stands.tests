@@ -3,12 +3,12 @@ import test_tabs { css }
 import server/scenarios { TestClient, checkpoint, kill, wait }
 import ./helpers/accounts { signed_in }
 import ./helpers/customers { carrying, open_job }
+import ./helpers/mails { news_since }
 import ./helpers/mechanics {
   book_in, mark_finished, placement, repair, set_down, set_estimate, start_on,
 }
 import ./helpers/workshops { Monday, monday_morning }
 import ./main { play }
-import ./news { news_since }
 import ./people
 import ./repairs
 import ./requests
