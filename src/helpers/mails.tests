@@ -19,7 +19,9 @@ pub const deadline_prefix = "It's held until "
 pub const day_prefix = "We've promised your bike for "
 
 // A day is written as in "Tuesday 12 January".
-pub fn is_held(loaner: Str, day: Str) -> Text { "{loaner_prefix}{loaner}. {deadline_prefix}{day} at 18:00." }
+pub fn is_held(loaner: Str, day: Str) -> Text {
+  "{loaner_prefix}{loaner}. {deadline_prefix}{day} at 18:00."
+}
 
 pub fn is_promised(day: Str) -> Text { "{day_prefix}{day}." }
 

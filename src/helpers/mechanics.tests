@@ -1,5 +1,6 @@
 // What a mechanic does. Each of these goes by what a fresh screen would show.
 import calls { Edit, Seen }
+import test_tabs { BrowserTab, css }
 import time { Date }
 import server/scenarios { TestClient }
 import ../../share/load { Kilos, Load, Seats }
@@ -94,4 +95,16 @@ pub fn summary(step: Step) -> Text {
 pub fn plan_of(mechanic: TestClient) -> Text {
   desk = mechanic.send(Server.desk.overview())
   "{desk.started.map(summary).join(" ")} | {desk.ranked.map(summary).join(" ")}"
+}
+
+// ## The dialog that moves a day
+
+pub fn choose_days(tab: BrowserTab, day: Date, new_day: Date) {
+  tab.type("Old day", "{day}")
+  tab.type("New day", "{new_day}")
+}
+
+// Gives whose repairs would move, their sum, and the other work.
+pub fn move_preview(tab: BrowserTab) -> List<Text> {
+  tab.texts(css(".moving span")) + tab.texts(css(".moving p, .work-by"))
 }
