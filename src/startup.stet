@@ -7,7 +7,7 @@ pub fn catch_up() {
   disabled = database.members().list().items.filter(it => it.disabled).map(it => copy it.id)
   database.change(no_caller(), (db, tx) => {
     tx.allow_when_full()
-    if not db.is_upgraded { upgrade(edit db, disabled) }
+    if not db.is_upgraded_to_deadlines { upgrade_to_deadlines(edit db, disabled) }
   }) catch e {
     // A server that can't save can still show the desk.
     Log.line("couldn't bring the holds up to date: {e}")
@@ -16,10 +16,10 @@ pub fn catch_up() {
 
 // Earlier releases left a disabled account in line. This is only done once, since a mechanic may
 // ask again for them.
-fn upgrade(edit db: State, disabled: [Text]) {
-  claim db.is_upgraded and only_leave_the_line(old db, db)
+fn upgrade_to_deadlines(edit db: State, disabled: [Text]) {
+  claim db.is_upgraded_to_deadlines and only_leave_the_line(old db, db)
 
-  db.is_upgraded = true
+  db.is_upgraded_to_deadlines = true
   for user_id in disabled {
     invariant only_leave_the_line(old db, db)
 

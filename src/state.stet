@@ -87,7 +87,8 @@ pub type State {
   // When each hold runs out. It's by the job's id, since the bike may change meanwhile.
   pub deadlines: store.Table<Text, Moment, store.InMemory, DeadlineIndexes> = store.Table(),
 
-  pub is_upgraded: Bool = false,  // See startup.stet.
+  // Whether startup.stet has made its one change to the data from before holds had deadlines.
+  pub is_upgraded_to_deadlines: Bool = false,
 
   // It's by the job's id, so a repair can't be on two stands.
   pub stands: store.Table<Text, Stand, store.InMemory, StandIndexes> = store.Table(),
@@ -95,14 +96,16 @@ pub type State {
   // The day that each job was promised for. Only `put_promise` edits it.
   pub readonly promises: store.Table<Text, time.Date> = store.Table(),
 
-  // The last day that was withdrawn from each job, which its customer may still believe in.
+  // The last day that was withdrawn from each job, which its customer may still believe in. The
+  // mail only asks whether there is one. The day stays since it's already saved, and dropping it
+  // would take a migration.
   pub readonly withdrawn_days: store.Table<Text, time.Date> = store.Table(),
 
   // By the mechanic's id and the job's. See call_list.stet.
   pub readonly to_call: store.Table<(Text, Text), Listing> = store.Table(),
 }
 
-pub State is store.Tables
+pub State is store.Tables { is_upgraded_to_deadlines as "is_upgraded" }
 
 pub fn State.new() -> State { State {} }
 
@@ -245,7 +248,9 @@ pub State is saved_state.Stored {
   keeps_jobs = true
   staff_role = Role.mechanic.rank()  // The lowest rank for an export that takes `Staff`.
 
+  // The first five steps have to come in this order.
   fn add_to_change(before: State, edit after: State, edit tx: saved_state.Tx) {
+    // The overdue holds end before the offers, which pass their bikes on.
     holds.end_overdue(edit after, tx.now)
     offers.update(before, edit after)
 
@@ -254,9 +259,14 @@ pub State is saved_state.Stored {
       proved require fairness.new_offers_are_fair(before, after)
     }
 
+    // A hold only moves for someone whom the offers have left waiting.
     moves.make_room(edit after)
+
+    // Both an offer and a move can begin a hold, and the mail gives its deadline.
     holds.update_deadlines(edit after, tx.now)
     news.queue_mail(before, after, edit tx)
+
+    // This could come anywhere. The steps above don't read the stands, or make one unusable.
     stands.clear_unusable(edit after, tx.members)
   }
 
@@ -272,114 +282,146 @@ pub State is saved_state.Stored {
   }
 
   // This runs after every change, whichever mutation, job or sign-up made it. If a rule is broken,
-  // nothing is saved.
+  // nothing is saved, and the log names the first.
   fn rules(before: State, after: State, edit tx: saved_state.Tx) {
+    // A new table won't compile until it's listed here, so give it a rule or say why it needs none.
     State {
-      names,
-      loaners: _,
+      names: _,
       jobs: _,
+      is_upgraded_to_deadlines: _,
+      loaners: _,
       returns: _,
       deadlines: _,
-      is_upgraded,
       stands: _,
       promises: _,
+      // This only changes in `put_promise`, along with a promise, so that rule covers it.
       withdrawn_days: _,
+      // A list to call binds no other row, and main.stet claims that only three of the mechanics'
+      // calls can edit one.
       to_call: _,
     } = after
 
-    is_mechanic = tx.role >= Role.mechanic.rank()
-
-    // The upgrade has no caller, and finishes what the mechanics began by disabling accounts.
-    is_upgrade = tx.user_id == "" and is_upgraded and not before.is_upgraded
-
-    kept_stands = tx.keeps_rule(
-      "a stand only has a repair that can be worked on, and is an active mechanic's",
-      rules.stands_are_usable(after, tx.members),
-    )
-    proved require kept_stands
-
-    kept_starts = tx.keeps_rule(
-      "a repair only comes onto a stand when that stand's mechanic starts it",
-      rules.stands_are_filled_by_starts(before, after, tx.user_id, tx.now),
-    )
-    proved require kept_starts
-
-    kept_work = tx.keeps_rule(
-      "only a mechanic can put a repair down",
-      is_mechanic or rules.only_unusable_stands_are_emptied(before, after, tx.members),
-    )
-    proved require kept_work
-
-    kept_promises = tx.keeps_rule(
-      "only a mechanic can change a promise, and only as the repair and the calendar allow",
-      rules.promises_are_allowed(before, after, is_mechanic, tx.now),
-    )
-    proved require kept_promises
-
-    only_own_name = names.all_changes(before.names, (member_id, _, _) => member_id == tx.user_id)
-    tx.guard_rule("only a mechanic can set someone else's name", is_mechanic or only_own_name)
-
-    kept_jobs = tx.keeps_rule(
-      "a customer can only ask for, change or cancel their own repair",
-      is_mechanic or is_upgrade or rules.is_customers_change(before, after, tx.user_id, tx.now),
-    )
-    proved require kept_jobs
-
-    kept_places = tx.keeps_rule(
-      "a job keeps its owner, and the time that it was really asked for",
-      rules.jobs_keep_owner_and_time(before, after, tx.now),
-    )
-    proved require kept_places
-
-    kept_history = tx.keeps_rule(
-      "a repair is never deleted, and a canceled or collected one stays so",
-      rules.jobs_are_kept_and_stay_closed(before, after),
-    )
-    proved require kept_history
-
-    kept_limit = tx.keeps_rule(
-      "an account can only ask for so many repairs in a day",
-      rules.new_jobs_are_within_limit(before, after),
-    )
-    proved require kept_limit
-
-    kept_loaners = tx.keeps_rule(
-      "only a mechanic can change a loaner",
-      is_mechanic or rules.only_offers_changed(before, after),
-    )
-    proved require kept_loaners
-
-    kept_loans = tx.keeps_rule(
-      "a loaner has to come back before it's lent again or removed",
-      rules.loans_end_before_others_begin(before, after),
-    )
-    proved require kept_loans
-
-    kept_returns = tx.keeps_rule(
-      "a loaner is out until it's taken back",
-      rules.loans_end_by_returns(before, after),
-    )
-    proved require kept_returns
-
-    kept_offers = tx.keeps_rule(
-      "an offer stands until there's a reason to end it",
-      rules.offers_stand(before, after),
-    )
-    proved require kept_offers
-
-    holds_are_in_time = rules.holds_keep_their_deadlines(before, after, tx.now)
-    tx.guard_rule("a hold has one deadline, and doesn't outlast it", holds_are_in_time)
-
-    if not tx.skips_proof {
-      proved require if rules.all_fit(after) { holds_are_in_time }
-      proved require is_mechanic
-        or is_upgrade
-        or fairness.others_keep_their_bikes(before, after, tx.user_id, tx.now)
-
-      // No change ever has to be stopped by the invariants.
-      proved require if rules.all_fit(before) { rules.all_fit(after) }
-      proved require fairness.nobody_waits_for_a_free_bike(after)
-      proved require fairness.nobody_waits_for_a_movable_hold(after)
-    }
+    guard_names(before, after, edit tx)
+    guard_repairs(before, after, edit tx)
+    guard_loans(before, after, edit tx)
+    guard_holds(before, after, edit tx)
+    guard_stands(before, after, edit tx)
+    guard_promises(before, after, edit tx)
   }
+}
+
+// ## The rules, by subject
+//
+// Each is checked on every change. With a `proved require`, it's also proved that no change can
+// break it.
+
+fn is_by_mechanic(tx: saved_state.Tx) -> Bool { tx.role >= Role.mechanic.rank() }
+
+// The upgrade has no caller, and finishes what the mechanics began by disabling accounts.
+fn is_upgrade_to_deadlines(before: State, after: State, tx: saved_state.Tx) -> Bool {
+  tx.user_id == "" and after.is_upgraded_to_deadlines and not before.is_upgraded_to_deadlines
+}
+
+fn guard_names(before: State, after: State, edit tx: saved_state.Tx) {
+  only_own_name = after.names.all_changes(before.names, (id, _, _) => id == tx.user_id)
+  tx.guard_rule("only a mechanic can set someone else's name", is_by_mechanic(tx) or only_own_name)
+}
+
+fn guard_repairs(before: State, after: State, edit tx: saved_state.Tx) {
+  customers_change_only_their_own = tx.keeps_rule(
+    "a customer can only ask for, change or cancel their own repair",
+    is_by_mechanic(tx)
+      or is_upgrade_to_deadlines(before, after, tx)
+      or rules.is_customers_change(before, after, tx.user_id, tx.now),
+  )
+  proved require customers_change_only_their_own
+
+  jobs_keep_owner_and_time = tx.keeps_rule(
+    "a job keeps its owner, and the time that it was really asked for",
+    rules.jobs_keep_owner_and_time(before, after, tx.now),
+  )
+  proved require jobs_keep_owner_and_time
+
+  jobs_are_kept_and_stay_closed = tx.keeps_rule(
+    "a repair is never deleted, and a canceled or collected one stays so",
+    rules.jobs_are_kept_and_stay_closed(before, after),
+  )
+  proved require jobs_are_kept_and_stay_closed
+
+  new_jobs_are_within_limit = tx.keeps_rule(
+    "an account can only ask for so many repairs in a day",
+    rules.new_jobs_are_within_limit(before, after),
+  )
+  proved require new_jobs_are_within_limit
+}
+
+fn guard_loans(before: State, after: State, edit tx: saved_state.Tx) {
+  only_mechanics_change_loaners = tx.keeps_rule(
+    "only a mechanic can change a loaner",
+    is_by_mechanic(tx) or rules.only_offers_changed(before, after),
+  )
+  proved require only_mechanics_change_loaners
+
+  loans_end_before_others_begin = tx.keeps_rule(
+    "a loaner has to come back before it's lent again or removed",
+    rules.loans_end_before_others_begin(before, after),
+  )
+  proved require loans_end_before_others_begin
+
+  loans_end_by_returns = tx.keeps_rule(
+    "a loaner is out until it's taken back",
+    rules.loans_end_by_returns(before, after),
+  )
+  proved require loans_end_by_returns
+}
+
+fn guard_holds(before: State, after: State, edit tx: saved_state.Tx) {
+  offers_stand = tx.keeps_rule(
+    "an offer stands until there's a reason to end it",
+    rules.offers_stand(before, after),
+  )
+  proved require offers_stand
+
+  holds_are_in_time = rules.holds_keep_their_deadlines(before, after, tx.now)
+  tx.guard_rule("a hold has one deadline, and doesn't outlast it", holds_are_in_time)
+
+  if not tx.skips_proof {
+    proved require if rules.all_fit(after) { holds_are_in_time }
+    proved require is_by_mechanic(tx)
+      or is_upgrade_to_deadlines(before, after, tx)
+      or fairness.others_keep_their_bikes(before, after, tx.user_id, tx.now)
+
+    // No change ever has to be stopped by the invariants.
+    proved require if rules.all_fit(before) { rules.all_fit(after) }
+    proved require fairness.nobody_waits_for_a_free_bike(after)
+    proved require fairness.nobody_waits_for_a_movable_hold(after)
+  }
+}
+
+fn guard_stands(before: State, after: State, edit tx: saved_state.Tx) {
+  stands_are_usable = tx.keeps_rule(
+    "a stand only has a repair that can be worked on, and is an active mechanic's",
+    rules.stands_are_usable(after, tx.members),
+  )
+  proved require stands_are_usable
+
+  stands_are_filled_by_starts = tx.keeps_rule(
+    "a repair only comes onto a stand when that stand's mechanic starts it",
+    rules.stands_are_filled_by_starts(before, after, tx.user_id, tx.now),
+  )
+  proved require stands_are_filled_by_starts
+
+  only_mechanics_put_down = tx.keeps_rule(
+    "only a mechanic can put a repair down",
+    is_by_mechanic(tx) or rules.only_unusable_stands_are_emptied(before, after, tx.members),
+  )
+  proved require only_mechanics_put_down
+}
+
+fn guard_promises(before: State, after: State, edit tx: saved_state.Tx) {
+  promises_are_allowed = tx.keeps_rule(
+    "only a mechanic can change a promise, and only as the repair and the calendar allow",
+    rules.promises_are_allowed(before, after, is_by_mechanic(tx), tx.now),
+  )
+  proved require promises_are_allowed
 }

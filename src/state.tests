@@ -225,9 +225,9 @@ test "someone else's change can only end a hold once it's overdue" {
 test "only the upgrade, which has no caller and happens once, may change anyone's job" {
   (user_id, was_upgraded) = (each("", "cy"), each(false, true))
   var before = sample_state()
-  before.is_upgraded = was_upgraded
+  before.is_upgraded_to_deadlines = was_upgraded
   broken = broken_rule_from(before, user_id, db => {
-    db.is_upgraded = true
+    db.is_upgraded_to_deadlines = true
     db.put_job("ann", school_run.without_loaner())
   })
 

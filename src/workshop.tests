@@ -9,7 +9,7 @@ import ./helpers/accounts { invited, set_disabled_by_name, signed_in }
 import ./helpers/calendar { begin_at, january, on }
 import ./helpers/customers { carrying, customer }
 import ./helpers/mechanics {
-  add_loaner, mark_finished, plan_of, promise, repair, shown_batch, shown_promise,
+  add_loaner, mark_finished, plan_of, repair, shown_batch, shown_promise,
 }
 import ./job { Estimate, Minutes, Request }
 import ./lending
