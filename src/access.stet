@@ -8,7 +8,9 @@ import ./roles { Role }
 import ./state { State }
 import ./terms
 
-pub fn is_mechanic(user: User) -> Bool { user.role >= Role.mechanic.rank() }
+pub fn is_mechanic(user: User) -> Bool { roles.is_mechanic(user.role) }
+
+pub fn is_admin(user: User) -> Bool { roles.is_admin(user.role) }
 
 // Returns none if the user may not see this job.
 pub fn read_job(user: User, stored: Private<Job>) -> Job? {

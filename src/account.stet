@@ -4,7 +4,6 @@ import server/backend { Password, Session, User }
 import ../share/joining { anyone_may_join }
 import ./access
 import ./account_mail
-import ./roles { Role }
 import ./state { database, State }
 
 pub type UserName = state.UserName
@@ -17,7 +16,7 @@ export query me(user: User, db: State) -> Profile {
   Profile {
     name: name_of(db, user.id),
     is_mechanic: access.is_mechanic(user),
-    is_admin: user.role >= Role.admin.rank(),
+    is_admin: access.is_admin(user),
   }
 }
 

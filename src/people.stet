@@ -51,7 +51,7 @@ export query list(staff: Staff) -> List<Person> {
     is_invited: member.invited,
     is_disabled: member.disabled,
     may_change: member.role < staff.role
-      or (member.role == staff.role and staff.role >= Role.admin.rank() and member.id != staff.id),
+      or (member.role == staff.role and roles.is_admin(staff.role) and member.id != staff.id),
   })
 }
 
@@ -67,7 +67,7 @@ data Invitation { name: UserName, email: Text, role: Role }
 
 Invitation is backend.Change {
   fn save(self, staff: Staff, edit db: State, edit tx: Tx) {
-    if @role is not :customer { roles.check_at_least(staff.role, :admin) }
+    if @role is not :customer { roles.check_admin(staff.role) }
     member = password_reset.invite(edit tx, @email, members.as_staff(staff), database)
     members.set_role(edit tx, member.id, @role.rank(), members.as_staff(staff), database)
     db.names.put(member.id, @name)
@@ -88,7 +88,7 @@ fn end_invitation(staff: Staff, edit db: State, edit tx: Tx, id: Str) {
 // role. So this doesn't go by who sent each.
 fn end_staff_invitations(staff: Staff, edit db: State, edit tx: Tx) {
   for member in tx.members.list().items {
-    if member.invited and member.role >= Role.mechanic.rank() {
+    if member.invited and roles.is_mechanic(member.role) {
       end_invitation(staff, edit db, edit tx, member.id)
     }
   }
@@ -96,11 +96,11 @@ fn end_staff_invitations(staff: Staff, edit db: State, edit tx: Tx) {
 
 // Someone who is only invited to be one has never been able to invite anyone.
 fn is_admin(tx: Tx, id: Str) -> Bool {
-  tx.members.get(id) is some(member) and member.role >= Role.admin.rank() and not member.invited
+  tx.members.get(id) is some(member) and roles.is_admin(member.role) and not member.invited
 }
 
 export mutation set_role(staff: Staff, edit db: State, edit tx: Tx, id: Text, role: Role) {
-  roles.check_at_least(staff.role, :admin)
+  roles.check_admin(staff.role)
   demotes_admin = is_admin(tx, id) and role is not :admin
   members.set_role(edit tx, id, role.rank(), members.as_staff(staff), database)
   if demotes_admin { end_staff_invitations(staff, edit db, edit tx) }

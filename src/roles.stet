@@ -15,6 +15,17 @@ pub fn with_rank(rank: Int) -> Role {
   Role.all.filter(role => role.rank() <= rank).max_by(role => role.rank()) else :customer
 }
 
-pub fn check_at_least(rank: Int, least: Role) {
-  if rank < least.rank() { fail calls.forbidden("You aren't allowed to do that.") }
+// An admin is a mechanic too. The rules and the code both ask this, so it has a claim of its own.
+pub fn is_mechanic(rank: Int) -> Bool {
+  claim result == (rank > Role.customer.rank())
+
+  rank >= Role.mechanic.rank()
 }
+
+pub fn is_admin(rank: Int) -> Bool { rank >= Role.admin.rank() }
+
+pub fn check_admin(rank: Int) {
+  if not is_admin(rank) { fail calls.forbidden("You aren't allowed to do that.") }
+}
+
+expect Role.all.filter(role => is_admin(role.rank())) == [:admin]

@@ -4,7 +4,7 @@ import ./deadline
 import ./fairness
 import ./loaner { Loaner }
 import ./promised_day
-import ./roles { Role }
+import ./roles
 import ./stand { Stand }
 import ./state { State, max_requests_a_day, opened, walk_in }
 import ./terms
@@ -106,7 +106,7 @@ pub fn may_be_on_stand(db: State, people: Members, job_id: Str, stand: Stand) ->
 
   mechanic = people.get(stand.mechanic_id) else return false
   job = opened(db.jobs.get(job_id) else return false)
-  job.status() is :queued and mechanic.role >= Role.mechanic.rank() and not mechanic.disabled
+  job.status() is :queued and roles.is_mechanic(mechanic.role) and not mechanic.disabled
 }
 
 // A stand is never edited, so a repair can't pass from one mechanic to another without a new start.

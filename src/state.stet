@@ -315,8 +315,6 @@ pub State is saved_state.Stored {
 // Each is checked on every change. With a `proved require`, it's also proved that no change can
 // break it.
 
-fn is_by_mechanic(tx: saved_state.Tx) -> Bool { tx.role >= Role.mechanic.rank() }
-
 // The upgrade has no caller, and finishes what the mechanics began by disabling accounts.
 fn is_upgrade_to_deadlines(before: State, after: State, tx: saved_state.Tx) -> Bool {
   tx.user_id == "" and after.is_upgraded_to_deadlines and not before.is_upgraded_to_deadlines
@@ -324,13 +322,16 @@ fn is_upgrade_to_deadlines(before: State, after: State, tx: saved_state.Tx) -> B
 
 fn guard_names(before: State, after: State, edit tx: saved_state.Tx) {
   only_own_name = after.names.all_changes(before.names, (id, _, _) => id == tx.user_id)
-  tx.guard_rule("only a mechanic can set someone else's name", is_by_mechanic(tx) or only_own_name)
+  tx.guard_rule(
+    "only a mechanic can set someone else's name",
+    roles.is_mechanic(tx.role) or only_own_name,
+  )
 }
 
 fn guard_repairs(before: State, after: State, edit tx: saved_state.Tx) {
   customers_change_only_their_own = tx.keeps_rule(
     "a customer can only ask for, change or cancel their own repair",
-    is_by_mechanic(tx)
+    roles.is_mechanic(tx.role)
       or is_upgrade_to_deadlines(before, after, tx)
       or rules.is_customers_change(before, after, tx.user_id, tx.now),
   )
@@ -358,7 +359,7 @@ fn guard_repairs(before: State, after: State, edit tx: saved_state.Tx) {
 fn guard_loans(before: State, after: State, edit tx: saved_state.Tx) {
   only_mechanics_change_loaners = tx.keeps_rule(
     "only a mechanic can change a loaner",
-    is_by_mechanic(tx) or rules.only_offers_changed(before, after),
+    roles.is_mechanic(tx.role) or rules.only_offers_changed(before, after),
   )
   proved require only_mechanics_change_loaners
 
@@ -387,7 +388,7 @@ fn guard_holds(before: State, after: State, edit tx: saved_state.Tx) {
 
   if not tx.skips_proof {
     proved require if rules.all_fit(after) { holds_are_in_time }
-    proved require is_by_mechanic(tx)
+    proved require roles.is_mechanic(tx.role)
       or is_upgrade_to_deadlines(before, after, tx)
       or fairness.others_keep_their_bikes(before, after, tx.user_id, tx.now)
 
@@ -413,7 +414,7 @@ fn guard_stands(before: State, after: State, edit tx: saved_state.Tx) {
 
   only_mechanics_put_down = tx.keeps_rule(
     "only a mechanic can put a repair down",
-    is_by_mechanic(tx) or rules.only_unusable_stands_are_emptied(before, after, tx.members),
+    roles.is_mechanic(tx.role) or rules.only_unusable_stands_are_emptied(before, after, tx.members),
   )
   proved require only_mechanics_put_down
 }
@@ -421,7 +422,7 @@ fn guard_stands(before: State, after: State, edit tx: saved_state.Tx) {
 fn guard_promises(before: State, after: State, edit tx: saved_state.Tx) {
   promises_are_allowed = tx.keeps_rule(
     "only a mechanic can change a promise, and only as the repair and the calendar allow",
-    rules.promises_are_allowed(before, after, is_by_mechanic(tx), tx.now),
+    rules.promises_are_allowed(before, after, roles.is_mechanic(tx.role), tx.now),
   )
   proved require promises_are_allowed
 }
