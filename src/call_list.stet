@@ -4,7 +4,7 @@ import server/backend { Now, Staff, Tx, User }
 import ./access
 import ./promised_day
 import ./repairs { Repair }
-import ./state { Listing, State, walk_in }
+import ./state { Listing, State }
 import ./terms
 
 pub data Listed { repair: Repair, first_move: Text, last_move: Text }
@@ -65,6 +65,6 @@ spec fn left_by(db: State, mechanic_id: Text, shown: [Shown], key: (Text, Text))
 // An earlier release kept the list in the mechanic's browser, so the page hands that over.
 export mutation take_over(staff: Staff, edit db: State, edit tx: Tx, ids: List<Text>) {
   for id in ids {
-    if db.jobs.get(id)?.owner == walk_in { db.add_call(staff.id, id, tx.new_id()) }
+    if db.is_walk_in(id) { db.add_call(staff.id, id, tx.new_id()) }
   }
 }

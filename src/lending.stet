@@ -105,7 +105,7 @@ export mutation take_back(
   }
 
   loaner = find_loaner(db, id)
-  var job = access.job(db, User.of_staff(staff), job_id)
+  job = access.job(db, User.of_staff(staff), job_id)
   if loaner.whereabouts != :lent(job_id) {
     fail calls.invalid("{job.customer_name} no longer has {loaner.bike.name}.")
   }
@@ -120,8 +120,7 @@ export mutation take_back(
     }
     :not_needed => {
       db.loaners.put(id, Loaner { ..loaner, whereabouts: :free })
-      job.request.wants_loaner = false
-      db.put_job(job_id, job)
+      db.put_job(job_id, job.without_loaner())
     }
   }
 }

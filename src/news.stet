@@ -13,7 +13,7 @@ import ./job { Job }
 import ./loans { loan_of }
 import ./mail_settings
 import ./promised_day
-import ./state { State, database, opened, walk_in }
+import ./state { State, database, opened }
 
 // If a mail that `has_promise_news` hasn't gone out, whatever replaces it has to tell that too. One
 // that `was_kept` waited for its account to be enabled.
@@ -51,8 +51,8 @@ data Facts { standing: Standing, promised: Date?, hold_ran_out: Bool }
 data Change { customer_id: Text, was: Facts, now: Facts, has_had_a_day: Bool }
 
 fn find_change(before: State, after: State, id: Str) -> Change? {
+  if after.is_walk_in(id) { return none }
   (old_row, row) = (try before.jobs.get(id), try after.jobs.get(id))
-  if row.owner == walk_in { return none }
   (was, now) = (facts_of(before, id, opened(old_row)), facts_of(after, id, opened(row)))
   if was == now { return none }
   has_had_a_day = now.promised is not none or after.withdrawn_days.has(id)

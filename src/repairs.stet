@@ -47,7 +47,7 @@ pub fn describe(db: State, id: Str, job: Job, today: time.Date) -> Repair {
     loan,
     held_until: db.deadlines.get(id),
     hold_ran_out: job.hold_ran_out,
-    is_walk_in: db.jobs.get(id)?.owner == walk_in,
+    is_walk_in: db.is_walk_in(id),
     stand: db.stands.get(id).map(it => OnStand {
       mechanic_id: it.mechanic_id,
       mechanic_name: account.name_of(db, it.mechanic_id),

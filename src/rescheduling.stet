@@ -126,6 +126,6 @@ export mutation move_day(
     }
 
     db.put_promise(id, new_day)
-    if db.jobs.get(id)?.owner == walk_in { db.add_call(staff.id, id, move_id) }
+    if db.is_walk_in(id) { db.add_call(staff.id, id, move_id) }
   }
 }

@@ -170,6 +170,8 @@ pub fn State.need_of(self, job_id: Str) -> Load? {
   if job.needs_loaner() { job.request.need } else { none }
 }
 
+pub fn State.is_walk_in(self, job_id: Str) -> Bool { @jobs.get(job_id)?.owner == walk_in }
+
 // Gives the id of each job that a loaner is held for.
 pub fn State.holders(self) -> List<Text> {
   claim every job_id: Text { result.has(job_id) == terms.has_hold(self, job_id) }
