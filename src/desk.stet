@@ -16,7 +16,29 @@ import ./true_desk
 // A repair, the work that's left on it, and the waiting customer who would get its loaner.
 pub data Step { repair: Repair, minutes: Int, people: Int, frees: Bike?, helps: Repair? }
 
-// Where a repair is on the desk.
+// The parts of the desk's order, from first to last. The due and the rest make up the ranking.
+type Section = ready | started | due | rest
+
+// Both the order and the desk's lists go by this.
+fn section_of(repair: Repair) -> Section {
+  if repair.status is :finished { return :ready }
+  if repair.stand is not none { return :started }
+  if repair.timing is :due | :late { :due } else { :rest }
+}
+
+// Within their sections, the started go by their turn, and the due by their day.
+fn tier_of(repair: Repair) -> Tier {
+  section = section_of(repair)
+  within = match (section, repair.stand, repair.promised) {
+    (:started, some(stand), _) => stand.turn
+    (:due, _, some(day)) => day.day_number()
+    else => 0
+  }
+
+  (Int(section), within)
+}
+
+// How the page is told a repair's section. It numbers the whole ranking from 1, due or not.
 pub type Place = ready | started | ranked(rank: Int)
 
 // The loaner that someone is counted against, who has it now, and the place of that person's
@@ -71,9 +93,9 @@ export query overview(staff: Staff, db: State, now: Now) -> Desk {
   day = promised_day.today(now)
   open = open_repairs(db, day, user)
   steps = plan(proof_only(db), proof_only(day), open)
-  ready = steps.filter(it => section_of(it) is :ready)
-  started = steps.filter(it => section_of(it) is :started)
-  ranked = steps.filter(it => section_of(it) is :ranked)
+  ready = steps.filter(it => section_of(it.repair) is :ready)
+  started = steps.filter(it => section_of(it.repair) is :started)
+  ranked = steps.filter(it => section_of(it.repair) is :due | :rest)
   proof sections_are_in_order(db, day, steps)
   Desk {
     ranked,
@@ -86,13 +108,6 @@ export query overview(staff: Staff, db: State, now: Now) -> Desk {
     free_loaners: db.loaners.all().values().count(it => it.whereabouts is :free),
     all_loaners: db.loaners.size(),
   }
-}
-
-type Section = ready | started | ranked
-
-fn section_of(step: Step) -> Section {
-  if step.minutes == 0 { return :ready }
-  if step.repair.stand is none { :ranked } else { :started }
 }
 
 fn open_repairs(db: State, today: Date, user: User) -> List<Repair> {
@@ -194,13 +209,6 @@ fn work_left(repair: Repair) -> Work? {
   }
 
   Work { job_id: repair.id, tier: tier_of(repair), minutes, frees: repair.loan.bike()?.capacity }
-}
-
-fn tier_of(repair: Repair) -> Tier {
-  if repair.status is :finished { return (0, 0) }
-  if repair.stand is some(stand) { return (1, stand.turn) }
-  if repair.promised is some(day) and repair.timing is :due | :late { return (2, day.day_number()) }
-  (3, 0)
 }
 
 fn to_steps(order: [Ranked], open: [Repair]) -> List<Step> {

@@ -77,15 +77,17 @@ proof fn place_is_age(db: State, work: [Work]) {
 }
 
 spec fn is_in_sections(steps: [Step]) -> Bool {
-  steps.filter(it => section_of(it) is :ready)
-      + steps.filter(it => section_of(it) is :started)
-      + steps.filter(it => section_of(it) is :ranked)
+  steps.filter(it => section_of(it.repair) is :ready)
+      + steps.filter(it => section_of(it.repair) is :started)
+      + steps.filter(it => section_of(it.repair) is :due | :rest)
     == steps
 }
 
 spec fn is_sorted_by_section(steps: [Step]) -> Bool {
   every i in 0..steps.size {
-    every ahead in 0..i { Int(section_of(steps[ahead])) <= Int(section_of(steps[i])) }
+    every ahead in 0..i {
+      Int(section_of(steps[ahead].repair)) <= Int(section_of(steps[i].repair))
+    }
   }
 }
 
@@ -94,9 +96,9 @@ proof fn sections_are_in_order(db: State, today: Date, steps: [Step]) {
     and true_desk.has_best_first(db, today, steps)
   claim is_in_sections(steps)
 
-  // The finished and the started repairs have the lowest tiers.
+  // The sections are in the order that the claims' tiers are.
   prove every it in steps {
-    Int(section_of(it)) == min(terms.tier(db, it.repair.id, today).0, 2)
+    Int(section_of(it.repair)) == terms.tier(db, it.repair.id, today).0
   }
 
   prove is_sorted_by_section(steps)
