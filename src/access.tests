@@ -5,7 +5,7 @@ import server/request_search
 import server/scenarios { TestClient, anonymous }
 import server/two_worlds
 import ../share/load { Load }
-import ./call_list { Shown }
+import ./call_list { ShownCall }
 import ./helpers/accounts { accept_invitation, id_of, invited, joined, send_invitation, signed_in }
 import ./helpers/calendar { on }
 import ./helpers/customers { carrying, change_request, customer, open_job }
@@ -297,7 +297,7 @@ fn visit_twice(name: Str, user: TestClient, mechanic: TestClient) {
   oskar = book_in(mechanic, "Oskar", carrying(seats: 3), minutes: 60)
   mechanic.send(Server.call_list.take_over([oskar]))
   to_call = mechanic.send(Server.call_list.mine())
-  mechanic.send(Server.call_list.close(to_call.map(it => Shown {
+  mechanic.send(Server.call_list.close(to_call.map(it => ShownCall {
     id: it.repair.id,
     last_move: it.last_move,
   })))

@@ -9,7 +9,7 @@ import ./state { State }
 import ./terms { is_waiting, place_of, would_fit }
 
 // The holder could swap the bike that's held for them for the spare one.
-data Move { holder: Text, held_id: Text, held: Bike, spare_id: Text, spare: Bike }
+data HoldMove { holder: Text, held_id: Text, held: Bike, spare_id: Text, spare: Bike }
 
 // One pass is enough, since nobody in line fits a free bike, and a move never frees one.
 pub fn make_room(edit db: State) {
@@ -41,7 +41,7 @@ pub fn make_room(edit db: State) {
   }
 }
 
-fn carry_out(edit db: State, move: Move, job_id: Str) {
+fn carry_out(edit db: State, move: HoldMove, job_id: Str) {
   proved require is_possible(db, move) and is_waiting(db, job_id)
   proved require fairness.nobody_waits_for_a_free_bike(db)
   claim is_carried_out(old db, db, move, job_id) and narrows(old db, db)
@@ -51,11 +51,11 @@ fn carry_out(edit db: State, move: Move, job_id: Str) {
 }
 
 // Pairs each hold with the smallest free bike that fits its holder, if there is one.
-fn possible_moves(db: State) -> List<Move> {
+fn possible_moves(db: State) -> List<HoldMove> {
   claim are_the_moves(db, result)
 
   free = offers.free_loaners(db)
-  var moves = List<Move>()
+  var moves = List<HoldMove>()
   fleet = db.loaners.all().to_list()
   for done, (held_id, held) in fleet {
     invariant moves.all(it => is_possible(db, it))
@@ -67,7 +67,7 @@ fn possible_moves(db: State) -> List<Move> {
     need = db.need_of(holder) else continue
     fitting = free.filter(it => it.1.bike.capacity.carries(need))
     (spare_id, spare) = fitting.min_by(it => it.1.bike.capacity.bulk()) else continue
-    moves.push(Move { holder, held_id, held: held.bike, spare_id, spare: spare.bike })
+    moves.push(HoldMove { holder, held_id, held: held.bike, spare_id, spare: spare.bike })
   }
 
   moves

@@ -74,8 +74,9 @@ pub StandIndexes is store.Indexes<Text, Stand> {
   fn add_keys(edit self, _job_id: Text, stand: Stand) { @mechanic.add_unique(stand.mechanic_id) }
 }
 
-// The ids of the first and the latest move that put a walk-in on a mechanic's list to call.
-pub data Listing { first_move: Text, last_move: Text }
+// A phone call that a mechanic owes a walk-in. It has the ids of the first and the latest move of
+// their day that put them on that mechanic's list.
+pub data SavedCall { first_move: Text, last_move: Text }
 
 pub type State {
   // By user id. Show these to others, and not email addresses.
@@ -102,7 +103,7 @@ pub type State {
   pub readonly withdrawn_days: store.Table<Text, time.Date> = store.Table(),
 
   // By the mechanic's id and the job's. See call_list.stet.
-  pub readonly to_call: store.Table<(Text, Text), Listing> = store.Table(),
+  pub readonly to_call: store.Table<(Text, Text), SavedCall> = store.Table(),
 }
 
 pub State is store.Tables { is_upgraded_to_deadlines as "is_upgraded" }
@@ -225,7 +226,7 @@ pub fn State.put_promise(edit self, job_id: Str, day: time.Date?) {
 // main.stet lists who may call these two.
 pub fn State.add_call(edit self, mechanic_id: Str, job_id: Str, move_id: Str) {
   first_move = @to_call.get((mechanic_id, job_id))?.first_move else Text(move_id)
-  @to_call.put((mechanic_id, job_id), Listing { first_move, last_move: move_id })
+  @to_call.put((mechanic_id, job_id), SavedCall { first_move, last_move: move_id })
 }
 
 pub fn State.remove_call(edit self, mechanic_id: Str, job_id: Str) {

@@ -8,12 +8,12 @@ import ../../src/rescheduling { Batch, Promised }
 import ./layout { Field }
 import ./wording { day_in_words, work_time }
 
-data Move { seen: Seen<Batch>, new_day: Date }
+data DayMove { seen: Seen<Batch>, new_day: Date }
 
 pub view MoveDayButton() {
   var is_open = false
 
-  fn save(move: Move) {
+  fn save(move: DayMove) {
     await Server.rescheduling.move_day(move.seen, move.new_day)
     @is_open = false
     moved = move.seen.value.ids.size.with_noun("repair", "repairs")
@@ -26,7 +26,7 @@ pub view MoveDayButton() {
   }
 }
 
-view MoveDayDialog(on.move: Move, on.close) {
+view MoveDayDialog(on.move: DayMove, on.close) {
   live promised = Server.rescheduling.list()
 
   <Dialog aria-label="Moving a day" on.close={on.close()}>
@@ -53,7 +53,7 @@ view MoveDayDialog(on.move: Move, on.close) {
   </Dialog>
 }
 
-view DayChooser(promised: List<Promised>, earliest: Date, on.move: Move, on.close) {
+view DayChooser(promised: List<Promised>, earliest: Date, on.move: DayMove, on.close) {
   var day = earliest
   var new_day: Date? = none
 
@@ -76,14 +76,20 @@ view DayChooser(promised: List<Promised>, earliest: Date, on.move: Move, on.clos
   />
 }
 
-view MoveForm(promised: List<Promised>, day: Date, edit new_day: Date?, on.move: Move, on.close) {
+view MoveForm(
+  promised: List<Promised>,
+  day: Date,
+  edit new_day: Date?,
+  on.move: DayMove,
+  on.close,
+) {
   live moving = promised.filter(it => it.day == day)
   live decision = calls.deciding_on(Batch { day, ids: @moving.map(it => copy it.id) })
 
   <form
     on.submit={
       if @new_day is some(chosen) {
-        await on.move(Move { seen: @decision.seen, new_day: chosen })
+        await on.move(DayMove { seen: @decision.seen, new_day: chosen })
       }
     }
   >

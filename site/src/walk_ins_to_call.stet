@@ -1,7 +1,7 @@
 // The walk-ins whose day this mechanic has moved. They get no mail, so they have to be called.
 import json { Json }
 import storage
-import ../../src/call_list { Listed, Shown }
+import ../../src/call_list { CallToMake, ShownCall }
 import ./wording { PromisedDay, RepairLink, WalkInPhone }
 
 data ToCall { ids: List<Text> = [] }
@@ -12,7 +12,7 @@ ToCall is Json
 live in_browser = storage.slot("walk-ins to call", ToCall {})
 
 pub view WalkInsToCall() {
-  live listed = Server.call_list.mine()
+  live to_make = Server.call_list.mine()
 
   task hand_over {
     run while not @in_browser.value.ids.is_empty()
@@ -21,15 +21,15 @@ pub view WalkInsToCall() {
     @in_browser.set(ToCall {})
   }
 
-  if @listed is some(walk_ins) {
+  if @to_make is some(walk_ins) {
     if not walk_ins.is_empty() { <CallList walk_ins={walk_ins}/> }
-  } else if @listed.failure is some(error) {
+  } else if @to_make.failure is some(error) {
     <p class="alert danger">{error.message}</p>
   }
 }
 
-view CallList(walk_ins: List<Listed>) {
-  live shown = walk_ins.map(it => Shown { id: it.repair.id, last_move: it.last_move })
+view CallList(walk_ins: List<CallToMake>) {
+  live shown = walk_ins.map(it => ShownCall { id: it.repair.id, last_move: it.last_move })
 
   <div class="card stack to-call">
     <div class="row">

@@ -1,13 +1,13 @@
 // Shows that each move is fair, and that later ones leave it so.
 part of moves
 
-spec fn are_the_moves(db: State, moves: [Move]) -> Bool {
+spec fn are_the_moves(db: State, moves: [HoldMove]) -> Bool {
   moves.all(it => is_possible(db, it)) and every id: Text {
     if fairness.is_movable(db, id) { moves.any(it => it.held_id == id) }
   }
 }
 
-spec fn is_possible(db: State, move: Move) -> Bool {
+spec fn is_possible(db: State, move: HoldMove) -> Bool {
   db.loaners.row(move.held_id) == Loaner { bike: move.held, whereabouts: :offered(move.holder) }
     and db.loaners.row(move.spare_id) == Loaner { bike: move.spare, whereabouts: :free }
     and would_fit(db, move.spare_id, move.holder)
@@ -16,13 +16,13 @@ spec fn is_possible(db: State, move: Move) -> Bool {
     }
 }
 
-spec fn is_the_best(db: State, move: Move, job_id: Text) -> Bool {
+spec fn is_the_best(db: State, move: HoldMove, job_id: Text) -> Bool {
   is_possible(db, move) and would_fit(db, move.held_id, job_id) and every other: Text {
     not (fairness.is_movable(db, other) and fairness.is_better(db, other, move.held_id, job_id))
   }
 }
 
-spec fn is_carried_out(before: State, after: State, move: Move, job_id: Text) -> Bool {
+spec fn is_carried_out(before: State, after: State, move: HoldMove, job_id: Text) -> Bool {
   identical(after.jobs, before.jobs) and every id: Text {
     after.loaners.row(id)
       == if id == move.held_id {
@@ -55,7 +55,7 @@ spec fn narrows(before: State, after: State) -> Bool {
     }
 }
 
-proof fn stays_fair(first: State, before: State, after: State, move: Move, job_id: Text) {
+proof fn stays_fair(first: State, before: State, after: State, move: HoldMove, job_id: Text) {
   require are_fair(first, before) and narrows(first, before)
   require fairness.nobody_waits_for_a_free_bike(before) and is_waiting(before, job_id)
   require is_the_best(before, move, job_id)
