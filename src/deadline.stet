@@ -1,10 +1,8 @@
 // When a hold runs out, by the workshop's clocks.
 import time
-import tzdata
 import zone
-import ../share/workshop
+import ./local_time { copenhagen }
 
-pub const copenhagen = tzdata.load(workshop.time_zone) else panic("it's in the database")
 const closing_time = time.TimeOfDay { hour: 18, minute: 0, second: 0, ms: 0 }
 
 // That's 18:00 on the first weekday after the day when the hold began. Holidays aren't known. It's

@@ -7,8 +7,8 @@ import ./job { Job, Request }
 import ./loaner { Loaner }
 import ./loaners { find_loaner }
 import ./loans { loan_of }
-import ./requests { check_unfinished }
 import ./roles { Role }
+import ./stage_checks { check_unfinished }
 import ./state { State, database }
 import ./terms
 

@@ -2,8 +2,8 @@
 // workshop's calendar, and holidays aren't known.
 import time { Date }
 import zone
-import ./deadline { copenhagen }
 import ./job { Job, Minutes }
+import ./local_time { copenhagen }
 
 pub const max_days_ahead = 90
 const minutes_a_day = 8 * 60

@@ -4,7 +4,7 @@ import time { Date }
 import server/backend { Staff, Tx, User }
 import ./access
 import ./promised_day { max_days_ahead }
-import ./requests { check_unfinished }
+import ./stage_checks { check_unfinished }
 import ./state { State }
 import ./terms
 

@@ -8,7 +8,8 @@ import ./job { Estimate, Job, Request, Status }
 import ./loaner { Loaner }
 import ./loans { Loan, loan_of }
 import ./promised_day { Timing }
-import ./requests { check_need, check_unfinished }
+import ./requests { check_need }
+import ./stage_checks { check_finished, check_unfinished }
 import ./state { State, UserName, walk_in }
 import ./terms
 
@@ -136,9 +137,4 @@ export mutation hand_back(staff: Staff, edit db: State, seen: Seen<Ticket>) {
     if loaner.whereabouts is :lent(_) { db.returns.record(loaner_id) }
     db.loaners.put(loaner_id, Loaner { ..loaner, whereabouts: :free })
   }
-}
-
-fn check_finished(job: Job) {
-  requests.check_open(job)
-  if job.stage is :unfinished { fail calls.invalid("That repair isn't finished.") }
 }

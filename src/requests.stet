@@ -8,6 +8,7 @@ import ./job { Estimate, Job, Request, Status }
 import ./loans { Assigned, Loan, loan_of }
 import ./promised_day
 import ./roles { Role }
+import ./stage_checks { check_unfinished }
 import ./state { State, max_requests_a_day }
 import ./terms
 
@@ -166,14 +167,4 @@ pub fn check_need(request: Request) {
   if request.wants_loaner and request.need.is_empty() {
     fail calls.invalid("To be offered a loaner, say how many children or kilos it has to carry.")
   }
-}
-
-pub fn check_open(job: Job) {
-  if job.stage is :collected { fail calls.invalid("That bike has already been collected.") }
-  if job.stage is :canceled { fail calls.invalid("That repair has been canceled.") }
-}
-
-pub fn check_unfinished(job: Job) {
-  check_open(job)
-  if job.stage is :finished { fail calls.invalid("That repair has already been finished.") }
 }

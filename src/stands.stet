@@ -5,9 +5,9 @@ import server/members { Members }
 import ./access
 import ./account
 import ./job { Estimate, Job, Minutes }
-import ./requests { check_unfinished }
 import ./roles { Role }
 import ./rules
+import ./stage_checks { check_unfinished }
 import ./stand { Stand }
 import ./state { State }
 import ./terms
