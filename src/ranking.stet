@@ -172,7 +172,8 @@ proof fn one_more_leaves(line: [Waiting], done: [Ranked], next: Ranked) {
   if not line.is_empty() { one_more_leaves(line[..line.size - 1], done, next) }
 }
 
-// A loaner goes to the first in line whom it fits, just as its offer will.
+// A loaner counts for the first in line whom it fits. That's only a forecast, since the offer goes
+// by who is in line when the bike really comes back.
 fn pair(work: Work, waiting: [Waiting]) -> Ranked {
   bike = work.frees else return Ranked { work, helps: none }
   helps = waiting.first_where(it => it.job_id != work.job_id and bike.carries(it.need))
