@@ -4,9 +4,8 @@ import ../../src/desk { Prospect, Step, Stranded }
 import ../../src/repairs { Repair }
 import ./loan_panel { LendButton }
 import ./repair_buttons { EstimateButton, HandBackButton }
-import ./wording {
-  PromisedDay, RepairLink, StatusBadge, WalkInPhone, time_in_words, loaner_outlook,
-}
+import ./repair_parts { LoanerOutlook, PromisedDay, RepairLink, StatusBadge, WalkInPhone }
+import ./wording { time_in_words }
 
 pub view StrandedList(stranded: List<Stranded>) {
   <div class="stranded">
@@ -74,9 +73,7 @@ pub view ReadyList(steps: List<Step>) {
             if not step.repair.request.phone.is_blank() {
               <small>{step.repair.request.phone}</small>
             }
-            if loaner_outlook(step) is some(outlook) {
-              <small class="outlook" class.success={step.helps is not none}>{outlook}</small>
-            }
+            <LoanerOutlook step={step}/>
           </div>
           <HandBackButton repair={step.repair} class="small"/>
         </li>

@@ -5,7 +5,8 @@ import extra/data_table { DataTable, FilterOption, Query, column }
 import ../../src/history
 import ../../src/job { Status }
 import ./layout { Shell }
-import ./wording { StatusBadge, status_label }
+import ./repair_parts { StatusBadge }
+import ./wording { status_label }
 
 view HistoryScreen(
   edit search: Text = "",

@@ -7,6 +7,7 @@ import ../../src/loans { Assigned }
 import ../../src/repairs { Repair }
 import ../../src/requests
 import ./my_loaner { LoanerCard }
+import ./repair_parts { is_unfinished }
 import ./wording { time_in_words }
 
 pub view LoanPanel(repair: Repair, fleet: List<ListedLoaner>) {
@@ -30,7 +31,7 @@ pub view LoanPanel(repair: Repair, fleet: List<ListedLoaner>) {
     </div>
     :not_needed if repair.hold_ran_out => <div class="card stack loan">
       <h2>"Their hold ran out"</h2>
-      if repair.status is :requested | :queued | :awaiting_parts {
+      if is_unfinished(repair.status) {
         <div>
           <button on.click={await Server.requests.set_wants_loaner(repair.id, true)}>
             "They still need one"

@@ -2,9 +2,10 @@
 import locale
 import ../../src/requests { OwnJob, OwnJobs }
 import ./my_loaner { MyLoaner }
+import ./repair_parts { StatusBadge }
 import ./request_card { RequestCard }
 import ./request_forms { NewRequestForm }
-import ./wording { StatusBadge, day_in_words, work_time }
+import ./wording { day_in_words, work_time }
 
 pub view MyRepair(own: OwnJobs) {
   <title>"Your repair"</title>

@@ -5,7 +5,8 @@ import widgets/dialog { Dialog }
 import ../../src/promises { Promise }
 import ../../src/repairs { Repair }
 import ./layout { Field }
-import ./wording { TimingBadge, WalkInPhone, day_in_words, promise_in_words, work_time }
+import ./repair_parts { TimingBadge, WalkInPhone }
+import ./wording { day_in_words, promise_in_words, work_time }
 
 pub view PromiseCard(repair: Repair) {
   var is_choosing = false

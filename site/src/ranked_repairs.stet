@@ -4,8 +4,9 @@ import widgets/relative_time { RelativeTime }
 import ../../src/desk { Step }
 import ./bike_picture { BikePicture }
 import ./repair_buttons { FinishButton }
+import ./repair_parts { LoanerOutlook, PromisedDay, RepairLink }
 import ./stand_buttons { StartButton }
-import ./wording { PromisedDay, RepairLink, loaner_outlook, work_time }
+import ./wording { work_time }
 
 pub view RankedRepairs(steps: List<Step>) {
   if steps.first() is some(first) {
@@ -92,9 +93,7 @@ view LaterRepair(step: Step, rank: Int, best: F64) {
         <RelativeTime at={step.repair.requested_at} is_past={true}/>
       </small>
       <PromisedDay repair={step.repair}/>
-      if loaner_outlook(step) is some(outlook) {
-        <small class="outlook" class.success={step.helps is not none}>{outlook}</small>
-      }
+      <LoanerOutlook step={step}/>
     </div>
     <span class="gauge">
       <span class="track">

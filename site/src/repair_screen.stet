@@ -8,15 +8,16 @@ import ./layout { Field, Shell }
 import ./loan_panel { LoanPanel }
 import ./promise_card { PromiseCard }
 import ./repair_buttons { EstimateButton, FinishButton, HandBackButton }
+import ./repair_parts { StatusBadge, is_unfinished }
 import ./request_card { RequestCard }
 import ./request_forms { RequestFields }
 import ./stand_buttons { PutDownButton, StartButton }
-import ./wording { StatusBadge, stand_in_words, work_time }
+import ./wording { stand_in_words, work_time }
 
 view RepairScreen(id: Text) at "/repairs/{id}" in Shell {
   live repair = await Server.repairs.one(id)
   live fleet = await Server.loaners.list()
-  live is_unfinished = @repair.status is :requested | :queued | :awaiting_parts
+  live may_change = is_unfinished(@repair.status)
 
   <title>"{@repair.customer_name}'s repair"</title>
   <div class="row">
@@ -33,8 +34,8 @@ view RepairScreen(id: Text) at "/repairs/{id}" in Shell {
         id={id}
         request={@repair.request}
         requested_at={@repair.requested_at}
-        may_change={@is_unfinished}
-        may_cancel={@is_unfinished}
+        may_change={@may_change}
+        may_cancel={@may_change}
       />
       <WorkCard repair={@repair}/>
     </div>

@@ -3,8 +3,8 @@ import icons { Icon }
 import locale
 import ../../src/job { Request }
 import ./repair_buttons { CancelButton }
+import ./repair_parts { PhoneLink }
 import ./request_forms { RequestDialog }
-import ./wording { PhoneLink }
 
 pub view RequestCard(
   id: Text,

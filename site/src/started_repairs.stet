@@ -1,8 +1,9 @@
 // The repairs that are on a stand. The reader's own comes first.
 import ../../src/desk { Step }
 import ./repair_buttons { FinishButton }
+import ./repair_parts { LoanerOutlook, PromisedDay, RepairLink }
 import ./stand_buttons { PutDownButton }
-import ./wording { PromisedDay, RepairLink, loaner_outlook, stand_in_words, work_time }
+import ./wording { stand_in_words, work_time }
 
 pub view StartedRepairs(steps: List<Step>, own_id: Text?) {
   if steps.is_empty() { return }
@@ -28,9 +29,7 @@ view StartedRepair(step: Step, is_own: Bool) {
         <span class="work-time">{work_time(step.minutes)}</span>
       </small>
       <PromisedDay repair={step.repair}/>
-      if loaner_outlook(step) is some(outlook) {
-        <small class="outlook" class.success={step.helps is not none}>{outlook}</small>
-      }
+      <LoanerOutlook step={step}/>
     </div>
     if is_own { <span class="badge primary">"Yours"</span> }
     <PutDownButton repair={step.repair} stand={stand} class="small"/>

@@ -2,7 +2,7 @@
 import json { Json }
 import storage
 import ../../src/call_list { CallToMake, ShownCall }
-import ./wording { PromisedDay, RepairLink, WalkInPhone }
+import ./repair_parts { PromisedDay, RepairLink, WalkInPhone }
 
 data ToCall { ids: List<Text> = [] }
 
