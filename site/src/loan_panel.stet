@@ -6,13 +6,13 @@ import ../../src/loaners { ListedLoaner, Rider }
 import ../../src/loans { Assigned }
 import ../../src/repairs { Repair }
 import ../../src/requests
-import ./my_loaner { LoanerCard }
+import ./loan_card { LoanCard }
 import ./repair_parts { is_unfinished }
 import ./wording { time_in_words }
 
 pub view LoanPanel(repair: Repair, fleet: List<ListedLoaner>) {
   match repair.loan {
-    :offered(loaner) => <LoanerCard bike={loaner.bike} title="{loaner.bike.name} is held for them">
+    :offered(loaner) => <LoanCard bike={loaner.bike} title="{loaner.bike.name} is held for them">
       if repair.held_until is some(until) {
         <p class="deadline">"Until {time_in_words(until)}"</p>
       }
@@ -20,10 +20,10 @@ pub view LoanPanel(repair: Repair, fleet: List<ListedLoaner>) {
         <LendButton repair={repair} loaner={loaner}/>
         <NotNeededButton id={repair.id}/>
       </div>
-    </LoanerCard>
-    :lent(loaner) => <LoanerCard bike={loaner.bike} title="They're riding {loaner.bike.name}">
+    </LoanCard>
+    :lent(loaner) => <LoanCard bike={loaner.bike} title="They're riding {loaner.bike.name}">
       <TakeBackButton key={loaner.id} repair={repair} loaner={loaner}/>
-    </LoanerCard>
+    </LoanCard>
     :waiting => <div class="card stack loan">
       <h2>"They're waiting for a loaner"</h2>
       <p>"No free loaner carries {repair.request.need.in_words()}."</p>

@@ -25,12 +25,12 @@ view LoanersScreen() at "/loaners" in Shell {
     <p class="empty">"There are no loaners yet. Add the bikes that you can lend out."</p>
   }
   <ul class="fleet">
-    for listed in @fleet { <LoanerCard listed={listed}/> }
+    for listed in @fleet { <FleetCard listed={listed}/> }
   </ul>
   if @is_adding { <NewLoanerDialog on.close={@is_adding = false}/> }
 }
 
-view LoanerCard(listed: ListedLoaner) {
+view FleetCard(listed: ListedLoaner) {
   <li class="card stack" class.parked={listed.whereabouts is :out_of_service}>
     <div class="picture"><BikePicture load={listed.bike.capacity}/></div>
     <hgroup><h2>{listed.bike.name}</h2><p>{listed.bike.model}</p></hgroup>

@@ -1,13 +1,12 @@
 // Where a customer stands with the loaners.
 import widgets/dialog
-import ../../src/loaner { Bike }
 import ../../src/requests { OwnJob }
-import ./bike_picture { BikePicture }
+import ./loan_card { LoanCard }
 import ./wording { time_in_words }
 
 pub view MyLoaner(job: OwnJob) {
   match job.loan {
-    :offered(loaner) => <LoanerCard
+    :offered(loaner) => <LoanCard
       bike={loaner.bike}
       title="We're holding {loaner.bike.name} for you"
     >
@@ -16,10 +15,10 @@ pub view MyLoaner(job: OwnJob) {
       }
       <p>"Ask for it at the desk."</p>
       <TurnDownButton id={job.id}/>
-    </LoanerCard>
-    :lent(loaner) => <LoanerCard bike={loaner.bike} title="You're riding {loaner.bike.name}">
+    </LoanCard>
+    :lent(loaner) => <LoanCard bike={loaner.bike} title="You're riding {loaner.bike.name}">
       <p>"Bring it back when you collect your own bike."</p>
-    </LoanerCard>
+    </LoanCard>
     :waiting => <div class="card stack loan">
       <h2>"You're in line for a loaner"</h2>
       <p>
@@ -43,16 +42,6 @@ pub view MyLoaner(job: OwnJob) {
       </div>
     }
   }
-}
-
-pub view LoanerCard(bike: Bike, title: Str, children: view()) {
-  <div class="card row loan with-bike">
-    <div class="stack">
-      <hgroup><h2>{title}</h2><p>"It carries {bike.capacity.in_words()}."</p></hgroup>
-      children()
-    </div>
-    <BikePicture load={bike.capacity}/>
-  </div>
 }
 
 view TurnDownButton(id: Text) {
