@@ -92,6 +92,10 @@ export query overview(staff: Staff, db: State, now: Now) -> Desk {
   user = User.of_staff(staff)
   day = promised_day.today(now)
   open = open_repairs(db, day, user)
+  prove every it in open {
+    (terms.minutes_left(db, it.id) is none) == (it.status is :requested | :awaiting_parts)
+  }
+
   steps = plan(proof_only(db), proof_only(day), open)
   ready = steps.filter(it => section_of(it.repair) is :ready)
   started = steps.filter(it => section_of(it.repair) is :started)

@@ -310,6 +310,14 @@ pub State is saved_state.Stored {
     guard_holds(before, after, edit tx)
     guard_stands(before, after, edit tx)
     guard_promises(before, after, edit tx)
+
+    // No change ever has to be stopped by the invariants. Keep this here: the functions above only
+    // pass their proofs on to each change because this one has a `proved require` of its own.
+    if not tx.skips_proof {
+      proved require if rules.all_fit(before) { rules.all_fit(after) }
+      proved require fairness.nobody_waits_for_a_free_bike(after)
+      proved require fairness.nobody_waits_for_a_movable_hold(after)
+    }
   }
 }
 
@@ -394,11 +402,6 @@ fn guard_holds(before: State, after: State, edit tx: saved_state.Tx) {
     proved require roles.is_mechanic(tx.role)
       or is_upgrade_to_deadlines(before, after, tx)
       or fairness.others_keep_their_bikes(before, after, tx.user_id, tx.now)
-
-    // No change ever has to be stopped by the invariants.
-    proved require if rules.all_fit(before) { rules.all_fit(after) }
-    proved require fairness.nobody_waits_for_a_free_bike(after)
-    proved require fairness.nobody_waits_for_a_movable_hold(after)
   }
 }
 

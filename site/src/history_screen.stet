@@ -23,8 +23,8 @@ view HistoryScreen(
     page_size: @page_size,
   }
 
-  // This can't be given `@query`. An awaited query runs before its view is drawn, so it can only use
-  // the view's parameters.
+  // This can't be given `@query`. An awaited query runs before its view is drawn, so it can only
+  // use the view's parameters.
   live found = await Server.history.search(Query {
     search: @search,
     filter: @filter,
