@@ -83,7 +83,7 @@ One test plays random days at the workshop on both the server and a plain model,
 
 ## Putting it online
 
-Stet's pages are experimental. For a hosting service, run these two commands, and ship everything in out/. The second adds a Dockerfile and out/backup.
+Stet's pages are experimental. For a hosting service, run these two commands, and ship everything in out/. The second adds a Dockerfile and out/backup. Both use tools that some copies of Stet leave out, and say so if one is missing.
 
     stet release --verify --target x86_64-linux-gnu
     stet deploy docker
